@@ -1,0 +1,32 @@
+// Exact positive fractions, for shaft ratios and orders.
+
+// Two terms and a window's length can be multiplied in an i128.
+pub const max_term = 1_000_000_000_000_000
+
+pub type Term = Int where 1 <= it <= max_term
+
+// A fraction is always in lowest terms, so `==` compares values.
+pub type Fraction { pub readonly top: Term, pub readonly bottom: Term }
+
+pub Fraction is Equal
+
+pub Fraction is Shown {
+  fn text(self) -> Text {
+    if @bottom == 1 { "{@top}" } else { "{@top}/{@bottom}" }
+  }
+}
+
+pub fn Fraction.one() -> Fraction { Fraction { top: 1, bottom: 1 } }
+
+// Returns this fraction times `by / over`, or none if that's too long to hold. It never rounds.
+pub fn Fraction.scaled(self, by: Term, over: Term) -> Fraction? {
+  claim if result is some(product) { product.top * @bottom * over == product.bottom * @top * by }
+  claim if @top * by <= max_term and @bottom * over <= max_term { result is not none }
+
+  top = try @top.checked_mul(by)
+  bottom = try @bottom.checked_mul(over)
+  divisor = top.gcd(bottom)
+  Fraction { top: try Term.of(top / divisor), bottom: try Term.of(bottom / divisor) }
+}
+
+pub fn Fraction.to_float(self) -> F64 { F64(@top) / F64(@bottom) }
