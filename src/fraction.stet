@@ -30,3 +30,7 @@ pub fn Fraction.scaled(self, by: Term, over: Term) -> Fraction? {
 }
 
 pub fn Fraction.to_float(self) -> F64 { F64(@top) / F64(@bottom) }
+
+pub fn Fraction.is_below(self, other: Fraction) -> Bool {
+  i128(@top) * other.bottom < i128(other.top) * @bottom
+}

@@ -3,6 +3,7 @@ import cli
 import io
 import system
 import ./report
+import ./tracks { Harmonics, Track, Window }
 import ./train { Train }
 
 // Tracks gear orders through a speed sweep, to name the gears that whine.
@@ -12,7 +13,9 @@ type Command =
   | orders(gears: cli.File, Orders)  // list the exact shaft ratios and mesh orders
 
 data Orders {
-  tach_shaft: Text?,  // the shaft that the tachometer is on (default: the first driver)
+  tach_shaft: Text?,         // the shaft that the tachometer is on (default: the first driver)
+  harmonics: Harmonics = 3,  // how many multiples of each mesh order to follow
+  window: Window = 32,       // revolutions in each spectrum: more of them separate closer orders
 }
 
 Options is cli.Cli { command as "COMMAND" }
@@ -21,14 +24,22 @@ Orders is cli.Cli { tach_shaft as "--tach-shaft NAME" }
 // The input could be read, but can't be analyzed.
 data BadInput { message: Text }
 
-fn read_train(file: cli.File, tach_shaft: Text?) -> Train {
+fn read_gears(file: cli.File, options: Orders) -> (Train, List<Track>) {
   text = io.read_text(file.path())
-  train.parse(text, tach_shaft) catch e { fail BadInput { message: "{file.text()}: {e}" } }
+  {
+    gears = train.parse(text, options.tach_shaft)
+    (gears, tracks.group(tracks.sources_of(gears, options.harmonics), options.window))
+  } catch e {
+    fail BadInput { message: "{file.text()}: {e}" }
+  }
 }
 
 fn run(command: Command) -> Text {
   match command {
-    :orders(gears, options) => report.orders(read_train(gears, options.tach_shaft))
+    :orders(file, options) => {
+      (gears, followed) = read_gears(file, options)
+      report.orders(gears, followed, options.window)
+    }
   }
 }
 

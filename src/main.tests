@@ -44,3 +44,16 @@ test "a bad gear list is refused with its name" with scenarios {
       == refusal(1, "bad: driver_teeth: must be 1 to 1000000000000000, on line 3")
   })
 }
+
+test "orders says which sources a window can't resolve" with scenarios {
+  with_tool(() => {
+    write_file("close", gears.replace("19", "20"))
+    expect not run_command("orders close").stdout.contains("Too close")
+    expect run_command("orders close --window 8").stdout.ends_with("""
+
+      Too close to tell apart in a window of 8 revolutions
+        second x2 + first: orders 920/41, 23
+
+      """)
+  })
+}

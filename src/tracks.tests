@@ -1,0 +1,43 @@
+fn names_of(rows: Str, harmonics: Harmonics, window: Window) -> List<Text> {
+  gears = train.parse("mesh,driver,driver_teeth,driven,driven_teeth\n{rows}", none)
+  group(sources_of(gears, harmonics), window).map(track => track.name())
+}
+
+test "each harmonic has its own track, from the lowest order up" {
+  expect names_of("a,in,23,mid,41\nb,mid,19,out,37", 2, 32) == ["b", "b x2", "a", "a x2"]
+}
+
+test "orders that are exactly 8 lines apart are resolved, and closer ones aren't" {
+  rows = "a,in,20,mid,80\nb,mid,81,out,90"  // The orders are 20 and 20.25.
+  expect names_of(rows, 1, 32) == ["a", "b"]
+  expect names_of(rows, 1, 31) == ["a + b"]
+}
+
+test "no window separates the two meshes of an idler" {
+  expect names_of("a,in,20,idler,31\nb,idler,31,out,50", 1, 1_000_000) == ["a + b"]
+}
+
+test "a mesh is named with another's harmonic, or with a shaft" {
+  expect names_of("a,in,20,mid,40\nb,mid,20,out,50", 2, 32) == ["b", "a + b x2", "a x2"]
+  expect names_of("a,in,10,mid,100\nb,mid,11,out,50", 1, 32) == ["shaft in + b", "a"]
+}
+
+type Teeth = Int where 20 <= it <= 40
+type Branches = List<Teeth> where it.size <= 8
+
+// The middle shaft turns at 1/16, so with 32 revolutions, meshes under 4 teeth apart overlap.
+test "a track ends exactly where the next order is far enough away" (branches: Branches) {
+  teeth = branches.sorted()
+  var rows = "top,in,10,mid,160\n", expected = ""
+  for index, count in teeth {
+    rows.add("m{index},mid,{count},s{index},1000\n")
+    if index > 0 {
+      expected.add(if count - teeth[index - 1] < 4 { " + " } else { "; " })
+    }
+
+    expected.add("m{index}")
+  }
+
+  expect names_of(rows, 1, 32).join("; ")
+    == if teeth.is_empty() { "top" } else { "{expected}; top" }
+}
