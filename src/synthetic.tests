@@ -1,0 +1,27 @@
+// Recordings whose right answers are known from their formulas.
+
+// A shaft whose speed changes at a steady rate.
+pub data Ramp { from_rpm: F64, to_rpm: F64, seconds: F64 }
+
+fn Ramp.acceleration(self) -> F64 { (@to_rpm - @from_rpm) / 60.0 / @seconds }
+
+pub fn Ramp.rpm_at(self, time: F64) -> F64 { @from_rpm + 60.0 * @acceleration() * time }
+pub fn Ramp.turns_at(self, time: F64) -> F64 { (@from_rpm + @rpm_at(time)) / 120.0 * time }
+
+pub fn Ramp.pulse_times(self, per_revolution: Int) -> List<F64> {
+  count = (@turns_at(@seconds) * F64(per_revolution)).to_int() else panic("it's finite")
+  speed = @from_rpm / 60.0
+  List.filled_by(count, index => {
+    turns = F64(index) / F64(per_revolution)
+    2.0 * turns / (speed + (speed * speed + 2.0 * @acceleration() * turns).sqrt())
+  })
+}
+
+pub fn without(times: [F64], is_missed: fn(Int) -> Bool) -> List<F64> {
+  var kept = List<F64>()
+  for index, time in times {
+    if not is_missed(index) { kept.push(time) }
+  }
+
+  kept
+}

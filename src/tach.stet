@@ -1,0 +1,133 @@
+// Finds the tachometer pulses that were missed, and puts them back.
+//
+// A shaft's speed can't jump, so each gap between pulses should be a whole number of periods, where
+// the period follows the gaps before it. A median of the nearby gaps would be simpler, but it takes
+// a long stretch in which every second pulse is missed for half the speed.
+
+// A gap may differ from the period by this fraction. The period is smoothed and lags by about two
+// gaps, so it can follow a speed that changes by up to half of this with each pulse.
+const tolerance = 0.2
+
+// This many similar gaps in a row show the period afresh.
+const steady_gaps = 8
+
+// After this long without a pulse, the shaft may have any speed.
+const silence_seconds = 1.0
+
+// Pulses that would need more repairs than this for each one measured are refused.
+const max_repairs_per_pulse = 100
+
+pub type Kind =
+  | measured
+  | repaired
+  | stray  // Measured, but beside a gap that no missed pulses explain, as when the sensor bounces.
+
+pub data Pulse { time: F64, kind: Kind }
+
+pub data MostlyMissing {}
+
+pub MostlyMissing is Shown {
+  fn text(self) -> Text { "more than 99% of the pulses are missing" }
+}
+
+// A gap between two measured pulses, as a whole number of periods.
+data Gap { seconds: F64, periods: Int, fits: Bool }
+
+fn Gap.period(self) -> F64 { @seconds / F64(@periods) }
+
+// Returns a pulse for each equal step of the shaft's angle. `times` has to rise.
+pub fn repair(times: [F64]) -> List<Pulse> {
+  gaps = count_periods(List.filled_by(max(times.size - 1, 0), i => times[i + 1] - times[i]))
+  if gaps.sum(gap => i128(gap.periods - 1)) > i128(times.size) * max_repairs_per_pulse {
+    fail MostlyMissing {}
+  }
+
+  var pulses = List<Pulse>()
+  for index, time in times {
+    is_stray = gaps[max(index - 1, 0)..min(index + 1, gaps.size)].any(gap => not gap.fits)
+    pulses.push(Pulse { time, kind: if is_stray { :stray } else { :measured } })
+    if index < gaps.size {
+      gap = gaps[index]
+      slope = period_slope(gaps, index)
+      for step in 1..gap.periods {
+        offset = F64(step) * (gap.period() - slope * F64(gap.periods - step) / 2.0)
+        pulses.push(Pulse { time: time + offset, kind: :repaired })
+      }
+    }
+  }
+
+  pulses
+}
+
+// How much the period grows with each pulse inside a gap, so that repairs follow the sweep. It's 0
+// if the gaps on either side don't show a trend that can be trusted.
+fn period_slope(gaps: [Gap], index: Int) -> F64 {
+  before = gaps.get(index - 1) else return 0.0
+  after = gaps.get(index + 1) else return 0.0
+  gap = gaps[index]
+  change = after.period() - before.period()
+  if not before.fits or not after.fits or change.abs() > gap.period() / 2.0 { return 0.0 }
+  change / (F64(gap.periods) + (F64(before.periods) + F64(after.periods)) / 2.0)
+}
+
+// Follows the period both ways from the longest steady run, which is the likeliest to be faultless.
+fn count_periods(seconds: [F64]) -> List<Gap> {
+  if seconds.is_empty() { return [] }
+  (start, end) = longest_steady_run(seconds)
+  middle = (start + end) / 2
+  period = seconds[middle]
+  follow(seconds[..middle].reversed(), period).reversed() + follow(seconds[middle..], period)
+}
+
+fn longest_steady_run(seconds: [F64]) -> (Int, Int) {
+  var longest = (0, 1), start = 0
+  for index in 1..seconds.size {
+    if not is_near(seconds[index], seconds[index - 1]) { start = index }
+    if index + 1 - start > longest.1 - longest.0 { longest = (start, index + 1) }
+  }
+
+  longest
+}
+
+fn follow(seconds: [F64], first_period: F64) -> List<Gap> {
+  var gaps = List<Gap>(), period = first_period, is_stale = false
+  for index, length in seconds {
+    gap = fit(length, period)
+    gaps.push(gap)
+
+    // Among stray pulses, a gap can fit by chance, and mustn't drag the period with it.
+    if gaps.last_items(4).all(recent => recent.fits) { period = (period + gap.period()) / 2.0 }
+
+    if length > silence_seconds { is_stale = true }
+    if (is_stale or not gap.fits) and steady_period(seconds[index + 1..]) is some(fresh) {
+      if is_stale or not is_multiple(max(fresh, period), min(fresh, period)) { period = fresh }
+      is_stale = false
+    }
+  }
+
+  gaps
+}
+
+fn fit(seconds: F64, period: F64) -> Gap {
+  // A count that's too large for an Int is still large enough for `repair` to refuse.
+  periods = (seconds / period).round().to_int_clamped(1)
+  Gap { seconds, periods, fits: is_near(seconds / F64(periods), period) }
+}
+
+// The period at the start of these gaps, if they begin with a steady run.
+fn steady_period(seconds: [F64]) -> F64? {
+  if seconds.size < steady_gaps { return none }
+  for index in 1..steady_gaps {
+    if not is_near(seconds[index], seconds[index - 1]) { return none }
+  }
+
+  seconds[0]
+}
+
+// Pulses at a multiple of the known rate, or at a whole fraction of it, are a fault of the sensor.
+fn is_multiple(longer: F64, shorter: F64) -> Bool {
+  gap = fit(longer, shorter)
+  gap.periods > 1 and gap.fits
+}
+
+fn is_near(seconds: F64, period: F64) -> Bool { (seconds - period).abs() <= tolerance * period }

@@ -1,0 +1,92 @@
+import random
+import ./synthetic { Ramp, without }
+
+const run_up = Ramp { from_rpm: 600.0, to_rpm: 1200.0, seconds: 10.0 }
+const run_down = Ramp { from_rpm: 1200.0, to_rpm: 600.0, seconds: 10.0 }
+
+// Every pulse has to come back, with the missed ones within `error` of a period from their places.
+fn expect_restored(truth: [F64], error: F64, is_missed: fn(Int) -> Bool) {
+  pulses = repair(without(truth, is_missed))
+  expect pulses.size == truth.size
+  for index, pulse in pulses {
+    if is_missed(index) {
+      expect pulse.kind == :repaired
+      expect pulse.time.is_near(truth[index], error * (truth[index] - truth[index - 1]))
+    } else {
+      expect pulse == Pulse { time: truth[index], kind: :measured }
+    }
+  }
+}
+
+test "a third of the pulses, missed at random, are put back" (seed: u16, is_rising: Bool) {
+  truth = (if is_rising { run_up } else { run_down }).pulse_times(each(1, 8))
+  var rng = random.new(seed)
+  missed = List.filled_by(truth.size, i => 2 <= i < truth.size - 2 and rng.chance(0.3))
+  expect_restored(truth, 0.02, index => missed[index])
+}
+
+test "a repair follows the sweep, where the midpoint would be off by 0.5% of a turn" {
+  expect_restored(run_up.pulse_times(1), 0.0002, index => index == 3)
+}
+
+test "a stretch that misses every second pulse isn't taken for half the speed" {
+  (start, end) = each((0, 300), (500, 800), (900, 1190))
+  expect_restored(run_up.pulse_times(8), 0.002, index => start < index < end and index % 2 == 1)
+}
+
+test "a wheel with two teeth cut away is filled in on each turn" {
+  expect_restored(run_up.pulse_times(60), 0.001, index => index % 60 is 30 | 31)
+}
+
+test "jitter isn't taken for a fault" (seed: u16) {
+  var rng = random.new(seed)
+  times = List.filled_by(500, index => (F64(index) + 0.08 * rng.float()) / 100.0)
+  expect repair(times).all(pulse => pulse.kind == :measured)
+}
+
+test "an extra pulse is marked, and nothing is made up around it" {
+  var times = List.filled_by(100, index => F64(index) / 100.0)
+  times.insert(41, 0.4 + each(0.001, 0.003, 0.005, 0.009))
+  pulses = repair(times)
+  expect pulses.map(pulse => pulse.time) == times
+  expect pulses[41].kind == :stray
+  expect (pulses[..40] + pulses[43..]).all(pulse => pulse.kind == :measured)
+}
+
+test "a stretch of doubled pulses isn't taken for twice the speed" {
+  pulses = repair(without(run_up.pulse_times(16), i => i % 2 == 1 and not (400 < i < 800)))
+  expect pulses[200..=600].all(pulse => pulse.kind == :stray)
+  expect (pulses[..200] + pulses[601..]).all(pulse => pulse.kind == :measured)
+}
+
+test "the period is found again after the speed halves in a silence" {
+  times = List.filled_by(300, i => F64(i) / 100.0) + List.filled_by(100, i => 6.0 + F64(i) / 50.0)
+  expect repair(times).last_items(100).all(pulse => pulse.kind == :measured)
+}
+
+test "the period is found again after the shaft stops and restarts" {
+  per_revolution = each(1, 8)
+  stop = Ramp { from_rpm: 1200.0, to_rpm: 0.0, seconds: 20.0 }.pulse_times(per_revolution)
+  restart = Ramp { from_rpm: 1.0, to_rpm: 1200.0, seconds: 10.0 }.pulse_times(per_revolution)
+  pulses = repair(stop + restart.map(time => time + 23.0))
+
+  // Around the stop, the speed changes by more than a tenth in each turn, which can't be followed.
+  expect pulses.all(pulse => pulse.kind == :measured or 17.0 < pulse.time < 26.0)
+}
+
+test "too few pulses to judge are left as they are" {
+  times = [0.1, 0.2][..each(0..=2)]
+  expect repair(times) == times.map(time => Pulse { time, kind: :measured })
+}
+
+test "pulses that are nearly all missing are refused" {
+  expect repair([0.0, 1e-300, 2e-300, 3e-300, each(1e-290, 50.0)]) fails MostlyMissing {}
+}
+
+test "whatever the gaps, the pulses rise and the measured ones are kept" (gaps: List<u8>) {
+  var times: List<F64> = [0.0]
+  for gap in gaps { times.push(times[times.size - 1] + (F64(gap) + 4.0) / 50.0) }
+  pulses = repair(times)
+  expect pulses.filter(pulse => pulse.kind != :repaired).map(pulse => pulse.time) == times
+  for index in 1..pulses.size { expect pulses[index - 1].time < pulses[index].time }
+}
