@@ -1,4 +1,5 @@
 // Recordings whose right answers are known from their formulas.
+import ./resample { Rate, Recording }
 
 // A shaft whose speed changes at a steady rate.
 pub data Ramp { from_rpm: F64, to_rpm: F64, seconds: F64 }
@@ -24,4 +25,9 @@ pub fn without(times: [F64], is_missed: fn(Int) -> Bool) -> List<F64> {
   }
 
   kept
+}
+
+pub fn record(rate: Rate, seconds: F64, signal: fn(F64) -> F64) -> Recording {
+  count = (rate * seconds).to_int(0, 1 << 30) else panic("it's a short recording")
+  Recording { samples: List.filled_by(count, index => signal(F64(index) / rate)), rate }
 }
