@@ -1,0 +1,60 @@
+// The whole analysis, from samples and pulses to each track's level against speed.
+import ./curves { Point }
+import ./frames
+import ./resample { Recording }
+import ./revolutions { Census, PulsesPerRevolution }
+import ./tach
+import ./tracks { Track, Window }
+
+pub data Settings { per_revolution: PulsesPerRevolution, max_repaired: Int, window: Window }
+
+// How much of the input could be used.
+pub data Coverage {
+  measured_pulses: Int,
+  repaired_pulses: Int,
+  outside_pulses: Int,  // Before the first sample or after the last.
+  revolutions: Census,
+  windows: Int,
+  unsteady_windows: Int,  // Skipped, because the speed changes too fast in them.
+}
+
+pub data Finding { track: Track, curve: List<Point> }
+
+pub data Analysis {
+  settings: Settings,
+  coverage: Coverage,
+  rpm_range: (F64, F64)?,  // None if no window could be used.
+  findings: List<Finding>,
+}
+
+// `pulse_times` has to rise.
+pub fn analyze(
+  recording: Recording,
+  pulse_times: [F64],
+  tracks: [Track],
+  settings: Settings,
+) -> Analysis {
+  times = pulse_times.filter(time => 0.0 <= time <= recording.seconds())
+  pulses = tach.repair(times)
+  verdicts = revolutions.judge(pulses, settings.per_revolution, settings.max_repaired)
+  starts = revolutions.window_starts(verdicts, settings.window)
+  measured =
+    frames.measure(recording, pulses, settings.per_revolution, starts, settings.window, tracks)
+
+  coverage = Coverage {
+    measured_pulses: times.size,
+    repaired_pulses: pulses.size - times.size,
+    outside_pulses: pulse_times.size - times.size,
+    revolutions: revolutions.census(verdicts),
+    windows: measured.size,
+    unsteady_windows: starts.size - measured.size,
+  }
+
+  findings = List.filled_by(tracks.size, index => {
+    Finding { track: tracks[index], curve: curves.curve(measured, index) }
+  })
+
+  Analysis { settings, coverage, rpm_range: extremes(measured.map(frame => frame.rpm)), findings }
+}
+
+fn extremes(values: [F64]) -> (F64, F64)? { (try values.min(), try values.max()) }

@@ -1,0 +1,84 @@
+import math { tau }
+import ./curves { decibels }
+import ./synthetic { Ramp, record, without }
+import ./train
+
+const run_up = Ramp { from_rpm: 600.0, to_rpm: 1500.0, seconds: 30.0 }
+const run_down = Ramp { from_rpm: 1500.0, to_rpm: 600.0, seconds: 30.0 }
+const usual = Settings { per_revolution: 8, max_repaired: 1, window: 16 }
+
+// The orders are 23 for a, and 437/41 for b.
+const two_stages = "a,in,23,mid,41\nb,mid,19,out,37"
+const order_b = 437.0 / 41.0
+
+fn tracks_of(rows: Str) -> List<Track> {
+  gears = train.parse("mesh,driver,driver_teeth,driven,driven_teeth\n{rows}", none)
+  tracks.group(tracks.sources_of(gears, 1), usual.window)
+}
+
+fn sweep(ramp: Ramp, rows: Str, signal: fn(F64) -> F64) -> Analysis {
+  analyze(record(2000.0, ramp.seconds, signal), ramp.pulse_times(8), tracks_of(rows), usual)
+}
+
+// A tone whose RMS is 1.
+fn tone(cycles: F64) -> F64 { (2.0).sqrt() * (tau * cycles).sin() }
+
+fn Analysis.of(self, name: Str) -> Finding {
+  @findings.first_where(finding => finding.track.name() == name) else panic("no track {name}")
+}
+
+fn Finding.stays_at(self, level: F64) -> Bool {
+  @curve.size > 20 and @curve.all(point => decibels(point.power).is_near(level, 0.05))
+}
+
+test "each mesh reads at its true level, even 60 dB below another and with missed pulses" {
+  ramp = each(run_up, run_down)
+  recording = record(2000.0, 30.0, time => {
+    9.81 + 10.0 * tone(23.0 * ramp.turns_at(time)) + 0.01 * tone(order_b * ramp.turns_at(time))
+  })
+
+  times = without(ramp.pulse_times(8), index => index % 11 == 5)
+  found = analyze(recording, times, tracks_of(two_stages), usual)
+  expect found.of("a").stays_at(20.0) and found.of("b").stays_at(-40.0)
+  expect found.of("a").curve.all(point => point.hertz.is_near(23.0 * point.rpm / 60.0, 0.01))
+  expect (found.coverage.repaired_pulses, found.coverage.revolutions.kept) == (382, 524)
+}
+
+test "a level is reported at the speed where it occurs" {
+  found =
+    sweep(run_up, two_stages, time => run_up.rpm_at(time) * tone(23.0 * run_up.turns_at(time)))
+  expect found.of("a").curve.all(point => point.power.sqrt().is_near(point.rpm, 2.0))
+}
+
+test "a bang in a revolution that's left out changes no level" {
+  truth = run_up.pulse_times(8)
+  recording = record(2000.0, 30.0, time => {
+    bang = if truth[1600] < time < truth[1608] { 100.0 } else { 0.0 }
+    (1.0 + bang) * tone(23.0 * run_up.turns_at(time))
+  })
+
+  found = analyze(recording, without(truth, i => i is 1602 | 1605), tracks_of(two_stages), usual)
+  expect found.coverage.revolutions == Census { kept: 523, too_many_repairs: 1, stray_pulse: 0 }
+  expect found.of("a").stays_at(0.0)
+}
+
+test "a high frequency doesn't fold down into a mesh's order" {
+  found = sweep(run_up, two_stages, time => tone(780.0 * time))
+  expect found.findings.all(finding => finding.curve.all(point => decibels(point.power) < -80.0))
+}
+
+test "an order has no level where it's too high for the rate, or too low for the window" {
+  found =
+    sweep(run_up, "a,in,40,mid,400\nb,mid,2,out,9", time => tone(40.0 * run_up.turns_at(time)))
+  expect found.of("a").stays_at(0.0)
+  expect found.of("a").curve.all(point => point.hertz < 800.0)
+  expect found.findings[0].track.name() == "shaft out + shaft mid + b"
+  expect found.findings[0].curve.is_empty()
+}
+
+test "pulses outside the recording are counted, and windows that change speed too fast" {
+  ramp = Ramp { from_rpm: 200.0, to_rpm: 1400.0, seconds: 3.0 }
+  times = [-1.0] + ramp.pulse_times(8) + [4.0, 5.0]
+  coverage = analyze(record(2000.0, 3.0, _ => 0.0), times, tracks_of(two_stages), usual).coverage
+  expect (coverage.outside_pulses, coverage.windows, coverage.unsteady_windows) == (3, 5, 1)
+}

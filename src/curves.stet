@@ -1,0 +1,39 @@
+// A track's level against speed.
+import math
+import ./frames { Frame }
+
+// Windows are averaged in steps of speed that each span this ratio.
+const step_ratio = 1.01
+
+pub data Point { rpm: F64, hertz: F64, power: F64 }
+
+// The level of the vibration's RMS, in dB above one of the samples' units.
+pub fn decibels(power: F64) -> F64 { 10.0 * power.log10() }
+
+pub fn speed_step(rpm: F64) -> Int {
+  (rpm.ln() / step_ratio.ln()).floor().to_int() else panic("a speed is positive and finite")
+}
+
+// Returns a point for each step at which the track was measured, from the lowest speed up.
+pub fn curve(frames: [Frame], track_index: Int) -> List<Point> {
+  points = frames.filter_map(frame => {
+    reading = try frame.readings[track_index]
+    Point { rpm: frame.rpm, hertz: reading.hertz, power: reading.power }
+  })
+
+  points
+    .group_by(point => speed_step(point.rpm))
+    .map((_, same) => average(same))
+    .sorted_by(point => point.rpm)
+}
+
+pub fn average(points: [Point]) -> Point {
+  require points.size > 0
+
+  count = F64(points.size)
+  Point {
+    rpm: math.sum_of(points, point => point.rpm) / count,
+    hertz: math.sum_of(points, point => point.hertz) / count,
+    power: math.sum_of(points, point => point.power) / count,
+  }
+}
