@@ -1,6 +1,5 @@
-import math { tau }
 import ./curves { decibels }
-import ./synthetic { Ramp, record, without }
+import ./synthetic { Ramp, record, tone, without }
 import ./train
 
 const run_up = Ramp { from_rpm: 600.0, to_rpm: 1500.0, seconds: 30.0 }
@@ -19,9 +18,6 @@ fn tracks_of(rows: Str) -> List<Track> {
 fn sweep(ramp: Ramp, rows: Str, signal: fn(F64) -> F64) -> Analysis {
   analyze(record(2000.0, ramp.seconds, signal), ramp.pulse_times(8), tracks_of(rows), usual)
 }
-
-// A tone whose RMS is 1.
-fn tone(cycles: F64) -> F64 { (2.0).sqrt() * (tau * cycles).sin() }
 
 fn Analysis.of(self, name: Str) -> Finding {
   @findings.first_where(finding => finding.track.name() == name) else panic("no track {name}")

@@ -3,7 +3,7 @@ import math
 import ./frames { Frame }
 
 // Windows are averaged in steps of speed that each span this ratio.
-const step_ratio = 1.01
+pub const step_ratio = 1.01
 
 pub data Point { rpm: F64, hertz: F64, power: F64 }
 

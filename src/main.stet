@@ -2,7 +2,11 @@
 import cli
 import io
 import system
+import ./analysis
+import ./column { Column }
 import ./report
+import ./resample { Rate, Recording }
+import ./revolutions { PulsesPerRevolution }
 import ./tracks { Harmonics, Track, Window }
 import ./train { Train }
 
@@ -10,7 +14,8 @@ import ./train { Train }
 data Options { command: Command }
 
 type Command =
-  | orders(gears: cli.File, Orders)  // list the exact shaft ratios and mesh orders
+  | orders(gears: cli.File, Orders)    // list the exact shaft ratios and mesh orders
+  | analyze(gears: cli.File, Analyze)  // report each mesh's level against speed
 
 data Orders {
   tach_shaft: Text?,         // the shaft that the tachometer is on (default: the first driver)
@@ -18,8 +23,18 @@ data Orders {
   window: Window = 32,       // revolutions in each spectrum: more of them separate closer orders
 }
 
+data Analyze {
+  vibration: cli.File,  // the samples, one to a line, starting at time 0
+  rate: Rate,  // samples per second
+  tach: cli.File,  // the pulses' times in seconds, one to a line
+  pulses_per_rev: PulsesPerRevolution,  // pulses in one turn of the tachometer's shaft
+  max_repaired: Size?,  // leave out a revolution with more repaired pulses (default: a tenth, or 1)
+  orders: Orders,
+}
+
 Options is cli.Cli { command as "COMMAND" }
 Orders is cli.Cli { tach_shaft as "--tach-shaft NAME" }
+Analyze is cli.Cli { rate as "--rate HZ" }
 
 // The input could be read, but can't be analyzed.
 data BadInput { message: Text }
@@ -34,12 +49,49 @@ fn read_gears(file: cli.File, options: Orders) -> (Train, List<Track>) {
   }
 }
 
+fn read_column(file: cli.File, content: column.Content) -> List<F64> {
+  var numbers = Column(content)
+  io.reader(file.path()).each_line(line => {
+    numbers.add(line) catch e { fail BadInput { message: "{file.text()}: {e}" } }
+  })
+
+  values = numbers.finish()
+  if values.is_empty() {
+    fail BadInput { message: "{file.text()}: there are no numbers in it" }
+  }
+
+  values
+}
+
+fn analyze(file: cli.File, options: Analyze) -> Text {
+  (gears, followed) = read_gears(file, options.orders)
+  pulse_times = read_column(options.tach, :pulse_times)
+  recording = Recording { samples: read_column(options.vibration, :samples), rate: options.rate }
+  settings = analysis.Settings {
+    per_revolution: options.pulses_per_rev,
+    max_repaired: options.max_repaired
+      else revolutions.default_max_repaired(options.pulses_per_rev),
+    window: options.orders.window,
+  }
+
+  found = analysis.analyze(recording, pulse_times, followed, settings) catch e {
+    fail BadInput { message: "{options.tach.text()}: {e}" }
+  }
+
+  (low_rpm, high_rpm) = found.rpm_range else fail BadInput {
+    message: "no window can be used: {report.coverage(found).lines().join("; ")}",
+  }
+
+  report.sweep(gears, found, low_rpm, high_rpm)
+}
+
 fn run(command: Command) -> Text {
   match command {
     :orders(file, options) => {
       (gears, followed) = read_gears(file, options)
       report.orders(gears, followed, options.window)
     }
+    :analyze(file, options) => analyze(file, options)
   }
 }
 

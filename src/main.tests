@@ -1,5 +1,6 @@
 // These tests run the real main on a simulated machine.
 import server/scenarios { CommandResult, run_command, write_file }
+import ./synthetic { Ramp, record, tone, without }
 
 const gears = """
   mesh,driver,driver_teeth,driven,driven_teeth
@@ -55,5 +56,55 @@ test "orders says which sources a window can't resolve" with scenarios {
         second x2 + first: orders 920/41, 23
 
       """)
+  })
+}
+
+const sweep_report: Str = embed "../test/expected/sweep.txt"
+const ramp = Ramp { from_rpm: 900.0, to_rpm: 1140.0, seconds: 6.0 }
+
+const analyze_line =
+  "analyze gears --vibration samples --rate 1000 --tach pulses --pulses-per-rev 4"
+
+fn write_numbers(path: Str, values: [F64]) {
+  write_file(path, values.map(value => value.to_fixed(7)).join("\n"))
+}
+
+// The meshes are at 0 and -20 dB. One pulse is missed alone, and two more in one revolution.
+fn write_sweep() {
+  recording = record(1000.0, 6.0, time => {
+    tone(23.0 * ramp.turns_at(time)) + 0.1 * tone(437.0 / 41.0 * ramp.turns_at(time))
+  })
+
+  write_numbers("samples", recording.samples)
+  write_numbers("pulses", without(ramp.pulse_times(4), index => index is 50 | 201 | 203))
+}
+
+test "analyze reports levels against speed, and counts what it left out" with scenarios {
+  with_tool(() => {
+    write_sweep()
+    expect run_command("{analyze_line} --harmonics 1 --window 16")
+      == CommandResult { stdout: sweep_report }
+    expect run_command("{analyze_line} --max-repaired 0").stdout
+      .contains("99 kept, 2 left out with more than 0 repaired pulses")
+  })
+}
+
+test "analyze says why it can't use its input" with scenarios {
+  with_tool(() => {
+    write_sweep()
+    expect run_command("{analyze_line} --window 64") == refusal(
+      1,
+      "no window can be used: pulses: 405 measured, 3 repaired, 0 outside the recording; "
+        + "revolutions: 100 kept, 1 left out with more than 1 repaired pulse, 0 left out with a stray pulse; "
+        + "windows of 64 revolutions: 0 used, 0 skipped as the speed changes too fast",
+    )
+    expect run_command(analyze_line.replace("1000", each("0", "nan"))).exit_code == 2
+    write_file("pulses", "0\n0.001\n0.002\n0.003\n5")
+    expect run_command(analyze_line)
+      == refusal(1, "pulses: more than 99% of the pulses are missing")
+    write_file("samples", "1\nx")
+    expect run_command(analyze_line) == refusal(1, "samples: line 2: expected one number")
+    write_file("pulses", "")
+    expect run_command(analyze_line) == refusal(1, "pulses: there are no numbers in it")
   })
 }

@@ -1,7 +1,13 @@
 // The text that the commands print.
 import unicode
+import ./analysis { Analysis, Finding }
+import ./curves { Point, decibels }
+import ./frames
 import ./tracks { Track, Window }
 import ./train { Pair, Train }
+
+// The table of levels has about this many rows at most.
+const max_rows = 30.0
 
 pub fn orders(train: Train, tracks: [Track], window: Window) -> Text {
   var shafts: List<List<Text>> = [["shaft", "ratio", "exactly"]]
@@ -38,6 +44,100 @@ fn unresolved(tracks: [Track], window: Window) -> Text {
 
   if lines.is_empty() { return "" }
   "\nToo close to tell apart in a window of {window} revolutions\n{lines}"
+}
+
+pub fn sweep(train: Train, found: Analysis, low_rpm: F64, high_rpm: F64) -> Text {
+  [
+    "Sweep of {train.tach_shaft} from {low_rpm.to_fixed(0)} to {high_rpm.to_fixed(0)} rpm\n"
+      + indented(coverage(found)),
+    found.findings.map(finding => track_section(finding, found.settings.window)).join("\n"),
+    levels(found.findings, low_rpm, high_rpm),
+  ].join("\n")
+}
+
+// Says how much of the input was used, and why the rest wasn't.
+pub fn coverage(found: Analysis) -> Text {
+  used = found.coverage
+  counts = used.revolutions
+  limit = found.settings.max_repaired.with_noun("repaired pulse", "repaired pulses")
+  "pulses: {used.measured_pulses} measured, {used.repaired_pulses} repaired, "
+    + "{used.outside_pulses} outside the recording\n"
+    + "revolutions: {counts.kept} kept, {counts.too_many_repairs} left out with more than {limit}, "
+    + "{counts.stray_pulse} left out with a stray pulse\n"
+    + "windows of {found.settings.window} revolutions: {used.windows} used, "
+    + "{used.unsteady_windows} skipped as the speed changes too fast\n"
+}
+
+fn track_section(finding: Finding, window: Window) -> Text {
+  var lines = List<Text>()
+  for source in finding.track.sources {
+    what = match source.origin {
+      :mesh(pair, _) => gears(pair)
+      :shaft(_) => "once per turn"
+    }
+
+    lines.push("{source.name()} is {what}, order {source.order}")
+  }
+
+  if frames.is_too_slow(finding.track, window) {
+    lines.push("not measured: the order is too low for this --window")
+  } else if finding.curve.is_empty() {
+    lines.push("not measured: the order is too high for the sample rate")
+  }
+
+  "Order {order_label(finding.track)}: {title(finding.track)}\n" + indented(lines.join("\n"))
+}
+
+fn title(track: Track) -> Text {
+  if track.sources.size == 1 { track.name() } else { "{track.name()} (too close to tell apart)" }
+}
+
+fn order_label(track: Track) -> Text {
+  low = track.lowest_order().to_fixed(2)
+  high = track.highest_order().to_fixed(2)
+  if low == high { low } else { "{low}-{high}" }
+}
+
+fn levels(findings: [Finding], low_rpm: F64, high_rpm: F64) -> Text {
+  step = row_step(low_rpm, high_rpm)
+  var rows: List<List<Text>> = [["rpm"]]
+  for finding in findings { rows[0].push(order_label(finding.track)) }
+  for row in row_of(low_rpm, step)..=row_of(high_rpm, step) {
+    var cells: List<Text> = ["{F64(row) * step}"]
+    for finding in findings {
+      cells.push(level_cell(finding.curve.filter(point => row_of(point.rpm, step) == row)))
+    }
+
+    rows.push(cells)
+  }
+
+  "Level of each order against speed, in dB (- is not measured)\n"
+    + indented(unicode.format_table(rows, List.filled(findings.size + 1, unicode.Align.right)))
+}
+
+fn level_cell(points: [Point]) -> Text {
+  if points.is_empty() { "-" } else { level(curves.average(points).power) }
+}
+
+// Adding 0 turns a level that rounds to -0 into 0.
+fn level(power: F64) -> Text { (decibels(power).round_to(1) + 0.0).to_fixed(1) }
+
+// The smallest of 1, 2, 5, 10, 20 and so on that keeps the table short. A row is also two of a
+// curve's steps wide, or some rows would fall between its points.
+fn row_step(low_rpm: F64, high_rpm: F64) -> F64 {
+  least = max((high_rpm - low_rpm) / max_rows, 2.0 * (curves.step_ratio - 1.0) * high_rpm)
+  var decade = 1.0
+  loop {
+    for multiple in [1.0, 2.0, 5.0] {
+      if multiple * decade >= least { return multiple * decade }
+    }
+
+    decade *= 10.0
+  }
+}
+
+fn row_of(rpm: F64, step: F64) -> Int {
+  (rpm / step).round().to_int() else panic("a speed is finite")
 }
 
 fn gears(pair: Pair) -> Text {

@@ -1,4 +1,5 @@
 // Recordings whose right answers are known from their formulas.
+import math { tau }
 import ./resample { Rate, Recording }
 
 // A shaft whose speed changes at a steady rate.
@@ -31,3 +32,6 @@ pub fn record(rate: Rate, seconds: F64, signal: fn(F64) -> F64) -> Recording {
   count = (rate * seconds).to_int(0, 1 << 30) else panic("it's a short recording")
   Recording { samples: List.filled_by(count, index => signal(F64(index) / rate)), rate }
 }
+
+// A tone whose RMS is 1.
+pub fn tone(cycles: F64) -> F64 { (2.0).sqrt() * (tau * cycles).sin() }
