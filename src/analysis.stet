@@ -1,4 +1,5 @@
 // The whole analysis, from samples and pulses to each track's level against speed.
+import ./background { Background, Scale }
 import ./curves { Point }
 import ./frames
 import ./resample { Recording }
@@ -24,7 +25,18 @@ pub data Analysis {
   settings: Settings,
   coverage: Coverage,
   rpm_range: (F64, F64)?,  // None if no window could be used.
+  is_sweep: Bool,  // Whether the speed changes enough to tell an order from a fixed frequency.
   findings: List<Finding>,
+}
+
+pub fn Finding.loudest_whine(self) -> Point? {
+  @curve.filter(point => point.is_whine()).max_by(point => point.power)
+}
+
+// The track that's responsible for the loudest whine, and where that is.
+pub fn Analysis.culprit(self) -> (Track, Point)? {
+  whines = @findings.filter_map(finding => some((finding.track, try finding.loudest_whine())))
+  whines.max_by(((_, point)) => point.power)
 }
 
 // `pulse_times` has to rise.
@@ -50,11 +62,23 @@ pub fn analyze(
     unsteady_windows: starts.size - measured.size,
   }
 
+  by_speed = measured.group_by(frame => curves.speed_step(frame.rpm)).values()
+  fixed = Background(
+    Scale { highest_hertz: recording.highest_hertz() },
+    by_speed.map(same => same.map(frame => frame.cells)),
+  )
   findings = List.filled_by(tracks.size, index => {
-    Finding { track: tracks[index], curve: curves.curve(measured, index) }
+    Finding { track: tracks[index], curve: curves.curve(measured, index, fixed) }
   })
 
-  Analysis { settings, coverage, rpm_range: extremes(measured.map(frame => frame.rpm)), findings }
+  rpm_range = extremes(measured.map(frame => frame.rpm))
+  Analysis {
+    settings,
+    coverage,
+    rpm_range,
+    is_sweep: by_speed.size >= background.sweep_speeds,
+    findings,
+  }
 }
 
 fn extremes(values: [F64]) -> (F64, F64)? { (try values.min(), try values.max()) }

@@ -1,3 +1,4 @@
+import random
 import ./curves { decibels }
 import ./synthetic { Ramp, record, tone, without }
 import ./train
@@ -77,4 +78,58 @@ test "pulses outside the recording are counted, and windows that change speed to
   times = [-1.0] + ramp.pulse_times(8) + [4.0, 5.0]
   coverage = analyze(record(2000.0, 3.0, _ => 0.0), times, tracks_of(two_stages), usual).coverage
   expect (coverage.outside_pulses, coverage.windows, coverage.unsteady_windows) == (3, 5, 1)
+}
+
+fn Analysis.blames(self) -> Text { @culprit().map(((track, _)) => track.name()) else "nothing" }
+
+test "a quiet mesh is blamed, and not the one that crosses a loud hum" {
+  hertz = each(300.0, 401.0, 403.0, 560.0)
+  var rng = random.new(1)
+  found = sweep(run_up, two_stages, time => {
+    30.0 * tone(hertz * time) + tone(order_b * run_up.turns_at(time)) + 0.1 * rng.normal()
+  })
+
+  expect found.of("a").curve.any(point => decibels(point.power) > 20.0)
+  expect found.of("a").loudest_whine() is none
+  expect found.blames() == "b" and found.is_sweep
+}
+
+test "noise that grows with speed, with a bang in it, isn't whine" {
+  var rng = random.new(each(1, 2))
+  found = sweep(run_up, two_stages, time => {
+    (if 12.0 < time < 12.01 { 1000.0 } else { 1.0 + time }) * rng.normal()
+  })
+
+  expect found.blames() == "nothing"
+}
+
+test "a dead sensor blames nothing" {
+  offset = each(0.0, 9.81)
+  expect sweep(run_up, two_stages, _ => offset).blames() == "nothing"
+}
+
+test "a mesh that whines only at some speeds is found at those" {
+  var rng = random.new(1)
+  found = sweep(run_up, two_stages, time => {
+    loudness = if 1000.0 < run_up.rpm_at(time) < 1200.0 { 1.0 } else { 0.0 }
+    loudness * tone(23.0 * run_up.turns_at(time)) + 0.5 * rng.normal()
+  })
+
+  for point in found.of("a").curve {
+    if 1005.0 < point.rpm < 1195.0 { expect point.is_whine() }
+    if not (985.0 < point.rpm < 1215.0) { expect not point.is_whine() }
+  }
+}
+
+test "a whine is blamed on both meshes that could have made it, though only one did" {
+  found =
+    sweep(run_up, "a,in,20,mid,80\nb,mid,81,out,90", time => tone(20.25 * run_up.turns_at(time)))
+  expect found.blames() == "a + b"
+  expect found.of("a + b").stays_at(0.0)
+}
+
+test "a steady speed isn't taken for a sweep" {
+  steady = Ramp { from_rpm: 900.0, to_rpm: 900.0, seconds: 10.0 }
+  found = sweep(steady, two_stages, time => tone(23.0 * steady.turns_at(time)))
+  expect found.blames() == "a" and not found.is_sweep
 }

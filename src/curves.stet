@@ -1,11 +1,18 @@
 // A track's level against speed.
 import math
+import ./background { Background }
 import ./frames { Frame }
 
 // Windows are averaged in steps of speed that each span this ratio.
 pub const step_ratio = 1.01
 
-pub data Point { rpm: F64, hertz: F64, power: F64 }
+// A track whines where it has this many times the power that its band would have without it: 10 dB.
+const whine_ratio = 10.0
+
+// `background` is the power that the track's band would hold without the track.
+pub data Point { rpm: F64, hertz: F64, power: F64, background: F64 }
+
+pub fn Point.is_whine(self) -> Bool { @power > whine_ratio * @background }
 
 // The level of the vibration's RMS, in dB above one of the samples' units.
 pub fn decibels(power: F64) -> F64 { 10.0 * power.log10() }
@@ -15,10 +22,15 @@ pub fn speed_step(rpm: F64) -> Int {
 }
 
 // Returns a point for each step at which the track was measured, from the lowest speed up.
-pub fn curve(frames: [Frame], track_index: Int) -> List<Point> {
+pub fn curve(frames: [Frame], track_index: Int, fixed: Background) -> List<Point> {
   points = frames.filter_map(frame => {
     reading = try frame.readings[track_index]
-    Point { rpm: frame.rpm, hertz: reading.hertz, power: reading.power }
+
+    // Noise that's louder at this speed shows in the floor, but a hum that the track is crossing
+    // shows only at other speeds.
+    usual = fixed.power_between(reading.low_hertz, reading.high_hertz)
+    background = if usual is some(power) { max(power, reading.floor) } else { reading.floor }
+    Point { rpm: frame.rpm, hertz: reading.hertz, power: reading.power, background }
   })
 
   points
@@ -35,5 +47,6 @@ pub fn average(points: [Point]) -> Point {
     rpm: math.sum_of(points, point => point.rpm) / count,
     hertz: math.sum_of(points, point => point.hertz) / count,
     power: math.sum_of(points, point => point.power) / count,
+    background: math.sum_of(points, point => point.background) / count,
   }
 }

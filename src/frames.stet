@@ -1,6 +1,7 @@
 // Measures every track in each window of revolutions.
 import math
 import parallel
+import ./background { Cells, Scale }
 import ./resample { Recording }
 import ./revolutions { PulsesPerRevolution }
 import ./spectrum { Transform }
@@ -10,13 +11,25 @@ import ./tracks { Track, Window, lobe_lines }
 // A window says little about any one speed if one turn takes this many times as long as another.
 const max_speed_ratio = 2.0
 
+// The noise under a track is judged from this many clear lines on each side of it.
+const floor_lines = 16
+
+// No line is trusted below this share of a window's power, where the arithmetic's own errors begin.
+const least_share = 1e-9
+
 pub data Reading {
   power: F64,  // The mean square of the vibration in the track's band.
-  hertz: F64,  // Where in the band that power is centered.
+  floor: F64,  // What the band would hold if it were like the lines beside it.
+  hertz: F64,  // Where in the band the power is centered.
+  low_hertz: F64,
+  high_hertz: F64,
 }
 
 // What one window showed. A track has no reading if it couldn't be measured at this speed.
-pub data Frame { first_revolution: Int, rpm: F64, readings: List<Reading?> }
+pub data Frame { first_revolution: Int, rpm: F64, readings: List<Reading?>, cells: Cells }
+
+// A window's spectrum. `clear` has the same lines as `powers`, with none for those in any track.
+data Lines { powers: List<F64>, clear: List<F64?>, least: F64, line_hertz: F64 }
 
 data Span { first_revolution: Int, pulses: [Pulse], rpm: F64, top_rpm: F64, points: Size }
 
@@ -40,9 +53,16 @@ pub fn measure(
 
   parallel.map(spans, span => {
     powers = transforms[span.points].powers(recording.at_equal_angles(span.pulses, span.points))
+    lines = lines_of(powers, tracks, window, span.rpm)
     highest_order = recording.highest_hertz() * 60.0 / span.top_rpm
-    readings = tracks.map(track => read(track, powers, window, span.rpm, highest_order))
-    Frame { first_revolution: span.first_revolution, rpm: span.rpm, readings }
+    Frame {
+      first_revolution: span.first_revolution,
+      rpm: span.rpm,
+      readings: tracks.map(track => lines.read(track, window, highest_order)),
+      cells: Scale { highest_hertz: recording.highest_hertz() }.cells(
+        lines.clear, lines.line_hertz,
+      ),
+    }
   })
 }
 
@@ -72,19 +92,53 @@ pub fn is_too_slow(track: Track, window: Window) -> Bool {
   })
 }
 
-fn read(track: Track, powers: [F64], window: Window, rpm: F64, highest_order: F64) -> Reading? {
-  (first, end) = band(track, window, powers.size)
+fn lines_of(take powers: List<F64>, tracks: [Track], window: Window, rpm: F64) -> Lines {
+  least = least_share * math.sum(powers)
+  var clear: List<F64?> = powers.map(power => some(max(power, least)))
+  clear[..lobe_lines].fill(none)  // Removing the offset disturbs these.
+  for track in tracks {
+    (first, end) = band(track, window, powers.size)
+    clear[first..end].fill(none)
+  }
+
+  Lines { powers, clear, least, line_hertz: rpm / 60.0 / F64(window) }
+}
+
+fn Lines.read(self, track: Track, window: Window, highest_order: F64) -> Reading? {
   if is_too_slow(track, window) { return none }
   if track.highest_order() + F64(lobe_lines) / F64(window) > highest_order { return none }
 
+  (first, end) = band(track, window, @powers.size)
   var power = 0.0, moment = 0.0
   for line in first..end {
-    power += powers[line]
-    moment += powers[line] * F64(line)
+    power += @powers[line]
+    moment += @powers[line] * F64(line)
   }
 
-  order = if power > 0.0 { moment / power / F64(window) } else { track.lowest_order() }
-  Reading { power, hertz: order * rpm / 60.0 }
+  center = if power > 0.0 { moment / power } else { F64(first + end - 1) / 2.0 }
+  Reading {
+    power,
+    floor: @floor_around(first, end) * F64(end - first),
+    hertz: center * @line_hertz,
+    low_hertz: F64(first) * @line_hertz,
+    high_hertz: F64(end) * @line_hertz,
+  }
+}
+
+// The median keeps a mesh's own sidebands from counting as noise.
+fn Lines.floor_around(self, first: Int, end: Int) -> F64 {
+  var below = List<F64>(), above = List<F64>()
+  for line in reverse @clear[..first] {
+    if below.size == floor_lines { break }
+    if line is some(power) { below.push(power) }
+  }
+
+  for line in @clear[end..] {
+    if above.size == floor_lines { break }
+    if line is some(power) { above.push(power) }
+  }
+
+  background.median(below + above) else @least
 }
 
 // The first line that a track's sources spread over, and the one after the last, as far as they're

@@ -69,10 +69,12 @@ fn write_numbers(path: Str, values: [F64]) {
   write_file(path, values.map(value => value.to_fixed(7)).join("\n"))
 }
 
-// The meshes are at 0 and -20 dB. One pulse is missed alone, and two more in one revolution.
+// The meshes grow with speed, and are at 0 and -20 dB at 1000 rpm. One pulse is missed alone, and
+// two more in one revolution.
 fn write_sweep() {
   recording = record(1000.0, 6.0, time => {
-    tone(23.0 * ramp.turns_at(time)) + 0.1 * tone(437.0 / 41.0 * ramp.turns_at(time))
+    turns = ramp.turns_at(time)
+    ramp.rpm_at(time) / 1000.0 * (tone(23.0 * turns) + 0.1 * tone(437.0 / 41.0 * turns))
   })
 
   write_numbers("samples", recording.samples)

@@ -48,11 +48,29 @@ fn unresolved(tracks: [Track], window: Window) -> Text {
 
 pub fn sweep(train: Train, found: Analysis, low_rpm: F64, high_rpm: F64) -> Text {
   [
+    verdict(found),
     "Sweep of {train.tach_shaft} from {low_rpm.to_fixed(0)} to {high_rpm.to_fixed(0)} rpm\n"
       + indented(coverage(found)),
     found.findings.map(finding => track_section(finding, found.settings.window)).join("\n"),
     levels(found.findings, low_rpm, high_rpm),
   ].join("\n")
+}
+
+fn verdict(found: Analysis) -> Text {
+  var text = "No listed mesh stands out from the background where it could be measured.\n"
+  if found.culprit() is some((track, point)) {
+    text = "Loudest whine: {title(track)}, {described(point)}\n"
+  }
+
+  if not found.is_sweep {
+    text.add("Caution: too few speeds were seen to tell whine from a fixed frequency.\n")
+  }
+
+  text
+}
+
+fn described(point: Point) -> Text {
+  "{level(point.power)} dB at {point.rpm.to_fixed(0)} rpm and {point.hertz.to_fixed(0)} Hz"
 }
 
 // Says how much of the input was used, and why the rest wasn't.
@@ -83,9 +101,25 @@ fn track_section(finding: Finding, window: Window) -> Text {
     lines.push("not measured: the order is too low for this --window")
   } else if finding.curve.is_empty() {
     lines.push("not measured: the order is too high for the sample rate")
+  } else if finding.loudest_whine() is some(loudest) {
+    lines.push("whines at {whine_speeds(finding.curve)} rpm")
+    lines.push("loudest: {described(loudest)}")
+  } else {
+    lines.push("no whine: it never stands out from the background")
   }
 
   "Order {order_label(finding.track)}: {title(finding.track)}\n" + indented(lines.join("\n"))
+}
+
+fn whine_speeds(curve: [Point]) -> Text {
+  var ranges = List<Text>()
+  for run in curve.chunks_by(point => point.is_whine()) {
+    if not run[0].is_whine() { continue }
+    low = run[0].rpm.to_fixed(0)
+    ranges.push(if run.size == 1 { low } else { "{low}-{run[run.size - 1].rpm.to_fixed(0)}" })
+  }
+
+  ranges.join(", ")
 }
 
 fn title(track: Track) -> Text {
@@ -111,12 +145,14 @@ fn levels(findings: [Finding], low_rpm: F64, high_rpm: F64) -> Text {
     rows.push(cells)
   }
 
-  "Level of each order against speed, in dB (- is not measured)\n"
+  "Level of each order against speed, in dB. Brackets mean no whine, and - not measured.\n"
     + indented(unicode.format_table(rows, List.filled(findings.size + 1, unicode.Align.right)))
 }
 
 fn level_cell(points: [Point]) -> Text {
-  if points.is_empty() { "-" } else { level(curves.average(points).power) }
+  if points.is_empty() { return "-" }
+  point = curves.average(points)
+  if point.is_whine() { level(point.power) } else { "({level(point.power)})" }
 }
 
 // Adding 0 turns a level that rounds to -0 into 0.

@@ -14,11 +14,20 @@ const taps = 32
 // The filter is tabulated at this many places between one sample and the next.
 const phases = 256
 
-const filter: List<F64> = List.filled_by((phases + 1) * taps, index => {
-  distance = F64(index % taps + 1 - taps / 2) - F64(index / taps) / F64(phases)
-  sinc = if distance == 0.0 { 1.0 } else { (pi * distance).sin() / (pi * distance) }
-  sinc * taper(0.5 + distance / F64(taps))
-})
+const filter: List<F64> =
+  List.filled_by(phases + 1, phase => filter_row(phase)).flat_map(row => row)
+
+// A tapered sinc. Its weights add up to 1, so that a sensor's steady offset gains no ripple.
+fn filter_row(phase: Int) -> List<F64> {
+  weights = List.filled_by(taps, tap => {
+    distance = F64(tap + 1 - taps / 2) - F64(phase) / F64(phases)
+    sinc = if distance == 0.0 { 1.0 } else { (pi * distance).sin() / (pi * distance) }
+    sinc * taper(0.5 + distance / F64(taps))
+  })
+
+  total = math.sum(weights)
+  weights.map(weight => weight / total)
+}
 
 // Above this frequency, neither the filter nor a typical recorder keeps a level true.
 pub fn Recording.highest_hertz(self) -> F64 { 0.4 * @rate }

@@ -1,3 +1,5 @@
+Loudest whine: first, 0.0 dB at 1001 rpm and 384 Hz
+
 Sweep of input from 921 to 1117 rpm
   pulses: 405 measured, 3 repaired, 0 outside the recording
   revolutions: 100 kept, 1 left out with more than 1 repaired pulse, 0 left out with a stray pulse
@@ -5,14 +7,18 @@ Sweep of input from 921 to 1117 rpm
 
 Order 10.66: second
   second is counter 19T : output 37T, order 437/41
+  whines at 921-1117 rpm
+  loudest: -19.0 dB at 1117 rpm and 198 Hz
 
 Order 23.00: first
   first is input 23T : counter 41T, order 23
+  whines at 921-1001 rpm
+  loudest: 0.0 dB at 1001 rpm and 384 Hz
 
-Level of each order against speed, in dB (- is not measured)
+Level of each order against speed, in dB. Brackets mean no whine, and - not measured.
    rpm  10.66  23.00
-   900  -20.0    0.0
-   950  -20.0    0.0
-  1000  -20.0    0.0
-  1050  -20.0      -
-  1100  -20.0      -
+   900  -20.7   -0.7
+   950  -20.4   -0.4
+  1000  -20.1   -0.1
+  1050  -19.5      -
+  1100  -19.2      -

@@ -1,0 +1,71 @@
+// What stays at a fixed frequency through the sweep: noise, hum and the ringing of the structure.
+//
+// It's measured between the tracks, in cells of frequency. Anything else that's tied to rotation
+// crosses a cell at only a few speeds, so it drops out of the median over all of them.
+import math
+import sorted
+
+// Each cell spans this ratio of frequencies, and they reach down to 1/7750 of the highest.
+const cell_ratio = 1.01
+const cell_count = 900
+
+// A cell's level is unknown unless it was clear of the tracks at this many speeds.
+const min_speeds = 5
+
+// With fewer speeds than this, an order and a fixed frequency look alike.
+pub const sweep_speeds = 12
+
+pub data Scale { highest_hertz: F64 }
+
+// The frequency at a position on the scale, where cell n runs from n to n + 1.
+fn Scale.hertz(self, position: F64) -> F64 {
+  @highest_hertz * cell_ratio.pow(position - F64(cell_count))
+}
+
+fn Scale.position(self, hertz: F64) -> F64 {
+  F64(cell_count) + (hertz / @highest_hertz).ln() / cell_ratio.ln()
+}
+
+// The power per hertz in each cell, or none where it couldn't be seen.
+pub type Cells = List<F64?>
+
+// Converts one window's spectrum, in which the tracks' lines are none.
+pub fn Scale.cells(self, lines: [F64?], line_hertz: F64) -> Cells {
+  List.filled_by(cell_count, cell => {
+    // A cell that's narrower than a line borrows from the lines beside it.
+    first = (@hertz(F64(cell)) / line_hertz - 1.0).round().to_int_clamped(0, lines.size)
+    end = (@hertz(F64(cell + 1)) / line_hertz + 2.0).round().to_int_clamped(first, lines.size)
+    (try mean(lines[first..end].filter_map(power => power))) / line_hertz
+  })
+}
+
+pub type Background { scale: Scale, by_cell: List<List<F64>> }
+
+// Takes the windows' cells, grouped by speed, so that a long stay at one speed counts just once.
+pub fn Background.new(scale: Scale, by_speed: [List<Cells>]) -> Background {
+  by_cell = List.filled_by(cell_count, cell => {
+    by_speed.filter_map(windows => mean(windows.filter_map(cells => cells[cell])))
+  })
+
+  Background { scale, by_cell }
+}
+
+// The power that a band of frequencies typically holds when no track is in it, or none if that's
+// unknown. It goes by the loudest cell in or beside the band, as a hum may fall on a cell's edge.
+pub fn Background.power_between(self, low_hertz: F64, high_hertz: F64) -> F64? {
+  first = (@scale.position(low_hertz) - 1.0).floor().to_int_clamped(0, cell_count)
+  end = (@scale.position(high_hertz) + 1.0).ceil().to_int_clamped(first, cell_count)
+  medians = @by_cell[first..end].filter_map(seen => if seen.size >= min_speeds {
+    median(seen)
+  } else {
+    none
+  })
+
+  (try medians.max()) * (high_hertz - low_hertz)
+}
+
+pub fn median(values: [F64]) -> F64? { (try sorted.quantiles(values, [0.5]))[0] }
+
+fn mean(values: [F64]) -> F64? {
+  if values.is_empty() { none } else { math.sum(values) / F64(values.size) }
+}
