@@ -3,6 +3,7 @@ import ./background { Background, Scale }
 import ./curves { Point }
 import ./frames
 import ./resample { Recording }
+import ./resonances { Resonance }
 import ./revolutions { Census, PulsesPerRevolution }
 import ./tach
 import ./tracks { Track, Window }
@@ -27,6 +28,7 @@ pub data Analysis {
   rpm_range: (F64, F64)?,  // None if no window could be used.
   is_sweep: Bool,  // Whether the speed changes enough to tell an order from a fixed frequency.
   findings: List<Finding>,
+  resonances: List<Resonance>,
 }
 
 pub fn Finding.loudest_whine(self) -> Point? {
@@ -68,15 +70,22 @@ pub fn analyze(
     by_speed.map(same => same.map(frame => frame.cells)),
   )
   findings = List.filled_by(tracks.size, index => {
-    Finding { track: tracks[index], curve: curves.curve(measured, index, fixed) }
+    Finding { track: tracks[index], curve: curves.curve(measured, tracks[index], index, fixed) }
   })
 
   rpm_range = extremes(measured.map(frame => frame.rpm))
+  fixed_peaks = if rpm_range is some((_, top_rpm)) {
+    fixed.peaks(top_rpm / 60.0 / F64(settings.window))
+  } else {
+    []
+  }
+
   Analysis {
     settings,
     coverage,
     rpm_range,
     is_sweep: by_speed.size >= background.sweep_speeds,
+    resonances: resonances.gather(findings.map(finding => finding.curve), fixed_peaks),
     findings,
   }
 }

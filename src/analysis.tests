@@ -1,6 +1,7 @@
+import math
 import random
 import ./curves { decibels }
-import ./synthetic { Ramp, record, tone, without }
+import ./synthetic { Mode, Ramp, record, tone, without }
 import ./train
 
 const run_up = Ramp { from_rpm: 600.0, to_rpm: 1500.0, seconds: 30.0 }
@@ -132,4 +133,67 @@ test "a steady speed isn't taken for a sweep" {
   steady = Ramp { from_rpm: 900.0, to_rpm: 900.0, seconds: 10.0 }
   found = sweep(steady, two_stages, time => tone(23.0 * steady.turns_at(time)))
   expect found.blames() == "a" and not found.is_sweep
+}
+
+fn ringing(mode: Mode, ramp: Ramp, rows: Str, force: fn(F64) -> F64) -> Analysis {
+  recording = mode.excited_by(record(2000.0, ramp.seconds, force))
+  analyze(recording, ramp.pulse_times(8), tracks_of(rows), usual)
+}
+
+test "two meshes that peak at one frequency, each at its own speed, confirm a resonance" {
+  ramp = each(run_up, run_down)
+  found = ringing(Mode { hertz: 300.0, q: 20.0 }, ramp, "a,in,23,x,41\nb,in,15,y,37", time => {
+    tone(23.0 * ramp.turns_at(time)) + 0.1 * tone(15.0 * ramp.turns_at(time))
+  })
+
+  [resonance] = found.resonances else panic("there are {found.resonances.size} resonances")
+  expect resonance.hertz.is_near(300.0, 3.0) and resonance.is_confirmed()
+  expect not resonance.is_in_background
+  expect resonance.response_of(0) is some(b) and b.top.rpm.is_near(1200.0, 12.0)
+  expect resonance.response_of(1) is some(a) and a.top.rpm.is_near(783.0, 8.0)
+}
+
+test "a resonance that only noise excites is found, and no gear is blamed for it" {
+  var rng = random.new(each(1, 2))
+  found =
+    ringing(Mode { hertz: 400.0, q: each(10.0, 100.0) }, run_up, two_stages, _ => rng.normal())
+  [resonance] = found.resonances else panic("there are {found.resonances.size} resonances")
+  expect resonance.hertz.is_near(400.0, 8.0) and resonance.is_confirmed()
+  expect resonance.responses.is_empty() and found.blames() == "nothing"
+  expect resonance.crossing_rpm(found.of("a").curve) is some(rpm) and rpm.is_near(1043.0, 21.0)
+  expect resonance.crossing_rpm(found.of("b").curve) is none
+}
+
+test "a load that swells at one speed confirms no resonance" {
+  found = sweep(run_up, two_stages, time => {
+    load = 1.0 + 9.0 * (-(time - 15.0).powi(2)).exp()
+    load * (tone(23.0 * run_up.turns_at(time)) + tone(order_b * run_up.turns_at(time)))
+  })
+
+  expect found.resonances.map(resonance => resonance.is_confirmed()) == [false, false]
+}
+
+test "noise, a faint mesh and orders that aren't listed make no resonance" {
+  ramp = each(run_up, Ramp { from_rpm: 1000.0, to_rpm: 1200.0, seconds: 5.0 })
+  var rng = random.new(each(1, 2))
+  found = sweep(ramp, two_stages, time => {
+    turns = ramp.turns_at(time)
+    unlisted = math.sum_of([1.0, 2.0, 3.0, 6.0, 17.5, 22.0, 24.0], order => tone(order * turns))
+    unlisted + 0.03 * tone(23.0 * turns) + 0.1 * rng.normal()
+  })
+
+  expect found.resonances.is_empty()
+}
+
+test "the beats of two close meshes aren't resonances, and don't hide one" {
+  rows = "a,in,20,mid,1000\nb,mid,1001,out,90"  // The orders are 20 and 20.02.
+  force = record(2000.0, 30.0, time => {
+    tone(20.0 * run_up.turns_at(time)) + tone(20.02 * run_up.turns_at(time))
+  })
+
+  expect analyze(force, run_up.pulse_times(8), tracks_of(rows), usual).resonances.is_empty()
+
+  recording = Mode { hertz: 350.0, q: 20.0 }.excited_by(force)
+  found = analyze(recording, run_up.pulse_times(8), tracks_of(rows), usual)
+  expect found.resonances is [only] and only.hertz.is_near(350.0, 15.0)
 }

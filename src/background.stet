@@ -4,6 +4,9 @@
 // crosses a cell at only a few speeds, so it drops out of the median over all of them.
 import math
 import sorted
+import ./curves
+import ./peaks { Peak, Sample }
+import ./tracks { lobe_lines }
 
 // Each cell spans this ratio of frequencies, and they reach down to 1/7750 of the highest.
 const cell_ratio = 1.01
@@ -14,6 +17,12 @@ const min_speeds = 5
 
 // With fewer speeds than this, an order and a fixed frequency look alike.
 pub const sweep_speeds = 12
+
+// A peak has to have this many times the power of the cells around it: 10 dB.
+const min_rise = 10.0
+
+// A valley is judged by the median of this many cells on each side, since one may dip by chance.
+const valley_cells = 8
 
 pub data Scale { highest_hertz: F64 }
 
@@ -62,6 +71,31 @@ pub fn Background.power_between(self, low_hertz: F64, high_hertz: F64) -> F64? {
   })
 
   (try medians.max()) * (high_hertz - low_hertz)
+}
+
+// The peaks that stay at one frequency. `line_hertz` is the width of the coarsest spectrum's lines.
+pub fn Background.peaks(self, line_hertz: F64) -> List<Peak> {
+  var steady = List<(F64, F64)>()
+  for cell, seen in @by_cell {
+    hertz = @scale.hertz(F64(cell) + 0.5)
+
+    // An order that isn't listed has to have moved well clear of the cell, or it would look fixed.
+    lines_moved = F64(seen.size) * (curves.step_ratio - 1.0) * hertz / line_hertz
+    if seen.size < sweep_speeds or lines_moved < F64(6 * lobe_lines) { continue }
+
+    // What's fixed is there at every speed, so it shows even among the quietest quarter of them.
+    quartile = sorted.quantiles(seen, [0.25]) else panic("the cell was seen")
+    steady.push((hertz, quartile[0]))
+  }
+
+  samples = List.filled_by(steady.size, index => {
+    (hertz, power) = steady[index]
+    nearby = steady[max(index - valley_cells, 0)..min(index + valley_cells + 1, steady.size)]
+    around = median(nearby.map(cell => cell.1)) else panic("a cell is near itself")
+    Sample { hertz, power, least: power, most: max(power, around) }
+  })
+
+  peaks.find(samples, min_rise)
 }
 
 pub fn median(values: [F64]) -> F64? { (try sorted.quantiles(values, [0.5]))[0] }

@@ -2,6 +2,8 @@
 import math
 import ./background { Background }
 import ./frames { Frame }
+import ./peaks { Peak, Sample }
+import ./tracks { Track }
 
 // Windows are averaged in steps of speed that each span this ratio.
 pub const step_ratio = 1.01
@@ -9,8 +11,16 @@ pub const step_ratio = 1.01
 // A track whines where it has this many times the power that its band would have without it: 10 dB.
 const whine_ratio = 10.0
 
-// `background` is the power that the track's band would hold without the track.
-pub data Point { rpm: F64, hertz: F64, power: F64, background: F64 }
+// A peak has to have this many times the power of the valleys beside it: 6 dB.
+const min_rise = 4.0
+
+pub data Point {
+  rpm: F64,
+  hertz: F64,
+  power: F64,
+  background: F64,  // The power that the track's band would hold without the track.
+  crest: F64,       // The power at the top of the nearest beat, if the track's sources beat.
+}
 
 pub fn Point.is_whine(self) -> Bool { @power > whine_ratio * @background }
 
@@ -22,7 +32,8 @@ pub fn speed_step(rpm: F64) -> Int {
 }
 
 // Returns a point for each step at which the track was measured, from the lowest speed up.
-pub fn curve(frames: [Frame], track_index: Int, fixed: Background) -> List<Point> {
+pub fn curve(frames: [Frame], track: Track, track_index: Int, fixed: Background) -> List<Point> {
+  reach = longest_beat(track, frames) / 2.0
   points = frames.filter_map(frame => {
     reading = try frame.readings[track_index]
 
@@ -30,13 +41,59 @@ pub fn curve(frames: [Frame], track_index: Int, fixed: Background) -> List<Point
     // shows only at other speeds.
     usual = fixed.power_between(reading.low_hertz, reading.high_hertz)
     background = if usual is some(power) { max(power, reading.floor) } else { reading.floor }
-    Point { rpm: frame.rpm, hertz: reading.hertz, power: reading.power, background }
+    crest = crest_near(frame, frames, track_index, reach)
+    Point { rpm: frame.rpm, hertz: reading.hertz, power: reading.power, background, crest }
   })
 
   points
     .group_by(point => speed_step(point.rpm))
     .map((_, same) => average(same))
     .sorted_by(point => point.rpm)
+}
+
+// Two sources with slightly different orders swell and cancel by turns, and each swell would look
+// like a resonance. Returns the revolutions in the slowest such beat, or 0 if there's none. A beat
+// that's much longer than the recording can't both rise and fall in it, so it doesn't count.
+fn longest_beat(track: Track, frames: [Frame]) -> F64 {
+  if frames.is_empty() { return 0.0 }
+  limit = 1.5 * F64(frames[frames.size - 1].first_revolution - frames[0].first_revolution)
+  var longest = 0.0
+  for low in track.sources {
+    for high in track.sources {
+      difference = high.order.to_float() - low.order.to_float()
+      if difference * limit >= 1.0 { longest = max(longest, 1.0 / difference) }
+    }
+  }
+
+  longest
+}
+
+// The track's greatest power within `reach` revolutions. The frames are in order of time.
+fn crest_near(frame: Frame, frames: [Frame], track_index: Int, reach: F64) -> F64 {
+  start =
+    frames.partition_point(other => F64(frame.first_revolution - other.first_revolution) > reach)
+  end = frames.partition_point(
+    other => F64(other.first_revolution - frame.first_revolution) <= reach
+  )
+  frames[start..end].filter_map(other => other.readings[track_index]?.power).max()
+    else panic("the frame itself has a reading")
+}
+
+// The places where a track's own level rises and falls again.
+pub fn whine_peaks(curve: [Point]) -> List<Peak> {
+  // The background may add to the track's amplitude or take from it.
+  samples = curve.map(point => Sample {
+    hertz: point.hertz,
+    power: point.power,
+    least: if point.is_whine() {
+      (point.power.sqrt() - point.background.sqrt()).powi(2)
+    } else {
+      0.0
+    },
+    most: (point.crest.sqrt() + point.background.sqrt()).powi(2),
+  })
+
+  peaks.find(samples, min_rise)
 }
 
 pub fn average(points: [Point]) -> Point {
@@ -48,5 +105,6 @@ pub fn average(points: [Point]) -> Point {
     hertz: math.sum_of(points, point => point.hertz) / count,
     power: math.sum_of(points, point => point.power) / count,
     background: math.sum_of(points, point => point.background) / count,
+    crest: math.sum_of(points, point => point.crest) / count,
   }
 }

@@ -35,3 +35,19 @@ pub fn record(rate: Rate, seconds: F64, signal: fn(F64) -> F64) -> Recording {
 
 // A tone whose RMS is 1.
 pub fn tone(cycles: F64) -> F64 { (2.0).sqrt() * (tau * cycles).sin() }
+
+// A mode of the structure, which passes low frequencies unchanged and amplifies its own `q` times.
+pub data Mode { hertz: F64, q: F64 }
+
+pub fn Mode.excited_by(self, force: Recording) -> Recording {
+  angle = tau * @hertz / force.rate
+  decay = (-angle / (2.0 * @q)).exp()
+  (first, second) = (2.0 * decay * angle.cos(), -decay * decay)
+  var samples = List<F64>(), last = 0.0, before = 0.0
+  for sample in force.samples {
+    (last, before) = ((1.0 - first - second) * sample + first * last + second * before, last)
+    samples.push(last)
+  }
+
+  Recording { samples, rate: force.rate }
+}
