@@ -3,6 +3,7 @@ import unicode
 import ./analysis { Analysis, Finding }
 import ./curves { Point, decibels }
 import ./frames
+import ./resonances { Resonance }
 import ./tracks { Track, Window }
 import ./train { Pair, Train }
 
@@ -51,7 +52,8 @@ pub fn sweep(train: Train, found: Analysis, low_rpm: F64, high_rpm: F64) -> Text
     verdict(found),
     "Sweep of {train.tach_shaft} from {low_rpm.to_fixed(0)} to {high_rpm.to_fixed(0)} rpm\n"
       + indented(coverage(found)),
-    found.findings.map(finding => track_section(finding, found.settings.window)).join("\n"),
+    resonance_section(found),
+    List.filled_by(found.findings.size, index => track_section(found, index)).join("\n"),
     levels(found.findings, low_rpm, high_rpm),
   ].join("\n")
 }
@@ -86,7 +88,29 @@ pub fn coverage(found: Analysis) -> Text {
     + "{used.unsteady_windows} skipped as the speed changes too fast\n"
 }
 
-fn track_section(finding: Finding, window: Window) -> Text {
+fn resonance_section(found: Analysis) -> Text {
+  if found.resonances.is_empty() { return "No resonance was found.\n" }
+  var rows: List<List<Text>> = [["Hz", "range", "kind", "seen in"]]
+  for resonance in found.resonances {
+    var seen: List<Text> = if resonance.is_in_background { ["the background"] } else { [] }
+    for response in resonance.responses.sorted_by(each => each.top.rpm) {
+      track = found.findings[response.track_index].track
+      seen.push("{track.name()} at {response.top.rpm.to_fixed(0)} rpm")
+    }
+
+    rows.push([
+      resonance.hertz.to_fixed(0),
+      "{resonance.low_hertz.to_fixed(0)}-{resonance.high_hertz.to_fixed(0)}",
+      if resonance.is_confirmed() { "fixed" } else { "possible" },
+      seen.join("; "),
+    ])
+  }
+
+  "Resonances\n" + indented(unicode.format_table(rows, [:right, :right]))
+}
+
+fn track_section(found: Analysis, track_index: Int) -> Text {
+  finding = found.findings[track_index]
   var lines = List<Text>()
   for source in finding.track.sources {
     what = match source.origin {
@@ -97,7 +121,7 @@ fn track_section(finding: Finding, window: Window) -> Text {
     lines.push("{source.name()} is {what}, order {source.order}")
   }
 
-  if frames.is_too_slow(finding.track, window) {
+  if frames.is_too_slow(finding.track, found.settings.window) {
     lines.push("not measured: the order is too low for this --window")
   } else if finding.curve.is_empty() {
     lines.push("not measured: the order is too high for the sample rate")
@@ -108,7 +132,20 @@ fn track_section(finding: Finding, window: Window) -> Text {
     lines.push("no whine: it never stands out from the background")
   }
 
+  lines.append(found.resonances.filter_map(resonance => passage(resonance, finding, track_index)))
   "Order {order_label(finding.track)}: {title(finding.track)}\n" + indented(lines.join("\n"))
+}
+
+// Says what a track does at a resonance, if it reaches it.
+fn passage(resonance: Resonance, finding: Finding, track_index: Int) -> Text? {
+  kind = if resonance.is_confirmed() { "resonance" } else { "possible resonance" }
+  name = "the {resonance.hertz.to_fixed(0)} Hz {kind}"
+  if resonance.response_of(track_index) is some(response) {
+    rise = decibels(response.rise).floor()
+    return "peaks on {name}: {described(response.top)}, a rise of at least {rise} dB"
+  }
+
+  "passes {name} at {(try resonance.crossing_rpm(finding.curve)).to_fixed(0)} rpm, with no clear peak of its own"
 }
 
 fn whine_speeds(curve: [Point]) -> Text {

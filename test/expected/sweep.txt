@@ -5,6 +5,8 @@ Sweep of input from 921 to 1117 rpm
   revolutions: 100 kept, 1 left out with more than 1 repaired pulse, 0 left out with a stray pulse
   windows of 16 revolutions: 18 used, 0 skipped as the speed changes too fast
 
+No resonance was found.
+
 Order 10.66: second
   second is counter 19T : output 37T, order 437/41
   whines at 921-1117 rpm
