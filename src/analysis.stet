@@ -1,7 +1,7 @@
 // The whole analysis, from samples and pulses to each track's level against speed.
 import ./background { Background, Scale }
 import ./curves { Point }
-import ./frames
+import ./frames { Frame }
 import ./resample { Recording }
 import ./resonances { Resonance }
 import ./revolutions { Census, PulsesPerRevolution }
@@ -64,11 +64,7 @@ pub fn analyze(
     unsteady_windows: starts.size - measured.size,
   }
 
-  by_speed = measured.group_by(frame => curves.speed_step(frame.rpm)).values()
-  fixed = Background(
-    Scale { highest_hertz: recording.highest_hertz() },
-    by_speed.map(same => same.map(frame => frame.cells)),
-  )
+  fixed = background_of(measured, recording)
   findings = List.filled_by(tracks.size, index => {
     Finding { track: tracks[index], curve: curves.curve(measured, tracks[index], index, fixed) }
   })
@@ -84,10 +80,16 @@ pub fn analyze(
     settings,
     coverage,
     rpm_range,
-    is_sweep: by_speed.size >= background.sweep_speeds,
+    is_sweep: fixed.is_sweep(),
     resonances: resonances.gather(findings.map(finding => finding.curve), fixed_peaks),
     findings,
   }
+}
+
+fn background_of(measured: [Frame], recording: Recording) -> Background {
+  by_speed = measured.group_by(frame => curves.speed_step(frame.rpm))
+  cells = by_speed.keys().sorted().map(step => by_speed[step].map(frame => frame.cells))
+  Background(Scale { highest_hertz: recording.highest_hertz() }, cells)
 }
 
 fn extremes(values: [F64]) -> (F64, F64)? { (try values.min(), try values.max()) }

@@ -197,3 +197,15 @@ test "the beats of two close meshes aren't resonances, and don't hide one" {
   found = analyze(recording, run_up.pulse_times(8), tracks_of(rows), usual)
   expect found.resonances is [only] and only.hertz.is_near(350.0, 15.0)
 }
+
+test "a family of sidebands that's wider than the sweep isn't a resonance" {
+  ramp = Ramp { from_rpm: 900.0, to_rpm: 1170.0, seconds: 15.0 }
+  var rng = random.new(1)
+  found = sweep(ramp, "a,in,23,out,41", time => {
+    turns = ramp.turns_at(time)
+    family = List.filled_by(17, k => tone((19.0 + F64(k) / 2.0) * turns + F64(k * k) / 17.0))
+    math.sum(family) + 0.01 * rng.normal()
+  })
+
+  expect found.resonances.is_empty()
+}

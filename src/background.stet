@@ -16,7 +16,7 @@ const cell_count = 900
 const min_speeds = 5
 
 // With fewer speeds than this, an order and a fixed frequency look alike.
-pub const sweep_speeds = 12
+const sweep_speeds = 12
 
 // A peak has to have this many times the power of the cells around it: 10 dB.
 const min_rise = 10.0
@@ -48,44 +48,58 @@ pub fn Scale.cells(self, lines: [F64?], line_hertz: F64) -> Cells {
   })
 }
 
-pub type Background { scale: Scale, by_cell: List<List<F64>> }
+// `by_cell` has each cell's level at each speed.
+pub type Background { scale: Scale, speeds: Size, by_cell: List<List<F64?>>, medians: Cells }
 
-// Takes the windows' cells, grouped by speed, so that a long stay at one speed counts just once.
+// Takes the windows' cells, grouped by speed from the lowest up, so that a long stay at one speed
+// counts just once.
 pub fn Background.new(scale: Scale, by_speed: [List<Cells>]) -> Background {
   by_cell = List.filled_by(cell_count, cell => {
-    by_speed.filter_map(windows => mean(windows.filter_map(cells => cells[cell])))
+    by_speed.map(windows => mean(windows.filter_map(cells => cells[cell])))
   })
 
-  Background { scale, by_cell }
+  medians = by_cell.map(levels => quantile(levels, 0.5, min_speeds))
+  Background { scale, speeds: by_speed.size, by_cell, medians }
 }
+
+pub fn Background.is_sweep(self) -> Bool { @speeds >= sweep_speeds }
 
 // The power that a band of frequencies typically holds when no track is in it, or none if that's
 // unknown. It goes by the loudest cell in or beside the band, as a hum may fall on a cell's edge.
 pub fn Background.power_between(self, low_hertz: F64, high_hertz: F64) -> F64? {
   first = (@scale.position(low_hertz) - 1.0).floor().to_int_clamped(0, cell_count)
   end = (@scale.position(high_hertz) + 1.0).ceil().to_int_clamped(first, cell_count)
-  medians = @by_cell[first..end].filter_map(seen => if seen.size >= min_speeds {
-    median(seen)
-  } else {
-    none
-  })
-
-  (try medians.max()) * (high_hertz - low_hertz)
+  (try @medians[first..end].filter_map(level => level).max()) * (high_hertz - low_hertz)
 }
 
 // The peaks that stay at one frequency. `line_hertz` is the width of the coarsest spectrum's lines.
 pub fn Background.peaks(self, line_hertz: F64) -> List<Peak> {
+  // An order that isn't listed has to move well clear of a frequency, or it would look fixed.
+  span = F64(@speeds) * (curves.step_ratio - 1.0)
+  whole = @peaks_at(0, @speeds, sweep_speeds, min_rise)
+    .filter(peak => span * peak.hertz >= F64(6 * lobe_lines) * line_hertz)
+
+  // A wide family of sidebands never leaves the middle of its range, but its center moves by half
+  // the span between the slower half of the sweep and the faster.
+  slower = @peaks_at(0, @speeds / 2, min_speeds, min_rise / 2.0)
+  faster = @peaks_at(@speeds / 2, @speeds, min_speeds, min_rise / 2.0)
+  whole.filter(peak => {
+    slower.any(slow => faster.any(fast => {
+      peak.covers(slow.hertz)
+        and peak.covers(fast.hertz)
+        and fast.hertz - slow.hertz < span / 4.0 * peak.hertz
+    }))
+  })
+}
+
+// The peaks over a range of speeds, among the cells that were seen at `least_seen` of them.
+fn Background.peaks_at(self, first: Int, end: Int, least_seen: Int, rise: F64) -> List<Peak> {
   var steady = List<(F64, F64)>()
-  for cell, seen in @by_cell {
-    hertz = @scale.hertz(F64(cell) + 0.5)
-
-    // An order that isn't listed has to have moved well clear of the cell, or it would look fixed.
-    lines_moved = F64(seen.size) * (curves.step_ratio - 1.0) * hertz / line_hertz
-    if seen.size < sweep_speeds or lines_moved < F64(6 * lobe_lines) { continue }
-
+  for cell, levels in @by_cell {
     // What's fixed is there at every speed, so it shows even among the quietest quarter of them.
-    quartile = sorted.quantiles(seen, [0.25]) else panic("the cell was seen")
-    steady.push((hertz, quartile[0]))
+    if quantile(levels[first..end], 0.25, least_seen) is some(power) {
+      steady.push((@scale.hertz(F64(cell) + 0.5), power))
+    }
   }
 
   samples = List.filled_by(steady.size, index => {
@@ -95,7 +109,12 @@ pub fn Background.peaks(self, line_hertz: F64) -> List<Peak> {
     Sample { hertz, power, least: power, most: max(power, around) }
   })
 
-  peaks.find(samples, min_rise)
+  peaks.find(samples, rise)
+}
+
+fn quantile(levels: [F64?], fraction: F64, least_seen: Int) -> F64? {
+  seen = levels.filter_map(level => level)
+  if seen.size < least_seen { none } else { (try sorted.quantiles(seen, [fraction]))[0] }
 }
 
 pub fn median(values: [F64]) -> F64? { (try sorted.quantiles(values, [0.5]))[0] }

@@ -15,6 +15,8 @@ pub data Peak {
   rise: F64,  // The least that the peak's power can be, over that of the higher valley beside it.
 }
 
+pub fn Peak.covers(self, hertz: F64) -> Bool { @low_hertz <= hertz <= @high_hertz }
+
 // Returns the samples from which the power surely falls by `min_rise` on both sides, before it
 // climbs any higher. So a level that's still rising at the end of the samples isn't a peak.
 pub fn find(samples: [Sample], min_rise: F64) -> List<Peak> {

@@ -72,5 +72,5 @@ pub fn gather(track_curves: [List<Point>], background_peaks: [Peak]) -> List<Res
 // The position of the resonance that's nearest to the peak's center, of those under the peak.
 fn covered_by(peak: Peak, found: [Resonance]) -> Int? {
   nearest = try found.find_min_by(resonance => (resonance.hertz - peak.hertz).abs())
-  if peak.low_hertz <= found[nearest].hertz <= peak.high_hertz { nearest } else { none }
+  if peak.covers(found[nearest].hertz) { nearest } else { none }
 }
