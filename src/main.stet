@@ -29,6 +29,7 @@ data Analyze {
   tach: cli.File,  // the pulses' times in seconds, one to a line
   pulses_per_rev: PulsesPerRevolution,  // pulses in one turn of the tachometer's shaft
   max_repaired: Size?,  // leave out a revolution with more repaired pulses (default: a tenth, or 1)
+  csv: Bool,  // print each curve's points as CSV, and the counts on standard error
   orders: Orders,
 }
 
@@ -82,7 +83,9 @@ fn analyze(file: cli.File, options: Analyze) -> Text {
     message: "no window can be used: {report.coverage(found).lines().join("; ")}",
   }
 
-  report.sweep(gears, found, low_rpm, high_rpm)
+  if not options.csv { return report.sweep(gears, found, low_rpm, high_rpm) }
+  io.print_error((report.caution(found) + report.coverage(found)).trim_end())
+  report.curves_csv(found)
 }
 
 fn run(command: Command) -> Text {

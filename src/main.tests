@@ -110,3 +110,23 @@ test "analyze says why it can't use its input" with scenarios {
     expect run_command(analyze_line) == refusal(1, "pulses: there are no numbers in it")
   })
 }
+
+test "--csv lists each measured point, and still counts what was left out" with scenarios {
+  with_tool(() => {
+    write_sweep()
+    ran = run_command("{analyze_line} --harmonics 1 --window 16 --csv")
+    rows = ran.stdout.lines()
+    expect rows[0] == "sources,order,rpm,hertz,level_db,background_db,whine"
+    expect rows[1].starts_with("second,10.66,921.0,163.6,-20.7,") and rows[1].ends_with(",yes")
+    expect rows[rows.size - 1].starts_with("first,23.00,1001.0,383.7,0.0,")
+    expect ran.stderr.contains("100 kept, 1 left out") and not ran.stderr.contains("Caution")
+  })
+}
+
+test "a run with too few speeds says so, in either format" with scenarios {
+  with_tool(() => {
+    write_sweep()
+    expect run_command(analyze_line).stdout.lines()[1].starts_with("Caution: too few speeds")
+    expect run_command("{analyze_line} --csv").stderr.starts_with("Caution: too few speeds")
+  })
+}

@@ -1,4 +1,5 @@
 // The text that the commands print.
+import csv
 import unicode
 import ./analysis { Analysis, Finding }
 import ./curves { Point, decibels }
@@ -58,17 +59,39 @@ pub fn sweep(train: Train, found: Analysis, low_rpm: F64, high_rpm: F64) -> Text
   ].join("\n")
 }
 
+// Every point of every curve, for plotting.
+pub fn curves_csv(found: Analysis) -> Text {
+  var out = csv.Writer.for_programs(',', line_ending: :lf)
+  out.write_row(["sources", "order", "rpm", "hertz", "level_db", "background_db", "whine"])
+  for finding in found.findings {
+    for point in finding.curve {
+      out.write_row([
+        finding.track.name(),
+        order_label(finding.track),
+        point.rpm.to_fixed(1),
+        point.hertz.to_fixed(1),
+        level(point.power),
+        level(point.background),
+        if point.is_whine() { "yes" } else { "no" },
+      ])
+    }
+  }
+
+  out.take_text()
+}
+
 fn verdict(found: Analysis) -> Text {
   var text = "No listed mesh stands out from the background where it could be measured.\n"
   if found.culprit() is some((track, point)) {
     text = "Loudest whine: {title(track)}, {described(point)}\n"
   }
 
-  if not found.is_sweep {
-    text.add("Caution: too few speeds were seen to tell whine from a fixed frequency.\n")
-  }
+  text + caution(found)
+}
 
-  text
+pub fn caution(found: Analysis) -> Str {
+  if found.is_sweep { return "" }
+  "Caution: too few speeds were seen to tell whine from a fixed frequency.\n"
 }
 
 fn described(point: Point) -> Text {
