@@ -48,6 +48,17 @@ pub fn analyze(
   tracks: [Track],
   settings: Settings,
 ) -> Analysis {
+  // The windows that are measured hold no revolution with too many repaired pulses.
+  claim before frames.measure(_, timing, per_revolution, firsts, window, _) {
+    every first in firsts {
+      every turn in first..first + window {
+        timing[turn * per_revolution..(turn + 1) * per_revolution + 1].count(
+          pulse => pulse.kind == :repaired
+        ) <= settings.max_repaired
+      }
+    }
+  }
+
   times = pulse_times.filter(time => 0.0 <= time <= recording.seconds())
   pulses = tach.repair(times)
   verdicts = revolutions.judge(pulses, settings.per_revolution, settings.max_repaired)

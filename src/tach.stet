@@ -35,8 +35,15 @@ data Gap { seconds: F64, periods: Int, fits: Bool }
 
 fn Gap.period(self) -> F64 { @seconds / F64(@periods) }
 
+spec fn measured_times(pulses: [Pulse]) -> [F64] {
+  pulses.filter(pulse => pulse.kind != :repaired).map(pulse => pulse.time)
+}
+
 // Returns a pulse for each equal step of the shaft's angle. `times` has to rise.
 pub fn repair(times: [F64]) -> List<Pulse> {
+  // No measured pulse is moved or dropped.
+  claim if succeeds { identical(measured_times(result), times) }
+
   gaps = count_periods(List.filled_by(max(times.size - 1, 0), i => times[i + 1] - times[i]))
   if gaps.sum(gap => i128(gap.periods - 1)) > i128(times.size) * max_repairs_per_pulse {
     fail MostlyMissing {}
@@ -44,12 +51,16 @@ pub fn repair(times: [F64]) -> List<Pulse> {
 
   var pulses = List<Pulse>()
   for index, time in times {
+    invariant identical(measured_times(pulses), times[..index])
+
     is_stray = gaps[max(index - 1, 0)..min(index + 1, gaps.size)].any(gap => not gap.fits)
     pulses.push(Pulse { time, kind: if is_stray { :stray } else { :measured } })
     if index < gaps.size {
       gap = gaps[index]
       slope = period_slope(gaps, index)
       for step in 1..gap.periods {
+        invariant identical(measured_times(pulses), times[..=index])
+
         offset = F64(step) * (gap.period() - slope * F64(gap.periods - step) / 2.0)
         pulses.push(Pulse { time: time + offset, kind: :repaired })
       }
