@@ -86,9 +86,20 @@ fn count_periods(seconds: [F64]) -> List<Gap> {
   if seconds.is_empty() { return [] }
   (start, end) = longest_steady_run(seconds)
   middle = (start + end) / 2
-  period = seconds[middle]
-  follow(seconds[..middle].reversed(), period).reversed() + follow(seconds[middle..], period)
+  before = seconds[..middle].reversed()
+
+  // Even that run may skip or double its pulses, so take the reading that finds the fewest faults.
+  var best = List<Gap>()
+  for periods in [1.0, 2.0, 3.0, 0.5] {
+    period = seconds[middle] / periods
+    gaps = follow(before, period).reversed() + follow(seconds[middle..], period)
+    if best.is_empty() or faults(gaps) < faults(best) { best = gaps }
+  }
+
+  best
 }
+
+fn faults(gaps: [Gap]) -> Int { gaps.count(gap => gap.periods > 1 or not gap.fits) }
 
 fn longest_steady_run(seconds: [F64]) -> (Int, Int) {
   var longest = (0, 1), start = 0

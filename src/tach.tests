@@ -34,6 +34,13 @@ test "a stretch that misses every second pulse isn't taken for half the speed" {
   expect_restored(run_up.pulse_times(8), 0.002, index => start < index < end and index % 2 == 1)
 }
 
+test "a faulty stretch isn't trusted just because it's the longest steady run" {
+  every_nth = each(2, 3)
+  expect_restored(run_up.pulse_times(8), 0.002, index => {
+    if 480 < index < 780 { index % every_nth != 0 } else { index % 40 == 10 }
+  })
+}
+
 test "a wheel with two teeth cut away is filled in on each turn" {
   expect_restored(run_up.pulse_times(60), 0.001, index => index % 60 is 30 | 31)
 }
