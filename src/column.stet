@@ -3,6 +3,9 @@
 // Far beyond any measurement, and small enough that sums of squares stay finite.
 const max_magnitude = 1e100
 
+// Pulses within this many seconds count as simultaneous, which keeps every speed finite.
+const least_gap = 1e-12
+
 pub type Content = samples | pulse_times
 
 pub table Fault | message: Str {
@@ -45,7 +48,7 @@ pub fn Column.add(edit self, line: [u8]) {
   value = text.to_float() else fail @bad_line(:not_a_number)
   if value.is_nan() { fail @bad_line(:not_a_number) }
   if value.abs() > max_magnitude { fail @bad_line(:too_large) }
-  if @content == :pulse_times and @values.last() is some(last) and value <= last {
+  if @content == :pulse_times and @values.last() is some(last) and value <= last + least_gap {
     fail @bad_line(:not_rising)
   }
 

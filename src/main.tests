@@ -130,3 +130,21 @@ test "a run with too few speeds says so, in either format" with scenarios {
     expect run_command("{analyze_line} --csv").stderr.starts_with("Caution: too few speeds")
   })
 }
+
+test "a silent recording is reported, and blames nothing" with scenarios {
+  with_tool(() => {
+    write_sweep()
+    write_file("samples", "0\n".repeat(6000))
+    report = run_command(analyze_line).stdout
+    expect report.starts_with("No listed mesh stands out") and report.contains("(-inf)")
+  })
+}
+
+test "pulses too close to give a finite speed are refused" with scenarios {
+  with_tool(() => {
+    write_sweep()
+    write_file("pulses", List.filled_by(200, index => "{index}e-320").join("\n"))
+    expect run_command(analyze_line)
+      == refusal(1, "pulses: line 2: each pulse has to come after the one before it")
+  })
+}

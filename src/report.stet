@@ -215,8 +215,10 @@ fn level_cell(points: [Point]) -> Text {
   if point.is_whine() { level(point.power) } else { "({level(point.power)})" }
 }
 
-// Adding 0 turns a level that rounds to -0 into 0.
-fn level(power: F64) -> Text { (decibels(power).round_to(1) + 0.0).to_fixed(1) }
+fn level(power: F64) -> Text {
+  if power == 0.0 { return "-inf" }
+  (decibels(power).round_to(1) + 0.0).to_fixed(1)  // Adding 0 turns a -0 into 0.
+}
 
 // The smallest of 1, 2, 5, 10, 20 and so on that keeps the table short. A row is also two of a
 // curve's steps wide, or some rows would fall between its points.
