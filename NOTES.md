@@ -5,7 +5,11 @@
   more than one if that's greater. `--max-repaired` changes it.
 - **How close is "too close to resolve"?** Less than 8/W orders apart, where W is the revolutions in
   an analysis window. That's the width that one pure tone takes up in the spectrum.
-- **Are there planetary stages?** The spec speaks only of gear pairs, so every axis is taken to be fixed.
+- **What counts as a source?** Each mesh's harmonics up to `--harmonics`, and each shaft's once per
+  turn. Sidebands, bearings and the engine aren't predicted, so one that lands on a mesh's order is
+  taken for that mesh.
+- **Are there planetary stages?** The spec speaks only of gear pairs, so every axis is taken to be
+  fixed, and one gear is engaged for the whole recording.
 
 ## Rules that must always hold
 1. Every shaft ratio and mesh order is the exact fraction that the tooth counts give.
@@ -16,3 +20,39 @@
 5. A vibration that's tied to rotation reads at its true level, however the speed changes.
 6. A vibration at a fixed frequency isn't blamed on a gear that merely passes through it.
 7. A level that couldn't be measured is shown as missing, and never as a number.
+
+## Other rules that a user would notice
+Gears
+- A loop of meshes is accepted if its ratios agree, as with twin countershafts, and refused if not.
+- A ratio or an order whose fraction needs more than 15 digits is refused, and never rounded.
+- Closeness chains: if b is too close to both a and c, all three are named together.
+
+Files
+- A blank line between samples is refused, since a lost sample would shift all the later ones.
+- A number beyond 1e100 is refused, and so is a pulse within a picosecond of the one before it.
+- Pulses before or after the recording are ignored and counted.
+
+Pulses
+- A gap has to be a whole number of periods, each within 20% of the current one. Otherwise the pulses
+  at its ends are stray, and their revolutions are left out and counted apart.
+- Pulses that jump to a multiple or a fraction of their rate are a fault of the sensor, unless a
+  second passed without any. The rate that leaves the fewest faults is taken as the true one.
+- Revolutions are counted from the first pulse, and a part of one at the end is ignored. The pulse
+  between two revolutions counts against both.
+- A file in which more than 99% of the pulses are missing is refused.
+
+Levels
+- A window never spans a revolution that's left out. It's skipped and counted if one of its turns
+  takes more than twice as long as another. If no window is left, the command fails with the counts.
+- An order isn't measured above 0.4 of the sample rate, or below 4/W. Pure silence is `-inf`.
+- A group whines where it's 10 dB above both the spectrum beside it and what its frequency holds at
+  other speeds. A mesh more than about 70 dB below the whole signal never counts as whine.
+- A run that covers fewer than twelve 1% steps of speed gets a caution, since an order and a fixed
+  frequency then look alike.
+
+Resonances
+- A resonance is a peak of 6 dB in a whining group's level, beyond what noise or the beating of its
+  sources could explain, or one of 10 dB in the background that stays put as the speed changes.
+- It's `fixed` if it's in the background, or if groups peak on it at speeds over 10% apart. A hum from
+  another machine is listed as fixed too.
+- A level that's still rising at the end of the sweep isn't a peak.

@@ -1,4 +1,76 @@
 # ordertrack
 
-Resamples vibration by shaft angle during a speed sweep, to tell gear whine from fixed resonances
-and name the gears that are responsible.
+Names the gear pair that whines in a speed sweep. It repairs missed tachometer pulses, resamples the
+vibration at equal shaft angles, and reports each mesh's level against speed, with the fixed
+resonances that it passes through.
+
+## Try it
+
+    stet build -o tmp/ordertrack
+    python3 example/make_sweep.py    # writes a made-up vibration.txt and tach.txt
+    tmp/ordertrack orders example/gears.csv
+    tmp/ordertrack analyze example/gears.csv --vibration vibration.txt --rate 8000 \
+      --tach tach.txt --pulses-per-rev 60
+
+`orders` lists the exact shaft ratios and mesh orders, and needs no recording. An *order* is a number
+of cycles for each turn of the tachometer's shaft. Here are parts of what `analyze` prints:
+
+    Loudest whine: third, 16.9 dB at 1913 rpm and 519 Hz
+
+      revolutions: 1595 kept, 4 left out with more than 6 repaired pulses, 0 left out with a stray pulse
+
+    Resonances
+       Hz    range  kind   seen in
+      521  508-533  fixed  the background; third x2 at 960 rpm; range x2 + head at 1353 rpm; third at 1913 rpm
+      702  695-709  fixed  the background
+
+    Order 22.97-23.00: range x2 + head (too close to tell apart)
+      peaks on the 521 Hz resonance: -1.2 dB at 1353 rpm and 518 Hz, a rise of at least 23 dB
+      passes the 702 Hz resonance at 1832 rpm, with no clear peak of its own
+
+    Level of each order against speed, in dB. Brackets mean no whine, and - not measured.
+       rpm    11.48  16.27  22.97-23.00   32.54    34.45    46.00    48.80    69.00
+      1800  (-55.9)    7.9        (1.2)   -30.6  (-59.1)  (-60.3)  (-60.2)  (-60.5)
+      1900  (-52.7)   15.3      (-28.1)   -31.8  (-58.9)  (-58.1)  (-59.9)  (-60.4)
+
+A level is the RMS in dB above one of the samples' units, and `third x2` is that mesh's second
+harmonic. At 1800 rpm, order 23 is loud only because it's crossing a hum, so it's in brackets. A
+resonance is `possible` if it was seen at just one speed, where a change of load would look the same.
+
+## Inputs
+- **The gear list** is CSV, with a row for each pair, as in example/gears.csv. `driver` and `driven`
+  name the two shafts. The rows may come in any order, and the path may branch.
+- **The vibration** has one sample on each line, and the first is at time 0.
+- **The tachometer file** has one pulse on each line, as a time in seconds on the same clock.
+
+In the last two, a line that begins with `#` is a comment.
+
+| Option | Default | |
+|-|-|-|
+| `--tach-shaft NAME` | the first row's driver | The shaft that the tachometer is on |
+| `--window N` | 32 | Revolutions in each spectrum. Orders under 8/N apart are named together. A longer window separates closer orders, but blurs the speed |
+| `--harmonics N` | 3 | Multiples of each mesh order to follow |
+| `--max-repaired N` | a tenth of `--pulses-per-rev`, or 1 | A revolution with more repaired pulses is left out |
+| `--csv` | | Prints each curve in 1% steps of speed, with the counts on standard error |
+
+It exits with 1 if the input can't be analyzed, 2 for a wrong option or a file that can't be read,
+and 3 if output was lost. It writes no files. Ten minutes at 51.2 kHz takes about 4 seconds and
+320 MB on four cores.
+
+## What's proved
+- For every gear list that's accepted, the shaft ratios and mesh orders are exactly those that the
+  tooth counts give, and each harmonic's order is an exact multiple.
+- Every listed mesh source is in a group, and a group holds every listed source that's less than
+  8/N orders from one of its members.
+- Repair never moves or drops a pulse that it's given.
+- A revolution is kept exactly when it has no more repaired pulses than the limit, and no stray one.
+  The counts of those kept and left out add up to all the whole revolutions.
+- No window that's passed on to be measured holds a revolution with too many repaired pulses.
+
+## What's only tested
+- Reading the files, listing the sources, that groups are no larger than they need to be, and all
+  that's printed, including that a group's names appear together.
+- Finding which pulses were missed or stray, and where the repairs go.
+- All the signal processing: resampling, levels, telling whine from the background, and finding
+  resonances. The tests use made-up sweeps with known answers, where a steady mesh reads within
+  0.05 dB. **It hasn't been tried on a recording of a real gearbox.**
