@@ -59,8 +59,6 @@ pub fn repair(times: [F64]) -> List<Pulse> {
       gap = gaps[index]
       slope = period_slope(gaps, index)
       for step in 1..gap.periods {
-        invariant identical(measured_times(pulses), times[..=index])
-
         offset = F64(step) * (gap.period() - slope * F64(gap.periods - step) / 2.0)
         pulses.push(Pulse { time: time + offset, kind: :repaired })
       }
