@@ -94,7 +94,29 @@ fn count_periods(seconds: [F64]) -> List<Gap> {
     if best.is_empty() or faults(gaps) < faults(best) { best = gaps }
   }
 
-  best
+  List.filled_by(best.size, index => recounted(best, index))
+}
+
+// Over a long gap, the period from one side can be out by a whole pulse. The mean of the periods on
+// both sides cancels the sweep.
+fn recounted(gaps: [Gap], index: Int) -> Gap {
+  gap = gaps[index]
+  if gap.periods == 1 or not gap.fits { return gap }
+  before = period_beside(gaps, index, -1) else return gap
+  after = period_beside(gaps, index, 1) else return gap
+  fit(gap.seconds, (before + after) / 2.0)
+}
+
+// The mean period on one side of a gap, over about as long as the gap itself.
+fn period_beside(gaps: [Gap], index: Int, direction: Int) -> F64? {
+  var seconds = 0.0, periods = 0.0, at = index + direction
+  while seconds < gaps[index].seconds and gaps.get(at) is some(gap) and gap.fits {
+    seconds += gap.seconds
+    periods += F64(gap.periods)
+    at += direction
+  }
+
+  if periods == 0.0 { none } else { seconds / periods }
 }
 
 fn faults(gaps: [Gap]) -> Int { gaps.count(gap => gap.periods > 1 or not gap.fits) }
@@ -116,7 +138,9 @@ fn follow(seconds: [F64], first_period: F64) -> List<Gap> {
     gaps.push(gap)
 
     // Among stray pulses, a gap can fit by chance, and mustn't drag the period with it.
-    if gaps.last_items(4).all(recent => recent.fits) { period = (period + gap.period()) / 2.0 }
+    if gaps.last_items(4).all(recent => recent.fits) {
+      period = (period + gap.seconds) / (1.0 + F64(gap.periods))
+    }
 
     if length > silence_seconds { is_stale = true }
     if (is_stale or not gap.fits) and steady_period(seconds[index + 1..]) is some(fresh) {

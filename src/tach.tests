@@ -25,6 +25,11 @@ test "a third of the pulses, missed at random, are put back" (seed: u16, is_risi
   expect_restored(truth, 0.02, index => missed[index])
 }
 
+test "a long gap is counted right, though the period before it is out of date" {
+  expect_restored(run_up.pulse_times(1), 0.02, index => index is 16 | 19..=26 | 28..=30)
+  expect_restored(run_up.pulse_times(1), 0.02, index => index is 4 | 7..=10 | 12..=20 | 23 | 27)
+}
+
 test "a repair follows the sweep, where the midpoint would be off by 0.5% of a turn" {
   expect_restored(run_up.pulse_times(1), 0.0002, index => index == 3)
 }
