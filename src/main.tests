@@ -148,3 +148,45 @@ test "pulses too close to give a finite speed are refused" with scenarios {
       == refusal(1, "pulses: line 2: each pulse has to come after the one before it")
   })
 }
+
+// Each file has a line of samples and a line of pulse times. Its report has the same name.
+const sweeps = embed "../test/sweeps/"
+const expected = embed "../test/expected/"
+
+const sweep_line = "analyze gears --vibration samples --rate 500 --tach pulses --pulses-per-rev 4 --window 8 --harmonics 2"
+
+fn text_of(files: [(Str, [u8])], name: Str) -> Text {
+  (_, bytes) = files.first_where(file => file.0 == name) else panic("there's no file {name}")
+  bytes.utf8_lossy()
+}
+
+fn write_saved_sweep(name: Str) {
+  lines = text_of(sweeps, name).lines()
+  write_file("gears", "mesh,driver,driver_teeth,driven,driven_teeth\nhead,input,7,counter,19\n")
+  write_file("samples", lines[0].replace(" ", "\n"))
+  write_file("pulses", lines[1].replace(" ", "\n"))
+}
+
+test "a mesh that's 10 dB louder under load than when coasting has no resonance" with scenarios {
+  name = each("up_and_down.txt", "down_and_up.txt", "three_passes.txt")
+  with_tool(() => {
+    write_saved_sweep(name)
+    expect run_command(sweep_line) == CommandResult { stdout: text_of(expected, name) }
+  })
+}
+
+test "--csv averages the passes" with scenarios {
+  with_tool(() => {
+    write_saved_sweep("up_and_down.txt")
+    ran = run_command("{sweep_line} --csv")
+    expect ran.exit_code == 0 and ran.stdout == text_of(expected, "up_and_down.csv")
+    expect ran.stderr.contains("127 kept")
+  })
+}
+
+test "a sweep in one direction reports its resonance" with scenarios {
+  with_tool(() => {
+    write_saved_sweep("one_way.txt")
+    expect run_command(sweep_line) == CommandResult { stdout: text_of(expected, "one_way.txt") }
+  })
+}
