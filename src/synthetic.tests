@@ -12,11 +12,12 @@ pub fn Ramp.turns_at(self, time: F64) -> F64 { (@from_rpm + @rpm_at(time)) / 120
 
 pub fn Ramp.pulse_times(self, per_revolution: Int) -> List<F64> {
   count = (@turns_at(@seconds) * F64(per_revolution)).to_int() else panic("it's finite")
+  List.filled_by(count, index => @time_at(F64(index) / F64(per_revolution)))
+}
+
+fn Ramp.time_at(self, turns: F64) -> F64 {
   speed = @from_rpm / 60.0
-  List.filled_by(count, index => {
-    turns = F64(index) / F64(per_revolution)
-    2.0 * turns / (speed + (speed * speed + 2.0 * @acceleration() * turns).sqrt())
-  })
+  2.0 * turns / (speed + (speed * speed + 2.0 * @acceleration() * turns).sqrt())
 }
 
 pub fn without(times: [F64], is_missed: fn(Int) -> Bool) -> List<F64> {
@@ -50,4 +51,51 @@ pub fn Mode.excited_by(self, force: Recording) -> Recording {
   }
 
   Recording { samples, rate: force.rate }
+}
+
+// A stretch of a recording in which the mesh and the sensor's noise each keep one RMS.
+pub data Leg { to_rpm: F64, seconds: F64, level: F64, noise: F64 = 0.01 }
+
+// A shaft that follows one ramp after another.
+pub data Drive { from_rpm: F64, legs: List<Leg> }
+
+// Each leg with its ramp, and the time and the turns at which it begins.
+fn Drive.ramps(self) -> List<(Leg, Ramp, F64, F64)> {
+  var ramps = List<(Leg, Ramp, F64, F64)>(), from_rpm = @from_rpm, time = 0.0, turns = 0.0
+  for leg in @legs {
+    ramp = Ramp { from_rpm, to_rpm: leg.to_rpm, seconds: leg.seconds }
+    ramps.push((leg, ramp, time, turns))
+    from_rpm = leg.to_rpm
+    time += leg.seconds
+    turns += ramp.turns_at(leg.seconds)
+  }
+
+  ramps
+}
+
+pub fn Drive.pulse_times(self, per_revolution: Int) -> List<F64> {
+  var times = List<F64>()
+  for (_, ramp, start, first_turn) in @ramps() {
+    loop {
+      turns = F64(times.size) / F64(per_revolution) - first_turn
+      if turns >= ramp.turns_at(ramp.seconds) { break }
+      times.push(start + ramp.time_at(turns))
+    }
+  }
+
+  times
+}
+
+// `signal` takes the leg, the time and the turns so far.
+pub fn Drive.record(self, rate: Rate, signal: fn(Leg, F64, F64) -> F64) -> Recording {
+  var samples = List<F64>()
+  for (leg, ramp, start, first_turn) in @ramps() {
+    loop {
+      time = F64(samples.size) / rate
+      if time >= start + ramp.seconds { break }
+      samples.push(signal(leg, time, first_turn + ramp.turns_at(time - start)))
+    }
+  }
+
+  Recording { samples, rate }
 }

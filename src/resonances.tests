@@ -1,0 +1,91 @@
+// Recordings that go through their speeds more than once.
+import random
+import ./analysis { Settings }
+import ./curves { decibels }
+import ./synthetic { Drive, Leg, Mode, tone }
+import ./tracks
+import ./train
+
+const rate = 400.0
+const settings = Settings { per_revolution: 4, max_repaired: 1, window: 8 }
+
+// Follows orders 7 and 14, and adds the sensor's noise to what `force` does to the modes.
+fn resonances_of(
+  drive: Drive,
+  modes: [Mode],
+  seed: Int,
+  force: fn(Leg, F64, F64) -> F64,
+) -> List<Resonance> {
+  var rng = random.new(seed), recording = drive.record(rate, force)
+  for mode in modes { recording = mode.excited_by(recording) }
+  for index, noise in drive.record(rate, (leg, _, _) => leg.noise * rng.normal()).samples {
+    recording.samples[index] += noise
+  }
+
+  gears = train.parse("mesh,driver,driver_teeth,driven,driven_teeth\nhead,in,7,out,19", none)
+  followed = tracks.group(tracks.sources_of(gears, 2), settings.window)
+  analysis.analyze(recording, drive.pulse_times(4), followed, settings).resonances
+}
+
+fn mesh(leg: Leg, _time: F64, turns: F64) -> F64 { leg.level * tone(7.0 * turns) }
+
+fn both_harmonics(leg: Leg, time: F64, turns: F64) -> F64 {
+  mesh(leg, time, turns) + 0.5 * mesh(leg, time, 2.0 * turns)
+}
+
+table Loudness | rms: F64 {
+  silent       | 0.0
+  faint        | 0.03
+  low          | 0.3
+  middle       | 1.0
+  high         | 3.0
+  loud         | 100.0
+}
+
+// The shaft may wait at the end of a pass, under another load.
+data DrawnPass { end: u8, pace: u8, mesh: Loudness, noise: Loudness, wait: Loudness? }
+type DrawnPasses = List<DrawnPass> where it.size <= 4
+
+// Goes up and down by turns, between 270-420 and 600-750 rpm.
+fn drive_of(passes: [DrawnPass], starts_up: Bool) -> Drive {
+  var legs = List<Leg>()
+  for index, pass in passes {
+    to_rpm = (if (index % 2 == 0) == starts_up { 600.0 } else { 270.0 }) + F64(pass.end) / 1.7
+    noise = 0.001 + pass.noise.rms / 100.0
+    legs.push(Leg { to_rpm, seconds: 5.0 + F64(pass.pace) / 20.0, level: pass.mesh.rms, noise })
+    if pass.wait is some(load) and index < passes.size - 1 {
+      legs.push(Leg { to_rpm, seconds: 3.0, level: load.rms, noise })
+    }
+  }
+
+  Drive { from_rpm: if starts_up { 270.0 } else { 750.0 }, legs }
+}
+
+test "a mesh that's steady on each pass has no resonance, however the passes differ" (
+  first: DrawnPass,
+  others: DrawnPasses,
+  starts_up: Bool,
+  seed: u8,
+) {
+  expect resonances_of(drive_of([first] + others, starts_up), [], seed, both_harmonics) == []
+}
+
+test "a resonance that one pass shows is listed once, whatever the other passes hold" (
+  before: DrawnPasses,
+  after: DrawnPasses,
+  starts_up: Bool,
+  sharpness: u8,
+  seed: u8,
+) {
+  clear = DrawnPass { end: 128, pace: 128, mesh: :middle, noise: :silent, wait: none }
+  drive = drive_of(before.first_items(2) + [clear] + after.first_items(2), starts_up)
+  mode = Mode { hertz: 60.0, q: 15.0 + F64(sharpness) / 5.0 }
+  found = resonances_of(drive, [mode], seed, mesh)
+  expect found.size == 1
+  expect found[0].hertz.is_near(60.0, 2.0) and not found[0].is_confirmed()
+  expect found[0].responses is [only] and only.track_index == 0
+
+  // A fast pass may leave the mode too little time to build up to its full gain.
+  loudest = drive.legs.filter(leg => leg.seconds > 3.0).map(leg => leg.level).max() else 0.0
+  expect -12.0 < decibels(found[0].responses[0].top.power / (loudest * mode.q).powi(2)) < 1.0
+}
