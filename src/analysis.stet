@@ -2,6 +2,7 @@
 import ./background { Background, Scale }
 import ./curves { Point }
 import ./frames { Frame }
+import ./passes
 import ./resample { Recording }
 import ./resonances { Resonance }
 import ./revolutions { Census, PulsesPerRevolution }
@@ -87,12 +88,19 @@ pub fn analyze(
     []
   }
 
+  by_pass = passes.split(measured.map(frame => frame.rpm)).map(pass => {
+    own = measured[pass.first..pass.end]
+    own_curves =
+      List.filled_by(tracks.size, index => curves.curve(own, tracks[index], index, fixed))
+    resonances.gather(own_curves, fixed_peaks)
+  })
+
   Analysis {
     settings,
     coverage,
     rpm_range,
     is_sweep: fixed.is_sweep(),
-    resonances: resonances.gather(findings.map(finding => finding.curve), fixed_peaks),
+    resonances: resonances.merge(by_pass),
     findings,
   }
 }

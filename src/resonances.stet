@@ -15,11 +15,13 @@ pub data Resonance {
   high_hertz: F64,
   is_in_background: Bool,
   responses: List<Response>,
+  // By responses that louder ones from other passes may have replaced.
+  was_confirmed: Bool = false,
 }
 
 // Whether it's known to stay at one frequency. One peak alone may be a change of load.
 pub fn Resonance.is_confirmed(self) -> Bool {
-  @is_in_background or @responses.any(slow => {
+  @is_in_background or @was_confirmed or @responses.any(slow => {
     @responses.any(fast => fast.top.rpm > distinct_speed_ratio * slow.top.rpm)
   })
 }
@@ -34,7 +36,7 @@ pub fn Resonance.crossing_rpm(self, curve: [Point]) -> F64? {
   if index == 0 { none } else { curve[index].rpm * @hertz / curve[index].hertz }
 }
 
-// Takes each track's curve. The result is in order of frequency.
+// Takes each track's curve on one pass. The result is in order of frequency.
 pub fn gather(track_curves: [List<Point>], background_peaks: [Peak]) -> List<Resonance> {
   var sightings: List<(Peak, Response?)> = background_peaks.map(peak => (peak, none))
   for track_index, curve in track_curves {
@@ -73,4 +75,55 @@ pub fn gather(track_curves: [List<Point>], background_peaks: [Peak]) -> List<Res
 fn covered_by(peak: Peak, found: [Resonance]) -> Int? {
   nearest = try found.find_min_by(resonance => (resonance.hertz - peak.hertz).abs())
   if peak.covers(found[nearest].hertz) { nearest } else { none }
+}
+
+// Lists once each resonance that any pass shows. The result is in order of frequency.
+pub fn merge(by_pass: [List<Resonance>]) -> List<Resonance> {
+  var found = List<Resonance>()
+  for own in by_pass {
+    // A peak lags the sweep, so its center on the way up may be outside its range on the way down.
+    var pairs = List<(Int, Int)>()
+    for known_index, known in found {
+      for own_index, resonance in own {
+        if known.low_hertz <= resonance.high_hertz and resonance.low_hertz <= known.high_hertz {
+          pairs.push((known_index, own_index))
+        }
+      }
+    }
+
+    // Two that one pass tells apart stay apart, so each is paired just once, the nearest first.
+    pairs.sort_by(
+      ((known_index, own_index)) => (found[known_index].hertz - own[own_index].hertz).abs()
+    )
+    var paired_known = Set<Int>(), paired_own = Set<Int>()
+    for (known_index, own_index) in pairs {
+      if paired_known.has(known_index) or paired_own.has(own_index) { continue }
+      found[known_index] = joined(found[known_index], own[own_index])
+      paired_known.add(known_index)
+      paired_own.add(own_index)
+    }
+
+    for own_index, resonance in own {
+      if not paired_own.has(own_index) { found.push(resonance) }
+    }
+  }
+
+  found.sorted_by(resonance => resonance.hertz)
+}
+
+// One resonance as two passes show it. The sharper gives it its frequency.
+fn joined(a: Resonance, b: Resonance) -> Resonance {
+  sharper = if b.high_hertz / b.low_hertz < a.high_hertz / a.low_hertz { b } else { a }
+  Resonance {
+    ..sharper,
+    is_in_background: a.is_in_background or b.is_in_background,
+    responses: loudest_of_each_track(a.responses + b.responses),
+    was_confirmed: a.is_confirmed() or b.is_confirmed(),
+  }
+}
+
+fn loudest_of_each_track(responses: [Response]) -> List<Response> {
+  responses
+    .group_by(response => response.track_index)
+    .filter_map((_, same) => same.max_by(response => response.top.power))
 }

@@ -89,3 +89,47 @@ test "a resonance that one pass shows is listed once, whatever the other passes 
   loudest = drive.legs.filter(leg => leg.seconds > 3.0).map(leg => leg.level).max() else 0.0
   expect -12.0 < decibels(found[0].responses[0].top.power / (loudest * mode.q).powi(2)) < 1.0
 }
+
+fn sighting(hertz: F64, half_width: F64, track_index: Int, rpm: F64, power: F64) -> Resonance {
+  top = Point { rpm, hertz, power, background: 0.0, crest: power }
+  Resonance {
+    hertz,
+    low_hertz: hertz - half_width,
+    high_hertz: hertz + half_width,
+    is_in_background: false,
+    responses: [Response { track_index, top, rise: 10.0 }],
+  }
+}
+
+test "a mesh that crosses a resonance again is named once, and doesn't confirm it" {
+  sharp = sighting(68.0, 3.0, 0, 560.0, 1.0)
+  loud = sighting(74.0, 4.0, 0, 640.0, 9.0)
+  found = if each(true, false) {
+    merge([[sharp], [loud]])
+  } else {
+    merge([[loud], [], [sharp], [sharp]])
+  }
+
+  expect found == [Resonance { ..sharp, responses: loud.responses }]
+  expect not found[0].is_confirmed()
+}
+
+test "two meshes confirm a resonance, even if each peaks on a different pass" {
+  found = merge([[sighting(70.0, 3.0, 0, 600.0, 1.0)], [sighting(70.0, 3.0, 1, 300.0, 1.0)]])
+  expect found is [only] and only.is_confirmed() and only.responses.size == 2
+}
+
+test "a resonance that one pass confirms stays confirmed" {
+  var confirmed = sighting(70.0, 3.0, 0, 600.0, 1.0)
+  confirmed.responses.append(sighting(70.0, 3.0, 0, 700.0, 1.0).responses)
+  expect merge([[confirmed], [sighting(70.0, 3.0, 0, 600.0, 9.0)]]) is [only]
+    and only.is_confirmed()
+}
+
+test "two resonances that one pass tells apart stay apart, though another pass blurs them" {
+  apart: List<Resonance> = [sighting(60.0, 2.0, 0, 514.0, 1.0), sighting(66.0, 2.0, 0, 566.0, 1.0)]
+  blurred: List<Resonance> = [sighting(65.0, 8.0, 0, 557.0, 9.0)]
+  found = merge(each([apart, blurred], [blurred, apart]))
+  expect found.map(resonance => (resonance.hertz, resonance.responses[0].top.power))
+    == [(60.0, 1.0), (66.0, 9.0)]
+}
