@@ -90,6 +90,58 @@ test "a resonance that one pass shows is listed once, whatever the other passes 
   expect -12.0 < decibels(found[0].responses[0].top.power / (loudest * mode.q).powi(2)) < 1.0
 }
 
+test "a mode that rings on after each crossing isn't fixed just because it's crossed both ways" {
+  drive = Drive {
+    from_rpm: 750.0,
+    legs: [
+      Leg { to_rpm: 270.0, seconds: 10.15, level: 3.0, noise: 0.004 },
+      Leg { to_rpm: 675.0, seconds: 11.4, level: 1.0, noise: 0.001 },
+    ],
+  }
+
+  expect resonances_of(drive, [Mode { hertz: 60.0, q: 53.0 }], 0, mesh) is [only]
+    and not only.is_confirmed()
+}
+
+// The mesh is only there on the way down, and the way up has loud noise.
+const noisy_way_up = Drive {
+  from_rpm: 270.0,
+  legs: [
+    Leg { to_rpm: 750.0, seconds: 40.0, level: 0.0, noise: 100.0 },
+    Leg { to_rpm: 270.0, seconds: 20.0, level: 1.0 },
+  ],
+}
+
+test "the noise of another pass doesn't hide a mesh's peak" {
+  expect resonances_of(noisy_way_up, [Mode { hertz: 60.0, q: 20.0 }], 1, mesh) is [only]
+    and only.hertz.is_near(60.0, 1.0)
+}
+
+test "a hum on just one pass is in the background, and isn't a peak of the mesh that crosses it" {
+  found = resonances_of(noisy_way_up, [], 1, (leg, time, _) => leg.level * tone(130.0 * time))
+  expect found is [only]
+    and only.hertz.is_near(130.0, 2.0)
+    and only.is_in_background
+    and only.responses.is_empty()
+}
+
+test "a hum is still found when it takes several fast passes to see enough speeds" {
+  seconds = each(2.5, 7.0)
+  legs = List.filled_by(6, index => {
+    Leg {
+      to_rpm: if index % 2 == 0 { 750.0 } else { 270.0 },
+      seconds: seconds + 0.1 * F64(index),
+      level: 1.0,
+    }
+  })
+
+  found = resonances_of(Drive { from_rpm: 270.0, legs }, [], 1, (_, time, _) => tone(110.0 * time))
+  expect found is [only]
+    and only.hertz.is_near(110.0, 2.0)
+    and only.is_in_background
+    and only.responses.is_empty()
+}
+
 fn sighting(hertz: F64, half_width: F64, track_index: Int, rpm: F64, power: F64) -> Resonance {
   top = Point { rpm, hertz, power, background: 0.0, crest: power }
   Resonance {
