@@ -81,28 +81,45 @@ pub fn analyze(
     Finding { track: tracks[index], curve: curves.curve(measured, tracks[index], index, fixed) }
   })
 
-  rpm_range = extremes(measured.map(frame => frame.rpm))
-  fixed_peaks = if rpm_range is some((_, top_rpm)) {
-    fixed.peaks(top_rpm / 60.0 / F64(settings.window))
-  } else {
-    []
-  }
-
-  by_pass = passes.split(measured.map(frame => frame.rpm)).map(pass => {
-    own = measured[pass.first..pass.end]
-    own_curves =
-      List.filled_by(tracks.size, index => curves.curve(own, tracks[index], index, fixed))
-    resonances.gather(own_curves, fixed_peaks)
-  })
-
   Analysis {
     settings,
     coverage,
-    rpm_range,
+    rpm_range: extremes(measured.map(frame => frame.rpm)),
     is_sweep: fixed.is_sweep(),
-    resonances: resonances.merge(by_pass),
     findings,
+    resonances: resonances_of(measured, recording, tracks, settings.window, fixed),
   }
+}
+
+// Searches each pass as if it were a recording of its own. `whole` is the background of them all.
+fn resonances_of(
+  measured: [Frame],
+  recording: Recording,
+  tracks: [Track],
+  window: Window,
+  whole: Background,
+) -> List<Resonance> {
+  pooled = whole.peaks(coarsest_line(measured, window) else return [])
+  var by_pass = List<List<Resonance>>(), is_any_a_sweep = false
+  for pass in passes.split(measured.map(frame => frame.rpm)) {
+    own = measured[pass.first..pass.end]
+    line_hertz = coarsest_line(own, window) else continue
+    var fixed = background_of(own, recording)
+    fixed.fill_from(whole)
+    own_curves =
+      List.filled_by(tracks.size, index => curves.curve(own, tracks[index], index, fixed))
+    by_pass.push(resonances.gather(own_curves, fixed.peaks_on_pass(line_hertz, pooled)))
+    if fixed.is_sweep() { is_any_a_sweep = true }
+  }
+
+  // Passes that each see too few speeds can only show a fixed frequency together.
+  if not is_any_a_sweep { by_pass.push(resonances.gather([], pooled)) }
+  resonances.merge(by_pass)
+}
+
+// The width in hertz of the lines of the fastest window's spectrum.
+fn coarsest_line(measured: [Frame], window: Window) -> F64? {
+  (try measured.map(frame => frame.rpm).max()) / 60.0 / F64(window)
 }
 
 fn background_of(measured: [Frame], recording: Recording) -> Background {

@@ -62,6 +62,11 @@ pub fn Background.new(scale: Scale, by_speed: [List<Cells>]) -> Background {
   Background { scale, speeds: by_speed.size, by_cell, medians }
 }
 
+// A short pass may never see a hum clear of the tracks, so it goes by the whole recording there.
+pub fn Background.fill_from(edit self, whole: Background) {
+  for cell in 0..cell_count { @medians[cell] = @medians[cell] else whole.medians[cell] }
+}
+
 pub fn Background.is_sweep(self) -> Bool { @speeds >= sweep_speeds }
 
 // The power that a band of frequencies typically holds when no track is in it, or none if that's
@@ -75,19 +80,32 @@ pub fn Background.power_between(self, low_hertz: F64, high_hertz: F64) -> F64? {
 // The peaks that stay at one frequency. `line_hertz` is the width of the coarsest spectrum's lines.
 pub fn Background.peaks(self, line_hertz: F64) -> List<Peak> {
   // An order that isn't listed has to move well clear of a frequency, or it would look fixed.
-  span = F64(@speeds) * (curves.step_ratio - 1.0)
   whole = @peaks_at(0, @speeds, sweep_speeds, min_rise)
-    .filter(peak => span * peak.hertz >= F64(6 * lobe_lines) * line_hertz)
+    .filter(peak => @span() * peak.hertz >= F64(6 * lobe_lines) * line_hertz)
+  @staying_put(whole)
+}
 
-  // A wide family of sidebands never leaves the middle of its range, but its center moves by half
-  // the span between the slower half of the sweep and the faster.
+// The peaks of one pass, given those of all the passes together. These were seen at more speeds, so
+// they're surer of their frequency, but a mixture of passes can have a peak that none of them has.
+pub fn Background.peaks_on_pass(self, line_hertz: F64, pooled: [Peak]) -> List<Peak> {
+  shared = @staying_put(pooled)
+  shared + @peaks(line_hertz).filter(own => not shared.any(peak => peak.overlaps(own)))
+}
+
+// The share by which the speed changes over the speeds that were seen.
+fn Background.span(self) -> F64 { F64(@speeds) * (curves.step_ratio - 1.0) }
+
+// A wide family of sidebands never leaves the middle of its range, but its center moves by half
+// the span between the slower half of the sweep and the faster.
+fn Background.staying_put(self, candidates: [Peak]) -> List<Peak> {
+  if candidates.is_empty() { return [] }
   slower = @peaks_at(0, @speeds / 2, min_speeds, min_rise / 2.0)
   faster = @peaks_at(@speeds / 2, @speeds, min_speeds, min_rise / 2.0)
-  whole.filter(peak => {
+  candidates.filter(peak => {
     slower.any(slow => faster.any(fast => {
       peak.covers(slow.hertz)
         and peak.covers(fast.hertz)
-        and fast.hertz - slow.hertz < span / 4.0 * peak.hertz
+        and fast.hertz - slow.hertz < @span() / 4.0 * peak.hertz
     }))
   })
 }

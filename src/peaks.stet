@@ -17,6 +17,10 @@ pub data Peak {
 
 pub fn Peak.covers(self, hertz: F64) -> Bool { @low_hertz <= hertz <= @high_hertz }
 
+pub fn Peak.overlaps(self, other: Peak) -> Bool {
+  @low_hertz <= other.high_hertz and other.low_hertz <= @high_hertz
+}
+
 // Returns the samples from which the power surely falls by `min_rise` on both sides, before it
 // climbs any higher. So a level that's still rising at the end of the samples isn't a peak.
 pub fn find(samples: [Sample], min_rise: F64) -> List<Peak> {
