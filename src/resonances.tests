@@ -90,6 +90,80 @@ test "a resonance that one pass shows is listed once, whatever the other passes 
   expect -12.0 < decibels(found[0].responses[0].top.power / (loudest * mode.q).powi(2)) < 1.0
 }
 
+// Each `Dip` goes back by 3 to 12%, so some are wobbles and some are passes.
+data Dip { depth: u8, mesh: Loudness }
+
+// Goes from 300 to 750 rpm or back with the mesh at 1, and dips at any of four even steps, which
+// include both ends.
+fn drive_with(dips: [Dip?; 4], is_up: Bool, pace: u8) -> Drive {
+  var ends = List<(F64, F64)>()
+  for index, dip in dips {
+    rpm = if is_up { 300.0 + 150.0 * F64(index) } else { 750.0 - 150.0 * F64(index) }
+    ratio = (1.03 + F64(dip?.depth else 0) / 2800.0).powi(if is_up { 1 } else { -1 })
+    ends.push((if index == 0 and dip is not none { rpm * ratio } else { rpm }, 1.0))
+    if dip is some(own) {
+      ends.push((if index == 0 { rpm } else { rpm / ratio }, own.mesh.rms))
+    }
+  }
+
+  legs = List.filled_by(ends.size - 1, index => {
+    (to_rpm, level) = ends[index + 1]
+    seconds = max((to_rpm - ends[index].0).abs() / (10.0 + F64(pace) / 8.0), 3.0)
+    Leg { to_rpm, seconds, level }
+  })
+
+  Drive { from_rpm: ends[0].0, legs }
+}
+
+test "a short way back at another level is no resonance, at either end or in the middle" (
+  dips: [Dip?; 4],
+  is_up: Bool,
+  pace: u8,
+) {
+  expect resonances_of(drive_with(dips, is_up, pace), [], 1, both_harmonics) == []
+}
+
+test "a loud start the wrong way, or two quiet dips, are no resonance" {
+  loud = Dip { depth: 176, mesh: :high }
+  quiet = Dip { depth: 100, mesh: :faint }
+  dips: [Dip?; 4] = if each(true, false) {
+    [loud, none, none, none]
+  } else {
+    [none, quiet, quiet, none]
+  }
+
+  expect resonances_of(drive_with(dips, each(true, false), 0), [], 1, both_harmonics) == []
+}
+
+// Goes from 400 to 650 rpm or back in 20 s, and swings to either side by `share` of the speed.
+fn wobbling(is_up: Bool, share: F64, swings: Int, level_going_back: F64) -> Drive {
+  (from_rpm, change) = if is_up { (400.0, 250.0) } else { (650.0, -250.0) }
+  legs = List.filled_by(swings, index => {
+    is_onward = index % 2 == 0
+    trend = from_rpm + change * F64(index + 1) / F64(swings)
+    Leg {
+      to_rpm: trend * if is_onward == is_up { 1.0 + share } else { 1.0 - share },
+      seconds: 20.0 / F64(swings),
+      level: if is_onward { 1.0 } else { level_going_back },
+    }
+  })
+
+  Drive { from_rpm, legs }
+}
+
+test "a wobble doesn't hide a resonance" (is_up: Bool, size: u8, pace: u8, sharpness: u8) {
+  drive = wobbling(is_up, F64(size) / 6400.0, 10 + Int(pace) / 4, 1.0)
+  mode = Mode { hertz: 60.0, q: 10.0 + F64(sharpness) / 8.0 }
+  found = resonances_of(drive, [mode], 1, mesh)
+  expect found is [only] and only.hertz.is_near(60.0, 2.0) and only.responses.size == 1
+}
+
+test "a wobble doesn't hide or split a resonance when the load wobbles with it" {
+  drive = wobbling(each(true, false), 0.04, each(10, 16), 0.3)
+  found = resonances_of(drive, [Mode { hertz: 60.0, q: 20.0 }], 1, mesh)
+  expect found is [only] and only.hertz.is_near(60.0, 2.0) and only.responses.size == 1
+}
+
 test "a mode that rings on after each crossing isn't fixed just because it's crossed both ways" {
   drive = Drive {
     from_rpm: 750.0,
