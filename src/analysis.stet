@@ -3,6 +3,7 @@ import ./background { Background, Scale }
 import ./curves { Point }
 import ./frames { Frame }
 import ./passes
+import ./peaks { Peak }
 import ./resample { Recording }
 import ./resonances { Resonance }
 import ./revolutions { Census, PulsesPerRevolution }
@@ -78,13 +79,14 @@ pub fn analyze(
 
   fixed = background_of(measured, recording)
   findings = List.filled_by(tracks.size, index => {
-    Finding { track: tracks[index], curve: curves.curve(measured, tracks[index], index, fixed) }
+    points = curves.points_of(measured, tracks[index], index, fixed)
+    Finding { track: tracks[index], curve: curves.curve(points) }
   })
 
   Analysis {
     settings,
     coverage,
-    rpm_range: extremes(measured.map(frame => frame.rpm)),
+    rpm_range: passes.extremes(measured.map(frame => frame.rpm)),
     is_sweep: fixed.is_sweep(),
     findings,
     resonances: resonances_of(measured, recording, tracks, settings.window, fixed),
@@ -100,21 +102,33 @@ fn resonances_of(
   whole: Background,
 ) -> List<Resonance> {
   pooled = whole.peaks(coarsest_line(measured, window) else return [])
-  var by_pass = List<List<Resonance>>(), is_any_a_sweep = false
+  var by_pass = List<List<Resonance>>(), seen_on_a_pass = List<Peak>(), is_any_a_sweep = false
   for pass in passes.split(measured.map(frame => frame.rpm)) {
     own = measured[pass.first..pass.end]
     line_hertz = coarsest_line(own, window) else continue
     var fixed = background_of(own, recording)
     fixed.fill_from(whole)
-    own_curves =
-      List.filled_by(tracks.size, index => curves.curve(own, tracks[index], index, fixed))
-    by_pass.push(resonances.gather(own_curves, fixed.peaks_on_pass(line_hertz, pooled)))
+    onward = passes.onward(own.map(frame => frame.rpm))
+    track_peaks = List.filled_by(tracks.size, index => {
+      // A mode may still ring from the pass before, and die away just as the track comes near it.
+      curves.whine_peaks(curves.points_of(own, tracks[index], index, fixed), onward)
+        .filter(((_, top)) => pass.first == 0 or not top.is_leak(tracks[index], window))
+    })
+
+    // All the passes together see more speeds, so they're surer of a peak's frequency.
+    fixed_peaks = fixed.peaks(line_hertz).map(peak => {
+      pooled.first_where(surer => surer.covers(peak.hertz)) else peak
+    })
+
+    by_pass.push(resonances.gather(track_peaks, fixed_peaks))
+    seen_on_a_pass.append(fixed.staying_put(pooled))
     if fixed.is_sweep() { is_any_a_sweep = true }
   }
 
-  // Passes that each see too few speeds can only show a fixed frequency together.
-  if not is_any_a_sweep { by_pass.push(resonances.gather([], pooled)) }
-  resonances.merge(by_pass)
+  // Fast passes may only show a fixed frequency together. But a mixture of passes can have a peak
+  // that none of them has, so one has to agree, if any sees enough speeds to tell.
+  together = pooled.filter(peak => seen_on_a_pass.has(peak) or not is_any_a_sweep)
+  resonances.with_background(resonances.merge(by_pass), together)
 }
 
 // The width in hertz of the lines of the fastest window's spectrum.
@@ -127,5 +141,3 @@ fn background_of(measured: [Frame], recording: Recording) -> Background {
   cells = by_speed.keys().sorted().map(step => by_speed[step].map(frame => frame.cells))
   Background(Scale { highest_hertz: recording.highest_hertz() }, cells)
 }
-
-fn extremes(values: [F64]) -> (F64, F64)? { (try values.min(), try values.max()) }

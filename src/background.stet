@@ -85,19 +85,13 @@ pub fn Background.peaks(self, line_hertz: F64) -> List<Peak> {
   @staying_put(whole)
 }
 
-// The peaks of one pass, given those of all the passes together. These were seen at more speeds, so
-// they're surer of their frequency, but a mixture of passes can have a peak that none of them has.
-pub fn Background.peaks_on_pass(self, line_hertz: F64, pooled: [Peak]) -> List<Peak> {
-  shared = @staying_put(pooled)
-  shared + @peaks(line_hertz).filter(own => not shared.any(peak => peak.overlaps(own)))
-}
-
 // The share by which the speed changes over the speeds that were seen.
 fn Background.span(self) -> F64 { F64(@speeds) * (curves.step_ratio - 1.0) }
 
+// The candidates that are there at both the slower speeds and the faster.
 // A wide family of sidebands never leaves the middle of its range, but its center moves by half
 // the span between the slower half of the sweep and the faster.
-fn Background.staying_put(self, candidates: [Peak]) -> List<Peak> {
+pub fn Background.staying_put(self, candidates: [Peak]) -> List<Peak> {
   if candidates.is_empty() { return [] }
   slower = @peaks_at(0, @speeds / 2, min_speeds, min_rise / 2.0)
   faster = @peaks_at(@speeds / 2, @speeds, min_speeds, min_rise / 2.0)

@@ -3,7 +3,7 @@ import math
 import ./background { Background }
 import ./frames { Frame }
 import ./peaks { Peak, Sample }
-import ./tracks { Track }
+import ./tracks { Track, Window, lobe_lines }
 
 // Windows are averaged in steps of speed that each span this ratio.
 pub const step_ratio = 1.01
@@ -24,6 +24,12 @@ pub data Point {
 
 pub fn Point.is_whine(self) -> Bool { @power > whine_ratio * @background }
 
+// Whether the power is at the very edge of the track's band, and so leaks in from a tone beside it.
+pub fn Point.is_leak(self, track: Track, window: Window) -> Bool {
+  reach = F64(lobe_lines - 1) / F64(window)
+  not (track.lowest_order() - reach <= @hertz * 60.0 / @rpm <= track.highest_order() + reach)
+}
+
 // The level of the vibration's RMS, in dB above one of the samples' units.
 pub fn decibels(power: F64) -> F64 { 10.0 * power.log10() }
 
@@ -31,10 +37,15 @@ pub fn speed_step(rpm: F64) -> Int {
   (rpm.ln() / step_ratio.ln()).floor().to_int() else panic("a speed is positive and finite")
 }
 
-// Returns a point for each step at which the track was measured, from the lowest speed up.
-pub fn curve(frames: [Frame], track: Track, track_index: Int, fixed: Background) -> List<Point> {
+// Returns a point for each frame, or none where the track wasn't measured.
+pub fn points_of(
+  frames: [Frame],
+  track: Track,
+  track_index: Int,
+  fixed: Background,
+) -> List<Point?> {
   reach = longest_beat(track, frames) / 2.0
-  points = frames.filter_map(frame => {
+  frames.map(frame => {
     reading = try frame.readings[track_index]
 
     // Noise that's louder at this speed shows in the floor, but a hum that the track is crossing
@@ -42,10 +53,14 @@ pub fn curve(frames: [Frame], track: Track, track_index: Int, fixed: Background)
     usual = fixed.power_between(reading.low_hertz, reading.high_hertz)
     background = if usual is some(power) { max(power, reading.floor) } else { reading.floor }
     crest = crest_near(frame, frames, track_index, reach)
-    Point { rpm: frame.rpm, hertz: reading.hertz, power: reading.power, background, crest }
+    some(Point { rpm: frame.rpm, hertz: reading.hertz, power: reading.power, background, crest })
   })
+}
 
+// Returns a point for each step at which the track was measured, from the lowest speed up.
+pub fn curve(points: [Point?]) -> List<Point> {
   points
+    .filter_map(point => point)
     .group_by(point => speed_step(point.rpm))
     .map((_, same) => average(same))
     .sorted_by(point => point.rpm)
@@ -79,10 +94,26 @@ fn crest_near(frame: Frame, frames: [Frame], track_index: Int, reach: F64) -> F6
     else panic("the frame itself has a reading")
 }
 
-// The places where a track's own level rises and falls again.
-pub fn whine_peaks(curve: [Point]) -> List<Peak> {
+// The places where a track's own level rises and falls again in one pass, each with its top.
+// A peak has to show among the `onward` points. It's measured on all of them if it's there too,
+// since they give a steadier level and reach further, and then half the rise is enough to show it.
+pub fn whine_peaks(points: [Point?], onward: [Int]) -> List<(Peak, Point)> {
+  overall = peaks_in(curve(points), min_rise)
+  var found = List<(Peak, Point)>()
+  for (peak, top) in peaks_in(curve(onward.map(index => points[index])), min_rise / 2.0) {
+    if overall.filter(((other, _)) => peak.overlaps(other)) is [same] {
+      if not found.any(((other, _)) => other == same.0) { found.push(same) }
+    } else if peak.rise > min_rise {
+      found.push((peak, top))
+    }
+  }
+
+  found
+}
+
+fn peaks_in(levels: [Point], rise: F64) -> List<(Peak, Point)> {
   // The background may add to the track's amplitude or take from it.
-  samples = curve.map(point => Sample {
+  samples = levels.map(point => Sample {
     hertz: point.hertz,
     power: point.power,
     least: if point.is_whine() {
@@ -93,7 +124,7 @@ pub fn whine_peaks(curve: [Point]) -> List<Peak> {
     most: (point.crest.sqrt() + point.background.sqrt()).powi(2),
   })
 
-  peaks.find(samples, min_rise)
+  peaks.find(samples, rise).map(peak => (peak, levels[peak.index]))
 }
 
 pub fn average(points: [Point]) -> Point {

@@ -36,12 +36,12 @@ pub fn Resonance.crossing_rpm(self, curve: [Point]) -> F64? {
   if index == 0 { none } else { curve[index].rpm * @hertz / curve[index].hertz }
 }
 
-// Takes each track's curve on one pass. The result is in order of frequency.
-pub fn gather(track_curves: [List<Point>], background_peaks: [Peak]) -> List<Resonance> {
+// Takes each track's peaks on one pass, with their tops. The result is in order of frequency.
+pub fn gather(track_peaks: [List<(Peak, Point)>], background_peaks: [Peak]) -> List<Resonance> {
   var sightings: List<(Peak, Response?)> = background_peaks.map(peak => (peak, none))
-  for track_index, curve in track_curves {
-    for peak in curves.whine_peaks(curve) {
-      sightings.push((peak, Response { track_index, top: curve[peak.index], rise: peak.rise }))
+  for track_index, own in track_peaks {
+    for (peak, top) in own {
+      sightings.push((peak, Response { track_index, top, rise: peak.rise }))
     }
   }
 
@@ -85,9 +85,7 @@ pub fn merge(by_pass: [List<Resonance>]) -> List<Resonance> {
     var pairs = List<(Int, Int)>()
     for known_index, known in found {
       for own_index, resonance in own {
-        if known.low_hertz <= resonance.high_hertz and resonance.low_hertz <= known.high_hertz {
-          pairs.push((known_index, own_index))
-        }
+        if known.overlaps(resonance) { pairs.push((known_index, own_index)) }
       }
     }
 
@@ -109,6 +107,17 @@ pub fn merge(by_pass: [List<Resonance>]) -> List<Resonance> {
   }
 
   found.sorted_by(resonance => resonance.hertz)
+}
+
+// Adds the peaks of the background that only all the passes together show. These confirm nothing
+// that's been found, since a mode that rings on after each crossing makes such a peak too.
+pub fn with_background(found: [Resonance], pooled: [Peak]) -> List<Resonance> {
+  added = gather([], pooled).filter(other => not found.any(known => known.overlaps(other)))
+  (found + added).sorted_by(resonance => resonance.hertz)
+}
+
+fn Resonance.overlaps(self, other: Resonance) -> Bool {
+  @low_hertz <= other.high_hertz and other.low_hertz <= @high_hertz
 }
 
 // One resonance as two passes show it. The sharper gives it its frequency.

@@ -90,6 +90,54 @@ test "a resonance that one pass shows is listed once, whatever the other passes 
   expect -12.0 < decibels(found[0].responses[0].top.power / (loudest * mode.q).powi(2)) < 1.0
 }
 
+test "a mode that each fast pass strikes and crosses isn't fixed by its ringing" {
+  fast = DrawnPass { end: 0, pace: 0, mesh: :high, noise: :high, wait: none }
+  passes = [
+    DrawnPass { end: 0, pace: 1, mesh: :high, noise: :faint, wait: :faint },
+    DrawnPass { end: 0, pace: 0, mesh: :middle, noise: :low, wait: none },
+    DrawnPass { end: 128, pace: 128, mesh: :middle, noise: :silent, wait: none },
+    fast,
+    fast,
+  ]
+
+  mode = Mode { hertz: 60.0, q: each(21.0, 42.0) }
+  expect resonances_of(drive_of(passes, false), [mode], 0, mesh) is [only]
+    and not only.is_confirmed()
+}
+
+test "a mode's ringing and the mesh's peak on it aren't listed apart" {
+  passes = [
+    DrawnPass { end: 93, pace: 164, mesh: :faint, noise: :silent, wait: :middle },
+    DrawnPass { end: 168, pace: 246, mesh: :high, noise: :faint, wait: :silent },
+    DrawnPass { end: 128, pace: 128, mesh: :middle, noise: :silent, wait: none },
+    DrawnPass { end: 117, pace: 99, mesh: :low, noise: :middle, wait: :loud },
+    DrawnPass { end: 0, pace: 96, mesh: :faint, noise: :loud, wait: none },
+  ]
+
+  expect resonances_of(drive_of(passes, true), [Mode { hertz: 60.0, q: 52.2 }], 187, mesh).size == 1
+}
+
+test "a faint peak on a dying ring doesn't move the frequency that another pass shows clearly" {
+  passes = [
+    DrawnPass { end: 10, pace: 86, mesh: :silent, noise: :middle, wait: :loud },
+    DrawnPass { end: 0, pace: 71, mesh: :silent, noise: :middle, wait: none },
+    DrawnPass { end: 128, pace: 128, mesh: :middle, noise: :silent, wait: none },
+  ]
+
+  found = resonances_of(drive_of(passes, true), [Mode { hertz: 60.0, q: 28.0 }], 0, mesh)
+  expect found is [only] and only.hertz.is_near(60.0, 0.5)
+}
+
+test "a ring that's left over from the pass before isn't a second resonance" {
+  passes = [
+    DrawnPass { end: 128, pace: 128, mesh: :middle, noise: :silent, wait: none },
+    DrawnPass { end: 4, pace: 0, mesh: :low, noise: :silent, wait: :loud },
+    DrawnPass { end: 25, pace: 84, mesh: :faint, noise: :low, wait: none },
+  ]
+
+  expect resonances_of(drive_of(passes, false), [Mode { hertz: 60.0, q: 39.0 }], 0, mesh).size == 1
+}
+
 // Each `Dip` goes back by 3 to 12%, so some are wobbles and some are passes.
 data Dip { depth: u8, mesh: Loudness }
 
@@ -121,6 +169,13 @@ test "a short way back at another level is no resonance, at either end or in the
   pace: u8,
 ) {
   expect resonances_of(drive_with(dips, is_up, pace), [], 1, both_harmonics) == []
+}
+
+test "a loud dip doesn't leak into the windows beside it" {
+  dips: [Dip?; 4] = [Dip { depth: 0, mesh: :silent }, Dip { depth: 0, mesh: :loud }, none, none]
+  expect resonances_of(drive_with(dips, true, 52), [], 1, both_harmonics) == []
+  fast = drive_with([none, none, Dip { depth: 0, mesh: :loud }, none], false, 231)
+  expect resonances_of(fast, [], 1, both_harmonics) == []
 }
 
 test "a loud start the wrong way, or two quiet dips, are no resonance" {
@@ -156,6 +211,16 @@ test "a wobble doesn't hide a resonance" (is_up: Bool, size: u8, pace: u8, sharp
   mode = Mode { hertz: 60.0, q: 10.0 + F64(sharpness) / 8.0 }
   found = resonances_of(drive, [mode], 1, mesh)
   expect found is [only] and only.hertz.is_near(60.0, 2.0) and only.responses.size == 1
+}
+
+test "a fast wobble doesn't split a sharp resonance" {
+  found = resonances_of(
+    wobbling(true, 199.0 / 6400.0, 55, 1.0),
+    [Mode { hertz: 60.0, q: 31.375 }],
+    1,
+    mesh,
+  )
+  expect found is [only] and only.responses.size == 1
 }
 
 test "a wobble doesn't hide or split a resonance when the load wobbles with it" {
