@@ -138,6 +138,34 @@ test "a ring that's left over from the pass before isn't a second resonance" {
   expect resonances_of(drive_of(passes, false), [Mode { hertz: 60.0, q: 39.0 }], 0, mesh).size == 1
 }
 
+test "a load that comes off just before the turn makes no resonance" (overshoot: u8, seed: u8) {
+  drive = Drive {
+    from_rpm: 300.0,
+    legs: [
+      Leg { to_rpm: 300.0, seconds: 4.0, level: 0.1 },
+      Leg { to_rpm: 700.0, seconds: 12.0, level: 1.0 },
+      Leg { to_rpm: 735.0 - F64(overshoot) / 8.0, seconds: 3.0, level: 0.1 },
+      Leg { to_rpm: 300.0, seconds: 10.0, level: 0.3 },
+    ],
+  }
+
+  expect resonances_of(drive, [], seed, both_harmonics) == []
+}
+
+test "a resonance near the turn is found, even if it's broad" {
+  (hertz, q) = each((82.0, 40.0), (77.0, 12.0), (62.0, 4.0))
+  drive = Drive {
+    from_rpm: 300.0,
+    legs: [
+      Leg { to_rpm: 750.0, seconds: 15.0, level: 1.0 },
+      Leg { to_rpm: 300.0, seconds: 10.0, level: 0.0 },
+    ],
+  }
+
+  expect resonances_of(drive, [Mode { hertz, q }], 1, mesh) is [only]
+    and only.hertz.is_near(hertz, 2.0)
+}
+
 // Each `Dip` goes back by 3 to 12%, so some are wobbles and some are passes.
 data Dip { depth: u8, mesh: Loudness }
 
