@@ -101,22 +101,28 @@ fn resonances_of(
   window: Window,
   whole: Background,
 ) -> List<Resonance> {
-  pooled = whole.peaks(coarsest_line(measured, window) else return [])
+  top_rpm = measured.map(frame => frame.rpm).max() else return []
+  pooled = whole.peaks(line_hertz(top_rpm, window))
   var by_pass = List<List<Resonance>>(), seen_on_a_pass = List<Peak>(), is_any_a_sweep = false
   for pass in passes.split(measured.map(frame => frame.rpm)) {
     own = measured[pass.first..pass.end]
-    line_hertz = coarsest_line(own, window) else continue
+    speeds = own.map(frame => frame.rpm)
+    (slowest, fastest) = passes.extremes(speeds) else continue
     var fixed = background_of(own, recording)
     fixed.fill_from(whole)
-    onward = passes.onward(own.map(frame => frame.rpm))
+    onward = passes.onward(speeds)
     track_peaks = List.filled_by(tracks.size, index => {
-      // A mode may still ring from the pass before, and die away just as the track comes near it.
-      curves.whine_peaks(curves.points_of(own, tracks[index], index, fixed), onward)
-        .filter(((_, top)) => pass.first == 0 or not top.is_leak(tracks[index], window))
+      found = curves.whine_peaks(curves.points_of(own, tracks[index], index, fixed), onward)
+      if own.size == measured.size { return found }
+      found.filter(((peak, top)) => {
+        // A mode may still ring from the pass before, and die away as the track comes near it.
+        not top.is_leak(tracks[index], window)
+          and not curves.is_load_step(peak, top, slowest, fastest)
+      })
     })
 
     // All the passes together see more speeds, so they're surer of a peak's frequency.
-    fixed_peaks = fixed.peaks(line_hertz).map(peak => {
+    fixed_peaks = fixed.peaks(line_hertz(fastest, window)).map(peak => {
       pooled.first_where(surer => surer.covers(peak.hertz)) else peak
     })
 
@@ -131,10 +137,8 @@ fn resonances_of(
   resonances.with_background(resonances.merge(by_pass), together)
 }
 
-// The width in hertz of the lines of the fastest window's spectrum.
-fn coarsest_line(measured: [Frame], window: Window) -> F64? {
-  (try measured.map(frame => frame.rpm).max()) / 60.0 / F64(window)
-}
+// The width of a spectrum's lines at this speed.
+fn line_hertz(rpm: F64, window: Window) -> F64 { rpm / 60.0 / F64(window) }
 
 fn background_of(measured: [Frame], recording: Recording) -> Background {
   by_speed = measured.group_by(frame => curves.speed_step(frame.rpm))

@@ -14,6 +14,11 @@ const whine_ratio = 10.0
 // A peak has to have this many times the power of the valleys beside it: 6 dB.
 const min_rise = 4.0
 
+// A resonance whose upper half spans this ratio of frequencies takes over `abrupt_ratio` more to
+// fall from 3 dB to 6 dB below its top.
+const broad_ratio = 1.3
+const abrupt_ratio = 1.05
+
 pub data Point {
   rpm: F64,
   hertz: F64,
@@ -109,6 +114,15 @@ pub fn whine_peaks(points: [Point?], onward: [Int]) -> List<(Peak, Point)> {
   }
 
   found
+}
+
+// Whether a broad peak ends abruptly at either end of its pass. That's the load changing a little
+// before or after the speed turns, as when the shaft overshoots.
+pub fn is_load_step(peak: Peak, top: Point, slowest_rpm: F64, fastest_rpm: F64) -> Bool {
+  rpm_per_hertz = top.rpm / top.hertz
+  (low_rpm, high_rpm) = (peak.low_hertz * rpm_per_hertz, peak.high_hertz * rpm_per_hertz)
+  high_rpm > broad_ratio * low_rpm
+    and (low_rpm < abrupt_ratio * slowest_rpm or abrupt_ratio * high_rpm > fastest_rpm)
 }
 
 fn peaks_in(levels: [Point], rise: F64) -> List<(Peak, Point)> {
