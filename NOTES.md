@@ -1,15 +1,10 @@
 # Notes
 
 ## Open questions about the spec
-- **How many repaired pulses are "too many"?** More than a tenth of the pulses per revolution, or
-  more than one if that's greater. `--max-repaired` changes it.
-- **How close is "too close to resolve"?** Less than 8/W orders apart, where W is the revolutions in
-  an analysis window. That's the width that one pure tone takes up in the spectrum.
-- **What counts as a source?** Each mesh's harmonics up to `--harmonics`, and each shaft's once per
-  turn. Sidebands, bearings and the engine aren't predicted, so one that lands on a mesh's order is
-  taken for that mesh.
-- **Are there planetary stages?** The spec speaks only of gear pairs, so every axis is taken to be
-  fixed, and one gear is engaged for the whole recording.
+- **How small is a "small wobble"?** A speed that goes back by less than 10% has only wobbled. In a
+  narrow sweep the limit is half of its range, but at least 3%. So a resonance that shows only on so
+  short a way back isn't found, and a stretch between two wobbles that's louder than those before and
+  after it is a `possible` resonance, as any change of load within a pass is.
 
 ## Rules that must always hold
 1. Every shaft ratio and mesh order is the exact fraction that the tooth counts give.
@@ -20,9 +15,16 @@
 5. A vibration that's tied to rotation reads at its true level, however the speed changes.
 6. A vibration at a fixed frequency isn't blamed on a gear that merely passes through it.
 7. A level that couldn't be measured is shown as missing, and never as a number.
+8. A mesh whose level is steady on each pass never gives a resonance, however the passes differ.
+9. A resonance that one pass shows clearly isn't lost or listed twice because the recording holds
+   other passes.
 
 ## Other rules that a user would notice
 Gears
+- Every axis is fixed, and one gear is engaged for the whole recording.
+- The sources are each mesh's harmonics up to `--harmonics`, and each shaft's once per turn.
+  Sidebands, bearings and the engine aren't predicted, so one that lands on a mesh's order is taken
+  for that mesh.
 - A loop of meshes is accepted if its ratios agree, as with twin countershafts, and refused if not.
 - A ratio or an order whose fraction needs more than 15 digits is refused, and never rounded.
 - Closeness chains: if b is too close to both a and c, all three are named together.
@@ -51,8 +53,18 @@ Levels
   frequency then look alike.
 
 Resonances
-- A resonance is a peak of 6 dB in a whining group's level, beyond what noise or the beating of its
-  sources could explain, or one of 10 dB in the background that stays put as the speed changes.
+- A resonance is a peak of 6 dB in a whining group's level on one pass, beyond what noise or the
+  beating of its sources could explain, or one of 10 dB in the background that stays put as the speed
+  changes. Each pass is judged against its own background.
 - It's `fixed` if it's in the background, or if groups peak on it at speeds over 10% apart. A hum from
   another machine is listed as fixed too.
-- A level that's still rising at the end of the sweep isn't a peak.
+- A level that's still rising at the end of a pass isn't a peak.
+- A pass ends one window before the speed comes within 1% of a turn, and the next begins as far after
+  it. The windows between count toward the levels, but not toward any peak.
+- Peaks of different passes are one resonance if their ranges overlap, and the sharpest gives the
+  frequency. Two that one pass tells apart stay apart.
+- A background peak that only several passes together show is listed, unless it overlaps a resonance
+  that a pass shows. It never makes that one `fixed`.
+- With several passes, two kinds of peak are ignored: one that's over 30% wide and ends within 5% of
+  an end of its pass, which is a change of load, and one whose power is at the very edge of the
+  group's band, which is a mode still ringing.

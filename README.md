@@ -37,6 +37,13 @@ A level is the RMS in dB above one of the samples' units, and `third x2` is that
 harmonic. At 1800 rpm, order 23 is loud only because it's crossing a hum, so it's in brackets. A
 resonance is `possible` if it was seen at just one speed, where a change of load would look the same.
 
+A recording may hold several *passes*, such as a run-up and a coast-down. The level at a speed is an
+average over the passes: it's the mean power of all the windows at that speed, so a pass that spends
+longer there weighs more. Resonances are looked for in each pass alone, since the load differs between
+them, and a small wobble in speed doesn't end a pass. A resonance is listed once, with each mesh's
+loudest peak on it. That peak's level is from its own pass, so it may be above the table's. Crossing
+a resonance again at the same speed doesn't make it `fixed`.
+
 ## Inputs
 - **The gear list** is CSV, with a row for each pair, as in example/gears.csv. `driver` and `driven`
   name the two shafts. The rows may come in any order, and the path may branch.
@@ -71,6 +78,7 @@ and 3 if output was lost. It writes no files. Ten minutes at 51.2 kHz takes abou
 - Reading the files, listing the sources, that groups are no larger than they need to be, and all
   that's printed, including that a group's names appear together.
 - Finding which pulses were missed or stray, and where the repairs go.
-- All the signal processing: resampling, levels, telling whine from the background, and finding
-  resonances. The tests use made-up sweeps with known answers, where a steady mesh reads within
-  0.05 dB. **It hasn't been tried on a recording of a real gearbox.**
+- All the signal processing: resampling, levels, telling whine from the background, splitting the
+  passes, and finding resonances. The tests use made-up sweeps with known answers, where a steady mesh
+  reads within 0.05 dB. They also draw recordings of several passes, with waits, dips and wobbles.
+  **It hasn't been tried on a recording of a real gearbox.**
