@@ -38,11 +38,13 @@ harmonic. At 1800 rpm, order 23 is loud only because it's crossing a hum, so it'
 resonance is `possible` if it was seen at just one speed, where a change of load would look the same.
 
 A recording may hold several *passes*, such as a run-up and a coast-down. The level at a speed is an
-average over the passes: it's the mean power of all the windows at that speed, so a pass that spends
-longer there weighs more. Resonances are looked for in each pass alone, since the load differs between
-them, and a small wobble in speed doesn't end a pass. A resonance is listed once, with each mesh's
-loudest peak on it. That peak's level is from its own pass, so it may be above the table's. Crossing
-a resonance again at the same speed doesn't make it `fixed`.
+average over the passes: each 1% step of speed has the mean power of all the windows in it, so a pass
+that spends longer there weighs more.
+
+Resonances are looked for in each pass alone, since the load differs between them, and a small wobble
+in speed doesn't end a pass. A resonance is listed once, with each mesh's loudest peak on it. That
+peak's level is from its own pass, so it may be above the table's. Crossing a resonance again at the
+same speed doesn't make it `fixed`.
 
 ## Inputs
 - **The gear list** is CSV, with a row for each pair, as in example/gears.csv. `driver` and `driven`
