@@ -61,6 +61,10 @@ pub fn analyze(
     }
   }
 
+  claim if succeeds {
+    every resonance in result.resonances { resonances.names_each_once(resonance.responses) }
+  }
+
   times = pulse_times.filter(time => 0.0 <= time <= recording.seconds())
   pulses = tach.repair(times)
   verdicts = revolutions.judge(pulses, settings.per_revolution, settings.max_repaired)
@@ -101,6 +105,8 @@ fn resonances_of(
   window: Window,
   whole: Background,
 ) -> List<Resonance> {
+  claim every resonance in result { resonances.names_each_once(resonance.responses) }
+
   top_rpm = measured.map(frame => frame.rpm).max() else return []
   pooled = whole.peaks(line_hertz(top_rpm, window))
   var by_pass = List<List<Resonance>>(), seen_on_a_pass = List<Peak>(), is_any_a_sweep = false

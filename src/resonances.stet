@@ -15,7 +15,7 @@ pub data Resonance {
   high_hertz: F64,
   is_in_background: Bool,
   responses: List<Response>,
-  // By responses that louder ones from other passes may have replaced.
+  // By responses that louder ones may have replaced.
   was_confirmed: Bool = false,
 }
 
@@ -38,6 +38,10 @@ pub fn Resonance.crossing_rpm(self, curve: [Point]) -> F64? {
 
 // Takes each track's peaks on one pass, with their tops. The result is in order of frequency.
 pub fn gather(track_peaks: [List<(Peak, Point)>], background_peaks: [Peak]) -> List<Resonance> {
+  claim if track_peaks.is_empty() {
+    every resonance in result { resonance.responses.is_empty() }
+  }
+
   var sightings: List<(Peak, Response?)> = background_peaks.map(peak => (peak, none))
   for track_index, own in track_peaks {
     for (peak, top) in own {
@@ -77,10 +81,38 @@ fn covered_by(peak: Peak, found: [Resonance]) -> Int? {
   if peak.covers(found[nearest].hertz) { nearest } else { none }
 }
 
+pub spec fn names_each_once(responses: [Response]) -> Bool {
+  every i, first in responses {
+    every j, second in responses { i == j or first.track_index != second.track_index }
+  }
+}
+
+spec fn names(responses: [Response], track_index: Int) -> Bool {
+  any response in responses { response.track_index == track_index }
+}
+
+// Whether every track that these resonances name is named in `found` too.
+spec fn keeps_names(found: [Resonance], seen: [Resonance]) -> Bool {
+  every resonance in seen { is_named_in(found, resonance) }
+}
+
+spec fn is_named_in(found: [Resonance], resonance: Resonance) -> Bool {
+  every response in resonance.responses {
+    any known in found { names(known.responses, response.track_index) }
+  }
+}
+
 // Lists once each resonance that any pass shows. The result is in order of frequency.
 pub fn merge(by_pass: [List<Resonance>]) -> List<Resonance> {
+  claim every resonance in result { names_each_once(resonance.responses) }
+
+  // A track that peaks on any pass is still named.
+  claim every own in by_pass { keeps_names(result, own) }
+
   var found = List<Resonance>()
-  for own in by_pass {
+  for done, own in by_pass {
+    invariant every earlier in by_pass[..done] { keeps_names(found, earlier) }
+
     // A peak lags the sweep, so its center on the way up may be outside its range on the way down.
     var pairs = List<(Int, Int)>()
     for known_index, known in found {
@@ -95,6 +127,11 @@ pub fn merge(by_pass: [List<Resonance>]) -> List<Resonance> {
     )
     var paired_known = Set<Int>(), paired_own = Set<Int>()
     for (known_index, own_index) in pairs {
+      invariant every earlier in by_pass[..done] { keeps_names(found, earlier) }
+      invariant every index, resonance in own {
+        if paired_own.has(index) { is_named_in(found, resonance) }
+      }
+
       if paired_known.has(known_index) or paired_own.has(own_index) { continue }
       found[known_index] = joined(found[known_index], own[own_index])
       paired_known.add(known_index)
@@ -102,7 +139,12 @@ pub fn merge(by_pass: [List<Resonance>]) -> List<Resonance> {
     }
 
     for own_index, resonance in own {
-      if not paired_own.has(own_index) { found.push(resonance) }
+      invariant every earlier in by_pass[..done] { keeps_names(found, earlier) }
+      invariant every index, other in own {
+        if index < own_index or paired_own.has(index) { is_named_in(found, other) }
+      }
+
+      if not paired_own.has(own_index) { found.push(named_once(resonance)) }
     }
   }
 
@@ -112,6 +154,10 @@ pub fn merge(by_pass: [List<Resonance>]) -> List<Resonance> {
 // Adds the peaks of the background that only all the passes together show. These confirm nothing
 // that's been found, since a mode that rings on after each crossing makes such a peak too.
 pub fn with_background(found: [Resonance], pooled: [Peak]) -> List<Resonance> {
+  claim if every resonance in found { names_each_once(resonance.responses) } {
+    every resonance in result { names_each_once(resonance.responses) }
+  }
+
   added = gather([], pooled).filter(other => not found.any(known => known.overlaps(other)))
   (found + added).sorted_by(resonance => resonance.hertz)
 }
@@ -122,6 +168,10 @@ fn Resonance.overlaps(self, other: Resonance) -> Bool {
 
 // One resonance as two passes show it. The sharper gives it its frequency.
 fn joined(a: Resonance, b: Resonance) -> Resonance {
+  claim names_each_once(result.responses)
+  claim every response in a.responses { names(result.responses, response.track_index) }
+  claim every response in b.responses { names(result.responses, response.track_index) }
+
   sharper = if b.high_hertz / b.low_hertz < a.high_hertz / a.low_hertz { b } else { a }
   Resonance {
     ..sharper,
@@ -131,7 +181,19 @@ fn joined(a: Resonance, b: Resonance) -> Resonance {
   }
 }
 
+// Even one pass may show a track's peak twice, as when each of its sources crosses in turn.
+fn named_once(resonance: Resonance) -> Resonance {
+  Resonance {
+    ..resonance,
+    responses: loudest_of_each_track(resonance.responses),
+    was_confirmed: resonance.is_confirmed(),
+  }
+}
+
 fn loudest_of_each_track(responses: [Response]) -> List<Response> {
+  claim names_each_once(result)
+  claim every response in responses { names(result, response.track_index) }
+
   responses
     .group_by(response => response.track_index)
     .filter_map((_, same) => same.max_by(response => response.top.power))

@@ -352,3 +352,13 @@ test "two resonances that one pass tells apart stay apart, though another pass b
   expect found.map(resonance => (resonance.hertz, resonance.responses[0].top.power))
     == [(60.0, 1.0), (66.0, 9.0)]
 }
+
+test "a mesh that peaks twice on a resonance in one pass is named once, by its louder peak" {
+  loud = sighting(70.0, 3.0, 0, each(620.0, 700.0), 9.0)
+  var twice = sighting(70.0, 3.0, 0, 600.0, 1.0)
+  twice.responses.append(loud.responses)
+  found = merge([[twice]])
+  expect found is [only]
+    and only.responses == loud.responses
+    and only.is_confirmed() == twice.is_confirmed()
+}
