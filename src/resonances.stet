@@ -1,6 +1,6 @@
 // Gathers the peaks of the tracks and of the background into resonances. A resonance belongs to the
 // structure, so whatever excites it peaks at the same frequency, each at its own speed.
-import ./curves { Point }
+import ./curves { Point, step_ratio }
 import ./peaks { Peak }
 
 // Peaks at speeds that are closer than this ratio could come from one change of load.
@@ -75,10 +75,18 @@ pub fn gather(track_peaks: [List<(Peak, Point)>], background_peaks: [Peak]) -> L
   found.sorted_by(resonance => resonance.hertz)
 }
 
-// The position of the resonance that's nearest to the peak's center, of those under the peak.
+// The position of the resonance that's nearest to the peak's center, if it's under the peak or too
+// near to tell from it.
 fn covered_by(peak: Peak, found: [Resonance]) -> Int? {
   nearest = try found.find_min_by(resonance => (resonance.hertz - peak.hertz).abs())
-  if peak.covers(found[nearest].hertz) { nearest } else { none }
+  hertz = found[nearest].hertz
+  if peak.covers(hertz) or is_too_near(peak.hertz, hertz) { nearest } else { none }
+}
+
+// Two peaks need a step of speed between them to be told apart. Their ranges may be narrower than
+// that, since a sharp mode rings on and draws the frequencies of the steps beside it to its own.
+fn is_too_near(a_hertz: F64, b_hertz: F64) -> Bool {
+  max(a_hertz, b_hertz) < step_ratio.powi(2) * min(a_hertz, b_hertz)
 }
 
 pub spec fn names_each_once(responses: [Response]) -> Bool {
@@ -117,7 +125,7 @@ pub fn merge(by_pass: [List<Resonance>]) -> List<Resonance> {
     var pairs = List<(Int, Int)>()
     for known_index, known in found {
       for own_index, resonance in own {
-        if known.overlaps(resonance) { pairs.push((known_index, own_index)) }
+        if known.could_be(resonance) { pairs.push((known_index, own_index)) }
       }
     }
 
@@ -158,12 +166,13 @@ pub fn with_background(found: [Resonance], pooled: [Peak]) -> List<Resonance> {
     every resonance in result { names_each_once(resonance.responses) }
   }
 
-  added = gather([], pooled).filter(other => not found.any(known => known.overlaps(other)))
+  added = gather([], pooled).filter(other => not found.any(known => known.could_be(other)))
   (found + added).sorted_by(resonance => resonance.hertz)
 }
 
-fn Resonance.overlaps(self, other: Resonance) -> Bool {
-  @low_hertz <= other.high_hertz and other.low_hertz <= @high_hertz
+fn Resonance.could_be(self, other: Resonance) -> Bool {
+  (@low_hertz <= other.high_hertz and other.low_hertz <= @high_hertz)
+    or is_too_near(@hertz, other.hertz)
 }
 
 // One resonance as two passes show it. The sharper gives it its frequency.

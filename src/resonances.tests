@@ -257,6 +257,42 @@ test "a wobble doesn't hide or split a resonance when the load wobbles with it" 
   expect found is [only] and only.hertz.is_near(60.0, 2.0) and only.responses.size == 1
 }
 
+// Takes each leg of `trend` as a pass, and swings to either side of it by `share` of the speed.
+fn swinging(trend: Drive, share: F64, swing_seconds: F64) -> Drive {
+  var legs = List<Leg>(), from_rpm = trend.from_rpm
+  for pass in trend.legs {
+    swings = (pass.seconds / swing_seconds).to_int() else panic("a swing takes time")
+    for index in 0..swings {
+      rpm = from_rpm + (pass.to_rpm - from_rpm) * F64(index + 1) / F64(swings)
+      is_above = (index % 2 == 0) == (pass.to_rpm > from_rpm)
+      to_rpm = rpm * if is_above { 1.0 + share } else { 1.0 - share }
+      legs.push(Leg { ..pass, to_rpm, seconds: pass.seconds / F64(swings) })
+    }
+
+    from_rpm = pass.to_rpm
+  }
+
+  Drive { from_rpm: trend.from_rpm, legs }
+}
+
+// Each pass is the speed that it ends at, its seconds and the mesh's level.
+fn trend_of(from_rpm: F64, passes: [(F64, F64, F64)]) -> Drive {
+  Drive { from_rpm, legs: passes.map(((to_rpm, seconds, level)) => Leg { to_rpm, seconds, level }) }
+}
+
+const sharp_mode = Mode { hertz: 60.0, q: 100.0 }
+
+test "a sharp mode that a wobble crosses several times is listed once" {
+  drive = each(
+    swinging(trend_of(270.0, [(636.0, 20.0, 0.6), (396.0, 17.0, 0.6)]), 0.022, 0.59),
+    swinging(trend_of(270.0, [(646.0, 24.0, 0.6), (295.0, 15.0, 1.0)]), 0.025, 0.55),
+    swinging(trend_of(270.0, [(656.0, 19.0, 0.3), (316.0, 10.0, 0.5)]), 0.029, 0.45),
+  )
+
+  found = resonances_of(drive, [sharp_mode], 1, mesh)
+  expect found is [only] and only.hertz.is_near(60.0, 1.0) and only.responses.size == 1
+}
+
 test "a mode that rings on after each crossing isn't fixed just because it's crossed both ways" {
   drive = Drive {
     from_rpm: 750.0,
@@ -361,4 +397,25 @@ test "a mesh that peaks twice on a resonance in one pass is named once, by its l
   expect found is [only]
     and only.responses == loud.responses
     and only.is_confirmed() == twice.is_confirmed()
+}
+
+test "peaks are one resonance if they're under 2% apart, though their ranges don't overlap" {
+  (hertz, count) = each((98.2, 1), (101.9, 1), (97.9, 2), (102.1, 2))
+  first = sighting(100.0, 0.2, 0, 600.0, 1.0)
+  second = sighting(hertz, 0.3, 0, 6.0 * hertz, 9.0)
+  expect merge([[first], [second]]).size == count
+
+  one_pass = [first, second].map(seen => {
+    peak = Peak {
+      index: 0,
+      hertz: seen.hertz,
+      low_hertz: seen.low_hertz,
+      high_hertz: seen.high_hertz,
+      rise: 10.0,
+    }
+
+    (peak, seen.responses[0].top)
+  })
+
+  expect gather([one_pass], []).size == count
 }
