@@ -61,6 +61,8 @@ Resonances
 - A level that's still rising at the end of a pass isn't a peak.
 - A pass ends one window before the speed comes within 1% of a turn, and the next begins as far after
   it. The windows between count toward the levels, but not toward any peak.
+- A mesh's peak ranges to where its power has halved, and at least over the frequencies that the mesh
+  went through in the middle half of a window at its top.
 - Peaks within 2% of each other in frequency are one resonance, and so are peaks of different passes
   whose ranges overlap. The sharpest gives the frequency. Two that one pass tells apart stay apart.
 - A background peak that only several passes together show is listed, unless it overlaps a resonance

@@ -21,6 +21,7 @@ const abrupt_ratio = 1.05
 
 pub data Point {
   rpm: F64,
+  spread: F64,  // The ratio by which the speed changed while this was measured.
   hertz: F64,
   power: F64,
   background: F64,  // The power that the track's band would hold without the track.
@@ -58,7 +59,14 @@ pub fn points_of(
     usual = fixed.power_between(reading.low_hertz, reading.high_hertz)
     background = if usual is some(power) { max(power, reading.floor) } else { reading.floor }
     crest = crest_near(frame, frames, track_index, reach)
-    some(Point { rpm: frame.rpm, hertz: reading.hertz, power: reading.power, background, crest })
+    some(Point {
+      rpm: frame.rpm,
+      spread: frame.spread,
+      hertz: reading.hertz,
+      power: reading.power,
+      background,
+      crest,
+    })
   })
 }
 
@@ -147,6 +155,7 @@ pub fn average(points: [Point]) -> Point {
   count = F64(points.size)
   Point {
     rpm: math.sum_of(points, point => point.rpm) / count,
+    spread: math.sum_of(points, point => point.spread) / count,
     hertz: math.sum_of(points, point => point.hertz) / count,
     power: math.sum_of(points, point => point.power) / count,
     background: math.sum_of(points, point => point.background) / count,

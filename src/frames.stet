@@ -26,12 +26,25 @@ pub data Reading {
 }
 
 // What one window showed. A track has no reading if it couldn't be measured at this speed.
-pub data Frame { first_revolution: Int, rpm: F64, readings: List<Reading?>, cells: Cells }
+pub data Frame {
+  first_revolution: Int,
+  rpm: F64,
+  spread: F64,  // The speed of the fastest turn that `rpm` averages, over that of the slowest.
+  readings: List<Reading?>,
+  cells: Cells,
+}
 
 // A window's spectrum. `clear` has the same lines as `powers`, with none for those in any track.
 data Lines { powers: List<F64>, clear: List<F64?>, least: F64, line_hertz: F64 }
 
-data Span { first_revolution: Int, pulses: [Pulse], rpm: F64, top_rpm: F64, points: Size }
+data Span {
+  first_revolution: Int,
+  pulses: [Pulse],
+  rpm: F64,
+  spread: F64,
+  top_rpm: F64,
+  points: Size,
+}
 
 // Returns a frame for each start, apart from those where the speed changes too fast.
 pub fn measure(
@@ -58,6 +71,7 @@ pub fn measure(
     Frame {
       first_revolution: span.first_revolution,
       rpm: span.rpm,
+      spread: span.spread,
       readings: tracks.map(track => lines.read(track, window, highest_order)),
       cells: Scale { highest_hertz: recording.highest_hertz() }.cells(
         lines.clear, lines.line_hertz,
@@ -82,7 +96,8 @@ fn span_of(pulses: [Pulse], first_revolution: Int, window: Window, rate: F64) ->
   // The taper gives the middle half of the window nearly all of the weight.
   middle = turns[window / 4..window - window / 4]
   rpm = 60.0 * F64(middle.size) / math.sum(middle)
-  Span { first_revolution, pulses, rpm, top_rpm: 60.0 / shortest, points }
+  (some(quick), some(slow)) = (middle.min(), middle.max()) else panic("a window has a middle")
+  Span { first_revolution, pulses, rpm, spread: slow / quick, top_rpm: 60.0 / shortest, points }
 }
 
 // Whether a mesh in this track is too near order 0 to be told from a steady offset.

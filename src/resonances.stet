@@ -45,7 +45,7 @@ pub fn gather(track_peaks: [List<(Peak, Point)>], background_peaks: [Peak]) -> L
   var sightings: List<(Peak, Response?)> = background_peaks.map(peak => (peak, none))
   for track_index, own in track_peaks {
     for (peak, top) in own {
-      sightings.push((peak, Response { track_index, top, rise: peak.rise }))
+      sightings.push((blurred(peak, top), Response { track_index, top, rise: peak.rise }))
     }
   }
 
@@ -73,6 +73,17 @@ pub fn gather(track_peaks: [List<(Peak, Point)>], background_peaks: [Peak]) -> L
   }
 
   found.sorted_by(resonance => resonance.hertz)
+}
+
+// A track goes through a range of frequencies within each window, and far more so in a wobble. It
+// may have met the resonance at any of them, however narrow the peak looks.
+fn blurred(peak: Peak, top: Point) -> Peak {
+  reach = top.spread.sqrt()
+  Peak {
+    ..peak,
+    low_hertz: min(peak.low_hertz, peak.hertz / reach),
+    high_hertz: max(peak.high_hertz, peak.hertz * reach),
+  }
 }
 
 // The position of the resonance that's nearest to the peak's center, if it's under the peak or too

@@ -293,6 +293,23 @@ test "a sharp mode that a wobble crosses several times is listed once" {
   expect found is [only] and only.hertz.is_near(60.0, 1.0) and only.responses.size == 1
 }
 
+test "a sharp mode that a wobble blurs to either side on different passes is listed once" {
+  drive = each(
+    swinging(trend_of(270.0, [(628.0, 13.0, 0.3), (345.0, 7.0, 0.9)]), 0.036, 0.39),
+    swinging(trend_of(750.0, [(366.0, 12.0, 1.0), (739.0, 19.0, 0.6)]), 0.036, 0.4),
+    swinging(trend_of(270.0, [(689.0, 19.0, 0.8), (393.0, 12.0, 0.5)]), 0.038, 0.67),
+  )
+
+  found = resonances_of(drive, [sharp_mode], 1, mesh)
+  expect found is [only] and only.low_hertz < 60.0 < only.high_hertz and only.responses.size == 1
+}
+
+test "two sharp modes that are 6% apart are both listed, even with a wobble" {
+  drive = swinging(trend_of(270.0, [(700.0, 24.0, 1.0), (300.0, 20.0, 0.3)]), each(0.0, 0.01), 0.5)
+  found = resonances_of(drive, [sharp_mode, Mode { ..sharp_mode, hertz: 63.6 }], 1, mesh)
+  expect found is [low, high] and low.hertz.is_near(60.0, 1.0) and high.hertz.is_near(63.6, 1.0)
+}
+
 test "a mode that rings on after each crossing isn't fixed just because it's crossed both ways" {
   drive = Drive {
     from_rpm: 750.0,
@@ -346,7 +363,7 @@ test "a hum is still found when it takes several fast passes to see enough speed
 }
 
 fn sighting(hertz: F64, half_width: F64, track_index: Int, rpm: F64, power: F64) -> Resonance {
-  top = Point { rpm, hertz, power, background: 0.0, crest: power }
+  top = Point { rpm, spread: 1.0, hertz, power, background: 0.0, crest: power }
   Resonance {
     hertz,
     low_hertz: hertz - half_width,
