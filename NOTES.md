@@ -57,7 +57,7 @@ Resonances
   beating of its sources could explain, or one of 10 dB in the background that stays put as the speed
   changes. Each pass is judged against its own background.
 - It's `fixed` if it's in the background, or if groups peak on it at speeds over 10% apart. A hum from
-  another machine is listed as fixed too.
+  another machine is listed as fixed too, and so is a sharp mode that a wobble keeps sounding.
 - A level that's still rising at the end of a pass isn't a peak.
 - A pass ends one window before the speed comes within 1% of a turn, and the next begins as far after
   it. The windows between count toward the levels, but not toward any peak.

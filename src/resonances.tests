@@ -310,6 +310,60 @@ test "two sharp modes that are 6% apart are both listed, even with a wobble" {
   expect found is [low, high] and low.hertz.is_near(60.0, 1.0) and high.hertz.is_near(63.6, 1.0)
 }
 
+data Wobble { size: u8, pace: u8 }
+
+// Swings by up to 4% to either side, for 0.3 to 1.3 s each way.
+fn Wobble.over(self, trend: Drive) -> Drive {
+  swinging(trend, F64(@size) / 6400.0, 0.3 + F64(@pace) / 255.0)
+}
+
+// Each pass is where it ends, how long it takes and how loud the mesh is.
+type PlainPasses = List<(u8, u8, u8)> where 2 <= it.size <= 4
+
+// Goes up and down by turns for 6 to 24 s each way, with the mesh between 0.3 and 1.
+fn plain_trend(passes: [(u8, u8, u8)], starts_up: Bool) -> Drive {
+  legs = List.filled_by(passes.size, index => {
+    (end, pace, level) = passes[index]
+    to_rpm = (if (index % 2 == 0) == starts_up { 600.0 } else { 270.0 }) + F64(end) / 1.7
+    (to_rpm, 6.0 + F64(pace) / 14.0, 0.3 + F64(level) / 365.0)
+  })
+
+  trend_of(if starts_up { 270.0 } else { 750.0 }, legs)
+}
+
+test "a sharp mode is listed once however the passes wobble, and one mesh doesn't confirm it" (
+  passes: PlainPasses,
+  starts_up: Bool,
+  wobble: Wobble,
+  seed: u8,
+) {
+  found = resonances_of(wobble.over(plain_trend(passes, starts_up)), [sharp_mode], seed, mesh)
+  expect found.size == 1
+  expect found[0].hertz.is_near(60.0, 2.0) and found[0].responses.size == 1
+  expect found[0].is_confirmed() == found[0].is_in_background
+}
+
+test "passes that wobble make no resonance by themselves" (
+  passes: PlainPasses,
+  starts_up: Bool,
+  wobble: Wobble,
+  seed: u8,
+) {
+  expect resonances_of(wobble.over(plain_trend(passes, starts_up)), [], seed, both_harmonics) == []
+}
+
+// A quick wobble gives the mesh wide skirts, which keep the mode sounding at its own frequency long
+// before and after the mesh crosses it. That shows that it's fixed, just as noise would.
+test "a sharp mode is fixed if a wobble keeps it sounding, and that takes only one pass" {
+  trend = trend_of(270.0, [(710.0, 23.0, 0.8)])
+  drive = swinging(trend, 0.01, 0.39)
+  expect resonances_of(drive, [sharp_mode], 1, mesh) is [sounding]
+    and sounding.is_in_background
+    and sounding.hertz.is_near(60.0, 0.5)
+  expect resonances_of(trend, [sharp_mode], 1, mesh) is [crossed] and not crossed.is_confirmed()
+  expect resonances_of(drive, [], 1, mesh) == []
+}
+
 test "a mode that rings on after each crossing isn't fixed just because it's crossed both ways" {
   drive = Drive {
     from_rpm: 750.0,
