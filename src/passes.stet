@@ -13,14 +13,22 @@ const clear_depth = 3
 // The windows from `first` up to `end`. A short pass may have none that's clear of its turns.
 pub data Pass { first: Int, end: Int }
 
-// There's always at least one pass.
 pub fn split(speeds: [F64]) -> List<Pass> {
+  // The passes run from the first window to the last, in order, and no window is in two of them.
+  claim result.size > 0 and result[0].first == 0 and result[result.size - 1].end == speeds.size
+  claim every pass in result { 0 <= pass.first <= pass.end <= speeds.size }
+  claim every later, pass in result {
+    every earlier in result[..later] { earlier.end <= pass.first }
+  }
+
   // In a narrow sweep, going back over half of it is more than a wobble.
   range = if extremes(speeds) is some((low, high)) { high / low } else { 1.0 }
   ends = [0] + turns(speeds, range.sqrt().clamp(step_ratio.powi(3), wobble_ratio)) + [speeds.size]
 
   var passes = List<Pass>(), first = 0
   for index in 1..ends.size - 1 {
+    invariant 0 <= first <= ends[index]
+
     from = ends[index - 1]
     (before, after) = around_turn(speeds[from..ends[index + 1]], ends[index] - from)
     passes.push(Pass { first, end: max(first, from + before) })
@@ -112,8 +120,11 @@ fn turns(speeds: [F64], ratio: F64) -> List<Int> {
 // The shaft may wait at a turn, and the load may change at any time while it does. One more window
 // on each side overlaps those by more than half.
 fn around_turn(speeds: [F64], turn: Int) -> (Int, Int) {
+  claim 0 <= result.0 <= turn < result.1 <= speeds.size
+
   (low, high) = (speeds[turn] / step_ratio, speeds[turn] * step_ratio)
-  first = speeds.find_where(rpm => low <= rpm <= high) else panic("a turn is near itself")
-  last = speeds.find_last_where(rpm => low <= rpm <= high) else panic("a turn is near itself")
-  (max(first - 1, 0), min(last + 2, speeds.size))
+  first = speeds[..=turn].find_where(rpm => low <= rpm <= high) else panic("a turn is near itself")
+  beyond =
+    speeds[turn..].find_last_where(rpm => low <= rpm <= high) else panic("a turn is near itself")
+  (max(first - 1, 0), min(turn + beyond + 2, speeds.size))
 }
