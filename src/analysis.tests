@@ -14,7 +14,7 @@ const order_b = 437.0 / 41.0
 
 fn tracks_of(rows: Str) -> List<Track> {
   gears = train.parse("mesh,driver,driver_teeth,driven,driven_teeth\n{rows}", none)
-  tracks.group(tracks.sources_of(gears, 1), usual.window)
+  tracks.of_train(gears, 1, usual.window)
 }
 
 fn sweep(ramp: Ramp, rows: Str, signal: fn(F64) -> F64) -> Analysis {

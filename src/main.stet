@@ -41,10 +41,14 @@ Analyze is cli.Cli { rate as "--rate HZ" }
 data BadInput { message: Text }
 
 fn read_gears(file: cli.File, options: Orders) -> (Train, List<Track>) {
+  claim if succeeds {
+    tracks.covers(result.1, result.0, options.harmonics, options.window)
+  }
+
   text = io.read_text(file.path())
   {
     gears = train.parse(text, options.tach_shaft)
-    (gears, tracks.group(tracks.sources_of(gears, options.harmonics), options.window))
+    (gears, tracks.of_train(gears, options.harmonics, options.window))
   } catch e {
     fail BadInput { message: "{file.text()}: {e}" }
   }

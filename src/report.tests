@@ -20,7 +20,7 @@ test "any pulses give a report that accounts for every revolution" (
   }
 
   gears = train.parse("mesh,driver,driver_teeth,driven,driven_teeth\na,in,3,out,7", none)
-  followed = tracks.group(tracks.sources_of(gears, 2), 8)
+  followed = tracks.of_train(gears, 2, 8)
   recording = Recording { samples: List.filled_by(400, _ => rng.normal()), rate: 50.0 }
   settings = analysis.Settings { per_revolution: 2, max_repaired, window: 8 }
   found = analysis.analyze(recording, times, followed, settings) catch tach.MostlyMissing(_) {

@@ -23,7 +23,7 @@ fn resonances_of(
   }
 
   gears = train.parse("mesh,driver,driver_teeth,driven,driven_teeth\nhead,in,7,out,19", none)
-  followed = tracks.group(tracks.sources_of(gears, 2), settings.window)
+  followed = tracks.of_train(gears, 2, settings.window)
   analysis.analyze(recording, drive.pulse_times(4), followed, settings).resonances
 }
 

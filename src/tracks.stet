@@ -1,6 +1,6 @@
 // The sources of vibration that the gear train predicts, and which of them can't be told apart.
 import ./fraction { Fraction, Term }
-import ./train { Pair, Train }
+import ./train { Mesh, Pair, Train }
 
 // How many revolutions each spectrum covers. A spectrum has this many lines to an order.
 pub type Window = Int where 8 <= it <= 1_000_000
@@ -31,9 +31,45 @@ pub fn Track.name(self) -> Text { @sources.map(source => source.name()).join(" +
 pub fn Track.lowest_order(self) -> F64 { @sources[0].order.to_float() }
 pub fn Track.highest_order(self) -> F64 { @sources[@sources.size - 1].order.to_float() }
 
+spec fn is_harmonic(source: Source, mesh: Mesh, harmonic: Int) -> Bool {
+  source.origin is :mesh(pair, number)
+    and pair == mesh.pair
+    and number == harmonic
+    and source.order.top * mesh.order.bottom == source.order.bottom * mesh.order.top * harmonic
+}
+
+spec fn has_harmonic(sources: [Source], mesh: Mesh, harmonic: Int) -> Bool {
+  any source in sources { is_harmonic(source, mesh, harmonic) }
+}
+
+spec fn lists_all(sources: [Source], train: Train, harmonics: Int) -> Bool {
+  every mesh in train.meshes {
+    every harmonic in 1..=harmonics { has_harmonic(sources, mesh, harmonic) }
+  }
+    and every shaft, speed in train.speeds {
+      sources.has(Source { origin: :shaft(shaft), order: speed })
+    }
+}
+
 // Lists each harmonic of each mesh. The shafts are listed too, so that a slow mesh isn't blamed
 // alone for what may be a shaft's unbalance.
-pub fn sources_of(train: Train, harmonics: Harmonics) -> List<Source> {
+fn sources_of(train: Train, harmonics: Harmonics) -> List<Source> {
+  claim if succeeds { lists_all(result, train, harmonics) }
+
+  // So there's no room for anything else, or for a source to be listed twice.
+  claim if succeeds {
+    result.size == train.meshes.size * harmonics + train.speeds.size
+  }
+
+  // They go from the lowest order up.
+  claim if succeeds {
+    every index in 1..result.size {
+      spec low = result[index - 1].order
+      spec high = result[index].order
+      low.top * high.bottom <= high.top * low.bottom
+    }
+  }
+
   var sources = List<Source>()
   for mesh in train.meshes {
     for harmonic in 1..=harmonics { sources.push(harmonic_of(mesh, harmonic)) }
@@ -44,7 +80,7 @@ pub fn sources_of(train: Train, harmonics: Harmonics) -> List<Source> {
   sources
 }
 
-fn harmonic_of(mesh: train.Mesh, harmonic: Term) -> Source {
+fn harmonic_of(mesh: Mesh, harmonic: Term) -> Source {
   claim if succeeds {
     result.origin == :mesh(mesh.pair, harmonic)
       and result.order.top * mesh.order.bottom == result.order.bottom * mesh.order.top * harmonic
@@ -66,9 +102,127 @@ pub fn is_too_close(a: Fraction, b: Fraction, window: Window) -> Bool {
   max(difference, -difference) * window < i128(a.bottom) * b.bottom * (2 * lobe_lines)
 }
 
+// Whether `order` is less than 8 / window from `top / bottom`.
+spec fn is_beside(order: Fraction, top: Int, bottom: Int, window: Int) -> Bool {
+  -8 * order.bottom * bottom
+    < (order.top * bottom - top * order.bottom) * window
+    < 8 * order.bottom * bottom
+}
+
+// Whether a track holds every shaft and every harmonic of the train that's beside this order.
+spec fn holds_all_beside(
+  track: Track,
+  order: Fraction,
+  train: Train,
+  harmonics: Int,
+  window: Int,
+) -> Bool {
+  every shaft, speed in train.speeds {
+    if is_beside(order, speed.top, speed.bottom, window) {
+      track.sources.has(Source { origin: :shaft(shaft), order: speed })
+    }
+  }
+    and every mesh in train.meshes {
+      every harmonic in 1..=harmonics {
+        if is_beside(order, mesh.order.top * harmonic, mesh.order.bottom, window) {
+          has_harmonic(track.sources, mesh, harmonic)
+        }
+      }
+    }
+}
+
+// Whether each harmonic of each mesh has a track, and no track leaves out what it could be taken
+// for.
+pub spec fn covers(tracks: [Track], train: Train, harmonics: Int, window: Int) -> Bool {
+  every mesh in train.meshes {
+    every harmonic in 1..=harmonics {
+      any track in tracks { has_harmonic(track.sources, mesh, harmonic) }
+    }
+  }
+    and every track in tracks {
+      every source in track.sources {
+        holds_all_beside(track, source.order, train, harmonics, window)
+      }
+    }
+}
+
+pub fn of_train(train: Train, harmonics: Harmonics, window: Window) -> List<Track> {
+  claim if succeeds { covers(result, train, harmonics, window) }
+
+  sources = sources_of(train, harmonics)
+  tracks = group(sources, window)
+  prove every mesh in train.meshes {
+    every harmonic in 1..=harmonics {
+      every source in sources {
+        if is_harmonic(source, mesh, harmonic) {
+          any track in tracks { has_harmonic(track.sources, mesh, harmonic) }
+        }
+      }
+    }
+  }
+
+  prove every track in tracks {
+    every member in track.sources {
+      holds_all_beside(track, member.order, train, harmonics, window)
+    }
+  } by {
+    complete_track_holds_all(track, member, sources, train, harmonics, window)
+  }
+
+  tracks
+}
+
+proof fn complete_track_holds_all(
+  track: Track,
+  member: Source,
+  sources: [Source],
+  train: Train,
+  harmonics: Harmonics,
+  window: Window,
+) {
+  require lists_all(sources, train, harmonics),
+    is_complete(track.sources, sources, window),
+    track.sources.has(member)
+  claim holds_all_beside(track, member.order, train, harmonics, window)
+
+  prove every mesh in train.meshes {
+    every harmonic in 1..=harmonics {
+      every other in sources {
+        if is_harmonic(other, mesh, harmonic)
+            and is_beside(member.order, mesh.order.top * harmonic, mesh.order.bottom, window) {
+          track.sources.has(other)
+        }
+      }
+    }
+  } by {
+    beside_equal_order(
+      member.order,
+      other.order,
+      mesh.order.top * harmonic,
+      mesh.order.bottom,
+      window,
+    )
+    prove is_too_close(member.order, other.order, window)
+  }
+}
+
+// Closeness doesn't depend on whether a fraction is in lowest terms.
+proof fn beside_equal_order(order: Fraction, other: Fraction, top: Int, bottom: Int, window: Int) {
+  require bottom > 0,
+    other.top * bottom == other.bottom * top,
+    is_beside(order, top, bottom, window)
+  claim is_beside(order, other.top, other.bottom, window)
+
+  spec given = (order.top * bottom - top * order.bottom) * window
+  spec wanted = (order.top * other.bottom - other.top * order.bottom) * window
+  prove wanted * bottom == given * other.bottom
+  prove given * other.bottom < 8 * order.bottom * bottom * other.bottom
+  prove given * other.bottom > -8 * order.bottom * bottom * other.bottom
+}
+
 // Makes a track for each mesh source, or for each group that's too close to resolve. `sources`
 // has to be sorted by order.
-pub fn group(sources: [Source], window: Window) -> List<Track> {
+fn group(sources: [Source], window: Window) -> List<Track> {
   // No mesh is left out.
   claim every source in sources {
     if source.is_mesh() {

@@ -1,6 +1,6 @@
 fn names_of(rows: Str, harmonics: Harmonics, window: Window) -> List<Text> {
   gears = train.parse("mesh,driver,driver_teeth,driven,driven_teeth\n{rows}", none)
-  group(sources_of(gears, harmonics), window).map(track => track.name())
+  of_train(gears, harmonics, window).map(track => track.name())
 }
 
 test "each harmonic has its own track, from the lowest order up" {
@@ -40,4 +40,10 @@ test "a track ends exactly where the next order is far enough away" (branches: B
 
   expect names_of(rows, 1, 32).join("; ")
     == if teeth.is_empty() { "top" } else { "{expected}; top" }
+}
+
+test "a harmonic whose exact order is too long is refused, and not left out" {
+  rows = "a,in,600000000000000,out,20"
+  expect names_of(rows, 1, 32) == ["a"]
+  expect names_of(rows, 2, 32) fails train.Problem.too_long("a")
 }
