@@ -50,15 +50,31 @@ pub fn analyze(
   tracks: [Track],
   settings: Settings,
 ) -> Analysis {
-  // The windows that are measured hold no revolution with too many repaired pulses.
+  // The windows that are measured hold no revolution with a stray pulse or too many repaired ones.
   claim before frames.measure(_, timing, per_revolution, firsts, window, _) {
     every first in firsts {
       every turn in first..first + window {
-        timing[turn * per_revolution..(turn + 1) * per_revolution + 1].count(
-          pulse => pulse.kind == :repaired
-        ) <= settings.max_repaired
+        spec own = timing[turn * per_revolution..(turn + 1) * per_revolution + 1]
+        own.count(pulse => pulse.kind == :repaired) <= settings.max_repaired
+          and own.all(pulse => pulse.kind != :stray)
       }
     }
+  }
+
+  // They're timed by the pulses just as repair marked them.
+  claim before frames.measure(_, timing, per_revolution, _, window, _) {
+    per_revolution == settings.per_revolution
+      and window == settings.window
+      and last tach.repair returned repaired
+      and identical(repaired, timing)
+  }
+
+  // Every whole revolution is counted.
+  claim if succeeds {
+    spec used = result.coverage
+    spec counts = used.revolutions
+    counts.kept + counts.too_many_repairs + counts.stray_pulse
+      == max(used.measured_pulses + used.repaired_pulses - 1, 0) / settings.per_revolution
   }
 
   claim if succeeds {

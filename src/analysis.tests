@@ -60,6 +60,19 @@ test "a bang in a revolution that's left out changes no level" {
   expect found.of("a").stays_at(0.0)
 }
 
+test "a bang in a revolution with a stray pulse changes no level" {
+  var times = run_up.pulse_times(8)
+  (from, to) = (times[1600], times[1608])
+  recording = record(2000.0, 30.0, time => {
+    (if from < time < to { 101.0 } else { 1.0 }) * tone(23.0 * run_up.turns_at(time))
+  })
+
+  times.insert(1604, times[1603] + each(0.1, 0.5) * (times[1604] - times[1603]))
+  found = analyze(recording, times, tracks_of(two_stages), usual)
+  expect found.coverage.revolutions == Census { kept: 524, too_many_repairs: 0, stray_pulse: 1 }
+  expect found.of("a").stays_at(0.0)
+}
+
 test "a high frequency doesn't fold down into a mesh's order" {
   found = sweep(run_up, two_stages, time => tone(780.0 * time))
   expect found.findings.all(finding => finding.curve.all(point => decibels(point.power) < -80.0))

@@ -55,8 +55,12 @@ pub fn measure(
   window: Window,
   tracks: [Track],
 ) -> List<Frame> {
+  claim every frame in result { starts.has(frame.first_revolution) }
+
   var spans = List<Span>(), transforms = Map<Int, Transform>()
   for start in starts {
+    invariant every span in spans { starts.has(span.first_revolution) }
+
     own = revolutions.pulses_of(pulses, per_revolution, start, window)
     if span_of(own, start, window, recording.rate) is some(span) {
       if not transforms.has(span.points) { transforms[span.points] = Transform(span.points) }

@@ -64,6 +64,10 @@ pub fn census(verdicts: [Verdict]) -> Census {
   counts
 }
 
+spec fn all_kept(verdicts: [Verdict], first: Int, count: Int) -> Bool {
+  every index in first..first + count { verdicts.get(index) == :kept }
+}
+
 // Returns the first revolution of each window. Windows overlap by three quarters, since their
 // taper gives little weight to the ends, and they start afresh after a revolution that's left out.
 pub fn window_starts(verdicts: [Verdict], window: Window) -> List<Int> {
@@ -73,8 +77,22 @@ pub fn window_starts(verdicts: [Verdict], window: Window) -> List<Int> {
       and every index in start..start + window { verdicts[index] == :kept }
   }
 
+  // No room is wasted: wherever a window would fit, one starts there or under a quarter earlier.
+  claim every first in 0..verdicts.size - window + 1 {
+    if all_kept(verdicts, first, window) {
+      any start in result { first - window / 4 < start <= first }
+    }
+  }
+
   var starts = List<Int>(), start = 0
   for index, verdict in verdicts {
+    invariant 0 <= start <= index < start + window
+    invariant every first in 0..start {
+      if first + window <= verdicts.size and all_kept(verdicts, first, window) {
+        any earlier in starts { first - window / 4 < earlier <= first }
+      }
+    }
+
     if verdict != :kept {
       start = index + 1
     } else if index + 1 - start == window {
