@@ -77,6 +77,7 @@ pub fn analyze(
       == max(used.measured_pulses + used.repaired_pulses - 1, 0) / settings.per_revolution
   }
 
+  claim if succeeds { result.findings.map(finding => finding.track) == tracks }
   claim if succeeds {
     every resonance in result.resonances { resonances.names_each_once(resonance.responses) }
   }

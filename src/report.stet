@@ -5,7 +5,7 @@ import ./analysis { Analysis, Finding }
 import ./curves { Point, decibels }
 import ./frames
 import ./resonances { Resonance }
-import ./tracks { Track, Window }
+import ./tracks { Track, Window, full_name }
 import ./train { Pair, Train }
 
 // The table of levels has about this many rows at most.
@@ -61,22 +61,70 @@ pub fn sweep(train: Train, found: Analysis, low_rpm: F64, high_rpm: F64) -> Text
 
 // Every point of every curve, for plotting.
 pub fn curves_csv(found: Analysis) -> Text {
-  var out = csv.Writer.for_programs(',', line_ending: :lf)
-  out.write_row(["sources", "order", "rpm", "hertz", "level_db", "background_db", "whine"])
-  for finding in found.findings {
-    for point in finding.curve {
-      out.write_row([
-        finding.track.name(),
-        order_label(finding.track),
-        point.rpm.to_fixed(1),
-        point.hertz.to_fixed(1),
-        level(point.power),
-        level(point.background),
-        if point.is_whine() { "yes" } else { "no" },
-      ])
-    }
+  // After the header it has a row for each point, which begins with all the names in its track.
+  claim csv.rows(result, ',') returns rows
+    and rows.size > 0
+    and first_cells(rows[1..]) == name_column(found.findings)
+
+  var rows: List<List<Text>> = [
+    ["sources", "order", "rpm", "hertz", "level_db", "background_db", "whine"],
+  ]
+  for done, finding in found.findings {
+    invariant rows.size > 0 and first_cells(rows[1..]) == name_column(found.findings[..done])
+    invariant every row in rows { row.size == 7 }
+
+    own = curve_rows(finding)
+    prove first_cells(own) == finding.curve.map(_ => full_name(finding.track))
+    spec before = rows
+    spec added = own
+    rows.append(own)
+    prove rows[1..] == before[1..] + added
+    prove first_cells(rows[1..]) == first_cells(before[1..]) + first_cells(added)
   }
 
+  text = csv_text(rows)
+  prove csv.rows(text, ',') returns read_back and read_back == rows
+  text
+}
+
+spec fn first_cells(rows: [List<Text>]) -> [[u8]] {
+  rows.map(row => if row.size > 0 { row[0].bytes } else { "" })
+}
+
+spec fn name_column(findings: [Finding]) -> [[u8]] {
+  findings.flat_map(finding => finding.curve.map(_ => full_name(finding.track)))
+}
+
+fn curve_rows(finding: Finding) -> List<List<Text>> {
+  claim result.size == finding.curve.size
+  claim every row in result { row.size == 7 and row[0] == full_name(finding.track) }
+
+  finding.curve.map(point => [
+    finding.track.name(),
+    order_label(finding.track),
+    point.rpm.to_fixed(1),
+    point.hertz.to_fixed(1),
+    level(point.power),
+    level(point.background),
+    if point.is_whine() { "yes" } else { "no" },
+  ])
+}
+
+fn csv_text(rows: [List<Text>]) -> Text {
+  proved require every row in rows { row.size == 7 }
+  claim csv.rows(result, ',') returns read_back and read_back == rows
+
+  var out = csv.Writer.for_programs(',', line_ending: :lf)
+  for done, row in rows {
+    invariant csv.is_written_table(out.pending_text(), rows[..done], ',', false)
+    invariant not out.escapes_formulas() and out.separator_byte() == ','
+
+    spec before = out.pending_text()
+    out.write_row(row)
+    proof csv.written_table_grows(out.pending_text(), before, rows, done, out)
+  }
+
+  proof csv.written_table_reads_back(out.pending_text(), rows, ',', false)
   out.take_text()
 }
 

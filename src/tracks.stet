@@ -17,7 +17,22 @@ pub data Source { origin: Origin, order: Fraction }
 // except through its track, and only this module can make one.
 pub type Track { pub readonly sources: List<Source> } where sources.size > 0
 
+spec fn source_name(source: Source) -> [u8] {
+  match source.origin {
+    :mesh(pair, harmonic) => pair.name.bytes
+      + if harmonic == 1 { "" } else { " x" + signed_decimal(harmonic) }
+    :shaft(name) => "shaft " + name.bytes
+  }
+}
+
+// The names of all of a track's sources, together.
+pub spec fn full_name(track: Track) -> [u8] {
+  track.sources.map(source => source_name(source)).join(" + ")
+}
+
 pub fn Source.name(self) -> Text {
+  claim result == source_name(self)
+
   match @origin {
     :mesh(pair, 1) => pair.name
     :mesh(pair, harmonic) => "{pair.name} x{harmonic}"
@@ -27,7 +42,12 @@ pub fn Source.name(self) -> Text {
 
 pub fn Source.is_mesh(self) -> Bool { @origin is :mesh(_, _) }
 
-pub fn Track.name(self) -> Text { @sources.map(source => source.name()).join(" + ") }
+pub fn Track.name(self) -> Text {
+  claim result == full_name(self)
+
+  @sources.map(source => source.name()).join(" + ")
+}
+
 pub fn Track.lowest_order(self) -> F64 { @sources[0].order.to_float() }
 pub fn Track.highest_order(self) -> F64 { @sources[@sources.size - 1].order.to_float() }
 
