@@ -4,6 +4,7 @@ import unicode
 import ./analysis { Analysis, Finding }
 import ./curves { Point, decibels }
 import ./frames
+import ./mentions
 import ./resonances { Resonance }
 import ./tracks { Track, Window, full_name }
 import ./train { Pair, Train }
@@ -11,7 +12,15 @@ import ./train { Pair, Train }
 // The table of levels has about this many rows at most.
 const max_rows = 30.0
 
+spec fn names_groups(text: [u8], tracks: [Track]) -> Bool {
+  every track in tracks {
+    if track.sources.size > 1 { text.contains(full_name(track)) }
+  }
+}
+
 pub fn orders(train: Train, tracks: [Track], window: Window) -> Text {
+  claim names_groups(result, tracks)
+
   var shafts: List<List<Text>> = [["shaft", "ratio", "exactly"]]
   for shaft, speed in train.speeds {
     shafts.push([shaft, speed.to_float().to_fixed(4), "{speed}"])
@@ -27,36 +36,69 @@ pub fn orders(train: Train, tracks: [Track], window: Window) -> Text {
     ])
   }
 
-  "Shafts and meshes, for each turn of {train.tach_shaft}\n"
+  tables = "Shafts and meshes, for each turn of {train.tach_shaft}\n"
     + indented(unicode.format_table(shafts, [:left, :right]))
     + "\n"
     + indented(unicode.format_table(meshes, [:left, :left, :right]))
-    + unresolved(tracks, window)
+  groups = unresolved(tracks, window)
+  prove every track in tracks {
+    if track.sources.size > 1 { (tables + groups).contains(full_name(track)) }
+  } by {
+    mentions.still_contains(tables, groups, "", full_name(track))
+  }
+
+  tables + groups
 }
 
 fn unresolved(tracks: [Track], window: Window) -> Text {
-  var lines = ""
-  for track in tracks {
-    if track.sources.size > 1 {
-      lines.add(
-        "  {track.name()}: orders {track.sources.map(source => "{source.order}").join(", ")}\n"
-      )
-    }
+  claim names_groups(result, tracks)
+
+  groups = tracks.filter(track => track.sources.size > 1)
+  if groups.is_empty() { return "" }
+  lines = groups.map(track => group_line(track))
+  heading = "\nToo close to tell apart in a window of {window} revolutions\n"
+  prove every index, track in groups { (heading + lines.join("")).contains(full_name(track)) } by {
+    mentions.join_contains(lines, "", index, full_name(track))
+    mentions.still_contains(heading, lines.join(""), "", full_name(track))
   }
 
-  if lines.is_empty() { return "" }
-  "\nToo close to tell apart in a window of {window} revolutions\n{lines}"
+  heading + lines.join("")
+}
+
+fn group_line(track: Track) -> Text {
+  claim result.contains(full_name(track))
+
+  rest = ": orders {track.sources.map(source => "{source.order}").join(", ")}\n"
+  proof mentions.contains_middle("  ", full_name(track), rest)
+  "  {track.name()}{rest}"
 }
 
 pub fn sweep(train: Train, found: Analysis, low_rpm: F64, high_rpm: F64) -> Text {
-  [
+  // The report opens by blaming a whole track, and never just some of its sources.
+  claim if found.culprit() is some((track, _)) {
+    result.starts_with("Loudest whine: " + full_name(track))
+  }
+
+  claim every finding in found.findings { result.contains(full_name(finding.track)) }
+
+  sections = List.filled_by(found.findings.size, index => track_section(found, index))
+  parts: List<Text> = [
     verdict(found),
     "Sweep of {train.tach_shaft} from {low_rpm.to_fixed(0)} to {high_rpm.to_fixed(0)} rpm\n"
       + indented(coverage(found)),
     resonance_section(found),
-    List.filled_by(found.findings.size, index => track_section(found, index)).join("\n"),
+    sections.join("\n"),
     levels(found.findings, low_rpm, high_rpm),
-  ].join("\n")
+  ]
+
+  prove every index, finding in found.findings {
+    parts.join("\n").contains(full_name(finding.track))
+  } by {
+    mentions.join_contains(sections, "\n", index, full_name(finding.track))
+    mentions.join_contains(parts, "\n", 3, full_name(finding.track))
+  }
+
+  parts.join("\n")
 }
 
 // Every point of every curve, for plotting.
@@ -129,6 +171,10 @@ fn csv_text(rows: [List<Text>]) -> Text {
 }
 
 fn verdict(found: Analysis) -> Text {
+  claim if found.culprit() is some((track, _)) {
+    result.starts_with("Loudest whine: " + full_name(track))
+  }
+
   var text = "No listed mesh stands out from the background where it could be measured.\n"
   if found.culprit() is some((track, point)) {
     text = "Loudest whine: {title(track)}, {described(point)}\n"
@@ -181,6 +227,8 @@ fn resonance_section(found: Analysis) -> Text {
 }
 
 fn track_section(found: Analysis, track_index: Int) -> Text {
+  claim result.contains(full_name(found.findings[track_index].track))
+
   finding = found.findings[track_index]
   var lines = List<Text>()
   for source in finding.track.sources {
@@ -204,7 +252,17 @@ fn track_section(found: Analysis, track_index: Int) -> Text {
   }
 
   lines.append(found.resonances.filter_map(resonance => passage(resonance, finding, track_index)))
-  "Order {order_label(finding.track)}: {title(finding.track)}\n" + indented(lines.join("\n"))
+  headed(finding.track, indented(lines.join("\n")))
+}
+
+fn headed(track: Track, body: Str) -> Text {
+  claim result.contains(full_name(track))
+
+  label = "Order {order_label(track)}: "
+  name = title(track)
+  prove appears_at(name, full_name(track), 0)
+  proof mentions.still_contains(label, name, "\n" + body, full_name(track))
+  "{label}{name}\n{body}"
 }
 
 // Says what a track does at a resonance, if it reaches it.
@@ -231,6 +289,9 @@ fn whine_speeds(curve: [Point]) -> Text {
 }
 
 fn title(track: Track) -> Text {
+  claim result
+    == full_name(track) + if track.sources.size > 1 { " (too close to tell apart)" } else { "" }
+
   if track.sources.size == 1 { track.name() } else { "{track.name()} (too close to tell apart)" }
 }
 

@@ -1,5 +1,6 @@
 import random
 import ./resample { Recording }
+import ./revolutions
 import ./tach
 
 // A run of similar gaps between pulses, from microseconds to seconds long.
@@ -34,5 +35,72 @@ test "any pulses give a report that accounts for every revolution" (
     == (used.measured_pulses + used.repaired_pulses - 1) / 2
   if found.rpm_range is some((low, high)) {
     expect not sweep(gears, found, low, high).contains("NaN")
+  }
+}
+
+// Every track whines and peaks on one resonance, and the one at `loudest` is blamed.
+fn all_whining(followed: [Track], loudest: Int) -> Analysis {
+  tops = List.filled_by(followed.size, index => {
+    power = if index == loudest { 9.0 } else { 1.0 }
+    Point { rpm: 600.0, spread: 1.0, hertz: 70.0, power, background: 0.0, crest: power }
+  })
+
+  responses = List.filled_by(tops.size, index => {
+    resonances.Response { track_index: index, top: tops[index], rise: 10.0 }
+  })
+
+  Analysis {
+    settings: analysis.Settings { per_revolution: 1, max_repaired: 1, window: 32 },
+    coverage: analysis.Coverage {
+      measured_pulses: 33,
+      repaired_pulses: 0,
+      outside_pulses: 0,
+      revolutions: revolutions.Census { kept: 32, too_many_repairs: 0, stray_pulse: 0 },
+      windows: 1,
+      unsteady_windows: 0,
+    },
+    rpm_range: (600.0, 600.0),
+    is_sweep: true,
+    findings: List.filled_by(tops.size, index => Finding {
+      track: followed[index],
+      curve: [tops[index]],
+    }),
+    resonances: [
+      Resonance {
+        hertz: 70.0,
+        low_hertz: 69.0,
+        high_hertz: 71.0,
+        is_in_background: false,
+        responses,
+      },
+    ],
+  }
+}
+
+type Teeth = Int where 12 <= it <= 32
+type Branches = List<Teeth> where 1 <= it.size <= 6
+
+// The middle shaft turns at 1/16, so meshes under 4 teeth apart are grouped, and those of 13 to 19
+// teeth are grouped with the first shaft. The meshes' names need quotes in CSV.
+test "no line of the report or the CSV names part of a group, except to say what it is" (
+  branches: Branches,
+  loudest: u8,
+) {
+  var rows = "mesh,driver,driver_teeth,driven,driven_teeth\ntop,in,10,mid,160\n"
+  for index, teeth in branches { rows.add("\"m,{index}\",mid,{teeth},s{index},1000\n") }
+  gears = train.parse(rows, none)
+  followed = tracks.of_train(gears, 1, 32)
+  found = all_whining(followed, Int(loudest) % followed.size)
+  printed = sweep(gears, found, 600.0, 600.0) + curves_csv(found)
+  for index, track in followed {
+    names = track.sources.map(source => source.name())
+    naming = printed.lines().filter(line => {
+      names.any(name => line.contains(name))
+        and not names.any(name => line.starts_with("  {name} is "))
+    })
+
+    // It's in the table of resonances, its own heading and the CSV, and perhaps in the verdict.
+    expect naming.size == if index == Int(loudest) % followed.size { 4 } else { 3 }
+    expect naming.all(line => line.contains(names.join(" + ")))
   }
 }
