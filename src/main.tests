@@ -59,6 +59,18 @@ test "orders says which sources a window can't resolve" with scenarios {
   })
 }
 
+test "orders lists every group, up to the highest" with scenarios {
+  with_tool(() => {
+    write_file("idler", gears.replace("19", "41"))
+    expect run_command("orders idler --harmonics 2").stdout.ends_with("""
+      Too close to tell apart in a window of 32 revolutions
+        first + second: orders 23, 23
+        first x2 + second x2: orders 46, 46
+
+      """)
+  })
+}
+
 const sweep_report: Str = embed "../test/expected/sweep.txt"
 const ramp = Ramp { from_rpm: 900.0, to_rpm: 1140.0, seconds: 6.0 }
 
@@ -88,6 +100,17 @@ test "analyze reports levels against speed, and counts what it left out" with sc
       == CommandResult { stdout: sweep_report }
     expect run_command("{analyze_line} --max-repaired 0").stdout
       .contains("99 kept, 2 left out with more than 0 repaired pulses")
+  })
+}
+
+test "analyze counts speeds and orders in turns of the tachometer's shaft" with scenarios {
+  with_tool(() => {
+    write_sweep()
+
+    // The same two meshes, listed from the other end.
+    write_file("gears", gears.replace("input,23,counter,41", "counter,41,input,23"))
+    report = run_command("{analyze_line} --harmonics 1 --window 16 --tach-shaft input").stdout
+    expect report == sweep_report.replace("input 23T : counter 41T", "counter 41T : input 23T")
   })
 }
 

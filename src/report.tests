@@ -3,6 +3,8 @@ import ./resample { Recording }
 import ./revolutions
 import ./tach
 
+const gear_header = "mesh,driver,driver_teeth,driven,driven_teeth\n"
+
 // A run of similar gaps between pulses, from microseconds to seconds long.
 data Run { octave: Octave, count: u8 }
 type Octave = Int where -18 <= it <= 1
@@ -20,7 +22,7 @@ test "any pulses give a report that accounts for every revolution" (
     }
   }
 
-  gears = train.parse("mesh,driver,driver_teeth,driven,driven_teeth\na,in,3,out,7", none)
+  gears = train.parse(gear_header + "a,in,3,out,7", none)
   followed = tracks.of_train(gears, 2, 8)
   recording = Recording { samples: List.filled_by(400, _ => rng.normal()), rate: 50.0 }
   settings = analysis.Settings { per_revolution: 2, max_repaired, window: 8 }
@@ -86,7 +88,7 @@ test "no line of the report or the CSV names part of a group, except to say what
   branches: Branches,
   loudest: u8,
 ) {
-  var rows = "mesh,driver,driver_teeth,driven,driven_teeth\ntop,in,10,mid,160\n"
+  var rows = gear_header + "top,in,10,mid,160\n"
   for index, teeth in branches { rows.add("\"m,{index}\",mid,{teeth},s{index},1000\n") }
   gears = train.parse(rows, none)
   followed = tracks.of_train(gears, 1, 32)
@@ -103,4 +105,57 @@ test "no line of the report or the CSV names part of a group, except to say what
     expect naming.size == if index == Int(loudest) % followed.size { 4 } else { 3 }
     expect naming.all(line => line.contains(names.join(" + ")))
   }
+}
+
+test "each count is printed in its own place" {
+  var found = all_whining([], 0)
+  found.coverage = analysis.Coverage {
+    measured_pulses: 900,
+    repaired_pulses: 80,
+    outside_pulses: 7,
+    revolutions: revolutions.Census { kept: 600, too_many_repairs: 50, stray_pulse: 4 },
+    windows: 30,
+    unsteady_windows: 2,
+  }
+
+  expect coverage(found) == """
+    pulses: 900 measured, 80 repaired, 7 outside the recording
+    revolutions: 600 kept, 50 left out with more than 1 repaired pulse, 4 left out with a stray pulse
+    windows of 32 revolutions: 30 used, 2 skipped as the speed changes too fast
+
+    """
+}
+
+test "an order that wasn't measured says why, and has no level in either format" {
+  gears = train.parse(gear_header + "fast,in,40,mid,4000\nslow,mid,2,out,9", none)
+  var found = all_whining(tracks.of_train(gears, 1, 32), 0)
+  found.resonances = []
+  for edit finding in found.findings { finding.curve = [] }
+  report = sweep(gears, found, 600.0, 600.0)
+  expect report.starts_with("No listed mesh stands out")
+  expect report.contains("order 1/50\n  not measured: the order is too low for this --window\n")
+  expect report.contains("order 40\n  not measured: the order is too high for the sample rate\n")
+  expect report.ends_with("\n  600          -      -\n")
+  expect curves_csv(found).lines().size == 1
+}
+
+test "a level that doesn't stand out is marked as no whine in either format" {
+  gears = train.parse(gear_header + "a,in,7,out,19", none)
+  var found = all_whining(tracks.of_train(gears, 2, 32), 1)
+  found.findings[1].curve[0].background = 1.0
+  report = sweep(gears, found, 600.0, 600.0)
+  expect report.starts_with("Loudest whine: a, 0.0 dB")
+  expect report.contains("order 14\n  no whine: it never stands out from the background\n")
+  expect report.ends_with("\n  600   0.0  (9.5)\n")
+  expect curves_csv(found).lines()[1..]
+    == ["a,7.00,600.0,70.0,0.0,-inf,yes", "a x2,14.00,600.0,70.0,9.5,0.0,no"]
+}
+
+test "a resonance is printed as fixed only if tracks peak on it over 10% apart" {
+  (rpm, kind) = each((655.0, "possible"), (665.0, "fixed"))
+  var found =
+    all_whining(tracks.of_train(train.parse(gear_header + "a,in,7,out,19", none), 2, 32), 0)
+  found.resonances[0].responses[0].top.rpm = rpm
+  expect resonance_section(found).lines()[2].words().list()[2] == kind
+  expect track_section(found, 0).contains("possible resonance") == (kind == "possible")
 }
