@@ -94,6 +94,12 @@ test "pulses outside the recording are counted, and windows that change speed to
   expect (coverage.outside_pulses, coverage.windows, coverage.unsteady_windows) == (3, 5, 1)
 }
 
+test "a pulse is outside the recording however little it misses it by" {
+  times = [-0.001, 0.0, 1.5, 3.0, 3.001]
+  coverage = analyze(record(2000.0, 3.0, _ => 0.0), times, tracks_of(two_stages), usual).coverage
+  expect (coverage.measured_pulses, coverage.outside_pulses) == (3, 2)
+}
+
 fn Analysis.blames(self) -> Text { @culprit().map(((track, _)) => track.name()) else "nothing" }
 
 test "a quiet mesh is blamed, and not the one that crosses a loud hum" {

@@ -15,7 +15,7 @@ const steady_gaps = 8
 const silence_seconds = 1.0
 
 // Pulses that would need more repairs than this for each one measured are refused.
-const max_repairs_per_pulse = 100
+const max_repairs_per_pulse = 99
 
 pub type Kind =
   | measured

@@ -95,6 +95,19 @@ test "pulses that are nearly all missing are refused" {
   expect repair([0.0, 1e-300, 2e-300, 3e-300, each(1e-290, 50.0)]) fails MostlyMissing {}
 }
 
+test "pulses are refused as soon as more than 99% are missing" {
+  // Twenty are measured, and the last comes after a long gap.
+  steady = List.filled_by(19, index => F64(index) / 1e4)
+  expect repair(steady + [1999.0 / 1e4]).size == 2000
+  expect repair(steady + [2000.0 / 1e4]) fails MostlyMissing {}
+}
+
+test "a gap is stray once it's more than 20% from the period" {
+  (gap, strays) = each((0.79, 2), (0.81, 0), (1.19, 0), (1.21, 2))
+  times = List.filled_by(60, i => (F64(i) + if i > 40 { gap - 1.0 } else { 0.0 }) / 100.0)
+  expect repair(times).count(pulse => pulse.kind == :stray) == strays
+}
+
 test "whatever the gaps, the pulses rise and the measured ones are kept" (gaps: List<u8>) {
   var times: List<F64> = [0.0]
   for gap in gaps { times.push(times[times.size - 1] + (F64(gap) + 4.0) / 50.0) }
