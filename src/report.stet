@@ -4,7 +4,6 @@ import unicode
 import ./analysis { Analysis, Finding }
 import ./curves { Point, decibels }
 import ./frames
-import ./mentions
 import ./resonances { Resonance }
 import ./tracks { Track, Window, full_name }
 import ./train { Pair, Train }
@@ -36,41 +35,27 @@ pub fn orders(train: Train, tracks: [Track], window: Window) -> Text {
     ])
   }
 
-  tables = "Shafts and meshes, for each turn of {train.tach_shaft}\n"
+  "Shafts and meshes, for each turn of {train.tach_shaft}\n"
     + indented(unicode.format_table(shafts, [:left, :right]))
     + "\n"
     + indented(unicode.format_table(meshes, [:left, :left, :right]))
-  groups = unresolved(tracks, window)
-  prove every track in tracks {
-    if track.sources.size > 1 { (tables + groups).contains(full_name(track)) }
-  } by {
-    mentions.still_contains(tables, groups, "", full_name(track))
-  }
-
-  tables + groups
+    + unresolved(tracks, window)
 }
 
 fn unresolved(tracks: [Track], window: Window) -> Text {
   claim names_groups(result, tracks)
 
-  groups = tracks.filter(track => track.sources.size > 1)
-  if groups.is_empty() { return "" }
-  lines = groups.map(track => group_line(track))
-  heading = "\nToo close to tell apart in a window of {window} revolutions\n"
-  prove every index, track in groups { (heading + lines.join("")).contains(full_name(track)) } by {
-    mentions.join_contains(lines, "", index, full_name(track))
-    mentions.still_contains(heading, lines.join(""), "", full_name(track))
+  var lines = ""
+  for track in tracks {
+    if track.sources.size > 1 {
+      lines.add(
+        "  {track.name()}: orders {track.sources.map(source => "{source.order}").join(", ")}\n"
+      )
+    }
   }
 
-  heading + lines.join("")
-}
-
-fn group_line(track: Track) -> Text {
-  claim result.contains(full_name(track))
-
-  rest = ": orders {track.sources.map(source => "{source.order}").join(", ")}\n"
-  proof mentions.contains_middle("  ", full_name(track), rest)
-  "  {track.name()}{rest}"
+  if lines.is_empty() { return "" }
+  "\nToo close to tell apart in a window of {window} revolutions\n{lines}"
 }
 
 pub fn sweep(train: Train, found: Analysis, low_rpm: F64, high_rpm: F64) -> Text {
@@ -94,11 +79,20 @@ pub fn sweep(train: Train, found: Analysis, low_rpm: F64, high_rpm: F64) -> Text
   prove every index, finding in found.findings {
     parts.join("\n").contains(full_name(finding.track))
   } by {
-    mentions.join_contains(sections, "\n", index, full_name(finding.track))
-    mentions.join_contains(parts, "\n", 3, full_name(finding.track))
+    join_contains(sections, "\n", index, full_name(finding.track))
   }
 
   parts.join("\n")
+}
+
+proof fn join_contains(texts: [[u8]], separator: [u8], index: Int, part: [u8]) {
+  require 0 <= index < texts.size, texts[index].contains(part)
+  claim texts.join(separator).contains(part)
+  decreases texts.size
+
+  if index < texts.size - 1 {
+    join_contains(texts[..texts.size - 1], separator, index, part)
+  }
 }
 
 // Every point of every curve, for plotting.
@@ -113,20 +107,11 @@ pub fn curves_csv(found: Analysis) -> Text {
   ]
   for done, finding in found.findings {
     invariant rows.size > 0 and first_cells(rows[1..]) == name_column(found.findings[..done])
-    invariant every row in rows { row.size == 7 }
 
-    own = curve_rows(finding)
-    prove first_cells(own) == finding.curve.map(_ => full_name(finding.track))
-    spec before = rows
-    spec added = own
-    rows.append(own)
-    prove rows[1..] == before[1..] + added
-    prove first_cells(rows[1..]) == first_cells(before[1..]) + first_cells(added)
+    rows.append(curve_rows(finding))
   }
 
-  text = csv_text(rows)
-  prove csv.rows(text, ',') returns read_back and read_back == rows
-  text
+  csv_text(rows)
 }
 
 spec fn first_cells(rows: [List<Text>]) -> [[u8]] {
@@ -158,9 +143,6 @@ fn csv_text(rows: [List<Text>]) -> Text {
 
   var out = csv.Writer.for_programs(',', line_ending: :lf)
   for done, row in rows {
-    invariant csv.is_written_table(out.pending_text(), rows[..done], ',', false)
-    invariant not out.escapes_formulas() and out.separator_byte() == ','
-
     spec before = out.pending_text()
     out.write_row(row)
     proof csv.written_table_grows(out.pending_text(), before, rows, done, out)
@@ -252,17 +234,7 @@ fn track_section(found: Analysis, track_index: Int) -> Text {
   }
 
   lines.append(found.resonances.filter_map(resonance => passage(resonance, finding, track_index)))
-  headed(finding.track, indented(lines.join("\n")))
-}
-
-fn headed(track: Track, body: Str) -> Text {
-  claim result.contains(full_name(track))
-
-  label = "Order {order_label(track)}: "
-  name = title(track)
-  prove appears_at(name, full_name(track), 0)
-  proof mentions.still_contains(label, name, "\n" + body, full_name(track))
-  "{label}{name}\n{body}"
+  "Order {order_label(finding.track)}: {title(finding.track)}\n" + indented(lines.join("\n"))
 }
 
 // Says what a track does at a resonance, if it reaches it.

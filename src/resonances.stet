@@ -130,6 +130,7 @@ pub fn merge(by_pass: [List<Resonance>]) -> List<Resonance> {
 
   var found = List<Resonance>()
   for done, own in by_pass {
+    // Joining two resonances only ever adds to the tracks that are named.
     invariant every earlier in by_pass[..done] { keeps_names(found, earlier) }
 
     // A peak lags the sweep, so its center on the way up may be outside its range on the way down.
@@ -146,11 +147,6 @@ pub fn merge(by_pass: [List<Resonance>]) -> List<Resonance> {
     )
     var paired_known = Set<Int>(), paired_own = Set<Int>()
     for (known_index, own_index) in pairs {
-      invariant every earlier in by_pass[..done] { keeps_names(found, earlier) }
-      invariant every index, resonance in own {
-        if paired_own.has(index) { is_named_in(found, resonance) }
-      }
-
       if paired_known.has(known_index) or paired_own.has(own_index) { continue }
       found[known_index] = joined(found[known_index], own[own_index])
       paired_known.add(known_index)

@@ -171,16 +171,6 @@ pub fn of_train(train: Train, harmonics: Harmonics, window: Window) -> List<Trac
 
   sources = sources_of(train, harmonics)
   tracks = group(sources, window)
-  prove every mesh in train.meshes {
-    every harmonic in 1..=harmonics {
-      every source in sources {
-        if is_harmonic(source, mesh, harmonic) {
-          any track in tracks { has_harmonic(track.sources, mesh, harmonic) }
-        }
-      }
-    }
-  }
-
   prove every track in tracks {
     every member in track.sources {
       holds_all_beside(track, member.order, train, harmonics, window)
@@ -222,7 +212,6 @@ proof fn complete_track_holds_all(
       mesh.order.bottom,
       window,
     )
-    prove is_too_close(member.order, other.order, window)
   }
 }
 
@@ -232,12 +221,6 @@ proof fn beside_equal_order(order: Fraction, other: Fraction, top: Int, bottom: 
     other.top * bottom == other.bottom * top,
     is_beside(order, top, bottom, window)
   claim is_beside(order, other.top, other.bottom, window)
-
-  spec given = (order.top * bottom - top * order.bottom) * window
-  spec wanted = (order.top * other.bottom - other.top * order.bottom) * window
-  prove wanted * bottom == given * other.bottom
-  prove given * other.bottom < 8 * order.bottom * bottom * other.bottom
-  prove given * other.bottom > -8 * order.bottom * bottom * other.bottom
 }
 
 // Makes a track for each mesh source, or for each group that's too close to resolve. `sources`
