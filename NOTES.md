@@ -5,12 +5,14 @@
   narrow sweep the limit is half of its range, but at least 3%. So a resonance that shows only on so
   short a way back isn't found, and a stretch between two wobbles that's louder than those before and
   after it is a `possible` resonance, as any change of load within a pass is.
+- **How close can two resonances be?** Peaks within 2% are listed as one, since a sharp mode in a
+  wobble looks the same. Two that are a little further apart may be too, if no one pass shows both.
 
 ## Rules that must always hold
 1. Every shaft ratio and mesh order is the exact fraction that the tooth counts give.
 2. No gear pair is blamed alone when another source is too close to tell from it.
-3. A revolution with too many repaired pulses never affects a level, and every revolution is counted
-   as kept or left out.
+3. A revolution with too many repaired pulses, or a stray one, never affects a level, and every
+   revolution is counted as kept or left out.
 4. Repair fills in the pulses that were missed, and never moves or drops one that was measured.
 5. A vibration that's tied to rotation reads at its true level, however the speed changes.
 6. A vibration at a fixed frequency isn't blamed on a gear that merely passes through it.
@@ -58,6 +60,8 @@ Resonances
   changes. Each pass is judged against its own background.
 - It's `fixed` if it's in the background, or if groups peak on it at speeds over 10% apart. A hum from
   another machine is listed as fixed too, and so is a sharp mode that a wobble keeps sounding.
+- A wobble of about 4% that goes back and forth within a window can smear a sharp mode into the
+  spectrum beside the mesh. The mesh then doesn't stand out there, and has no peak.
 - A level that's still rising at the end of a pass isn't a peak.
 - A pass ends one window before the speed comes within 1% of a turn, and the next begins as far after
   it. The windows between count toward the levels, but not toward any peak.

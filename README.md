@@ -68,19 +68,33 @@ and 3 if output was lost. It writes no files. Ten minutes at 51.2 kHz takes abou
 
 ## What's proved
 - For every gear list that's accepted, the shaft ratios and mesh orders are exactly those that the
-  tooth counts give, and each harmonic's order is an exact multiple.
-- Every listed mesh source is in a group, and a group holds every listed source that's less than
-  8/N orders from one of its members.
-- Repair never moves or drops a pulse that it's given.
+  tooth counts give. Reading the counts from the file is only tested.
+- The sources are each shaft and each mesh's harmonics up to `--harmonics`, at their exact orders, and
+  nothing else. Every harmonic is in a group, and a group holds every harmonic and shaft that's less
+  than 8/N orders from one of its members. That it holds no more than it needs to is only tested.
+- When the report blames a group, its first line names all of it. Each group's whole name is in the
+  report, and in `orders` if it has several sources. The CSV parses, with a row for each point that
+  begins with its group's whole name. That no other line names just part of a group, as in the table
+  of resonances, is only tested.
+- Repair never moves or drops a pulse that it's given. Finding which pulses were missed or stray, and
+  where the repairs go, is only tested.
 - A revolution is kept exactly when it has no more repaired pulses than the limit, and no stray one.
   The counts of those kept and left out add up to all the whole revolutions.
-- No window that's passed on to be measured holds a revolution with too many repaired pulses.
+- No window that's passed on to be measured holds a revolution with too many repaired pulses or a
+  stray one. Wherever a window would fit among the kept revolutions, one is placed there or under a
+  quarter of a window earlier. That measuring a window reads only its own stretch is only tested.
+- A recording's windows are split into passes that are in order and share no window. Where the splits
+  fall is only tested.
+- A resonance never names a group twice, and merging the passes leaves every group that peaked named
+  on some resonance. Which peaks are one resonance, and that the loudest is kept, is only tested.
 
-## What's only tested
-- Reading the files, listing the sources, that groups are no larger than they need to be, and all
-  that's printed, including that a group's names appear together.
-- Finding which pulses were missed or stray, and where the repairs go.
-- All the signal processing: resampling, levels, telling whine from the background, splitting the
-  passes, and finding resonances. The tests use made-up sweeps with known answers, where a steady mesh
-  reads within 0.05 dB. They also draw recordings of several passes, with waits, dips and wobbles.
+These hold for a run that finishes. It isn't proved that the program never panics.
+
+## What else is only tested
+- Reading the files, how the command hands its options and results from one step to the next, and the
+  rest of what's printed.
+- All the signal processing: resampling, levels, telling whine from the background, and finding
+  resonances. The tests use made-up sweeps with known answers, where a steady mesh reads within
+  0.05 dB. They also draw recordings of several passes, with waits, dips and wobbles of up to 4%, over
+  modes with a Q of up to 100. At a Q of 200, about 3 in 1,000 such runs still list a mode twice.
   **It hasn't been tried on a recording of a real gearbox.**
