@@ -71,6 +71,16 @@ test "a stretch of doubled pulses isn't taken for twice the speed" {
   expect (pulses[..200] + pulses[601..]).all(pulse => pulse.kind == :measured)
 }
 
+const wide_run_up = Ramp { from_rpm: 500.0, to_rpm: 2400.0, seconds: 30.0 }
+const wide_run_down = Ramp { from_rpm: 2400.0, to_rpm: 500.0, seconds: 30.0 }
+
+test "doubled pulses stay stray while the speed moves far from where they began" {
+  pulses = repair(without(wide_run_up.pulse_times(2), i => i % 2 == 1 and not (40 < i < 400)))
+  expect pulses.count(pulse => pulse.kind == :repaired) == 0
+  expect pulses[20..=380].all(pulse => pulse.kind == :stray)
+  expect (pulses[..20] + pulses[381..]).all(pulse => pulse.kind == :measured)
+}
+
 test "the period is found again after the speed halves in a silence" {
   times = List.filled_by(300, i => F64(i) / 100.0) + List.filled_by(100, i => 6.0 + F64(i) / 50.0)
   expect repair(times).last_items(100).all(pulse => pulse.kind == :measured)
