@@ -81,6 +81,50 @@ test "doubled pulses stay stray while the speed moves far from where they began"
   expect (pulses[..20] + pulses[381..]).all(pulse => pulse.kind == :measured)
 }
 
+type Fault = doubled | bouncing | chattering | only_noise
+
+// What the sensor gives for one true pulse, as shares of the period after it.
+fn Fault.shares(self, bounce: F64, edit rng: random.Rng) -> List<F64> {
+  match self {
+    :doubled => [0.0, 0.5]
+    :bouncing => [0.0, bounce]
+    :chattering => [0.0] + List.filled_by(1 + rng.below(3), _ => 0.01 + 0.3 * rng.float()).sorted()
+    :only_noise => List.filled_by(rng.below(4), _ => rng.float()).sorted()
+  }
+}
+
+test "a faulty stretch costs only its own pulses, and none of them passes for another speed" (
+  fault: Fault,
+  start: u8,
+  shortening: u8,
+  is_rising: Bool,
+  seed: u8,
+) {
+  truth = (if is_rising { wide_run_up } else { wide_run_down }).pulse_times(each(1, 8))
+
+  // The stretch holds up to a quarter of the pulses.
+  first = 20 + truth.size * Int(start) / 360
+  end = first + truth.size * (256 - Int(shortening)) / 1024
+  var rng = random.new(seed), times = copy truth[..first]
+  bounce = 0.02 + 0.96 * rng.float()
+  for index in first..end {
+    period = truth[index + 1] - truth[index]
+    times.append(fault.shares(bounce, edit rng).map(share => truth[index] + share * period))
+  }
+
+  pulses = repair(times + truth[end..])
+  expect pulses[..first - 1] == truth[..first - 1].map(time => Pulse { time, kind: :measured })
+  after = truth[end + 1..]
+  expect pulses.last_items(after.size) == after.map(time => Pulse { time, kind: :measured })
+
+  // Wherever 32 periods pass with no stray pulse, the shaft really turned about that far.
+  for run in pulses.split_where(pulse => pulse.kind == :stray) {
+    if run.size <= 32 { continue }
+    true_pulses = truth.count(time => run[0].time <= time <= run[run.size - 1].time)
+    expect (true_pulses - run.size).abs() <= 1
+  }
+}
+
 test "the period is found again after the speed halves in a silence" {
   times = List.filled_by(300, i => F64(i) / 100.0) + List.filled_by(100, i => 6.0 + F64(i) / 50.0)
   expect repair(times).last_items(100).all(pulse => pulse.kind == :measured)
