@@ -3,6 +3,7 @@
 // A shaft's speed can't jump, so each gap between pulses should be a whole number of periods, where
 // the period follows the gaps before it. A median of the nearby gaps would be simpler, but it takes
 // a long stretch in which every second pulse is missed for half the speed.
+import math
 
 // A gap may differ from the period by this fraction. The period is smoothed and lags by about two
 // gaps, so it can follow a speed that changes by up to half of this with each pulse.
@@ -11,8 +12,11 @@ const tolerance = 0.2
 // This many similar gaps in a row show the period afresh.
 const steady_gaps = 8
 
-// After this long without a pulse, the shaft may have any speed.
+// After this long without a pulse that can be followed, the shaft may have any speed.
 const silence_seconds = 1.0
+
+// The period is followed through extra pulses that split it into as many parts as this.
+const max_parts = 8
 
 // Pulses that would need more repairs than this for each one measured are refused.
 const max_repairs_per_pulse = 99
@@ -31,7 +35,7 @@ pub MostlyMissing is Shown {
 }
 
 // A gap between two measured pulses, as a whole number of periods.
-data Gap { seconds: F64, periods: Int, fits: Bool }
+data Gap { seconds: F64, periods: Int, fits: Bool, is_in_doubt: Bool = false }
 
 fn Gap.period(self) -> F64 { @seconds / F64(@periods) }
 
@@ -119,7 +123,10 @@ fn period_beside(gaps: [Gap], index: Int, direction: Int) -> F64? {
   if periods == 0.0 { none } else { seconds / periods }
 }
 
-fn faults(gaps: [Gap]) -> Int { gaps.count(gap => gap.periods > 1 or not gap.fits) }
+// Gaps in doubt count too, or a false reading could lose the period and find the true one for free.
+fn faults(gaps: [Gap]) -> Int {
+  gaps.count(gap => gap.periods > 1 or not gap.fits or gap.is_in_doubt)
+}
 
 fn longest_steady_run(seconds: [F64]) -> (Int, Int) {
   var longest = (0, 1), start = 0
@@ -132,24 +139,46 @@ fn longest_steady_run(seconds: [F64]) -> (Int, Int) {
 }
 
 fn follow(seconds: [F64], first_period: F64) -> List<Gap> {
-  var gaps = List<Gap>(), period = first_period, is_stale = false
+  var gaps = List<Gap>(), period = first_period
+
+  // A stray pulse or a silence puts the period in doubt, until the gaps are steady again.
+  var doubt_seconds: F64? = none, sure_period = first_period
   for index, length in seconds {
     gap = fit(length, period)
-    gaps.push(gap)
+    gaps.push(Gap { ..gap, is_in_doubt: doubt_seconds is not none })
+    ahead = seconds[index + 1..]
+    if doubt_seconds is none { sure_period = period }
+    if doubt_seconds is not none or not gap.fits or length > silence_seconds {
+      doubt_seconds = (doubt_seconds else 0.0) + length
+    }
 
-    // Among stray pulses, a gap can fit by chance, and mustn't drag the period with it.
-    if gaps.last_items(4).all(recent => recent.fits) {
+    // Among stray pulses, a gap can fit by chance, and mustn't drag the period with it. One of
+    // several periods nearly always does.
+    if gaps.last_items(4).all(recent => recent.fits)
+        and (doubt_seconds is none or gap.periods == 1) {
       period = (period + gap.seconds) / (1.0 + F64(gap.periods))
     }
 
-    if length > silence_seconds { is_stale = true }
-    if (is_stale or not gap.fits) and steady_period(seconds[index + 1..]) is some(fresh) {
-      if is_stale or not is_multiple(max(fresh, period), min(fresh, period)) { period = fresh }
-      is_stale = false
+    is_lost = (doubt_seconds else continue) > silence_seconds
+    if not is_lost and split_period(ahead, sure_period) is some(whole) {
+      (period, doubt_seconds) = (whole, none)
+    } else if steady_period(ahead) is some(fresh) {
+      is_fault = not is_lost and is_multiple(max(fresh, sure_period), min(fresh, sure_period))
+      (period, doubt_seconds) = (if is_fault { sure_period } else { fresh }, none)
     }
   }
 
   gaps
+}
+
+// The period at the start of these gaps, if extra pulses steadily split one like `known` into
+// parts. The true pulses are still among them, so the speed can be followed.
+fn split_period(seconds: [F64], known: F64) -> F64? {
+  sums = List.filled_by(min(seconds.size, max_parts), last => math.sum(seconds[..=last]))
+  parts = 1 + try sums.find_min_by(sum => (sum - known).abs())
+  if parts == 1 or not is_near(sums[parts - 1], known) { return none }
+  wholes = min(seconds.size / parts, steady_gaps)
+  steady_period(List.filled_by(wholes, at => math.sum(seconds[at * parts..(at + 1) * parts])))
 }
 
 fn fit(seconds: F64, period: F64) -> Gap {
@@ -165,7 +194,8 @@ fn steady_period(seconds: [F64]) -> F64? {
     if not is_near(seconds[index], seconds[index - 1]) { return none }
   }
 
-  seconds[0]
+  // The first alone may be what a stray pulse left of a period.
+  (seconds[0] + seconds[1]) / 2.0
 }
 
 // Pulses at a multiple of the known rate, or at a whole fraction of it, are a fault of the sensor.

@@ -1,4 +1,5 @@
 import random
+import ./revolutions
 import ./synthetic { Ramp, without }
 
 const run_up = Ramp { from_rpm: 600.0, to_rpm: 1200.0, seconds: 10.0 }
@@ -65,6 +66,12 @@ test "an extra pulse is marked, and nothing is made up around it" {
   expect (pulses[..40] + pulses[43..]).all(pulse => pulse.kind == :measured)
 }
 
+test "what an extra pulse leaves of a period isn't taken for the period" {
+  var times = List.filled_by(100, index => F64(index) * (1.0 + F64(index) / 1e4))
+  times.insert(71, times[70] + 0.1665 * (times[71] - times[70]))
+  expect repair(times)[73..].all(pulse => pulse.kind == :measured)
+}
+
 test "a stretch of doubled pulses isn't taken for twice the speed" {
   pulses = repair(without(run_up.pulse_times(16), i => i % 2 == 1 and not (400 < i < 800)))
   expect pulses[200..=600].all(pulse => pulse.kind == :stray)
@@ -79,6 +86,12 @@ test "doubled pulses stay stray while the speed moves far from where they began"
   expect pulses.count(pulse => pulse.kind == :repaired) == 0
   expect pulses[20..=380].all(pulse => pulse.kind == :stray)
   expect (pulses[..20] + pulses[381..]).all(pulse => pulse.kind == :measured)
+}
+
+test "a bounce near the middle of each period doesn't double the speed after it" {
+  truth = wide_run_down.pulse_times(1)
+  bounces = List.filled_by(181, i => truth[191 + i] + 0.5668 * (truth[192 + i] - truth[191 + i]))
+  expect repair((truth + bounces).sorted()).all(pulse => pulse.kind != :repaired)
 }
 
 type Fault = doubled | bouncing | chattering | only_noise
@@ -100,7 +113,8 @@ test "a faulty stretch costs only its own pulses, and none of them passes for an
   is_rising: Bool,
   seed: u8,
 ) {
-  truth = (if is_rising { wide_run_up } else { wide_run_down }).pulse_times(each(1, 8))
+  per_revolution = each(1, 8)
+  truth = (if is_rising { wide_run_up } else { wide_run_down }).pulse_times(per_revolution)
 
   // The stretch holds up to a quarter of the pulses.
   first = 20 + truth.size * Int(start) / 360
@@ -113,11 +127,22 @@ test "a faulty stretch costs only its own pulses, and none of them passes for an
   }
 
   pulses = repair(times + truth[end..])
-  expect pulses[..first - 1] == truth[..first - 1].map(time => Pulse { time, kind: :measured })
-  after = truth[end + 1..]
+
+  // A few gaps of noise may look like true pulses, or like a quick change of speed.
+  edge = if fault == :only_noise { steady_gaps } else { 1 }
+  (before, after) = (truth[..first - edge], truth[end + edge..])
+  expect pulses[..before.size] == before.map(time => Pulse { time, kind: :measured })
   expect pulses.last_items(after.size) == after.map(time => Pulse { time, kind: :measured })
 
-  // Wherever 32 periods pass with no stray pulse, the shaft really turned about that far.
+  // No window is centered in the stretch.
+  for turn in revolutions.window_starts(revolutions.judge(pulses, per_revolution, 1), 32) {
+    middle = pulses[(turn + 16) * per_revolution].time
+    expect not (truth[first + edge] < middle < truth[end - edge])
+  }
+
+  // Wherever 32 periods pass with no stray pulse, the shaft really turned about that far. Noise has
+  // no true pulses to go by.
+  if fault == :only_noise { return }
   for run in pulses.split_where(pulse => pulse.kind == :stray) {
     if run.size <= 32 { continue }
     true_pulses = truth.count(time => run[0].time <= time <= run[run.size - 1].time)
