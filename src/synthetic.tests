@@ -16,6 +16,7 @@ pub fn Ramp.pulse_times(self, per_revolution: Int) -> List<F64> {
 }
 
 fn Ramp.time_at(self, turns: F64) -> F64 {
+  if turns <= 0.0 { return 0.0 }  // From rest, the formula would divide 0 by 0.
   speed = @from_rpm / 60.0
   2.0 * turns / (speed + (speed * speed + 2.0 * @acceleration() * turns).sqrt())
 }

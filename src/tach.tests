@@ -1,6 +1,6 @@
 import random
 import ./revolutions
-import ./synthetic { Ramp, without }
+import ./synthetic { Drive, Leg, Ramp, without }
 
 const run_up = Ramp { from_rpm: 600.0, to_rpm: 1200.0, seconds: 10.0 }
 const run_down = Ramp { from_rpm: 1200.0, to_rpm: 600.0, seconds: 10.0 }
@@ -163,6 +163,20 @@ test "the period is found again after the shaft stops and restarts" {
 
   // Around the stop, the speed changes by more than a tenth in each turn, which can't be followed.
   expect pulses.all(pulse => pulse.kind == :measured or 17.0 < pulse.time < 26.0)
+}
+
+// Holds 1200 rpm for 2 s, slows to a stop, waits, and speeds up to 1500 rpm and on to 2000.
+fn stop_and_go(slowing: F64, wait: F64, speeding: F64) -> Drive {
+  ends = [(1200.0, 2.0), (0.0, slowing), (0.0, wait), (1500.0, speeding), (2000.0, 5.0)]
+  Drive {
+    from_rpm: 1200.0,
+    legs: ends.map(((to_rpm, seconds)) => Leg { to_rpm, seconds, level: 0.0 }),
+  }
+}
+
+test "a stop of under a second doesn't make a sound sensor look faulty" {
+  pulses = repair(stop_and_go(4.0, 0.3, 2.0).pulse_times(60))
+  expect pulses.all(pulse => pulse.kind == :measured or 5.7 < pulse.time < 6.5)
 }
 
 test "too few pulses to judge are left as they are" {
