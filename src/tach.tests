@@ -179,6 +179,21 @@ test "a stop of under a second doesn't make a sound sensor look faulty" {
   expect pulses.all(pulse => pulse.kind == :measured or 5.7 < pulse.time < 6.5)
 }
 
+test "a faultless sensor is believed on both sides of any stop" (
+  braking: u8,
+  wait: u8,
+  speeding: u8,
+) {
+  (stop, waiting) = (9.0 - F64(braking) / 32.0, 0.01 + F64(wait) / 128.0)
+  times = stop_and_go(stop, waiting, 1.0 + F64(speeding) / 32.0).pulse_times(each(1, 4, 60))
+  pulses = repair(times)
+
+  // For a few pulses on either side, the speed changes too fast to be followed.
+  restart = times.partition_point(time => time <= 2.0 + stop)
+  (from, to) = (times[restart - steady_gaps], times[restart + steady_gaps])
+  expect pulses.all(pulse => pulse.kind == :measured or from < pulse.time < to)
+}
+
 test "too few pulses to judge are left as they are" {
   times = [0.1, 0.2][..each(0..=2)]
   expect repair(times) == times.map(time => Pulse { time, kind: :measured })
