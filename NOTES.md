@@ -40,8 +40,8 @@ Pulses
 - A gap has to be a whole number of periods, each within 20% of the current one. Otherwise the pulses
   at its ends are stray, and their revolutions are left out and counted apart.
 - Pulses that jump to a multiple or a fraction of their rate are a fault of the sensor, unless a
-  second passed with no pulses or only erratic ones. The rate that leaves the fewest faults is taken as
-  the true one.
+  second passed with no pulses or only erratic ones, or the speed was changing by half within eight
+  pulses, as it does at a stop. The rate that leaves the fewest faults is taken as the true one.
 - Revolutions are counted from the first pulse, and a part of one at the end is ignored. The pulse
   between two revolutions counts against both.
 - A file in which more than 99% of the pulses are missing is refused.

@@ -12,6 +12,9 @@ const tolerance = 0.2
 // This many similar gaps in a row show the period afresh.
 const steady_gaps = 8
 
+// A shaft is racing if its period changes by this ratio within those gaps.
+const racing_ratio = 1.5
+
 // After this long without a pulse that can be followed, the shaft may have any speed.
 const silence_seconds = 1.0
 
@@ -38,6 +41,7 @@ pub MostlyMissing is Shown {
 data Gap { seconds: F64, periods: Int, fits: Bool, is_in_doubt: Bool = false }
 
 fn Gap.period(self) -> F64 { @seconds / F64(@periods) }
+fn Gap.is_fault(self) -> Bool { @periods > 1 or not @fits }
 
 spec fn measured_times(pulses: [Pulse]) -> [F64] {
   pulses.filter(pulse => pulse.kind != :repaired).map(pulse => pulse.time)
@@ -124,9 +128,7 @@ fn period_beside(gaps: [Gap], index: Int, direction: Int) -> F64? {
 }
 
 // Gaps in doubt count too, or a false reading could lose the period and find the true one for free.
-fn faults(gaps: [Gap]) -> Int {
-  gaps.count(gap => gap.periods > 1 or not gap.fits or gap.is_in_doubt)
-}
+fn faults(gaps: [Gap]) -> Int { gaps.count(gap => gap.is_fault() or gap.is_in_doubt) }
 
 fn longest_steady_run(seconds: [F64]) -> (Int, Int) {
   var longest = (0, 1), start = 0
@@ -142,13 +144,17 @@ fn follow(seconds: [F64], first_period: F64) -> List<Gap> {
   var gaps = List<Gap>(), period = first_period
 
   // A stray pulse or a silence puts the period in doubt, until the gaps are steady again.
-  var doubt_seconds: F64? = none, sure_period = first_period
+  var doubt_seconds: F64? = none, sure_period = first_period, was_racing = false
   for index, length in seconds {
     gap = fit(length, period)
     gaps.push(Gap { ..gap, is_in_doubt: doubt_seconds is not none })
-    ahead = seconds[index + 1..]
+    (behind, ahead) = (seconds[..=index].last_items(steady_gaps), seconds[index + 1..])
+    if steady_period(behind) is not none { was_racing = is_racing(behind) }
     if doubt_seconds is none { sure_period = period }
-    if doubt_seconds is not none or not gap.fits or length > silence_seconds {
+    if gap.is_fault() and (was_racing or is_racing(ahead)) {
+      // The shaft itself has outrun the period, as it does on either side of a stop.
+      doubt_seconds = F64.infinity()
+    } else if doubt_seconds is not none or not gap.fits or length > silence_seconds {
       doubt_seconds = (doubt_seconds else 0.0) + length
     }
 
@@ -163,8 +169,8 @@ fn follow(seconds: [F64], first_period: F64) -> List<Gap> {
     if not is_lost and split_period(ahead, sure_period) is some(whole) {
       (period, doubt_seconds) = (whole, none)
     } else if steady_period(ahead) is some(fresh) {
-      is_fault = not is_lost and is_multiple(max(fresh, sure_period), min(fresh, sure_period))
-      (period, doubt_seconds) = (if is_fault { sure_period } else { fresh }, none)
+      is_jump = not is_lost and is_multiple(max(fresh, sure_period), min(fresh, sure_period))
+      (period, doubt_seconds) = (if is_jump { sure_period } else { fresh }, none)
     }
   }
 
@@ -196,6 +202,13 @@ fn steady_period(seconds: [F64]) -> F64? {
 
   // The first alone may be what a stray pulse left of a period.
   (seconds[0] + seconds[1]) / 2.0
+}
+
+// Whether these gaps begin with a steady run in which the speed changes fast.
+fn is_racing(seconds: [F64]) -> Bool {
+  if steady_period(seconds) is none { return false }
+  (first, last) = (seconds[0], seconds[steady_gaps - 1])
+  max(first, last) > racing_ratio * min(first, last)
 }
 
 // Pulses at a multiple of the known rate, or at a whole fraction of it, are a fault of the sensor.
