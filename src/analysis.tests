@@ -12,6 +12,15 @@ const usual = Settings { per_revolution: 8, max_repaired: 1, window: 16 }
 const two_stages = "a,in,23,mid,41\nb,mid,19,out,37"
 const order_b = 437.0 / 41.0
 
+// The last mesh is at order 0.72, and is grouped with the shafts at 0.48 and 0.56.
+const tractor = """
+  head,input,23,counter,41
+  third,counter,29,main,34
+  range,main,24,pinion,53
+  bevel,pinion,11,diff,43
+  final,diff,13,wheel,67
+  """
+
 fn tracks_of(rows: Str) -> List<Track> {
   gears = train.parse("mesh,driver,driver_teeth,driven,driven_teeth\n{rows}", none)
   tracks.of_train(gears, 1, usual.window)
@@ -112,6 +121,34 @@ test "a quiet mesh is blamed, and not the one that crosses a loud hum" {
   expect found.of("a").curve.any(point => decibels(point.power) > 20.0)
   expect found.of("a").loudest_whine() is none
   expect found.blames() == "b" and found.is_sweep
+}
+
+// Mesh b is at 0 dB and mesh a is silent. The hum is at 30 dB where `share` gives 1 for the speed.
+fn with_hum(ramp: Ramp, hertz: F64, share: fn(F64) -> F64) -> Analysis {
+  var rng = random.new(1)
+  sweep(ramp, two_stages, time => {
+    hum = 30.0 * share(ramp.rpm_at(time)) * tone(hertz * time)
+    hum + tone(order_b * ramp.turns_at(time)) + 0.1 * rng.normal()
+  })
+}
+
+test "a fan that comes on late in the sweep isn't blamed on the mesh that crosses it" {
+  found = with_hum(run_up, 500.0, rpm => if rpm > 1140.0 { 1.0 } else { 0.0 })
+  expect found.blames() == "b" and found.resonances.all(hum => hum.responses.is_empty())
+}
+
+test "a hum that grows with speed isn't blamed on the mesh that crosses it" {
+  expect with_hum(run_up, 550.0, rpm => (rpm / 1500.0).powi(5)).blames() == "b"
+}
+
+test "a slow sway just under a slow mesh's band isn't blamed on it" {
+  ramp = Ramp { from_rpm: 800.0, to_rpm: 2400.0, seconds: 60.0 }
+  var rng = random.new(1)
+  recording = record(200.0, 60.0, time => tone(12.0 * time) + 0.002 * rng.normal())
+  gears = train.parse("mesh,driver,driver_teeth,driven,driven_teeth\n{tractor}", none)
+  followed = tracks.of_train(gears, 3, 32)
+  found = analyze(recording, ramp.pulse_times(8), followed, Settings { ..usual, window: 32 })
+  expect found.blames() == "nothing"
 }
 
 test "noise that grows with speed, with a bang in it, isn't whine" {
