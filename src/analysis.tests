@@ -141,6 +141,26 @@ test "a hum that grows with speed isn't blamed on the mesh that crosses it" {
   expect with_hum(run_up, 550.0, rpm => (rpm / 1500.0).powi(5)).blames() == "b"
 }
 
+test "no mesh is blamed for a hum, whenever it runs and however it grows" (
+  pitch: u8,
+  start: u8,
+  length: u8,
+  growth: u8,
+  is_rising: Bool,
+) {
+  // It lasts while the speed changes by 20% or more, and mesh a meets it at some time in that.
+  from_rpm = 1200.0 - 2.2 * F64(start)
+  to_rpm = min(from_rpm * (1.2 + F64(length) / 256.0), 1500.0)
+  hertz = 23.0 / 60.0 * (from_rpm + (to_rpm - from_rpm) * (20.0 + F64(pitch)) / 296.0)
+  found = with_hum(if is_rising { run_up } else { run_down }, hertz, rpm => {
+    if from_rpm < rpm < to_rpm { (rpm / to_rpm).pow(F64(growth) / 64.0) } else { 0.0 }
+  })
+
+  expect found.of("a").curve.any(point => decibels(point.power) > 0.0)
+  expect found.of("a").loudest_whine() is none
+  expect found.culprit() is some((_, loudest)) and decibels(loudest.power).is_near(0.0, 3.0)
+}
+
 test "a slow sway just under a slow mesh's band isn't blamed on it" {
   ramp = Ramp { from_rpm: 800.0, to_rpm: 2400.0, seconds: 60.0 }
   var rng = random.new(1)
