@@ -52,6 +52,9 @@ Levels
 - An order isn't measured above 0.4 of the sample rate, or below 4/W. Pure silence is `-inf`.
 - A group whines where it's 10 dB above both the spectrum beside it and what its frequency holds at
   other speeds. A mesh more than about 70 dB below the whole signal never counts as whine.
+- Nor does it whine where a tone within 10 dB of it stays at that frequency while the speed changes by
+  12%, or by the width of its band if that's more. A crowd of sidebands nearly as loud as their mesh
+  can do that too, and hide its whine at some speeds.
 - A run that covers fewer than twelve 1% steps of speed gets a caution, since an order and a fixed
   frequency then look alike.
 

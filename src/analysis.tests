@@ -161,6 +161,18 @@ test "no mesh is blamed for a hum, whenever it runs and however it grows" (
   expect found.culprit() is some((_, loudest)) and decibels(loudest.power).is_near(0.0, 3.0)
 }
 
+test "a mesh's own sidebands aren't taken for a hum" {
+  spacing = each(23.0 / 41.0, 1.0)
+  found = sweep(run_up, two_stages, time => {
+    turns = run_up.turns_at(time)
+    sidebands =
+      math.sum_of([-3.0, -2.0, -1.0, 1.0, 2.0, 3.0], k => tone((23.0 + k * spacing) * turns))
+    tone(23.0 * turns) + 0.2 * sidebands
+  })
+
+  expect found.of("a").curve.all(point => point.is_whine())
+}
+
 test "a slow sway just under a slow mesh's band isn't blamed on it" {
   ramp = Ramp { from_rpm: 800.0, to_rpm: 2400.0, seconds: 60.0 }
   var rng = random.new(1)

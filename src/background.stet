@@ -35,10 +35,16 @@ fn Scale.position(self, hertz: F64) -> F64 {
   F64(cell_count) + (hertz / @highest_hertz).ln() / cell_ratio.ln()
 }
 
+// The first cell in or beside a band, and the one after the last. A hum may fall on a cell's edge.
+pub fn Scale.cells_around(self, low_hertz: F64, high_hertz: F64) -> (Int, Int) {
+  first = (@position(low_hertz) - 1.0).floor().to_int_clamped(0, cell_count)
+  (first, (@position(high_hertz) + 1.0).ceil().to_int_clamped(first, cell_count))
+}
+
 // The power per hertz in each cell, or none where it couldn't be seen.
 pub type Cells = List<F64?>
 
-// Converts one window's spectrum, in which the tracks' lines are none.
+// Converts one window's spectrum, in which any lines that mustn't count are none.
 pub fn Scale.cells(self, lines: [F64?], line_hertz: F64) -> Cells {
   List.filled_by(cell_count, cell => {
     // A cell that's narrower than a line borrows from the lines beside it.
@@ -49,7 +55,12 @@ pub fn Scale.cells(self, lines: [F64?], line_hertz: F64) -> Cells {
 }
 
 // `by_cell` has each cell's level at each speed.
-pub type Background { scale: Scale, speeds: Size, by_cell: List<List<F64?>>, medians: Cells }
+pub type Background {
+  pub readonly scale: Scale,
+  speeds: Size,
+  by_cell: List<List<F64?>>,
+  medians: Cells,
+}
 
 // Takes the windows' cells, grouped by speed from the lowest up, so that a long stay at one speed
 // counts just once.
@@ -70,10 +81,9 @@ pub fn Background.fill_from(edit self, whole: Background) {
 pub fn Background.is_sweep(self) -> Bool { @speeds >= sweep_speeds }
 
 // The power that a band of frequencies typically holds when no track is in it, or none if that's
-// unknown. It goes by the loudest cell in or beside the band, as a hum may fall on a cell's edge.
+// unknown. It goes by the loudest cell.
 pub fn Background.power_between(self, low_hertz: F64, high_hertz: F64) -> F64? {
-  first = (@scale.position(low_hertz) - 1.0).floor().to_int_clamped(0, cell_count)
-  end = (@scale.position(high_hertz) + 1.0).ceil().to_int_clamped(first, cell_count)
+  (first, end) = @scale.cells_around(low_hertz, high_hertz)
   (try @medians[first..end].filter_map(level => level).max()) * (high_hertz - low_hertz)
 }
 

@@ -2,6 +2,7 @@
 import math
 import ./background { Background }
 import ./frames { Frame }
+import ./lingering { History }
 import ./peaks { Peak, Sample }
 import ./tracks { Track, Window, lobe_lines }
 
@@ -51,22 +52,31 @@ pub fn points_of(
   fixed: Background,
 ) -> List<Point?> {
   reach = longest_beat(track, frames) / 2.0
-  frames.map(frame => {
+  history = History(fixed.scale, frames)
+  List.filled_by(frames.size, index => {
+    frame = frames[index]
     reading = try frame.readings[track_index]
 
     // Noise that's louder at this speed shows in the floor, but a hum that the track is crossing
     // shows only at other speeds.
-    usual = fixed.power_between(reading.low_hertz, reading.high_hertz)
-    background = if usual is some(power) { max(power, reading.floor) } else { reading.floor }
+    usual = fixed.power_between(reading.low_hertz, reading.high_hertz) else 0.0
     crest = crest_near(frame, frames, track_index, reach)
-    some(Point {
+    var point = Point {
       rpm: frame.rpm,
       spread: frame.spread,
       hertz: reading.hertz,
       power: reading.power,
-      background,
+      background: max(usual, reading.floor),
       crest,
-    })
+    }
+
+    // What looks like whine may still be a hum that most speeds don't have.
+    if point.is_whine() {
+      on_hum = Point { ..point, background: history.lingering_power(index, reading) }
+      if not on_hum.is_whine() { point = on_hum }
+    }
+
+    some(point)
   })
 }
 

@@ -29,9 +29,11 @@ pub data Reading {
 pub data Frame {
   first_revolution: Int,
   rpm: F64,
-  spread: F64,  // The speed of the fastest turn that `rpm` averages, over that of the slowest.
+  spread: F64,      // The speed of the fastest turn that `rpm` averages, over that of the slowest.
+  line_hertz: F64,  // The width of the spectrum's lines.
   readings: List<Reading?>,
-  cells: Cells,
+  cells: Cells,        // Between the tracks.
+  whole_cells: Cells,  // With the tracks in them.
 }
 
 // A window's spectrum. `clear` has the same lines as `powers`, with none for those in any track.
@@ -68,6 +70,7 @@ pub fn measure(
     }
   }
 
+  scale = Scale { highest_hertz: recording.highest_hertz() }
   parallel.map(spans, span => {
     powers = transforms[span.points].powers(recording.at_equal_angles(span.pulses, span.points))
     lines = lines_of(powers, tracks, window, span.rpm)
@@ -76,10 +79,10 @@ pub fn measure(
       first_revolution: span.first_revolution,
       rpm: span.rpm,
       spread: span.spread,
+      line_hertz: lines.line_hertz,
       readings: tracks.map(track => lines.read(track, window, highest_order)),
-      cells: Scale { highest_hertz: recording.highest_hertz() }.cells(
-        lines.clear, lines.line_hertz,
-      ),
+      cells: scale.cells(lines.clear, lines.line_hertz),
+      whole_cells: scale.cells(lines.powers.map(power => some(power)), lines.line_hertz),
     }
   })
 }
