@@ -1,6 +1,7 @@
 import math
 import random
 import ./curves { decibels }
+import ./report
 import ./synthetic { Mode, Ramp, record, tone, without }
 import ./train
 
@@ -173,14 +174,24 @@ test "a mesh's own sidebands aren't taken for a hum" {
   expect found.of("a").curve.all(point => point.is_whine())
 }
 
+// The tractor's gears are silent, and there's only a hum.
+fn humming_tractor(ramp: Ramp, hertz: F64, window: Window) -> Analysis {
+  var rng = random.new(1)
+  recording = record(200.0, ramp.seconds, time => tone(hertz * time) + 0.002 * rng.normal())
+  gears = train.parse("mesh,driver,driver_teeth,driven,driven_teeth\n{tractor}", none)
+  followed = tracks.of_train(gears, 3, window)
+  analyze(recording, ramp.pulse_times(8), followed, Settings { ..usual, window })
+}
+
 test "a slow sway just under a slow mesh's band isn't blamed on it" {
   ramp = Ramp { from_rpm: 800.0, to_rpm: 2400.0, seconds: 60.0 }
-  var rng = random.new(1)
-  recording = record(200.0, 60.0, time => tone(12.0 * time) + 0.002 * rng.normal())
-  gears = train.parse("mesh,driver,driver_teeth,driven,driven_teeth\n{tractor}", none)
-  followed = tracks.of_train(gears, 3, 32)
-  found = analyze(recording, ramp.pulse_times(8), followed, Settings { ..usual, window: 32 })
-  expect found.blames() == "nothing"
+  expect humming_tractor(ramp, 12.0, 32).blames() == "nothing"
+}
+
+test "a hum that a slow mesh never gets clear of is blamed on it only with a caution" {
+  found = humming_tractor(Ramp { from_rpm: 950.0, to_rpm: 1950.0, seconds: 30.0 }, 13.4, 32)
+  expect found.blames() == "shaft main + shaft counter + final"
+  expect report.caution(found).contains(found.blames())
 }
 
 test "noise that grows with speed, with a bang in it, isn't whine" {
