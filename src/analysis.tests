@@ -194,6 +194,23 @@ test "a hum that a slow mesh never gets clear of is blamed on it only with a cau
   expect report.caution(found).contains(found.blames())
 }
 
+test "no group whines for a steady hum without a caution, however slow it is" (
+  pitch: u8,
+  widening: u8,
+  is_rising: Bool,
+) {
+  // The hum is at 4 to 72 Hz, and the speed changes by 15 to 200%.
+  hertz = 4.0 * (18.0).pow(F64(pitch) / 255.0)
+  ends = [800.0, 920.0 * (2.6).pow(F64(widening) / 255.0)]
+  (from_rpm, to_rpm) = if is_rising { (ends[0], ends[1]) } else { (ends[1], ends[0]) }
+  found = humming_tractor(Ramp { from_rpm, to_rpm, seconds: 30.0 }, hertz, each(16, 32))
+  for finding in found.findings {
+    if finding.loudest_whine() is not none and found.is_sweep {
+      expect report.caution(found).contains(finding.track.name())
+    }
+  }
+}
+
 test "noise that grows with speed, with a bang in it, isn't whine" {
   var rng = random.new(each(1, 2))
   found = sweep(run_up, two_stages, time => {
