@@ -56,7 +56,8 @@ Levels
   12%, or by the width of its band if that's more. A crowd of sidebands nearly as loud as their mesh
   can do that too, and hide its whine at some speeds.
 - A run that covers fewer than twelve 1% steps of speed gets a caution, since an order and a fixed
-  frequency then look alike.
+  frequency then look alike. So does a group that whines if the speed changes by less than the width
+  of its band, which is wide at a low order. A longer `--window` narrows it.
 
 Resonances
 - A resonance is a peak of 6 dB in a whining group's level on one pass, beyond what noise or the

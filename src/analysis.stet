@@ -2,6 +2,7 @@
 import ./background { Background, Scale }
 import ./curves { Point }
 import ./frames { Frame }
+import ./lingering
 import ./passes
 import ./peaks { Peak }
 import ./resample { Recording }
@@ -22,7 +23,11 @@ pub data Coverage {
   unsteady_windows: Int,  // Skipped, because the speed changes too fast in them.
 }
 
-pub data Finding { track: Track, curve: List<Point> }
+pub data Finding {
+  track: Track,
+  curve: List<Point>,
+  moves_clear: Bool,  // Whether the speed changes by more than the width of the track's band.
+}
 
 pub data Analysis {
   settings: Settings,
@@ -101,7 +106,11 @@ pub fn analyze(
   fixed = background_of(measured, recording)
   findings = List.filled_by(tracks.size, index => {
     points = curves.points_of(measured, tracks[index], index, fixed)
-    Finding { track: tracks[index], curve: curves.curve(points) }
+    Finding {
+      track: tracks[index],
+      curve: curves.curve(points),
+      moves_clear: lingering.moves_clear(measured, index),
+    }
   })
 
   Analysis {

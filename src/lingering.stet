@@ -13,6 +13,21 @@ import ./tracks { lobe_lines }
 // could pass it from one to the next.
 const least_ratio = 1.12
 
+// The change of speed that takes a reading's band clear of every cell that it's in.
+fn clearing_ratio(reading: Reading) -> F64 {
+  reading.high_hertz / reading.low_hertz * step_ratio.powi(2)
+}
+
+// Whether a track ever moves clear of a frequency. If not, a hum could stay in its band throughout.
+pub fn moves_clear(frames: [Frame], track_index: Int) -> Bool {
+  speeds = frames.filter(frame => frame.readings[track_index] is not none).map(frame => frame.rpm)
+  (slowest, fastest) = passes.extremes(speeds) else return false
+  frames.any(
+    frame => frame.readings[track_index] is some(reading)
+      and fastest >= clearing_ratio(reading) * slowest
+  )
+}
+
 // `marks` has the position of each frame that enters another step of speed. Looking only at those
 // keeps a long stay at one speed cheap.
 pub type History { scale: Scale, frames: [Frame], marks: List<Int> }
@@ -32,7 +47,7 @@ pub fn History.new(scale: Scale, frames: [Frame]) -> History {
 // The power in a reading's band that stays there while the track moves clear of it: after the frame
 // at `index`, before it or around it. It's 0 if the speed never changes enough to tell.
 pub fn History.lingering_power(self, index: Int, reading: Reading) -> F64 {
-  ratio = max(least_ratio, reading.high_hertz / reading.low_hertz * step_ratio.powi(2))
+  ratio = max(least_ratio, clearing_ratio(reading))
 
   // Power that's centered at the band's edge may leak in from a hum just outside it.
   lobe = F64(lobe_lines) * @frames[index].line_hertz

@@ -165,9 +165,17 @@ fn verdict(found: Analysis) -> Text {
   text + caution(found)
 }
 
-pub fn caution(found: Analysis) -> Str {
-  if found.is_sweep { return "" }
-  "Caution: too few speeds were seen to tell whine from a fixed frequency.\n"
+pub fn caution(found: Analysis) -> Text {
+  if not found.is_sweep {
+    return "Caution: too few speeds were seen to tell whine from a fixed frequency.\n"
+  }
+
+  found.findings
+    .filter(finding => not finding.moves_clear and finding.loudest_whine() is not none)
+    .map(
+      finding => "Caution: the speed changes too little to tell {finding.track.name()} from a fixed frequency.\n"
+    )
+    .join("")
 }
 
 fn described(point: Point) -> Text {

@@ -66,6 +66,7 @@ fn all_whining(followed: [Track], loudest: Int) -> Analysis {
     findings: List.filled_by(tops.size, index => Finding {
       track: followed[index],
       curve: [tops[index]],
+      moves_clear: true,
     }),
     resonances: [
       Resonance {
