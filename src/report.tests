@@ -1,6 +1,7 @@
 import random
 import ./resample { Recording }
 import ./revolutions
+import ./synthetic { Ramp, record, tone }
 import ./tach
 
 const gear_header = "mesh,driver,driver_teeth,driven,driven_teeth\n"
@@ -159,4 +160,27 @@ test "a resonance is printed as fixed only if tracks peak on it over 10% apart" 
   found.resonances[0].responses[0].top.rpm = rpm
   expect resonance_section(found).lines()[2].words().list()[2] == kind
   expect track_section(found, 0).contains("possible resonance") == (kind == "possible")
+}
+
+const run_up = Ramp { from_rpm: 600.0, to_rpm: 1500.0, seconds: 60.0 }
+
+// The lines on the only mesh, whose order is `teeth`. `signal` takes the time and the turns.
+fn section_on(teeth: Int, pulse_times: [F64], signal: fn(F64, F64) -> F64) -> List<Text> {
+  var rng = random.new(1)
+  recording = record(500.0, 60.0, time => signal(time, run_up.turns_at(time)) + 0.01 * rng.normal())
+  gears = train.parse(gear_header + "a,in,{teeth},out,70", none)
+  settings = analysis.Settings { per_revolution: 4, max_repaired: 1, window: 16 }
+  found = analysis.analyze(recording, pulse_times, tracks.of_train(gears, 1, 16), settings)
+  track_section(found, 0).lines().map(line => line.trim())
+}
+
+// The numbers in the only line that begins this way.
+fn numbers_in(lines: [Text], start: Str) -> List<F64> {
+  [line] = lines.filter(line => line.starts_with(start)) else panic("not one {start} in {lines}")
+  line.split_in(ascii_set(" ,-")).filter_map(word => word.to_float())
+}
+
+test "a slow mesh passes a 50 Hz hum at the speed that its order gives" {
+  lines = section_on(3, run_up.pulse_times(4), (time, _) => tone(50.0 * time))
+  expect numbers_in(lines, "passes") is [hertz, rpm] and hertz == 50.0 and rpm.is_near(1000.0, 10.0)
 }
