@@ -184,3 +184,26 @@ test "a slow mesh passes a 50 Hz hum at the speed that its order gives" {
   lines = section_on(3, run_up.pulse_times(4), (time, _) => tone(50.0 * time))
   expect numbers_in(lines, "passes") is [hertz, rpm] and hertz == 50.0 and rpm.is_near(1000.0, 10.0)
 }
+
+test "a mesh passes a resonance where its order has that frequency, whatever its band holds" (
+  teeth: Teeth,
+  pitch: u8,
+  pulls: [i8; 16],
+) {
+  gears = train.parse(gear_header + "a,in,{teeth},out,70", none)
+  var found = all_whining(tracks.of_train(gears, 1, 32), 0)
+
+  // Noise or a hum may draw the band's center up to four lines to either side of the order.
+  top = found.findings[0].curve[0]
+  found.findings[0].curve = List.filled_by(pulls.size, step => {
+    rpm = 1000.0 + 10.0 * F64(step)
+    Point { ..top, rpm, hertz: (F64(teeth) + F64(pulls[step]) / 1024.0) * rpm / 60.0 }
+  })
+
+  rpm = 950.0 + F64(pitch)
+  found.resonances[0].hertz = F64(teeth) * (rpm + 0.25) / 60.0
+  found.resonances[0].responses = []
+  section = track_section(found, 0)
+  expect section.contains("passes") == (1000.0 <= rpm < 1150.0)
+  if section.contains("passes") { expect section.contains(" at {rpm} rpm, with no clear peak") }
+}
