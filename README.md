@@ -26,7 +26,7 @@ of cycles for each turn of the tachometer's shaft. Here are parts of what `analy
 
     Order 22.97-23.00: range x2 + head (too close to tell apart)
       peaks on the 521 Hz resonance: -1.2 dB at 1353 rpm and 518 Hz, a rise of at least 23 dB
-      passes the 702 Hz resonance at 1832 rpm, with no clear peak of its own
+      passes the 702 Hz resonance at 1830-1833 rpm, with no clear peak of its own
 
     Level of each order against speed, in dB. Brackets mean no whine, and - not measured.
        rpm    11.48  16.27  22.97-23.00   32.54    34.45    46.00    48.80    69.00

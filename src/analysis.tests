@@ -276,8 +276,9 @@ test "a resonance that only noise excites is found, and no gear is blamed for it
   [resonance] = found.resonances else panic("there are {found.resonances.size} resonances")
   expect resonance.hertz.is_near(400.0, 8.0) and resonance.is_confirmed()
   expect resonance.responses.is_empty() and found.blames() == "nothing"
-  expect resonance.crossing_rpm(found.of("a").curve) is some(rpm) and rpm.is_near(1043.0, 21.0)
-  expect resonance.crossing_rpm(found.of("b").curve) is none
+  (a, b) = (found.of("a"), found.of("b"))
+  expect resonance.crossing_rpm(a.track, a.curve) is some((rpm, _)) and rpm.is_near(1043.0, 21.0)
+  expect resonance.crossing_rpm(b.track, b.curve) is none
 }
 
 test "a load that swells at one speed confirms no resonance" {

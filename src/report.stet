@@ -254,15 +254,14 @@ fn passage(resonance: Resonance, finding: Finding, track_index: Int) -> Text? {
     return "peaks on {name}: {described(response.top)}, a rise of at least {rise} dB"
   }
 
-  "passes {name} at {(try resonance.crossing_rpm(finding.curve)).to_fixed(0)} rpm, with no clear peak of its own"
+  (low, high) = try resonance.crossing_rpm(finding.track, finding.curve)
+  "passes {name} at {span(low, high, 0)} rpm, with no clear peak of its own"
 }
 
 fn whine_speeds(curve: [Point]) -> Text {
   var ranges = List<Text>()
   for run in curve.chunks_by(point => point.is_whine()) {
-    if not run[0].is_whine() { continue }
-    low = run[0].rpm.to_fixed(0)
-    ranges.push(if run.size == 1 { low } else { "{low}-{run[run.size - 1].rpm.to_fixed(0)}" })
+    if run[0].is_whine() { ranges.push(span(run[0].rpm, run[run.size - 1].rpm, 0)) }
   }
 
   ranges.join(", ")
@@ -275,10 +274,12 @@ fn title(track: Track) -> Text {
   if track.sources.size == 1 { track.name() } else { "{track.name()} (too close to tell apart)" }
 }
 
-fn order_label(track: Track) -> Text {
-  low = track.lowest_order().to_fixed(2)
-  high = track.highest_order().to_fixed(2)
-  if low == high { low } else { "{low}-{high}" }
+fn order_label(track: Track) -> Text { span(track.lowest_order(), track.highest_order(), 2) }
+
+// A range, or one number if its ends look the same.
+fn span(low: F64, high: F64, places: Size) -> Text {
+  (from, to) = (low.to_fixed(places), high.to_fixed(places))
+  if from == to { from } else { "{from}-{to}" }
 }
 
 fn levels(findings: [Finding], low_rpm: F64, high_rpm: F64) -> Text {

@@ -2,6 +2,7 @@
 // structure, so whatever excites it peaks at the same frequency, each at its own speed.
 import ./curves { Point, step_ratio }
 import ./peaks { Peak }
+import ./tracks { Track }
 
 // Peaks at speeds that are closer than this ratio could come from one change of load.
 const distinct_speed_ratio = 1.1
@@ -30,10 +31,11 @@ pub fn Resonance.response_of(self, track_index: Int) -> Response? {
   @responses.first_where(response => response.track_index == track_index)
 }
 
-// The speed at which a curve passes through this frequency, if it does.
-pub fn Resonance.crossing_rpm(self, curve: [Point]) -> F64? {
-  index = try curve.find_where(point => point.hertz >= @hertz)
-  if index == 0 { none } else { curve[index].rpm * @hertz / curve[index].hertz }
+// The lowest and highest speeds on a track's curve at which its orders have this frequency, if any.
+pub fn Resonance.crossing_rpm(self, track: Track, curve: [Point]) -> (F64, F64)? {
+  low = max(60.0 * @hertz / track.highest_order(), (try curve.first()).rpm)
+  high = min(60.0 * @hertz / track.lowest_order(), (try curve.last()).rpm)
+  if low <= high { (low, high) } else { none }
 }
 
 // Takes each track's peaks on one pass, with their tops. The result is in order of frequency.

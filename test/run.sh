@@ -22,7 +22,7 @@ expect_line '^  (519|52[01]) .* fixed  the background; third x2 at .*; range x2 
 expect_line '^  (69[7-9]|70[0-3]) .* fixed  the background$'
 expect_line '^Order 22.97-23.00: range x2 \+ head \(too close to tell apart\)$'
 expect_line '^  peaks on the 5.. Hz resonance: .* dB at 13[56][0-9] rpm'
-expect_line '^  passes the ... Hz resonance at 18[23][0-9] rpm, with no clear peak of its own$'
+expect_line '^  passes the ... Hz resonance at 18[23][0-9]-18[23][0-9] rpm, with no clear peak of its own$'
 
 # Only the three tracks that were put in the signal whine, though others cross the loud hum.
 [ "$(grep -c '^  whines at' out)" = 3 ]
