@@ -207,3 +207,21 @@ test "a mesh passes a resonance where its order has that frequency, whatever its
   expect section.contains("passes") == (1000.0 <= rpm < 1150.0)
   if section.contains("passes") { expect section.contains(" at {rpm} rpm, with no clear peak") }
 }
+
+// The tachometer gives nothing between these speeds.
+fn dropping_out(from_rpm: F64, to_rpm: F64) -> List<F64> {
+  run_up.pulse_times(4).filter(time => not (from_rpm < run_up.rpm_at(time) < to_rpm))
+}
+
+fn mesh_and_hum(time: F64, turns: F64) -> F64 { tone(7.0 * turns) + 0.02 * tone(120.0 * time) }
+
+test "a dropout of the tachometer over a resonance isn't reported as if it were measured" {
+  lines = section_on(7, dropping_out(900.0, 1150.0), mesh_and_hum)
+  expect numbers_in(lines, "whines at") is [_, before, after, _]
+    and before < 900.0
+    and after > 1150.0
+  expect numbers_in(lines, "not measured between") == numbers_in(lines, "whines at")[1..3]
+  expect lines.any(
+    line => line.starts_with("passes") and line.ends_with("where it wasn't measured")
+  )
+}
