@@ -225,3 +225,24 @@ test "a dropout of the tachometer over a resonance isn't reported as if it were 
     line => line.starts_with("passes") and line.ends_with("where it wasn't measured")
   )
 }
+
+test "the report speaks of no speed in a dropout, and doubts none that was measured" (
+  start: u8,
+  length: u8,
+  has_dropout: Bool,
+) {
+  from_rpm = 1000.0 - F64(start)
+  to_rpm = if has_dropout { from_rpm + 50.0 + F64(length) } else { from_rpm }
+  lines = section_on(7, dropping_out(from_rpm, to_rpm), mesh_and_hum)
+  ends = numbers_in(lines, "whines at")
+  expect ends.size == if has_dropout { 4 } else { 2 }
+  expect ends[0] < 620.0 and ends[ends.size - 1] > 1480.0
+  if has_dropout {
+    expect from_rpm - 25.0 < ends[1] < from_rpm and to_rpm < ends[2] < to_rpm + 25.0
+  }
+
+  // The mesh is at the hum's frequency at 1029 rpm.
+  is_cleared = lines.any(line => line.ends_with("with no clear peak of its own"))
+  if from_rpm < 1029.0 < to_rpm { expect not is_cleared }
+  if to_rpm < 1000.0 { expect is_cleared }
+}
