@@ -50,6 +50,8 @@ Levels
 - A window never spans a revolution that's left out. It's skipped and counted if one of its turns
   takes more than twice as long as another. If no window is left, the command fails with the counts.
 - An order isn't measured above 0.4 of the sample rate, or below 4/W. Pure silence is `-inf`.
+- Where a group's curve skips over 2% of speed beyond what its windows cover, the report says that it
+  wasn't measured there, and so does a crossing in that hole or a peak at its edge.
 - A group whines where it's 10 dB above both the spectrum beside it and what its frequency holds at
   other speeds. A mesh more than about 70 dB below the whole signal never counts as whine.
 - Nor does it whine where a tone within 10 dB of it stays at that frequency while the speed changes by

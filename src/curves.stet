@@ -89,6 +89,20 @@ pub fn curve(points: [Point?]) -> List<Point> {
     .sorted_by(point => point.rpm)
 }
 
+// The speeds on both sides of each stretch that a curve skips, as where revolutions were left out.
+// Neighboring points are otherwise no further apart than their steps and their windows reach.
+pub fn holes(curve: [Point]) -> List<(F64, F64)> {
+  var found = List<(F64, F64)>()
+  for index in 1..curve.size {
+    (low, high) = (curve[index - 1], curve[index])
+    if high.rpm > step_ratio.powi(2) * max(low.spread, high.spread) * low.rpm {
+      found.push((low.rpm, high.rpm))
+    }
+  }
+
+  found
+}
+
 // Two sources with slightly different orders swell and cancel by turns, and each swell would look
 // like a resonance. Returns the revolutions in the slowest such beat, or 0 if there's none. A beat
 // that's much longer than the recording can't both rise and fall in it, so it doesn't count.

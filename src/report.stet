@@ -2,7 +2,7 @@
 import csv
 import unicode
 import ./analysis { Analysis, Finding }
-import ./curves { Point, decibels }
+import ./curves { Point, decibels, step_ratio }
 import ./frames
 import ./resonances { Resonance }
 import ./tracks { Track, Window, full_name }
@@ -241,6 +241,10 @@ fn track_section(found: Analysis, track_index: Int) -> Text {
     lines.push("no whine: it never stands out from the background")
   }
 
+  for (low, high) in curves.holes(finding.curve) {
+    lines.push("not measured between {low.to_fixed(0)} and {high.to_fixed(0)} rpm")
+  }
+
   lines.append(found.resonances.filter_map(resonance => passage(resonance, finding, track_index)))
   "Order {order_label(finding.track)}: {title(finding.track)}\n" + indented(lines.join("\n"))
 }
@@ -249,18 +253,26 @@ fn track_section(found: Analysis, track_index: Int) -> Text {
 fn passage(resonance: Resonance, finding: Finding, track_index: Int) -> Text? {
   kind = if resonance.is_confirmed() { "resonance" } else { "possible resonance" }
   name = "the {resonance.hertz.to_fixed(0)} Hz {kind}"
+  holes = curves.holes(finding.curve)
   if resonance.response_of(track_index) is some(response) {
     rise = decibels(response.rise).floor()
+    is_cut_off = holes.any(((from, to)) => from / step_ratio < response.top.rpm < to * step_ratio)
     return "peaks on {name}: {described(response.top)}, a rise of at least {rise} dB"
+      + if is_cut_off { ", and may be louder where it wasn't measured" } else { "" }
   }
 
   (low, high) = try resonance.crossing_rpm(finding.track, finding.curve)
-  "passes {name} at {span(low, high, 0)} rpm, with no clear peak of its own"
+  is_unseen = holes.any(((from, to)) => from < high and low < to)
+  "passes {name} at {span(low, high, 0)} rpm, "
+    + if is_unseen { "where it wasn't measured" } else { "with no clear peak of its own" }
 }
 
 fn whine_speeds(curve: [Point]) -> Text {
   var ranges = List<Text>()
-  for run in curve.chunks_by(point => point.is_whine()) {
+  holes = curves.holes(curve)
+
+  // A range ends where the whine does, and at each hole.
+  for run in curve.chunks_by(point => (point.is_whine(), holes.count(hole => hole.0 < point.rpm))) {
     if run[0].is_whine() { ranges.push(span(run[0].rpm, run[run.size - 1].rpm, 0)) }
   }
 
@@ -313,7 +325,7 @@ fn level(power: F64) -> Text {
 // The smallest of 1, 2, 5, 10, 20 and so on that keeps the table short. A row is also two of a
 // curve's steps wide, or some rows would fall between its points.
 fn row_step(low_rpm: F64, high_rpm: F64) -> F64 {
-  least = max((high_rpm - low_rpm) / max_rows, 2.0 * (curves.step_ratio - 1.0) * high_rpm)
+  least = max((high_rpm - low_rpm) / max_rows, 2.0 * (step_ratio - 1.0) * high_rpm)
   var decade = 1.0
   loop {
     for multiple in [1.0, 2.0, 5.0] {

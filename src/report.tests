@@ -246,3 +246,13 @@ test "the report speaks of no speed in a dropout, and doubts none that was measu
   if from_rpm < 1029.0 < to_rpm { expect not is_cleared }
   if to_rpm < 1000.0 { expect is_cleared }
 }
+
+test "a peak whose top is in a dropout says that it may be louder" {
+  (to_rpm, is_cut_off) = each((750.0, false), (1050.0, true))
+  lines = section_on(7, dropping_out(to_rpm - 100.0, to_rpm), (time, turns) => {
+    tone(7.0 * turns) / (0.1 + ((run_up.rpm_at(time) - 1000.0) / 200.0).powi(2))
+  })
+
+  expect lines.filter(line => line.starts_with("peaks on")) is [peak]
+    and peak.ends_with("may be louder where it wasn't measured") == is_cut_off
+}

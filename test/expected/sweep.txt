@@ -9,8 +9,9 @@ No resonance was found.
 
 Order 10.66: second
   second is counter 19T : output 37T, order 437/41
-  whines at 921-1117 rpm
+  whines at 921-1001, 1046-1117 rpm
   loudest: -19.0 dB at 1117 rpm and 198 Hz
+  not measured between 1001 and 1046 rpm
 
 Order 23.00: first
   first is input 23T : counter 41T, order 23
