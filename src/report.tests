@@ -1,7 +1,7 @@
 import random
 import ./resample { Recording }
 import ./revolutions
-import ./synthetic { Ramp, record, tone }
+import ./synthetic { Drive, Leg, Mode, Ramp, record, tone }
 import ./tach
 
 const gear_header = "mesh,driver,driver_teeth,driven,driven_teeth\n"
@@ -255,4 +255,32 @@ test "a peak whose top is in a dropout says that it may be louder" {
 
   expect lines.filter(line => line.starts_with("peaks on")) is [peak]
     and peak.ends_with("may be louder where it wasn't measured") == is_cut_off
+}
+
+// Goes up and down by turns between 270 and 750 rpm. Each pass has the mesh's RMS and the noise's.
+fn report_on(passes: [(F64, F64)], modes: [Mode]) -> Text {
+  legs = List.filled_by(passes.size, index => {
+    (level, noise) = passes[index]
+    Leg { to_rpm: if index % 2 == 0 { 750.0 } else { 270.0 }, seconds: 20.0, level, noise }
+  })
+
+  drive = Drive { from_rpm: 270.0, legs }
+  var rng = random.new(1)
+  var recording = drive.record(400.0, (leg, _, turns) => leg.level * tone(7.0 * turns))
+  for mode in modes { recording = mode.excited_by(recording) }
+  for index, noise in drive.record(400.0, (leg, _, _) => leg.noise * rng.normal()).samples {
+    recording.samples[index] += noise
+  }
+
+  gears = train.parse(gear_header + "a,in,7,out,19", none)
+  settings = analysis.Settings { per_revolution: 4, max_repaired: 1, window: 8 }
+  found = analysis.analyze(recording, drive.pulse_times(4), tracks.of_train(gears, 1, 8), settings)
+  (low, high) = found.rpm_range else panic("there are windows")
+  sweep(gears, found, low, high)
+}
+
+test "a mesh that peaks on the coast-down is blamed, though the run-up is noisier than it" {
+  report = report_on([(0.0, 100.0), (1.0, 0.01)], [Mode { hertz: 60.0, q: 10.0 }])
+  expect report.contains("peaks on the 60 Hz")
+  expect report.starts_with("Loudest whine: a, ") and not report.contains("never stands out")
 }
