@@ -284,3 +284,18 @@ test "a mesh that peaks on the coast-down is blamed, though the run-up is noisie
   expect report.contains("peaks on the 60 Hz")
   expect report.starts_with("Loudest whine: a, ") and not report.contains("never stands out")
 }
+
+type Noises = List<u8> where 1 <= it.size <= 3
+
+test "a mesh is blamed exactly when it whines on some pass, however noisy the others are" (
+  quietings: Noises,
+  position: u8,
+  whines: Bool,
+) {
+  // The other passes have noise from 40 dB down to -62 dB.
+  var passes = quietings.map(quieting => (0.0, 100.0 * (10.0).pow(-F64(quieting) / 50.0)))
+  passes.insert(Int(position) % (passes.size + 1), (if whines { 1.0 } else { 0.0 }, 0.01))
+  report = report_on(passes, [])
+  expect report.starts_with("Loudest whine: a, ") == whines
+  expect report.contains("never stands out") != whines
+}
