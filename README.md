@@ -39,7 +39,8 @@ resonance is `possible` if it was seen at just one speed, where a change of load
 
 A recording may hold several *passes*, such as a run-up and a coast-down. The level at a speed is an
 average over the passes: each 1% step of speed has the mean power of all the windows in it, so a pass
-that spends longer there weighs more.
+that spends longer there weighs more. If the noise of one pass hides a mesh's whine in that average,
+the report gives its loudest whine on a single pass, and says so.
 
 Resonances are looked for in each pass alone, since the load differs between them, and a small wobble
 in speed doesn't end a pass. A resonance is listed once, with each mesh's loudest peak on it. That

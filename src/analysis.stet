@@ -26,6 +26,7 @@ pub data Coverage {
 pub data Finding {
   track: Track,
   curve: List<Point>,
+  loudest_on_a_pass: Point?,  // Its loudest whine when each pass is judged alone.
   moves_clear: Bool,  // Whether the speed changes by more than the width of the track's band.
 }
 
@@ -38,8 +39,9 @@ pub data Analysis {
   resonances: List<Resonance>,
 }
 
+// The noise of one pass can hide the whine of another in the curve, which averages them.
 pub fn Finding.loudest_whine(self) -> Point? {
-  @curve.filter(point => point.is_whine()).max_by(point => point.power)
+  @curve.filter(point => point.is_whine()).max_by(point => point.power) else @loudest_on_a_pass
 }
 
 // The track that's responsible for the loudest whine, and where that is.
@@ -104,11 +106,13 @@ pub fn analyze(
   }
 
   fixed = background_of(measured, recording)
+  searched = search_passes(measured, recording, tracks, settings.window, fixed)
   findings = List.filled_by(tracks.size, index => {
     points = curves.points_of(measured, tracks[index], index, fixed)
     Finding {
       track: tracks[index],
       curve: curves.curve(points),
+      loudest_on_a_pass: searched.whines[index].max_by(point => point.power),
       moves_clear: lingering.moves_clear(measured, index),
     }
   })
@@ -119,21 +123,25 @@ pub fn analyze(
     rpm_range: passes.extremes(measured.map(frame => frame.rpm)),
     is_sweep: fixed.is_sweep(),
     findings,
-    resonances: resonances_of(measured, recording, tracks, settings.window, fixed),
+    resonances: searched.resonances,
   }
 }
 
+// `whines` has the points at which each track whines on any pass.
+data Search { resonances: List<Resonance>, whines: List<List<Point>> }
+
 // Searches each pass as if it were a recording of its own. `whole` is the background of them all.
-fn resonances_of(
+fn search_passes(
   measured: [Frame],
   recording: Recording,
   tracks: [Track],
   window: Window,
   whole: Background,
-) -> List<Resonance> {
-  claim every resonance in result { resonances.names_each_once(resonance.responses) }
+) -> Search {
+  claim every resonance in result.resonances { resonances.names_each_once(resonance.responses) }
 
-  top_rpm = measured.map(frame => frame.rpm).max() else return []
+  var whines = List.filled(tracks.size, List<Point>())
+  top_rpm = measured.map(frame => frame.rpm).max() else return Search { resonances: [], whines }
   pooled = whole.peaks(line_hertz(top_rpm, window))
   var by_pass = List<List<Resonance>>(), seen_on_a_pass = List<Peak>(), is_any_a_sweep = false
   for pass in passes.split(measured.map(frame => frame.rpm)) {
@@ -143,15 +151,28 @@ fn resonances_of(
     var fixed = background_of(own, recording)
     fixed.fill_from(whole)
     onward = passes.onward(speeds)
-    track_peaks = List.filled_by(tracks.size, index => {
-      found = curves.whine_peaks(curves.points_of(own, tracks[index], index, fixed), onward)
-      if own.size == measured.size { return found }
-      found.filter(((peak, top)) => {
+    var track_peaks = List<List<(Peak, Point)>>()
+    for index, track in tracks {
+      points = curves.points_of(own, track, index, fixed)
+      var found = curves.whine_peaks(points, onward)
+      if own.size < measured.size {
         // A mode may still ring from the pass before, and die away as the track comes near it.
-        not top.is_leak(tracks[index], window)
-          and not curves.is_load_step(peak, top, slowest, fastest)
-      })
-    })
+        found.retain(((peak, top)) => {
+          not top.is_leak(track, window) and not curves.is_load_step(peak, top, slowest, fastest)
+        })
+      }
+
+      // On a short pass, only a peak tells a whine from a hum.
+      whines[index].append(found.map(((_, top)) => top))
+      if fixed.is_sweep() and lingering.moves_clear(own, index) {
+        whines[index].append(
+          curves.curve(points)
+            .filter(point => point.is_whine() and not point.is_leak(track, window))
+        )
+      }
+
+      track_peaks.push(found)
+    }
 
     // All the passes together see more speeds, so they're surer of a peak's frequency.
     fixed_peaks = fixed.peaks(line_hertz(fastest, window)).map(peak => {
@@ -166,7 +187,7 @@ fn resonances_of(
   // Fast passes may only show a fixed frequency together. But a mixture of passes can have a peak
   // that none of them has, so one has to agree, if any sees enough speeds to tell.
   together = pooled.filter(peak => seen_on_a_pass.has(peak) or not is_any_a_sweep)
-  resonances.with_background(resonances.merge(by_pass), together)
+  Search { resonances: resonances.with_background(resonances.merge(by_pass), together), whines }
 }
 
 // The width of a spectrum's lines at this speed.

@@ -235,7 +235,12 @@ fn track_section(found: Analysis, track_index: Int) -> Text {
   } else if finding.curve.is_empty() {
     lines.push("not measured: the order is too high for the sample rate")
   } else if finding.loudest_whine() is some(loudest) {
-    lines.push("whines at {whine_speeds(finding.curve)} rpm")
+    if finding.curve.any(point => point.is_whine()) {
+      lines.push("whines at {whine_speeds(finding.curve)} rpm")
+    } else {
+      lines.push("whines on a pass by itself, but not in the average over all of them")
+    }
+
     lines.push("loudest: {described(loudest)}")
   } else {
     lines.push("no whine: it never stands out from the background")

@@ -67,6 +67,7 @@ fn all_whining(followed: [Track], loudest: Int) -> Analysis {
     findings: List.filled_by(tops.size, index => Finding {
       track: followed[index],
       curve: [tops[index]],
+      loudest_on_a_pass: none,
       moves_clear: true,
     }),
     resonances: [
@@ -283,6 +284,7 @@ test "a mesh that peaks on the coast-down is blamed, though the run-up is noisie
   report = report_on([(0.0, 100.0), (1.0, 0.01)], [Mode { hertz: 60.0, q: 10.0 }])
   expect report.contains("peaks on the 60 Hz")
   expect report.starts_with("Loudest whine: a, ") and not report.contains("never stands out")
+  expect report.contains("whines on a pass by itself, but not in the average")
 }
 
 type Noises = List<u8> where 1 <= it.size <= 3
