@@ -51,3 +51,8 @@ test "every chain turns at the product of its ratios" (stages: Stages, is_listed
   last = parse(header + rows.join("\n"), "s0").speeds["s{stages.size}"]
   expect (last.top, last.bottom) == (top / top.gcd(bottom), bottom / top.gcd(bottom))
 }
+
+test "a chain whose fractions fit in 15 digits isn't refused for what cancels" {
+  rows = "a,in,51239,x,60013\nb,x,70001,y,80021\nc,y,90001,out,99991"
+  expect orders_of(parse(header + rows, none))[2] == "{51239 * 70001 * 90001}/{60013 * 80021}"
+}
