@@ -18,3 +18,17 @@ test "a fraction that's too long is refused, and not rounded" {
   expect fraction_of(1, max_term).scaled(1, max_term) is none
   expect fraction_of(max_term, 1).scaled(3, 3) == fraction_of(max_term, 1)
 }
+
+type Small = Int where 1 <= it <= 1000
+type Large = Int where 1_000_000_000 <= it <= 1_000_000_000_000
+
+test "a product is refused only if it's too long in lowest terms" (
+  terms: [Small; 4],
+  shared: [Large; 3],
+) {
+  [top, bottom, by, over] = terms
+  start = fraction_of(top * shared[0], bottom * shared[1])
+  product = fraction_of(top * by, bottom * over)
+  expect start.scaled(by * shared[1], over * shared[0]) == product
+  expect start.scaled(shared[2], shared[2]) == start
+}
