@@ -23,10 +23,21 @@ pub fn Fraction.scaled(self, by: Term, over: Term) -> Fraction? {
   claim if result is some(product) { product.top * @bottom * over == product.bottom * @top * by }
   claim if @top * by <= max_term and @bottom * over <= max_term { result is not none }
 
-  top = try @top.checked_mul(by)
-  bottom = try @bottom.checked_mul(over)
+  // Whatever cancels does so first, so a product that's too large can't be reduced.
+  (up, down) = reduced(by, over)
+  (own_top, new_bottom) = reduced(@top, down)
+  (new_top, own_bottom) = reduced(up, @bottom)
+  Fraction {
+    top: try Term.of(try own_top.checked_mul(new_top)),
+    bottom: try Term.of(try own_bottom.checked_mul(new_bottom)),
+  }
+}
+
+fn reduced(top: Term, bottom: Term) -> (Term, Term) {
+  claim result.0 * bottom == result.1 * top and result.0 <= top and result.1 <= bottom
+
   divisor = top.gcd(bottom)
-  Fraction { top: try Term.of(top / divisor), bottom: try Term.of(bottom / divisor) }
+  (top / divisor, bottom / divisor)
 }
 
 pub fn Fraction.to_float(self) -> F64 { F64(@top) / F64(@bottom) }
