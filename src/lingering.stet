@@ -28,16 +28,16 @@ pub fn moves_clear(frames: [Frame], track_index: Int) -> Bool {
   )
 }
 
-// `marks` has the position of each frame that enters another step of speed. Looking only at those
-// keeps a long stay at one speed cheap.
-pub type History { scale: Scale, frames: [Frame], marks: List<Int> }
+// `marks` has the position and speed of each frame that enters another step of speed. Looking only
+// at those keeps a long stay at one speed cheap.
+pub type History { scale: Scale, frames: [Frame], marks: List<(Int, F64)> }
 
 // The frames are in order of time.
 pub fn History.new(scale: Scale, frames: [Frame]) -> History {
-  var marks = List<Int>()
+  var marks = List<(Int, F64)>()
   for index, frame in frames {
     if index == 0 or speed_step(frame.rpm) != speed_step(frames[index - 1].rpm) {
-      marks.push(index)
+      marks.push((index, frame.rpm))
     }
   }
 
@@ -71,14 +71,18 @@ pub fn History.lingering_power(self, index: Int, reading: Reading) -> F64 {
   loudest * (reading.high_hertz - reading.low_hertz)
 }
 
-// The marks on one side of a frame, as far as the first whose speed differs from it by `ratio`.
+// The marks on one side of a frame that each reach a new speed, as far as the first that differs
+// from the frame's by `ratio`.
 fn History.leaving(self, index: Int, direction: Int, ratio: F64) -> List<Int> {
   own = @frames[index].rpm
-  next = @marks.partition_point(mark => mark <= index)
-  var found = List<Int>(), at = if direction > 0 { next } else { next - 1 }, rpm = own
-  while max(rpm, own) < ratio * min(rpm, own) and @marks.get(at) is some(mark) {
-    found.push(mark)
-    rpm = @frames[mark].rpm
+  next = @marks.partition_point(mark => mark.0 <= index)
+  var found = List<Int>(), at = if direction > 0 { next } else { next - 1 }, low = own, high = own
+  while own < ratio * low and high < ratio * own and @marks.get(at) is some((position, rpm)) {
+    if not (low <= rpm <= high) {
+      found.push(position)
+      (low, high) = (min(low, rpm), max(high, rpm))
+    }
+
     at += direction
   }
 
