@@ -6,7 +6,23 @@
   short a way back isn't found, and a stretch between two wobbles that's louder than those before and
   after it is a `possible` resonance, as any change of load within a pass is.
 - **How close can two resonances be?** Peaks within 2% are listed as one, since a sharp mode in a
-  wobble looks the same. Two that are a little further apart may be too, if no one pass shows both.
+  wobble looks the same. Two that are a little further apart may be too, if no one pass shows both,
+  and so may any two that the mesh goes through within one window.
+- **Is a fast wobble of 3 to 4% still small?** One that goes back and forth within a window can smear
+  a sharp mode into the spectrum beside the mesh, which then has no peak and no warning. A shorter
+  `--window` shows it. The alternative is a caution whenever the speed turns within windows.
+- **Should a brief fixed tone be told from whine?** A tone is known to be fixed once it outlasts a 12%
+  change of speed. So a knock that rings and dies can be blamed on a mesh that's at its frequency just
+  then. Now and then so can a hum that a mesh sits on during a wait before a fast sweep. Asking that
+  a whine last longer would stop both, but would miss a mesh that's only heard on a sharp resonance.
+- **Should the verdict warn of what it couldn't see?** If the pulses end before the vibration does,
+  the rest is ignored, and only the range of speeds shows it. If a mesh is too high for the sample
+  rate at some speeds, only the table shows it. Either way, the verdict may name a quieter mesh. The
+  alternative is a caution, which most runs would get for their highest harmonics.
+- **Are missed pulses likelier than extra ones?** They're taken to be. So a sensor that doubles its
+  pulses evenly for over a third of the turns is read at twice the speed, with the good pulses
+  "repaired". The alternative is the rate that holds for most turns, which would misread a sensor
+  that misses every second pulse for over half of them.
 
 ## Rules that must always hold
 1. Every shaft ratio and mesh order is the exact fraction that the tooth counts give.
@@ -42,6 +58,7 @@ Pulses
 - Pulses that jump to a multiple or a fraction of their rate are a fault of the sensor, unless a
   second passed with no pulses or only erratic ones, or the speed was changing by half within eight
   pulses, as it does at a stop. The rate that leaves the fewest faults is taken as the true one.
+- A speed that doubles or halves within a few pulses can be taken for such a fault too.
 - Revolutions are counted from the first pulse, and a part of one at the end is ignored. The pulse
   between two revolutions counts against both.
 - A file in which more than 99% of the pulses are missing is refused.
@@ -67,8 +84,8 @@ Resonances
   changes. Each pass is judged against its own background.
 - It's `fixed` if it's in the background, or if groups peak on it at speeds over 10% apart. A hum from
   another machine is listed as fixed too, and so is a sharp mode that a wobble keeps sounding.
-- A wobble of about 4% that goes back and forth within a window can smear a sharp mode into the
-  spectrum beside the mesh. The mesh then doesn't stand out there, and has no peak.
+- A peak in the background is listed only if the sweep would move an order at that frequency by 24/W,
+  so a very low hum may not be.
 - A level that's still rising at the end of a pass isn't a peak.
 - A pass ends one window before the speed comes within 1% of a turn, and the next begins as far after
   it. The windows between count toward the levels, but not toward any peak.

@@ -64,12 +64,13 @@ In the last two, a line that begins with `#` is a comment.
 | `--csv` | | Prints each curve in 1% steps of speed, with the counts on standard error |
 
 It exits with 1 if the input can't be analyzed, 2 for a wrong option or a file that can't be read,
-and 3 if output was lost. It writes no files. Ten minutes at 51.2 kHz takes about 4 seconds and
-320 MB on four cores.
+and 3 if output was lost. It writes no files. Ten minutes at 51.2 kHz takes about 5 seconds and
+370 MB on four cores.
 
 ## What's proved
 - For every gear list that's accepted, the shaft ratios and mesh orders are exactly those that the
-  tooth counts give. Reading the counts from the file is only tested.
+  tooth counts give. Reading the counts from the file, and that no sound list is refused, is only
+  tested.
 - The sources are each shaft and each mesh's harmonics up to `--harmonics`, at their exact orders, and
   nothing else. Every harmonic is in a group, and a group holds every harmonic and shaft that's less
   than 8/N orders from one of its members. That it holds no more than it needs to is only tested.
@@ -97,5 +98,7 @@ These hold for a run that finishes. It isn't proved that the program never panic
 - All the signal processing: resampling, levels, telling whine from the background, and finding
   resonances. The tests use made-up sweeps with known answers, where a steady mesh reads within
   0.05 dB. They also draw recordings of several passes, with waits, dips and wobbles of up to 4%, over
-  modes with a Q of up to 100. At a Q of 200, about 3 in 1,000 such runs still list a mode twice.
+  modes with a Q of up to 100, and hums that come, go and grow. At a Q of 200, about 3 in 1,000 such
+  runs still list a mode twice. With a fast wobble of 3 to 4% and the default window, about 1 in 10
+  shows no resonance at all, and `--window 16` finds it.
   **It hasn't been tried on a recording of a real gearbox.**
