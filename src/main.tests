@@ -213,3 +213,44 @@ test "a sweep in one direction reports its resonance" with scenarios {
     expect run_command(sweep_line) == CommandResult { stdout: text_of(expected, "one_way.txt") }
   })
 }
+
+// These are 20 s run-ups of a gearbox with two meshes, at orders 23 and 9.54.
+fn write_run_up(name: Str) {
+  write_saved_sweep(name)
+  write_file(
+    "gears",
+    """
+      mesh,driver,driver_teeth,driven,driven_teeth
+      head,input,23,counter,41
+      range,counter,17,output,29
+      """,
+  )
+}
+
+fn run_up_line(rate: Int, harmonics: Int = 1) -> Text {
+  "analyze gears --vibration samples --rate {rate} --tach pulses --pulses-per-rev 4 --window 16 --harmonics {harmonics}"
+}
+
+test "a knock that's blamed on a silent mesh gets a caution" with scenarios {
+  name = each("knock.txt", "knock_alone.txt")
+  with_tool(() => {
+    write_run_up(name)
+    expect run_command(run_up_line(800)) == CommandResult { stdout: text_of(expected, name) }
+  })
+}
+
+test "--csv puts the caution for a knock before the counts" with scenarios {
+  with_tool(() => {
+    write_run_up("knock.txt")
+    expect run_command("{run_up_line(800)} --csv") == CommandResult {
+      stdout: text_of(expected, "knock.csv"),
+      stderr: """
+        Caution: head whines too briefly to tell from a knock. The loudest lasting whine is range, 17.1 dB at 635 rpm and 101 Hz.
+        pulses: 700 measured, 0 repaired, 0 outside the recording
+        revolutions: 174 kept, 0 left out with more than 1 repaired pulse, 0 left out with a stray pulse
+        windows of 16 revolutions: 40 used, 0 skipped as the speed changes too fast
+
+        """,
+    }
+  })
+}
