@@ -301,3 +301,92 @@ test "a mesh is blamed exactly when it whines on some pass, however noisy the ot
   expect report.starts_with("Loudest whine: a, ") == whines
   expect report.contains("never stands out") != whines
 }
+
+// The orders are 23 for head, and 391/41 for range.
+const gearbox = gear_header + "head,input,23,counter,41\nrange,counter,17,output,29"
+const range_order = 391.0 / 41.0
+
+// The pulses come four to a turn.
+fn gearbox_report(
+  recording: Recording,
+  pulse_times: [F64],
+  harmonics: tracks.Harmonics = 1,
+) -> Text {
+  gears = train.parse(gearbox, none)
+  settings = analysis.Settings { per_revolution: 4, max_repaired: 1, window: 16 }
+  found = analysis.analyze(recording, pulse_times, tracks.of_train(gears, harmonics, 16), settings)
+  (low, high) = found.rpm_range else panic("there are windows")
+  sweep(gears, found, low, high)
+}
+
+fn cautions_in(report: Str) -> List<Text> {
+  report.lines().filter(line => line.starts_with("Caution: ")).map(line => copy line)
+}
+
+const too_brief = "Caution: head whines too briefly to tell from a knock."
+
+test "a silent mesh is never blamed for a knock without a caution, which names the true whine" (
+  moment: u8,
+  decay: u8,
+  is_rising: Bool,
+  range_whines: Bool,
+) {
+  (from_rpm, to_rpm) = if is_rising { (400.0, 750.0) } else { (750.0, 400.0) }
+  ramp = Ramp { from_rpm, to_rpm, seconds: 25.0 }
+
+  // The knock rings at the frequency that head has just then, and dies in 0.02 to 0.2 s.
+  start = 2.0 + F64(moment) / 12.5
+  (hertz, seconds) = (23.0 * ramp.rpm_at(start) / 60.0, 0.02 + F64(decay) / 1400.0)
+  var rng = random.new(1)
+  recording = record(800.0, ramp.seconds, time => {
+    knock = if time < start { 0.0 } else { 100.0 * ((start - time) / seconds).exp() }
+    whine = if range_whines { tone(range_order * ramp.turns_at(time)) } else { 0.0 }
+    knock * tone(hertz * (time - start)) + whine + 0.1 * rng.normal()
+  })
+
+  report = gearbox_report(recording, ramp.pulse_times(4))
+  var wanted = List<Text>()
+  if report.starts_with("Loudest whine: head") {
+    loudest = report.lines().first_where(line => line.starts_with("  loudest: ")) else ""
+    wanted.push(
+      too_brief
+        + if range_whines {
+          " The loudest lasting whine is range, {loudest.trim_prefix("  loudest: ")}."
+        } else {
+          ""
+        }
+    )
+  }
+
+  expect cautions_in(report) == wanted
+}
+
+test "a whine gets the caution if it's brief and not if it lasts, whatever another pass holds" (
+  start: u8,
+  length: u8,
+  lasts: Bool,
+  other_noise: u8?,
+) {
+  // It whines while the speed rises by 1 to 7%, or by 15 to 21%. A window blurs that by up to 3%.
+  from_rpm = 450.0 + F64(start) / 2.0
+  to_rpm = from_rpm * (F64(length) / 4250.0 + if lasts { 1.15 } else { 1.01 })
+  up = Ramp { from_rpm: 400.0, to_rpm: 750.0, seconds: 40.0 }
+  var legs: List<Leg> = [Leg { to_rpm: up.to_rpm, seconds: up.seconds, level: 1.0, noise: 0.1 }]
+
+  // The mesh is silent on the way down, which has noise from 40 dB down to -20 dB.
+  if other_noise is some(quieting) {
+    noise = 100.0 * (10.0).pow(-F64(quieting) / 85.0)
+    legs.push(Leg { to_rpm: up.from_rpm, seconds: 20.0, level: 0.0, noise })
+  }
+
+  drive = Drive { from_rpm: up.from_rpm, legs }
+  var rng = random.new(1)
+  recording = drive.record(800.0, (leg, time, turns) => {
+    level = if from_rpm < up.rpm_at(time) < to_rpm { leg.level } else { 0.0 }
+    level * tone(23.0 * turns) + leg.noise * rng.normal()
+  })
+
+  report = gearbox_report(recording, drive.pulse_times(4))
+  expect report.starts_with("Loudest whine: head, ")
+  expect cautions_in(report).join("\n") == if lasts { "" } else { too_brief }
+}
