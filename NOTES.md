@@ -11,10 +11,6 @@
 - **Is a fast wobble of 3 to 4% still small?** One that goes back and forth within a window can smear
   a sharp mode into the spectrum beside the mesh, which then has no peak and no warning. A shorter
   `--window` shows it. The alternative is a caution whenever the speed turns within windows.
-- **Should a brief fixed tone be told from whine?** A tone is known to be fixed once it outlasts a 12%
-  change of speed. So a knock that rings and dies can be blamed on a mesh that's at its frequency just
-  then. Now and then so can a hum that a mesh sits on during a wait before a fast sweep. Asking that
-  a whine last longer would stop both, but would miss a mesh that's only heard on a sharp resonance.
 - **Should the verdict warn of what it couldn't see?** If the pulses end before the vibration does,
   the rest is ignored, and only the range of speeds shows it. If a mesh is too high for the sample
   rate at some speeds, only the table shows it. Either way, the verdict may name a quieter mesh. The
@@ -36,6 +32,7 @@
 8. A mesh whose level is steady on each pass never gives a resonance, however the passes differ.
 9. A resonance that one pass shows clearly isn't lost or listed twice because the recording holds
    other passes.
+10. A group whose whine isn't lasting is never blamed without a caution.
 
 ## Other rules that a user would notice
 Gears
@@ -77,6 +74,14 @@ Levels
 - A run that covers fewer than twelve 1% steps of speed gets a caution, since an order and a fixed
   frequency then look alike. So does a group that whines if the speed changes by less than the width
   of its band, which is wide at a low order. A longer `--window` narrows it.
+
+Cautions
+- Whether a whine lasts is judged on every pass, however short, against that pass's own background.
+  The windows at a turn count only in the curve, and brief whines on different passes don't add up
+  unless the curve joins them.
+- A run that's cautioned for too few speeds gets no caution for a knock.
+- The loudest lasting whine has the figures of its group's `loudest:` line. Of two that tie, the lower
+  order is named, as in the verdict.
 
 Resonances
 - A resonance is a peak of 6 dB in a whining group's level on one pass, beyond what noise or the

@@ -27,6 +27,7 @@ pub data Finding {
   track: Track,
   curve: List<Point>,
   loudest_on_a_pass: Point?,  // Its loudest whine when each pass is judged alone.
+  lasts_on_a_pass: Bool,  // Whether any pass alone has a lasting whine.
   moves_clear: Bool,  // Whether the speed changes by more than the width of the track's band.
 }
 
@@ -44,9 +45,18 @@ pub fn Finding.loudest_whine(self) -> Point? {
   @curve.filter(point => point.is_whine()).max_by(point => point.power) else @loudest_on_a_pass
 }
 
-// The track that's responsible for the loudest whine, and where that is.
-pub fn Analysis.culprit(self) -> (Track, Point)? {
-  whines = @findings.filter_map(finding => some((finding.track, try finding.loudest_whine())))
+// Whether it whines for too long to be a knock. The stretch needn't hold its loudest whine.
+pub fn Finding.is_lasting(self) -> Bool { curves.has_lasting_whine(@curve) or @lasts_on_a_pass }
+
+// The finding that's responsible for the loudest whine, and where that is.
+pub fn Analysis.culprit(self) -> (Finding, Point)? { loudest_of(@findings) }
+
+pub fn Analysis.loudest_lasting(self) -> (Finding, Point)? {
+  loudest_of(@findings.filter(finding => finding.is_lasting()))
+}
+
+fn loudest_of(findings: [Finding]) -> (Finding, Point)? {
+  whines = findings.filter_map(finding => some((finding, try finding.loudest_whine())))
   whines.max_by(((_, point)) => point.power)
 }
 
@@ -113,6 +123,7 @@ pub fn analyze(
       track: tracks[index],
       curve: curves.curve(points),
       loudest_on_a_pass: searched.whines[index].max_by(point => point.power),
+      lasts_on_a_pass: searched.lasting[index],
       moves_clear: lingering.moves_clear(measured, index),
     }
   })
@@ -127,8 +138,11 @@ pub fn analyze(
   }
 }
 
-// `whines` has the points at which each track whines on any pass.
-data Search { resonances: List<Resonance>, whines: List<List<Point>> }
+data Search {
+  resonances: List<Resonance>,
+  whines: List<List<Point>>,  // The points at which each track whines on any pass.
+  lasting: List<Bool>,        // Whether each track has a lasting whine on any pass.
+}
 
 // Searches each pass as if it were a recording of its own. `whole` is the background of them all.
 fn search_passes(
@@ -140,8 +154,9 @@ fn search_passes(
 ) -> Search {
   claim every resonance in result.resonances { resonances.names_each_once(resonance.responses) }
 
-  var whines = List.filled(tracks.size, List<Point>())
-  top_rpm = measured.map(frame => frame.rpm).max() else return Search { resonances: [], whines }
+  var whines = List.filled(tracks.size, List<Point>()), lasting = List.filled(tracks.size, false)
+  top_rpm = measured.map(frame => frame.rpm).max()
+    else return Search { resonances: [], whines, lasting }
   pooled = whole.peaks(line_hertz(top_rpm, window))
   var by_pass = List<List<Resonance>>(), seen_on_a_pass = List<Peak>(), is_any_a_sweep = false
   for pass in passes.split(measured.map(frame => frame.rpm)) {
@@ -162,12 +177,14 @@ fn search_passes(
         })
       }
 
+      curve = curves.curve(points)
+      if curves.has_lasting_whine(curve) { lasting[index] = true }
+
       // On a short pass, only a peak tells a whine from a hum.
       whines[index].append(found.map(((_, top)) => top))
       if fixed.is_sweep() and lingering.moves_clear(own, index) {
         whines[index].append(
-          curves.curve(points)
-            .filter(point => point.is_whine() and not point.is_leak(track, window))
+          curve.filter(point => point.is_whine() and not point.is_leak(track, window))
         )
       }
 
@@ -187,7 +204,11 @@ fn search_passes(
   // Fast passes may only show a fixed frequency together. But a mixture of passes can have a peak
   // that none of them has, so one has to agree, if any sees enough speeds to tell.
   together = pooled.filter(peak => seen_on_a_pass.has(peak) or not is_any_a_sweep)
-  Search { resonances: resonances.with_background(resonances.merge(by_pass), together), whines }
+  Search {
+    resonances: resonances.with_background(resonances.merge(by_pass), together),
+    whines,
+    lasting,
+  }
 }
 
 // The width of a spectrum's lines at this speed.

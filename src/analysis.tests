@@ -110,7 +110,9 @@ test "a pulse is outside the recording however little it misses it by" {
   expect (coverage.measured_pulses, coverage.outside_pulses) == (3, 2)
 }
 
-fn Analysis.blames(self) -> Text { @culprit().map(((track, _)) => track.name()) else "nothing" }
+fn Analysis.blames(self) -> Text {
+  @culprit().map(((blamed, _)) => blamed.track.name()) else "nothing"
+}
 
 test "a quiet mesh is blamed, and not the one that crosses a loud hum" {
   hertz = each(300.0, 401.0, 403.0, 560.0)
@@ -191,7 +193,7 @@ test "a slow sway just under a slow mesh's band isn't blamed on it" {
 test "a hum that a slow mesh never gets clear of is blamed on it only with a caution" {
   found = humming_tractor(Ramp { from_rpm: 950.0, to_rpm: 1950.0, seconds: 30.0 }, 13.4, 32)
   expect found.blames() == "shaft main + shaft counter + final"
-  expect report.caution(found).contains(found.blames())
+  expect report.caution(found).contains("too little to tell {found.blames()} from")
 }
 
 test "no group whines for a steady hum without a caution, however slow it is" (
@@ -206,7 +208,7 @@ test "no group whines for a steady hum without a caution, however slow it is" (
   found = humming_tractor(Ramp { from_rpm, to_rpm, seconds: 30.0 }, hertz, each(16, 32))
   for finding in found.findings {
     if finding.loudest_whine() is not none and found.is_sweep {
-      expect report.caution(found).contains(finding.track.name())
+      expect report.caution(found).contains("too little to tell {finding.track.name()} from")
     }
   }
 }

@@ -12,6 +12,9 @@ pub const step_ratio = 1.01
 // A track whines where it has this many times the power that its band would have without it: 10 dB.
 const whine_ratio = 10.0
 
+// A whine that holds while the speed changes by this ratio isn't a knock.
+const lasting_ratio = 1.12
+
 // A peak has to have this many times the power of the valleys beside it: 6 dB.
 const min_rise = 4.0
 
@@ -87,6 +90,14 @@ pub fn curve(points: [Point?]) -> List<Point> {
     .group_by(point => speed_step(point.rpm))
     .map((_, same) => average(same))
     .sorted_by(point => point.rpm)
+}
+
+// Whether a curve whines at every point from some speed to at least `lasting_ratio` times that. A
+// hole doesn't break the stretch.
+pub fn has_lasting_whine(curve: [Point]) -> Bool {
+  curve
+    .chunks_by(point => point.is_whine())
+    .any(run => run[0].is_whine() and run[run.size - 1].rpm >= lasting_ratio * run[0].rpm)
 }
 
 // The speeds on both sides of each stretch that a curve skips, as where revolutions were left out.

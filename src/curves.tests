@@ -9,3 +9,23 @@ test "a fast sweep that skips steps of speed has no holes, since its windows rea
   slow = Point { rpm: 600.0, spread, hertz: 70.0, power: 1.0, background: 0.0, crest: 1.0 }
   expect holes([slow, Point { ..slow, rpm: 630.0 }]).size == count
 }
+
+fn point_at(rpm: F64, whines: Bool) -> Point {
+  power = if whines { 100.0 } else { 1.0 }
+  Point { rpm, spread: 1.0, hertz: 70.0, power, background: 1.0, crest: power }
+}
+
+test "a whine lasts from 1.12 times the speed at which it began, even across a hole" {
+  (rpm, lasts) = each((573.4, false), (1.12 * 512.0, true), (2000.0, true))
+  expect has_lasting_whine([point_at(400.0, false), point_at(512.0, true), point_at(rpm, true)])
+    == lasts
+}
+
+test "one point with no whine breaks the stretch" {
+  whines = each(false, true)
+  expect has_lasting_whine([point_at(500.0, true), point_at(530.0, whines), point_at(570.0, true)])
+    == whines
+}
+
+expect not has_lasting_whine([])
+expect not has_lasting_whine([point_at(500.0, false), point_at(900.0, false)])

@@ -142,7 +142,9 @@ test "--csv lists each measured point, and still counts what was left out" with 
     expect rows[0] == "sources,order,rpm,hertz,level_db,background_db,whine"
     expect rows[1].starts_with("second,10.66,921.0,163.6,-20.7,") and rows[1].ends_with(",yes")
     expect rows[rows.size - 1].starts_with("first,23.00,1001.0,383.7,0.0,")
-    expect ran.stderr.contains("100 kept, 1 left out") and not ran.stderr.contains("Caution")
+    expect ran.stderr.contains("100 kept, 1 left out")
+    expect ran.stderr.lines().filter(line => line.contains("Caution"))
+      == sweep_report.lines().filter(line => line.contains("Caution"))
   })
 }
 

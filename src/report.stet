@@ -60,8 +60,8 @@ fn unresolved(tracks: [Track], window: Window) -> Text {
 
 pub fn sweep(train: Train, found: Analysis, low_rpm: F64, high_rpm: F64) -> Text {
   // The report opens by blaming a whole track, and never just some of its sources.
-  claim if found.culprit() is some((track, _)) {
-    result.starts_with("Loudest whine: " + full_name(track))
+  claim if found.culprit() is some((blamed, _)) {
+    result.starts_with("Loudest whine: " + full_name(blamed.track))
   }
 
   claim every finding in found.findings { result.contains(full_name(finding.track)) }
@@ -153,19 +153,22 @@ fn csv_text(rows: [List<Text>]) -> Text {
 }
 
 fn verdict(found: Analysis) -> Text {
-  claim if found.culprit() is some((track, _)) {
-    result.starts_with("Loudest whine: " + full_name(track))
+  claim if found.culprit() is some((blamed, _)) {
+    result.starts_with("Loudest whine: " + full_name(blamed.track))
   }
 
   var text = "No listed mesh stands out from the background where it could be measured.\n"
-  if found.culprit() is some((track, point)) {
-    text = "Loudest whine: {title(track)}, {described(point)}\n"
+  if found.culprit() is some((blamed, point)) {
+    text = "Loudest whine: {title(blamed.track)}, {described(point)}\n"
   }
 
   text + caution(found)
 }
 
-pub fn caution(found: Analysis) -> Text {
+// A line for each reason to doubt the verdict.
+pub fn caution(found: Analysis) -> Text { sweep_caution(found) + knock_caution(found) }
+
+fn sweep_caution(found: Analysis) -> Text {
   if not found.is_sweep {
     return "Caution: too few speeds were seen to tell whine from a fixed frequency.\n"
   }
@@ -176,6 +179,17 @@ pub fn caution(found: Analysis) -> Text {
       finding => "Caution: the speed changes too little to tell {finding.track.name()} from a fixed frequency.\n"
     )
     .join("")
+}
+
+fn knock_caution(found: Analysis) -> Text {
+  (blamed, _) = found.culprit() else return ""
+  if blamed.is_lasting() or not found.is_sweep { return "" }
+  var line = "Caution: {blamed.track.name()} whines too briefly to tell from a knock."
+  if found.loudest_lasting() is some((other, point)) {
+    line.add(" The loudest lasting whine is {other.track.name()}, {described(point)}.")
+  }
+
+  line + "\n"
 }
 
 fn described(point: Point) -> Text {

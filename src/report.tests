@@ -68,6 +68,7 @@ fn all_whining(followed: [Track], loudest: Int) -> Analysis {
       track: followed[index],
       curve: [tops[index]],
       loudest_on_a_pass: none,
+      lasts_on_a_pass: true,
       moves_clear: true,
     }),
     resonances: [
@@ -389,4 +390,45 @@ test "a whine gets the caution if it's brief and not if it lasts, whatever anoth
   report = gearbox_report(recording, drive.pulse_times(4))
   expect report.starts_with("Loudest whine: head, ")
   expect cautions_in(report).join("\n") == if lasts { "" } else { too_brief }
+}
+
+test "the loudest lasting whine is the one that the verdict would name without the brief one" {
+  gears = train.parse(gear_header + "a,in,7,out,19", none)
+  var found = all_whining(tracks.of_train(gears, 4, 32), 1)
+  found.findings[1].lasts_on_a_pass = false
+  (power, named) = each((1.0, "a, 0.0"), (2.0, "a x3, 3.0"))
+  found.findings[2].curve[0].power = power
+  expect caution(found)
+    == "Caution: a x2 whines too briefly to tell from a knock. "
+      + "The loudest lasting whine is {named} dB at 600 rpm and 70 Hz.\n"
+
+  found.findings[1].curve = []
+  expect verdict(found) == "Loudest whine: {named} dB at 600 rpm and 70 Hz\n"
+}
+
+test "a run with too few speeds gets no caution for a knock" {
+  var found = all_whining(tracks.of_train(train.parse(gearbox, none), 1, 32), 1)
+  found.findings[1].lasts_on_a_pass = false
+  found.is_sweep = false
+  expect caution(found)
+    == "Caution: too few speeds were seen to tell whine from a fixed frequency.\n"
+}
+
+test "a whine that lasts on one fast pass gets no caution, though the other passes break it up" {
+  drive = Drive {
+    from_rpm: 320.0,
+    legs: [
+      Leg { to_rpm: 740.0, seconds: 6.0, level: 0.0 },
+      Leg { to_rpm: 320.0, seconds: 6.0, level: 1.0 },
+      Leg { to_rpm: 740.0, seconds: 6.0, level: 0.0 },
+    ],
+  }
+
+  var rng = random.new(1)
+  recording = drive.record(
+    800.0,
+    (leg, _, turns) => leg.level * tone(23.0 * turns) + leg.noise * rng.normal(),
+  )
+  report = gearbox_report(recording, drive.pulse_times(4))
+  expect report.starts_with("Loudest whine: head, ") and not report.contains("knock")
 }
