@@ -256,3 +256,31 @@ test "--csv puts the caution for a knock before the counts" with scenarios {
     }
   })
 }
+
+// The tachometer loses the pulses from `first` up to `end`, of its 700.
+fn write_run_up_without(first: Int, end: Int) {
+  write_run_up("late_peak.txt")
+  pulses = text_of(sweeps, "late_peak.txt").lines()[1].words().list()
+  write_file("pulses", (pulses[..first] + pulses[end..]).join("\n"))
+}
+
+test "a recording gets a caution if under 90% of it was measured" with scenarios {
+  (first, end, name) = each(
+    (315, 700, "pulses_stop.txt"),
+    (177, 258, "pulses_drop_out.txt"),
+    (632, 700, "pulses_nearly_last.txt"),
+  )
+  with_tool(() => {
+    write_run_up_without(first, end)
+    expect run_command(run_up_line(800)) == CommandResult { stdout: text_of(expected, name) }
+  })
+}
+
+test "--csv says how little was measured, before the counts" with scenarios {
+  with_tool(() => {
+    write_run_up_without(315, 700)
+    expect run_command("{run_up_line(800)} --csv").stderr.starts_with(
+      "Caution: only 54% of the recording was measured, so a louder whine may have been missed.\npulses: "
+    )
+  })
+}
