@@ -432,3 +432,47 @@ test "a whine that lasts on one fast pass gets no caution, though the other pass
   report = gearbox_report(recording, drive.pulse_times(4))
   expect report.starts_with("Loudest whine: head, ") and not report.contains("knock")
 }
+
+type Loss = late_start | early_end | dropout | bouncing
+
+// Spoils `seconds` of the pulses of a 60 s recording.
+fn Loss.spoil(self, times: [F64], seconds: F64) -> List<F64> {
+  match self {
+    :late_start => times.filter(time => time > seconds)
+    :early_end => times.filter(time => time < 60.0 - seconds)
+    :dropout => times.filter(time => not (20.0 < time < 20.0 + seconds))
+    :bouncing => times.flat_map(time => {
+      both: List<F64> = [time, time + 0.001]
+      both.filter(each => each == time or 20.0 < time < 20.0 + seconds)
+    })
+  }
+}
+
+test "a caution gives the share that was measured if over a tenth was lost, however it was" (
+  loss: Loss,
+  length: u8,
+  is_rising: Bool,
+  whines: Bool,
+) {
+  (from_rpm, to_rpm) = if is_rising { (400.0, 750.0) } else { (750.0, 400.0) }
+  ramp = Ramp { from_rpm, to_rpm, seconds: 60.0 }
+  var rng = random.new(1)
+  recording = record(800.0, 60.0, time => {
+    0.1 * rng.normal() + if whines { tone(23.0 * ramp.turns_at(time)) } else { 0.0 }
+  })
+
+  lost = F64(length) / 8.0
+  report = gearbox_report(recording, loss.spoil(ramp.pulse_times(4), 0.6 * lost))
+  expect report.starts_with("Loudest whine: head") == whines
+
+  // A few turns at the end of each stretch fill no window, which loses up to 2.5% more.
+  cautions = cautions_in(report)
+  if cautions.is_empty() {
+    expect lost <= 10.0
+  } else {
+    expect cautions.size == 1
+    expect numbers_in([cautions[0].replace("%", "")], "Caution: only") is [percent]
+      and percent < 90.0
+      and 96.5 - lost < percent <= 100.0 - lost
+  }
+}
