@@ -33,6 +33,7 @@
 9. A resonance that one pass shows clearly isn't lost or listed twice because the recording holds
    other passes.
 10. A group whose whine isn't lasting is never blamed without a caution.
+11. If over a tenth of the recording went unmeasured, a caution says so, with `--csv` too.
 
 ## Other rules that a user would notice
 Gears
@@ -76,6 +77,8 @@ Levels
   of its band, which is wide at a low order. A longer `--window` narrows it.
 
 Cautions
+- The time that was measured is that of the used windows, each from its first pulse to its last, with
+  overlaps counted once. The vibration's length is its count of samples over the rate.
 - Whether a whine lasts is judged on every pass, however short, against that pass's own background.
   The windows at a turn count only in the curve, and brief whines on different passes don't add up
   unless the curve joins them.

@@ -21,6 +21,7 @@ pub data Coverage {
   revolutions: Census,
   windows: Int,
   unsteady_windows: Int,  // Skipped, because the speed changes too fast in them.
+  measured_percent: Int,  // Of the recording's length, rounded down.
 }
 
 pub data Finding {
@@ -113,6 +114,7 @@ pub fn analyze(
     revolutions: revolutions.census(verdicts),
     windows: measured.size,
     unsteady_windows: starts.size - measured.size,
+    measured_percent: whole_percent(frames.seconds_covered(measured) / recording.seconds()),
   }
 
   fixed = background_of(measured, recording)
@@ -136,6 +138,11 @@ pub fn analyze(
     findings,
     resonances: searched.resonances,
   }
+}
+
+// Rounds down, but not for an error in the arithmetic: 100 times 0.57 is just under 57.
+fn whole_percent(share: F64) -> Int {
+  (100.0 * share).round_to(9).floor().to_int() else panic("a recording has samples")
 }
 
 data Search {

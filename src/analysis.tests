@@ -102,12 +102,25 @@ test "pulses outside the recording are counted, and windows that change speed to
   times = [-1.0] + ramp.pulse_times(8) + [4.0, 5.0]
   coverage = analyze(record(2000.0, 3.0, _ => 0.0), times, tracks_of(two_stages), usual).coverage
   expect (coverage.outside_pulses, coverage.windows, coverage.unsteady_windows) == (3, 5, 1)
+
+  // The windows that are used hold turns 4 to 36, from 0.704 to 2.824 s.
+  expect coverage.measured_percent == 70
 }
 
 test "a pulse is outside the recording however little it misses it by" {
   times = [-0.001, 0.0, 1.5, 3.0, 3.001]
   coverage = analyze(record(2000.0, 3.0, _ => 0.0), times, tracks_of(two_stages), usual).coverage
   expect (coverage.measured_pulses, coverage.outside_pulses) == (3, 2)
+}
+
+test "the share that was measured is rounded down, and an exact one stays as it is" {
+  // Windows of 1.6 s begin every 0.4 s, and cover 22.8 s in all.
+  (seconds, percent) = each((40.0, 57), (40.01, 56), (25.33, 90), (25.34, 89), (24.0, 95))
+  start = each(0.0, 0.1, 0.7)
+  times = List.filled_by(231 * 8, index => start + F64(index) / 80.0)
+  found = analyze(record(200.0, seconds, _ => 0.0), times, tracks_of(two_stages), usual)
+  expect found.coverage.measured_percent == percent
+  expect report.caution(found).contains("of the recording was measured") == (percent < 90)
 }
 
 fn Analysis.blames(self) -> Text {

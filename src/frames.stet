@@ -28,6 +28,8 @@ pub data Reading {
 // What one window showed. A track has no reading if it couldn't be measured at this speed.
 pub data Frame {
   first_revolution: Int,
+  start_time: F64,  // Of its first pulse.
+  end_time: F64,    // Of its last pulse.
   rpm: F64,
   spread: F64,      // The speed of the fastest turn that `rpm` averages, over that of the slowest.
   line_hertz: F64,  // The width of the spectrum's lines.
@@ -77,6 +79,8 @@ pub fn measure(
     highest_order = recording.highest_hertz() * 60.0 / span.top_rpm
     Frame {
       first_revolution: span.first_revolution,
+      start_time: span.pulses[0].time,
+      end_time: span.pulses[span.pulses.size - 1].time,
       rpm: span.rpm,
       spread: span.spread,
       line_hertz: lines.line_hertz,
@@ -85,6 +89,17 @@ pub fn measure(
       whole_cells: scale.cells(lines.powers.map(power => some(power)), lines.line_hertz),
     }
   })
+}
+
+// The time that's in at least one frame. The frames are in order of time.
+pub fn seconds_covered(frames: [Frame]) -> F64 {
+  var seconds = 0.0, reached = 0.0
+  for frame in frames {
+    seconds += frame.end_time - max(frame.start_time, reached)
+    reached = frame.end_time
+  }
+
+  seconds
 }
 
 fn span_of(pulses: [Pulse], first_revolution: Int, window: Window, rate: F64) -> Span? {

@@ -11,6 +11,9 @@ import ./train { Pair, Train }
 // The table of levels has about this many rows at most.
 const max_rows = 30.0
 
+// If less of the recording than this was measured, the verdict gets a caution.
+const enough_percent = 90
+
 spec fn names_groups(text: [u8], tracks: [Track]) -> Bool {
   every track in tracks {
     if track.sources.size > 1 { text.contains(full_name(track)) }
@@ -166,7 +169,9 @@ fn verdict(found: Analysis) -> Text {
 }
 
 // A line for each reason to doubt the verdict.
-pub fn caution(found: Analysis) -> Text { sweep_caution(found) + knock_caution(found) }
+pub fn caution(found: Analysis) -> Text {
+  sweep_caution(found) + coverage_caution(found) + knock_caution(found)
+}
 
 fn sweep_caution(found: Analysis) -> Text {
   if not found.is_sweep {
@@ -179,6 +184,12 @@ fn sweep_caution(found: Analysis) -> Text {
       finding => "Caution: the speed changes too little to tell {finding.track.name()} from a fixed frequency.\n"
     )
     .join("")
+}
+
+fn coverage_caution(found: Analysis) -> Text {
+  percent = found.coverage.measured_percent
+  if percent >= enough_percent { return "" }
+  "Caution: only {percent}% of the recording was measured, so a louder whine may have been missed.\n"
 }
 
 fn knock_caution(found: Analysis) -> Text {

@@ -61,6 +61,7 @@ fn all_whining(followed: [Track], loudest: Int) -> Analysis {
       revolutions: revolutions.Census { kept: 32, too_many_repairs: 0, stray_pulse: 0 },
       windows: 1,
       unsteady_windows: 0,
+      measured_percent: 100,
     },
     rpm_range: (600.0, 600.0),
     is_sweep: true,
@@ -120,6 +121,7 @@ test "each count is printed in its own place" {
     revolutions: revolutions.Census { kept: 600, too_many_repairs: 50, stray_pulse: 4 },
     windows: 30,
     unsteady_windows: 2,
+    measured_percent: 95,
   }
 
   expect coverage(found) == """
