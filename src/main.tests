@@ -284,3 +284,25 @@ test "--csv says how little was measured, before the counts" with scenarios {
     )
   })
 }
+
+test "a mesh that's too high for the rate gets a caution, and its silent harmonic none"
+    with scenarios {
+  (rate, harmonics) = each((500, 2), (250, 1))
+  name = "late_peak_at_{rate}.txt"
+  with_tool(() => {
+    write_run_up(name)
+    expect run_command(run_up_line(rate, harmonics))
+      == CommandResult { stdout: text_of(expected, name) }
+  })
+}
+
+test "--csv names the meshes that are too high for the rate, before the counts" with scenarios {
+  with_tool(() => {
+    write_run_up("late_peak_at_250.txt")
+    expect run_command("{run_up_line(250)} --csv").stderr.starts_with("""
+      Caution: range is too high for the sample rate above 591 rpm.
+      Caution: head is too high for the sample rate at every speed.
+      pulses: 700 measured
+      """)
+  })
+}
