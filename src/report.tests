@@ -478,3 +478,49 @@ test "a caution gives the share that was measured if over a tenth was lost, howe
       and 96.5 - lost < percent <= 100.0 - lost
   }
 }
+
+test "a mesh or a whining harmonic that outgrows the rate gets a caution, and nothing else does" (
+  pace: u8,
+  harmonics_whine: Bool,
+  is_rising: Bool,
+) {
+  (from_rpm, to_rpm) = if is_rising { (400.0, 750.0) } else { (750.0, 400.0) }
+  ramp = Ramp { from_rpm, to_rpm, seconds: 40.0 }
+  rate = 120.0 * (14.0).pow(F64(pace) / 255.0)
+  groups = [
+    ("range", range_order),
+    ("range x2", 2.0 * range_order),
+    ("head", 23.0),
+    ("head x2", 46.0),
+  ]
+
+  // The first harmonics are silent. Like a recorder, this leaves out what would fold down.
+  var rng = random.new(1)
+  recording = record(rate, ramp.seconds, time => {
+    var sample = 0.1 * rng.normal()
+    for order in [2.0 * range_order, 46.0] {
+      if harmonics_whine and order * ramp.rpm_at(time) / 60.0 < rate / 2.0 {
+        sample += tone(order * ramp.turns_at(time))
+      }
+    }
+
+    sample
+  })
+
+  cautions = cautions_in(gearbox_report(recording, ramp.pulse_times(4), 2))
+  for (name, order) in groups {
+    // This is the speed at which its band reaches 0.4 of the rate. A window spans up to 25 rpm.
+    limit = 60.0 * 0.4 * rate / (order + 0.25)
+    start = "Caution: {name} is too high for the sample rate "
+    is_first = not name.ends_with("x2")
+    own = cautions.filter(line => line.starts_with(start))
+    if own.is_empty() {
+      expect limit > 740.0 or (not is_first and (not harmonics_whine or limit < 425.0))
+    } else if own == [start + "at every speed."] {
+      expect limit < 425.0 and is_first
+    } else {
+      expect limit < 750.0 and (is_first or harmonics_whine)
+      expect numbers_in(own, start + "above") is [rpm] and limit - 25.0 < rpm < limit
+    }
+  }
+}
