@@ -11,10 +11,6 @@
 - **Is a fast wobble of 3 to 4% still small?** One that goes back and forth within a window can smear
   a sharp mode into the spectrum beside the mesh, which then has no peak and no warning. A shorter
   `--window` shows it. The alternative is a caution whenever the speed turns within windows.
-- **Should the verdict warn of what it couldn't see?** If the pulses end before the vibration does,
-  the rest is ignored, and only the range of speeds shows it. If a mesh is too high for the sample
-  rate at some speeds, only the table shows it. Either way, the verdict may name a quieter mesh. The
-  alternative is a caution, which most runs would get for their highest harmonics.
 - **Are missed pulses likelier than extra ones?** They're taken to be. So a sensor that doubles its
   pulses evenly for over a third of the turns is read at twice the speed, with the good pulses
   "repaired". The alternative is the rate that holds for most turns, which would misread a sensor
@@ -33,7 +29,8 @@
 9. A resonance that one pass shows clearly isn't lost or listed twice because the recording holds
    other passes.
 10. A group whose whine isn't lasting is never blamed without a caution.
-11. If over a tenth of the recording went unmeasured, a caution says so, with `--csv` too.
+11. If over a tenth of the recording went unmeasured, or a mesh's first harmonic was too high for
+    the rate at some speed, a caution says so, with `--csv` too.
 
 ## Other rules that a user would notice
 Gears
@@ -79,6 +76,9 @@ Levels
 Cautions
 - The time that was measured is that of the used windows, each from its first pulse to its last, with
   overlaps counted once. The vibration's length is its count of samples over the rate.
+- A group is too high for the rate if its band passes 0.4 of it in the fastest turn of any used window.
+  The caution gives the last point of its curve, or says "at every speed" if it has none.
+- A higher harmonic that whines only on one pass counts as whining somewhere.
 - Whether a whine lasts is judged on every pass, however short, against that pass's own background.
   The windows at a turn count only in the curve, and brief whines on different passes don't add up
   unless the curve joins them.

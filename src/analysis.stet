@@ -30,6 +30,7 @@ pub data Finding {
   loudest_on_a_pass: Point?,  // Its loudest whine when each pass is judged alone.
   lasts_on_a_pass: Bool,  // Whether any pass alone has a lasting whine.
   moves_clear: Bool,  // Whether the speed changes by more than the width of the track's band.
+  exceeds_rate: Bool,  // Whether it's too high for the sample rate in any window.
 }
 
 pub data Analysis {
@@ -127,6 +128,9 @@ pub fn analyze(
       loudest_on_a_pass: searched.whines[index].max_by(point => point.power),
       lasts_on_a_pass: searched.lasting[index],
       moves_clear: lingering.moves_clear(measured, index),
+      exceeds_rate: measured.any(
+        frame => frames.is_too_high(tracks[index], settings.window, frame.highest_order)
+      ),
     }
   })
 

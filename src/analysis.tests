@@ -95,6 +95,7 @@ test "an order has no level where it's too high for the rate, or too low for the
   expect found.of("a").curve.all(point => point.hertz < 800.0)
   expect found.findings[0].track.name() == "shaft out + shaft mid + b"
   expect found.findings[0].curve.is_empty()
+  expect found.findings.map(finding => finding.exceeds_rate) == [false, true]
 }
 
 test "pulses outside the recording are counted, and windows that change speed too fast" {

@@ -31,8 +31,9 @@ pub data Frame {
   start_time: F64,  // Of its first pulse.
   end_time: F64,    // Of its last pulse.
   rpm: F64,
-  spread: F64,      // The speed of the fastest turn that `rpm` averages, over that of the slowest.
+  spread: F64,  // The speed of the fastest turn that `rpm` averages, over that of the slowest.
   line_hertz: F64,  // The width of the spectrum's lines.
+  highest_order: F64,  // The most that the sample rate allows in the fastest turn.
   readings: List<Reading?>,
   cells: Cells,        // Between the tracks.
   whole_cells: Cells,  // With the tracks in them.
@@ -84,6 +85,7 @@ pub fn measure(
       rpm: span.rpm,
       spread: span.spread,
       line_hertz: lines.line_hertz,
+      highest_order,
       readings: tracks.map(track => lines.read(track, window, highest_order)),
       cells: scale.cells(lines.clear, lines.line_hertz),
       whole_cells: scale.cells(lines.powers.map(power => some(power)), lines.line_hertz),
@@ -129,6 +131,11 @@ pub fn is_too_slow(track: Track, window: Window) -> Bool {
   })
 }
 
+// Whether any of this track's band is above the highest order that the sample rate allows.
+pub fn is_too_high(track: Track, window: Window, highest_order: F64) -> Bool {
+  track.highest_order() + F64(lobe_lines) / F64(window) > highest_order
+}
+
 fn lines_of(take powers: List<F64>, tracks: [Track], window: Window, rpm: F64) -> Lines {
   least = least_share * math.sum(powers)
   var clear: List<F64?> = powers.map(power => some(max(power, least)))
@@ -142,8 +149,7 @@ fn lines_of(take powers: List<F64>, tracks: [Track], window: Window, rpm: F64) -
 }
 
 fn Lines.read(self, track: Track, window: Window, highest_order: F64) -> Reading? {
-  if is_too_slow(track, window) { return none }
-  if track.highest_order() + F64(lobe_lines) / F64(window) > highest_order { return none }
+  if is_too_slow(track, window) or is_too_high(track, window, highest_order) { return none }
 
   (first, end) = band(track, window, @powers.size)
   var power = 0.0, moment = 0.0

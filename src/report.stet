@@ -170,7 +170,10 @@ fn verdict(found: Analysis) -> Text {
 
 // A line for each reason to doubt the verdict.
 pub fn caution(found: Analysis) -> Text {
-  sweep_caution(found) + coverage_caution(found) + knock_caution(found)
+  sweep_caution(found)
+    + coverage_caution(found)
+    + found.findings.map(finding => rate_caution(finding)).join("")
+    + knock_caution(found)
 }
 
 fn sweep_caution(found: Analysis) -> Text {
@@ -190,6 +193,19 @@ fn coverage_caution(found: Analysis) -> Text {
   percent = found.coverage.measured_percent
   if percent >= enough_percent { return "" }
   "Caution: only {percent}% of the recording was measured, so a louder whine may have been missed.\n"
+}
+
+fn rate_caution(finding: Finding) -> Text {
+  // Most runs lose their highest harmonics, so a silent one gets no caution.
+  matters = finding.track.has_first_harmonic() or finding.loudest_whine() is not none
+  if not (finding.exceeds_rate and matters) { return "" }
+  speeds = if finding.curve.last() is some(top) {
+    "above {top.rpm.to_fixed(0)} rpm"
+  } else {
+    "at every speed"
+  }
+
+  "Caution: {finding.track.name()} is too high for the sample rate {speeds}.\n"
 }
 
 fn knock_caution(found: Analysis) -> Text {

@@ -71,6 +71,7 @@ fn all_whining(followed: [Track], loudest: Int) -> Analysis {
       loudest_on_a_pass: none,
       lasts_on_a_pass: true,
       moves_clear: true,
+      exceeds_rate: false,
     }),
     resonances: [
       Resonance {
@@ -523,4 +524,48 @@ test "a mesh or a whining harmonic that outgrows the rate gets a caution, and no
       expect numbers_in(own, start + "above") is [rpm] and limit - 25.0 < rpm < limit
     }
   }
+}
+
+// Every caution applies. The groups are a, a x2 + b, and b x2, of which the second is blamed.
+fn all_in_doubt() -> Analysis {
+  gears = train.parse(gear_header + "a,in,7,x,19\nb,in,14,y,19", none)
+  var found = all_whining(tracks.of_train(gears, 2, 32), 1)
+  found.coverage.measured_percent = 89
+  for edit finding in found.findings { finding.exceeds_rate = true }
+  (found.findings[1].moves_clear, found.findings[1].lasts_on_a_pass) = (false, false)
+  found
+}
+
+test "the cautions come in order, and each names its whole group" {
+  expect verdict(all_in_doubt()) == """
+    Loudest whine: a x2 + b (too close to tell apart), 9.5 dB at 600 rpm and 70 Hz
+    Caution: the speed changes too little to tell a x2 + b from a fixed frequency.
+    Caution: only 89% of the recording was measured, so a louder whine may have been missed.
+    Caution: a is too high for the sample rate above 600 rpm.
+    Caution: a x2 + b is too high for the sample rate above 600 rpm.
+    Caution: b x2 is too high for the sample rate above 600 rpm.
+    Caution: a x2 + b whines too briefly to tell from a knock. The loudest lasting whine is a, 0.0 dB at 600 rpm and 70 Hz.
+
+    """
+}
+
+test "what wasn't measured gets its cautions even with no whine and too few speeds" {
+  var found = all_in_doubt()
+  found.is_sweep = false
+  for edit finding in found.findings { finding.curve[0].background = 100.0 }
+  expect verdict(found) == """
+    No listed mesh stands out from the background where it could be measured.
+    Caution: too few speeds were seen to tell whine from a fixed frequency.
+    Caution: only 89% of the recording was measured, so a louder whine may have been missed.
+    Caution: a is too high for the sample rate above 600 rpm.
+    Caution: a x2 + b is too high for the sample rate above 600 rpm.
+
+    """
+}
+
+test "a harmonic that whines only on one pass gets the caution for the rate" {
+  var found = all_in_doubt()
+  found.findings[2].loudest_on_a_pass = found.findings[2].curve[0]
+  found.findings[2].curve[0].background = 100.0
+  expect caution(found).contains("Caution: b x2 is too high")
 }

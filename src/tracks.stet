@@ -48,6 +48,10 @@ pub fn Track.name(self) -> Text {
   @sources.map(source => source.name()).join(" + ")
 }
 
+pub fn Track.has_first_harmonic(self) -> Bool {
+  @sources.any(source => source.origin is :mesh(_, 1))
+}
+
 pub fn Track.lowest_order(self) -> F64 { @sources[0].order.to_float() }
 pub fn Track.highest_order(self) -> F64 { @sources[@sources.size - 1].order.to_float() }
 

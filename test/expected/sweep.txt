@@ -1,4 +1,5 @@
 Loudest whine: first, 0.0 dB at 1001 rpm and 384 Hz
+Caution: first is too high for the sample rate above 1001 rpm.
 Caution: first whines too briefly to tell from a knock. The loudest lasting whine is second, -19.0 dB at 1117 rpm and 198 Hz.
 
 Sweep of input from 921 to 1117 rpm
