@@ -78,6 +78,11 @@ and 3 if output was lost. It writes no files. Ten minutes at 51.2 kHz takes abou
   report, and in `orders` if it has several sources. The CSV parses, with a row for each point that
   begins with its group's whole name. That no other line names just part of a group, as in the table
   of resonances, is only tested.
+- The report has a caution whenever the blamed group's whine wasn't found to last, under 90% of the
+  recording was found to be measured, or a group with a mesh's first harmonic was found too high for
+  the rate. A curve is taken to last only if it whines at every point from some speed to 1.12 times
+  that. Judging each pass, working out the share and what's too high, the caution for a higher
+  harmonic, that no caution is given needlessly, and printing them with `--csv` are only tested.
 - Repair never moves or drops a pulse that it's given. Finding which pulses were missed or stray, and
   where the repairs go, is only tested.
 - A revolution is kept exactly when it has no more repaired pulses than the limit, and no stray one.

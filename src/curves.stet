@@ -92,12 +92,34 @@ pub fn curve(points: [Point?]) -> List<Point> {
     .sorted_by(point => point.rpm)
 }
 
+spec fn whines_long(curve: [Point], first: Int, last: Int) -> Bool {
+  0 <= first <= last < curve.size
+    and curve[last].rpm >= 1.12 * curve[first].rpm
+    and every index in first..=last { curve[index].is_whine() }
+}
+
 // Whether a curve whines at every point from some speed to at least `lasting_ratio` times that. A
 // hole doesn't break the stretch.
 pub fn has_lasting_whine(curve: [Point]) -> Bool {
-  curve
-    .chunks_by(point => point.is_whine())
-    .any(run => run[0].is_whine() and run[run.size - 1].rpm >= lasting_ratio * run[0].rpm)
+  claim if result {
+    any first in 0..curve.size {
+      any last in first..curve.size { whines_long(curve, first, last) }
+    }
+  }
+
+  var start = 0
+  for at, point in curve {
+    invariant 0 <= start <= at and every index in start..at { curve[index].is_whine() }
+
+    if not point.is_whine() {
+      start = at + 1
+    } else if point.rpm >= lasting_ratio * curve[start].rpm {
+      prove whines_long(curve, start, at)
+      return true
+    }
+  }
+
+  false
 }
 
 // The speeds on both sides of each stretch that a curve skips, as where revolutions were left out.

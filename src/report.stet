@@ -20,6 +20,35 @@ spec fn names_groups(text: [u8], tracks: [Track]) -> Bool {
   }
 }
 
+// Whether the text warns of each thing that could make the verdict name the wrong group.
+spec fn warns(text: [u8], found: Analysis) -> Bool {
+  warns_of_loss(text, found.coverage.measured_percent)
+    and warns_of_knock(text, found)
+    and every finding in found.findings { warns_of_rate(text, finding) }
+}
+
+spec fn warns_of_loss(text: [u8], percent: Int) -> Bool {
+  if percent < 90 {
+    text.contains("Caution: only " + signed_decimal(percent) + "% of the recording")
+  }
+}
+
+spec fn warns_of_rate(text: [u8], finding: Finding) -> Bool {
+  if finding.exceeds_rate and any source in finding.track.sources { source.origin is :mesh(_, 1) } {
+    text.contains("Caution: " + full_name(finding.track) + " is too high for the sample rate")
+  }
+}
+
+spec fn warns_of_knock(text: [u8], found: Analysis) -> Bool {
+  if found.culprit() is some((blamed, _)) and not blamed.is_lasting() {
+    if found.is_sweep {
+      text.contains("Caution: " + full_name(blamed.track) + " whines too briefly")
+    } else {
+      text.contains("Caution: too few speeds")
+    }
+  }
+}
+
 pub fn orders(train: Train, tracks: [Track], window: Window) -> Text {
   claim names_groups(result, tracks)
 
@@ -68,6 +97,7 @@ pub fn sweep(train: Train, found: Analysis, low_rpm: F64, high_rpm: F64) -> Text
   }
 
   claim every finding in found.findings { result.contains(full_name(finding.track)) }
+  claim warns(result, found)
 
   sections = List.filled_by(found.findings.size, index => track_section(found, index))
   parts: List<Text> = [
@@ -160,6 +190,8 @@ fn verdict(found: Analysis) -> Text {
     result.starts_with("Loudest whine: " + full_name(blamed.track))
   }
 
+  claim warns(result, found)
+
   var text = "No listed mesh stands out from the background where it could be measured.\n"
   if found.culprit() is some((blamed, point)) {
     text = "Loudest whine: {title(blamed.track)}, {described(point)}\n"
@@ -170,6 +202,8 @@ fn verdict(found: Analysis) -> Text {
 
 // A line for each reason to doubt the verdict.
 pub fn caution(found: Analysis) -> Text {
+  claim warns(result, found)
+
   sweep_caution(found)
     + coverage_caution(found)
     + found.findings.map(finding => rate_caution(finding)).join("")
@@ -177,6 +211,8 @@ pub fn caution(found: Analysis) -> Text {
 }
 
 fn sweep_caution(found: Analysis) -> Text {
+  claim if not found.is_sweep { result.starts_with("Caution: too few speeds") }
+
   if not found.is_sweep {
     return "Caution: too few speeds were seen to tell whine from a fixed frequency.\n"
   }
@@ -190,12 +226,16 @@ fn sweep_caution(found: Analysis) -> Text {
 }
 
 fn coverage_caution(found: Analysis) -> Text {
+  claim warns_of_loss(result, found.coverage.measured_percent)
+
   percent = found.coverage.measured_percent
   if percent >= enough_percent { return "" }
   "Caution: only {percent}% of the recording was measured, so a louder whine may have been missed.\n"
 }
 
 fn rate_caution(finding: Finding) -> Text {
+  claim warns_of_rate(result, finding)
+
   // Most runs lose their highest harmonics, so a silent one gets no caution.
   matters = finding.track.has_first_harmonic() or finding.loudest_whine() is not none
   if not (finding.exceeds_rate and matters) { return "" }
@@ -209,6 +249,8 @@ fn rate_caution(finding: Finding) -> Text {
 }
 
 fn knock_caution(found: Analysis) -> Text {
+  claim if found.is_sweep { warns_of_knock(result, found) }
+
   (blamed, _) = found.culprit() else return ""
   if blamed.is_lasting() or not found.is_sweep { return "" }
   var line = "Caution: {blamed.track.name()} whines too briefly to tell from a knock."
