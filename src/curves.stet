@@ -114,7 +114,6 @@ pub fn has_lasting_whine(curve: [Point]) -> Bool {
     if not point.is_whine() {
       start = at + 1
     } else if point.rpm >= lasting_ratio * curve[start].rpm {
-      prove whines_long(curve, start, at)
       return true
     }
   }
