@@ -1,20 +1,10 @@
 # Notes
 
 ## Open questions about the spec
-- **How small is a "small wobble"?** A speed that goes back by less than 10% has only wobbled. In a
-  narrow sweep the limit is half of its range, but at least 3%. So a resonance that shows only on so
-  short a way back isn't found, and a stretch between two wobbles that's louder than those before and
-  after it is a `possible` resonance, as any change of load within a pass is.
-- **How close can two resonances be?** Peaks within 2% are listed as one, since a sharp mode in a
-  wobble looks the same. Two that are a little further apart may be too, if no one pass shows both,
-  and so may any two that the mesh goes through within one window.
-- **Is a fast wobble of 3 to 4% still small?** One that goes back and forth within a window can smear
-  a sharp mode into the spectrum beside the mesh, which then has no peak and no warning. A shorter
-  `--window` shows it. The alternative is a caution whenever the speed turns within windows.
-- **Are missed pulses likelier than extra ones?** They're taken to be. So a sensor that doubles its
-  pulses evenly for over a third of the turns is read at twice the speed, with the good pulses
-  "repaired". The alternative is the rate that holds for most turns, which would misread a sensor
-  that misses every second pulse for over half of them.
+- **Should a lasting whine have to hold the verdict's own point?** As the rule stands, any lasting
+  stretch clears the whole group. So a knock gets no caution if its group whines steadily at quite
+  other speeds, or if it and the next knock together span 12%. Asking that the stretch hold the
+  loudest point would catch the first of those.
 
 ## Rules that must always hold
 1. Every shaft ratio and mesh order is the exact fraction that the tooth counts give.
@@ -82,7 +72,9 @@ Cautions
 - Whether a whine lasts is judged on every pass, however short, against that pass's own background.
   The windows at a turn count only in the curve, and brief whines on different passes don't add up
   unless the curve joins them.
-- A run that's cautioned for too few speeds gets no caution for a knock.
+- The cautions come in this order: too few speeds or too little change, the share that was measured,
+  the rate in the report's order of groups, and the knock. All but the last apply when no mesh stands
+  out.
 - The loudest lasting whine has the figures of its group's `loudest:` line. Of two that tie, the lower
   order is named, as in the verdict.
 
@@ -95,6 +87,9 @@ Resonances
 - A peak in the background is listed only if the sweep would move an order at that frequency by 24/W,
   so a very low hum may not be.
 - A level that's still rising at the end of a pass isn't a peak.
+- A speed that goes back by less than 10% has only wobbled. In a narrow sweep the limit is half of its
+  range, but at least 3%. A stretch between two wobbles that's louder than those before and after it
+  is a `possible` resonance, as any change of load within a pass is.
 - A pass ends one window before the speed comes within 1% of a turn, and the next begins as far after
   it. The windows between count toward the levels, but not toward any peak.
 - A mesh's peak ranges to where its power has halved, and at least over the frequencies that the mesh

@@ -47,6 +47,34 @@ in speed doesn't end a pass. A resonance is listed once, with each mesh's loudes
 peak's level is from its own pass, so it may be above the table's. Crossing a resonance again at the
 same speed doesn't make it `fixed`.
 
+## Cautions
+The recording can't always settle which pair is loudest. A line under the verdict then says why, or
+with `--csv`, a line on standard error before the counts.
+
+| The caution | When it's given |
+|-|-|
+| too few speeds were seen | The run covers fewer than twelve 1% steps of speed |
+| the speed changes too little | A group whines, and the speed changes by less than the width of its band |
+| only 54% of the recording was measured | The used windows cover under 90% of the vibration's length, for whatever reason |
+| head is too high for the sample rate | It was in some used window, and the group holds a mesh's first harmonic or whines somewhere |
+| head whines too briefly to tell from a knock | The blamed group's whine isn't lasting, and the run isn't cautioned for too few speeds. It also names the loudest lasting whine, if there's one |
+
+A whine is *lasting* if the group whines at every measured point from some speed to at least 1.12
+times that, in its curve or on one pass alone. A hole doesn't break the stretch.
+
+## Limits
+- A knock that lands on a lasting whine still gets no caution, and nor does one elsewhere in a group
+  that has such a whine. Knocks in quick succession can look lasting too. A mesh that's only heard on
+  a sharp resonance gets the caution, though its whine is real.
+- A speed that goes back by less than 10% has only wobbled, so a resonance that shows only on so short
+  a way back isn't found.
+- Peaks within 2% in frequency are listed as one resonance. Two that are a little further apart may be
+  too, if no one pass shows both, and so may any two that a mesh goes through within one window.
+- A wobble of 3 to 4% that goes back and forth within a window can hide a sharp mode, with no warning.
+  A shorter `--window` shows it.
+- Missed pulses are taken to be likelier than extra ones. So a sensor that doubles its pulses evenly
+  for over a third of the turns is read at twice the speed, with the good pulses "repaired".
+
 ## Inputs
 - **The gear list** is CSV, with a row for each pair, as in example/gears.csv. `driver` and `driven`
   name the two shafts. The rows may come in any order, and the path may branch.
@@ -105,5 +133,6 @@ These hold for a run that finishes. It isn't proved that the program never panic
   0.05 dB. They also draw recordings of several passes, with waits, dips and wobbles of up to 4%, over
   modes with a Q of up to 100, and hums that come, go and grow. At a Q of 200, about 3 in 1,000 such
   runs still list a mode twice. With a fast wobble of 3 to 4% and the default window, about 1 in 10
-  shows no resonance at all, and `--window 16` finds it.
+  shows no resonance at all, and `--window 16` finds it. The cautions are tested on drawn knocks,
+  brief whines, lost pulses and sample rates.
   **It hasn't been tried on a recording of a real gearbox.**
