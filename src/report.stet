@@ -40,7 +40,9 @@ spec fn warns_of_rate(text: [u8], finding: Finding) -> Bool {
 }
 
 spec fn warns_of_knock(text: [u8], found: Analysis) -> Bool {
-  if found.culprit() is some((blamed, _)) and not blamed.is_lasting() {
+  if found.culprit() is some((blamed, _))
+      and not curves.has_lasting_whine(blamed.curve)
+      and not blamed.lasts_on_a_pass {
     if found.is_sweep {
       text.contains("Caution: " + full_name(blamed.track) + " whines too briefly")
     } else {
