@@ -1,14 +1,12 @@
 # Notes
 
 ## Open questions about the spec
-- **Should a lasting whine have to hold the verdict's own point?** As the rule stands, any lasting
-  stretch clears the whole group. So a knock gets no caution if its group whines steadily at quite
-  other speeds, or if it and the next knock together span 12%. Asking that the stretch hold the
-  loudest point would catch the first of those.
+None.
 
 ## Rules that must always hold
 1. Every shaft ratio and mesh order is the exact fraction that the tooth counts give.
-2. No gear pair is blamed alone when another source is too close to tell from it.
+2. No gear pair is blamed alone when another mesh, a shaft or a listed other source, at its exact
+   order, is too close to tell from it.
 3. A revolution with too many repaired pulses, or a stray one, never affects a level, and every
    revolution is counted as kept or left out.
 4. Repair fills in the pulses that were missed, and never moves or drops one that was measured.
@@ -21,16 +19,29 @@
 10. A group whose whine isn't lasting is never blamed without a caution.
 11. If over a tenth of the recording went unmeasured, or a mesh's first harmonic was too high for
     the rate at some speed, a caution says so, with `--csv` too.
+12. A group with no mesh is never blamed, and a mixed one never without its caution.
+13. The advised window separates the group's meshes from every other source, and no shorter one does.
 
 ## Other rules that a user would notice
 Gears
 - Every axis is fixed, and one gear is engaged for the whole recording.
-- The sources are each mesh's harmonics up to `--harmonics`, and each shaft's once per turn.
-  Sidebands, bearings and the engine aren't predicted, so one that lands on a mesh's order is taken
-  for that mesh.
+- The sources are each mesh's harmonics up to `--harmonics`, each shaft's once per turn, and the
+  harmonics of the other sources in `--sources`. Sidebands aren't predicted, so one that lands on a
+  mesh's order is taken for that mesh.
 - A loop of meshes is accepted if its ratios agree, as with twin countershafts, and refused if not.
 - A ratio or an order whose fraction needs more than 15 digits is refused, and never rounded.
 - Closeness chains: if b is too close to both a and c, all three are named together.
+- At equal orders, meshes are named first, then other sources in their file's order, then shafts.
+
+Other sources
+- `per_turn` is digits, with at most one `/` or `.`, and no sign or exponent. It may be written at any
+  length, but in lowest terms it has the limit of a ratio, as does each harmonic's order.
+- A group with other sources but no mesh is measured as a mesh's is. It has its section, its CSV rows
+  and its peaks among the resonances, but no column in the table of levels, and no caution names it.
+- An other source below 4/W doesn't stop a mesh in its group from being measured, as a shaft doesn't.
+- A mixed group's advice is about the harmonics in that group, and counts chains through shafts and
+  other meshes. It goes up to the longest `--window`, 1,000,000, whatever the recording's length.
+- The loudest other source is named only if its whine is lasting, and not with `--csv`.
 
 Files
 - A blank line between samples is refused, since a lost sample would shift all the later ones.
@@ -73,10 +84,13 @@ Cautions
   The windows at a turn count only in the curve, and brief whines on different passes don't add up
   unless the curve joins them.
 - The cautions come in this order: too few speeds or too little change, the share that was measured,
-  the rate in the report's order of groups, and the knock. All but the last apply when no mesh stands
-  out.
-- The loudest lasting whine has the figures of its group's `loudest:` line. Of two that tie, the lower
-  order is named, as in the verdict.
+  the rate in the report's order of groups, the knock, and the mixed group. All but the last two apply
+  when no mesh stands out.
+- Any lasting stretch clears its whole group of the knock's caution, even if it doesn't hold the
+  verdict's own point.
+- The loudest lasting whine in the knock's caution holds a mesh, and may be mixed.
+- The loudest lasting whine, that of gears alone and the loudest other source each have the figures of
+  their group's `loudest:` line. Of two that tie, the lower order is named, as in the verdict.
 
 Resonances
 - A resonance is a peak of 6 dB in a whining group's level on one pass, beyond what noise or the
