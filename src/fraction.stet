@@ -1,4 +1,5 @@
 // Exact positive fractions, for shaft ratios and orders.
+import big { Nat }
 
 // Two terms and a window's length can be multiplied in an i128.
 pub const max_term = 1_000_000_000_000_000
@@ -17,6 +18,34 @@ pub Fraction is Shown {
 }
 
 pub fn Fraction.one() -> Fraction { Fraction { top: 1, bottom: 1 } }
+
+pub type ReadError = not_a_number | too_long
+
+// Reads a positive number such as 12, 3/2 or 5.42, exactly. Only its lowest terms have to fit.
+pub fn parse(text: Str) -> Fraction {
+  (above, below) = if text.cut('.') is (whole, some(places)) {
+    (whole + places, "1" + "0".repeat(places.size))
+  } else {
+    (top, bottom) = text.cut('/')
+    (copy top, copy (bottom else "1"))
+  }
+
+  (top, bottom) = (positive(above), positive(below))
+  divisor = top.gcd(bottom)
+  Fraction { top: term_of(top, divisor), bottom: term_of(bottom, divisor) }
+}
+
+fn positive(digits: Str) -> Nat {
+  number = Nat.parse_decimal(digits, digits.size) else fail ReadError.not_a_number
+  if number.is_zero() { fail ReadError.not_a_number }
+  number
+}
+
+fn term_of(number: Nat, divisor: Nat) -> Term {
+  division = number.div_rem(divisor) else panic("the divisor of positive numbers isn't 0")
+  small = division.quotient.to_u64() else fail ReadError.too_long
+  Term.of(small) else fail ReadError.too_long
+}
 
 // Returns this fraction times `by / over`, or none if that's too long to hold. It never rounds.
 pub fn Fraction.scaled(self, by: Term, over: Term) -> Fraction? {
