@@ -4,6 +4,7 @@ import io
 import system
 import ./analysis
 import ./column { Column }
+import ./others { Other }
 import ./report
 import ./resample { Rate, Recording }
 import ./revolutions { PulsesPerRevolution }
@@ -19,6 +20,7 @@ type Command =
 
 data Orders {
   tach_shaft: Text?,         // the shaft that the tachometer is on (default: the first driver)
+  sources: cli.File?,        // the engine, the pump and other sources that aren't gears, as CSV
   harmonics: Harmonics = 3,  // how many multiples of each mesh order to follow
   window: Window = 32,       // revolutions in each spectrum: more of them separate closer orders
 }
@@ -40,16 +42,28 @@ Analyze is cli.Cli { rate as "--rate HZ" }
 // The input could be read, but can't be analyzed.
 data BadInput { message: Text }
 
-fn read_gears(file: cli.File, options: Orders) -> (Train, List<Track>) {
+fn read_lists(file: cli.File, options: Orders) -> (Train, List<Other>, List<Track>) {
   claim if succeeds {
-    tracks.covers(result.1, result.0, options.harmonics, options.window)
+    tracks.covers(result.2, result.0, options.harmonics, options.window)
   }
 
   text = io.read_text(file.path())
-  {
-    gears = train.parse(text, options.tach_shaft)
-    (gears, tracks.of_train(gears, options.harmonics, options.window))
-  } catch e {
+  gears = train.parse(text, options.tach_shaft) catch e {
+    fail BadInput { message: "{file.text()}: {e}" }
+  }
+
+  listed = read_others(options, gears)
+  followed = tracks.of_train(gears, options.harmonics, options.window, listed) catch e {
+    fail BadInput { message: "{file.text()}: {e}" }
+  }
+
+  (gears, listed, followed)
+}
+
+fn read_others(options: Orders, gears: Train) -> List<Other> {
+  file = options.sources else return []
+  text = io.read_text(file.path())
+  others.parse(text, gears, options.harmonics) catch e {
     fail BadInput { message: "{file.text()}: {e}" }
   }
 }
@@ -69,7 +83,7 @@ fn read_column(file: cli.File, content: column.Content) -> List<F64> {
 }
 
 fn analyze(file: cli.File, options: Analyze) -> Text {
-  (gears, followed) = read_gears(file, options.orders)
+  (gears, _, followed) = read_lists(file, options.orders)
   pulse_times = read_column(options.tach, :pulse_times)
   recording = Recording { samples: read_column(options.vibration, :samples), rate: options.rate }
   settings = analysis.Settings {
@@ -95,8 +109,8 @@ fn analyze(file: cli.File, options: Analyze) -> Text {
 fn run(command: Command) -> Text {
   match command {
     :orders(file, options) => {
-      (gears, followed) = read_gears(file, options)
-      report.orders(gears, followed, options.window)
+      (gears, listed, followed) = read_lists(file, options)
+      report.orders(gears, listed, followed, options.window)
     }
     :analyze(file, options) => analyze(file, options)
   }

@@ -71,6 +71,81 @@ test "orders lists every group, up to the highest" with scenarios {
   })
 }
 
+const tractor = """
+  mesh,driver,driver_teeth,driven,driven_teeth
+  head,input,24,counter,41
+  range,counter,16,output,29
+  """
+
+fn write_sources(rows: Str) {
+  write_file("gears", tractor)
+  write_file("sources", "source,shaft,per_turn,harmonics\n{rows}")
+}
+
+test "orders lists the other sources, and the groups that they're in" with scenarios {
+  with_tool(() => {
+    write_sources("engine,input,1/2,6\npump,input,12,\nbearing,counter,5.42,3\n")
+    expect run_command("orders gears --harmonics 2 --sources sources") == CommandResult {
+      stdout: """
+        Shafts and meshes, for each turn of input
+          shaft     ratio  exactly
+          input    1.0000  1
+          counter  0.5854  24/41
+          output   0.3230  384/1189
+
+          mesh   gears                       order  exactly
+          head   input 24T : counter 41T   24.0000  24
+          range  counter 16T : output 29T   9.3659  384/41
+
+          source   cycles                        order  exactly
+          engine   1/2 per turn of input        0.5000  1/2
+          pump     12 per turn of input        12.0000  12
+          bearing  271/50 per turn of counter   3.1727  3252/1025
+
+        Too close to tell apart in a window of 32 revolutions
+          shaft output + engine + shaft counter: orders 384/1189, 1/2, 24/41
+          engine x2 + shaft input: orders 1, 1
+          engine x6 + bearing: orders 3, 3252/1025
+          range + bearing x3: orders 384/41, 9756/1025
+          head + pump x2: orders 24, 24
+
+        """,
+    }
+  })
+}
+
+test "a bad list of sources is refused with its name, by either command" with scenarios {
+  command = each("orders gears", analyze_line)
+  (rows, message) = each(
+    ("pump,pto,11,3", "pump is on pto, which isn't a shaft in the gear list"),
+    ("range,input,11,3", "range is already the name of a mesh"),
+    ("pump,input,11,3\npump,input,12,3", "two sources are named pump"),
+    (",input,11,3", "source: must be a printable name, on line 2"),
+    ("pump,input,11,101", "harmonics: must be 1 to 100, on line 2"),
+    (
+      "pump,input,-1,3",
+      "the per_turn of pump must be a positive whole number, fraction or decimal, and not \"-1\"",
+    ),
+    ("pump,input,600000000000000,", "the exact fraction for pump needs more than 15 digits"),
+  )
+  with_tool(() => {
+    write_sources(rows)
+    expect run_command("{command} --sources sources") == refusal(1, "sources: {message}")
+    expect run_command("{command} --sources absent")
+      == refusal(2, "\"absent\": no such file or folder")
+  })
+}
+
+test "a list of sources with only a header changes nothing" with scenarios {
+  command = each("orders gears --window 8", analyze_line, "{analyze_line} --csv")
+  with_tool(() => {
+    write_sweep()
+    write_file("sources", "source,shaft,per_turn,harmonics\n")
+    ran = run_command(command)
+    expect ran.exit_code == 0 and run_command("{command} --sources sources") == ran
+  })
+}
+
 const sweep_report: Str = embed "../test/expected/sweep.txt"
 const ramp = Ramp { from_rpm: 900.0, to_rpm: 1140.0, seconds: 6.0 }
 

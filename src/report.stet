@@ -4,6 +4,7 @@ import unicode
 import ./analysis { Analysis, Finding }
 import ./curves { Point, decibels, step_ratio }
 import ./frames
+import ./others { Other }
 import ./resonances { Resonance }
 import ./tracks { Track, Window, full_name }
 import ./train { Pair, Train }
@@ -51,7 +52,7 @@ spec fn warns_of_knock(text: [u8], found: Analysis) -> Bool {
   }
 }
 
-pub fn orders(train: Train, tracks: [Track], window: Window) -> Text {
+pub fn orders(train: Train, others: [Other], tracks: [Track], window: Window) -> Text {
   claim names_groups(result, tracks)
 
   var shafts: List<List<Text>> = [["shaft", "ratio", "exactly"]]
@@ -73,7 +74,19 @@ pub fn orders(train: Train, tracks: [Track], window: Window) -> Text {
     + indented(unicode.format_table(shafts, [:left, :right]))
     + "\n"
     + indented(unicode.format_table(meshes, [:left, :left, :right]))
+    + other_sources(others)
     + unresolved(tracks, window)
+}
+
+fn other_sources(others: [Other]) -> Text {
+  if others.is_empty() { return "" }
+  var rows: List<List<Text>> = [["source", "cycles", "order", "exactly"]]
+  for other in others {
+    order = other.orders[0]
+    rows.push([other.name, "{other.cycles}", order.to_float().to_fixed(4), "{order}"])
+  }
+
+  "\n" + indented(unicode.format_table(rows, [:left, :left, :right]))
 }
 
 fn unresolved(tracks: [Track], window: Window) -> Text {
@@ -309,6 +322,7 @@ fn track_section(found: Analysis, track_index: Int) -> Text {
   for source in finding.track.sources {
     what = match source.origin {
       :mesh(pair, _) => gears(pair)
+      :other(_, cycles, _) => "{cycles}"
       :shaft(_) => "once per turn"
     }
 

@@ -1,6 +1,7 @@
-// The sources of vibration that the gear train predicts, and which of them can't be told apart.
+// The sources of vibration that are tied to rotation, and which of them can't be told apart.
 import ./fraction { Fraction, Term }
-import ./train { Mesh, Pair, Train }
+import ./others { Cycles, Other }
+import ./train { Mesh, Name, Pair, Train }
 
 // How many revolutions each spectrum covers. A spectrum has this many lines to an order.
 pub type Window = Int where 8 <= it <= 1_000_000
@@ -10,7 +11,11 @@ pub type Harmonics = Int where 1 <= it <= 100
 // A pure tone spreads this many lines to either side of its order.
 pub const lobe_lines = 4
 
-pub type Origin = mesh(pair: Pair, harmonic: Int) | shaft(Text)
+pub type Origin =
+  | mesh(pair: Pair, harmonic: Int)
+  | other(name: Name, cycles: Cycles, harmonic: Int)
+  | shaft(Text)
+
 pub data Source { origin: Origin, order: Fraction }
 
 // Sources that are measured as one, from the lowest order up. Nothing measures or names a source
@@ -19,10 +24,14 @@ pub type Track { pub readonly sources: List<Source> } where sources.size > 0
 
 spec fn source_name(source: Source) -> [u8] {
   match source.origin {
-    :mesh(pair, harmonic) => pair.name.bytes
-      + if harmonic == 1 { "" } else { " x" + signed_decimal(harmonic) }
+    :mesh(pair, harmonic) => harmonic_name(pair.name, harmonic)
+    :other(name, _, harmonic) => harmonic_name(name, harmonic)
     :shaft(name) => "shaft " + name.bytes
   }
+}
+
+spec fn harmonic_name(name: [u8], harmonic: Int) -> [u8] {
+  name + if harmonic == 1 { "" } else { " x" + signed_decimal(harmonic) }
 }
 
 // The names of all of a track's sources, together.
@@ -36,11 +45,14 @@ pub fn Source.name(self) -> Text {
   match @origin {
     :mesh(pair, 1) => pair.name
     :mesh(pair, harmonic) => "{pair.name} x{harmonic}"
+    :other(name, _, 1) => name
+    :other(name, _, harmonic) => "{name} x{harmonic}"
     :shaft(name) => "shaft {name}"
   }
 }
 
 pub fn Source.is_mesh(self) -> Bool { @origin is :mesh(_, _) }
+pub fn Source.is_shaft(self) -> Bool { @origin is :shaft(_) }
 
 pub fn Track.name(self) -> Text {
   claim result == full_name(self)
@@ -75,14 +87,15 @@ spec fn lists_all(sources: [Source], train: Train, harmonics: Int) -> Bool {
     }
 }
 
-// Lists each harmonic of each mesh. The shafts are listed too, so that a slow mesh isn't blamed
-// alone for what may be a shaft's unbalance.
-fn sources_of(train: Train, harmonics: Harmonics) -> List<Source> {
+// Lists each harmonic of each mesh and each other source. The shafts are listed too, so that a slow
+// mesh isn't blamed alone for what may be a shaft's unbalance.
+fn sources_of(train: Train, harmonics: Harmonics, others: [Other]) -> List<Source> {
   claim if succeeds { lists_all(result, train, harmonics) }
 
   // So there's no room for anything else, or for a source to be listed twice.
   claim if succeeds {
-    result.size == train.meshes.size * harmonics + train.speeds.size
+    result.size
+      == train.meshes.size * harmonics + others.sum(other => other.orders.size) + train.speeds.size
   }
 
   // They go from the lowest order up.
@@ -99,7 +112,15 @@ fn sources_of(train: Train, harmonics: Harmonics) -> List<Source> {
     for harmonic in 1..=harmonics { sources.push(harmonic_of(mesh, harmonic)) }
   }
 
+  for other in others {
+    for index, order in other.orders {
+      sources.push(Source { origin: :other(other.name, other.cycles, index + 1), order })
+    }
+  }
+
   for shaft, speed in train.speeds { sources.push(Source { origin: :shaft(shaft), order: speed }) }
+
+  // Those of equal order stay as they were listed.
   sources.sort_with((a, b) => a.order.is_below(b.order))
   sources
 }
@@ -170,10 +191,15 @@ pub spec fn covers(tracks: [Track], train: Train, harmonics: Int, window: Int) -
     }
 }
 
-pub fn of_train(train: Train, harmonics: Harmonics, window: Window) -> List<Track> {
+pub fn of_train(
+  train: Train,
+  harmonics: Harmonics,
+  window: Window,
+  others: [Other] = [],
+) -> List<Track> {
   claim if succeeds { covers(result, train, harmonics, window) }
 
-  sources = sources_of(train, harmonics)
+  sources = sources_of(train, harmonics, others)
   tracks = group(sources, window)
   prove every track in tracks {
     every member in track.sources {
@@ -227,12 +253,12 @@ proof fn beside_equal_order(order: Fraction, other: Fraction, top: Int, bottom: 
   claim is_beside(order, other.top, other.bottom, window)
 }
 
-// Makes a track for each mesh source, or for each group that's too close to resolve. `sources`
-// has to be sorted by order.
+// Makes a track for each harmonic, or for each group that's too close to resolve. `sources` has to
+// be sorted by order.
 fn group(sources: [Source], window: Window) -> List<Track> {
-  // No mesh is left out.
+  // No harmonic is left out.
   claim every source in sources {
-    if source.is_mesh() {
+    if not source.is_shaft() {
       any track in result { track.sources.has(source) }
     }
   }
@@ -242,7 +268,7 @@ fn group(sources: [Source], window: Window) -> List<Track> {
 
   var tracks = List<Track>()
   for source in sources {
-    if source.is_mesh() and not tracks.any(track => track.sources.has(source)) {
+    if not source.is_shaft() and not tracks.any(track => track.sources.has(source)) {
       members = inseparable_from(source, sources, window)
       tracks.push(Track { sources: sources.filter(other => members.has(other)) })
     }

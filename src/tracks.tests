@@ -1,6 +1,11 @@
-fn names_of(rows: Str, harmonics: Harmonics, window: Window) -> List<Text> {
+fn tracks_of(rows: Str, harmonics: Harmonics, window: Window, other_rows: Str) -> List<Track> {
   gears = train.parse("mesh,driver,driver_teeth,driven,driven_teeth\n{rows}", none)
-  of_train(gears, harmonics, window).map(track => track.name())
+  listed = others.parse("source,shaft,per_turn,harmonics\n{other_rows}", gears, harmonics)
+  of_train(gears, harmonics, window, listed)
+}
+
+fn names_of(rows: Str, harmonics: Harmonics, window: Window, other_rows: Str = "") -> List<Text> {
+  tracks_of(rows, harmonics, window, other_rows).map(track => track.name())
 }
 
 test "each harmonic has its own track, from the lowest order up" {
@@ -46,4 +51,18 @@ test "a harmonic whose exact order is too long is refused, and not left out" {
   rows = "a,in,600000000000000,out,20"
   expect names_of(rows, 1, 32) == ["a"]
   expect names_of(rows, 2, 32) fails train.Problem.too_long("a")
+}
+
+test "each harmonic of an other source has a track, or joins the one that it's too close to" {
+  expect names_of("a,in,20,out,40", 1, 32, "pump,in,6.75,3") == ["pump", "pump x2", "a", "pump x3"]
+  expect names_of("a,in,20,out,40", 1, 31, "pump,in,6.75,3") == ["pump", "pump x2", "a + pump x3"]
+}
+
+test "an other source can chain two meshes together" {
+  rows = "a,in,20,mid,80\nb,mid,81,out,90"
+  expect names_of(rows, 1, 32, "pump,in,20.1,1") == ["a + pump + b"]
+}
+
+test "at equal orders meshes come first, then other sources in their order, then shafts" {
+  expect names_of("m,in,1,out,9", 1, 32, "z,in,1,1\na,out,9,1") == ["m + z + a + shaft in"]
 }
