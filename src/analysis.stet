@@ -50,11 +50,16 @@ pub fn Finding.loudest_whine(self) -> Point? {
 // Whether it whines for too long to be a knock. The stretch needn't hold its loudest whine.
 pub fn Finding.is_lasting(self) -> Bool { curves.has_lasting_whine(@curve) or @lasts_on_a_pass }
 
-// The finding that's responsible for the loudest whine, and where that is.
-pub fn Analysis.culprit(self) -> (Finding, Point)? { loudest_of(@findings) }
+// Only these can be blamed, or named in a caution.
+pub fn Analysis.with_mesh(self) -> List<Finding> {
+  @findings.filter(finding => finding.track.has_mesh())
+}
+
+// The finding with a mesh that has the loudest whine, and where that is.
+pub fn Analysis.culprit(self) -> (Finding, Point)? { loudest_of(@with_mesh()) }
 
 pub fn Analysis.loudest_lasting(self) -> (Finding, Point)? {
-  loudest_of(@findings.filter(finding => finding.is_lasting()))
+  loudest_of(@with_mesh().filter(finding => finding.is_lasting()))
 }
 
 fn loudest_of(findings: [Finding]) -> (Finding, Point)? {

@@ -124,11 +124,13 @@ fn span_of(pulses: [Pulse], first_revolution: Int, window: Window, rate: F64) ->
   Span { first_revolution, pulses, rpm, spread: slow / quick, top_rpm: 60.0 / shortest, points }
 }
 
-// Whether a mesh in this track is too near order 0 to be told from a steady offset.
+// Whether a track is too near order 0 to be told from a steady offset. That goes by its slowest
+// mesh, so that nothing else can hide one, or if it has none, by its slowest other source.
 pub fn is_too_slow(track: Track, window: Window) -> Bool {
-  track.sources.any(source => {
-    source.is_mesh() and i128(source.order.top) * window < i128(source.order.bottom) * lobe_lines
-  })
+  slowest = track.sources.first_where(source => source.is_mesh())
+    else track.sources.first_where(source => not source.is_shaft())
+    else panic("a track holds more than shafts")
+  i128(slowest.order.top) * window < i128(slowest.order.bottom) * lobe_lines
 }
 
 // Whether any of this track's band is above the highest order that the sample rate allows.

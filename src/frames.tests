@@ -1,9 +1,16 @@
 import ./curves { decibels }
+import ./others
 import ./synthetic { Ramp, record, tone }
 import ./train
 
-fn tracks_of(rows: Str) -> List<Track> {
-  tracks.of_train(train.parse("mesh,driver,driver_teeth,driven,driven_teeth\n{rows}", none), 1, 8)
+fn tracks_of(rows: Str, other_rows: Str = "") -> List<Track> {
+  gears = train.parse("mesh,driver,driver_teeth,driven,driven_teeth\n{rows}", none)
+  tracks.of_train(
+    gears,
+    1,
+    8,
+    others.parse("source,shaft,per_turn,harmonics\n{other_rows}", gears, 1),
+  )
 }
 
 // Measures a window of 8 turns at each turn of the ramp, from 500 samples a second.
@@ -41,6 +48,16 @@ test "a group is measured only while its whole band is under 0.4 of the rate, in
 test "a mesh is measured down to 4 cycles in a window" {
   (teeth, is_below) = each((49, true), (50, false))
   expect is_too_slow(tracks_of("a,in,10,mid,1000\nb,mid,{teeth},out,90")[0], 8) == is_below
+}
+
+test "an other source is measured down to 4 cycles in a window, whatever shaft is beside it" {
+  (per_turn, is_below) = each(("0.49", true), ("0.5", false))
+  expect is_too_slow(tracks_of("a,in,10,out,1000", "pump,in,{per_turn},")[0], 8) == is_below
+}
+
+test "a slow other source doesn't keep the mesh beside it from being measured" {
+  slow = tracks_of("a,in,10,mid,1000\nb,mid,50,out,90", "pump,in,0.49,")[0]
+  expect slow.name().contains("pump + b") and not is_too_slow(slow, 8)
 }
 
 test "a window is skipped if one turn takes more than twice as long as another" {

@@ -121,7 +121,7 @@ pub fn sweep(train: Train, found: Analysis, low_rpm: F64, high_rpm: F64) -> Text
       + indented(coverage(found)),
     resonance_section(found),
     sections.join("\n"),
-    levels(found.findings, low_rpm, high_rpm),
+    levels(found.with_mesh(), low_rpm, high_rpm),
   ]
 
   prove every index, finding in found.findings {
@@ -221,7 +221,7 @@ pub fn caution(found: Analysis) -> Text {
 
   sweep_caution(found)
     + coverage_caution(found)
-    + found.findings.map(finding => rate_caution(finding)).join("")
+    + found.with_mesh().map(finding => rate_caution(finding)).join("")
     + knock_caution(found)
 }
 
@@ -232,7 +232,7 @@ fn sweep_caution(found: Analysis) -> Text {
     return "Caution: too few speeds were seen to tell whine from a fixed frequency.\n"
   }
 
-  found.findings
+  found.with_mesh()
     .filter(finding => not finding.moves_clear and finding.loudest_whine() is not none)
     .map(
       finding => "Caution: the speed changes too little to tell {finding.track.name()} from a fixed frequency.\n"

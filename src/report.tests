@@ -569,3 +569,31 @@ test "a harmonic that whines only on one pass gets the caution for the rate" {
   found.findings[2].curve[0].background = 100.0
   expect caution(found).contains("Caution: b x2 is too high")
 }
+
+fn with_others(rows: Str, other_rows: Str) -> (Train, List<Track>) {
+  gears = train.parse(gear_header + rows, none)
+  listed = others.parse("source,shaft,per_turn,harmonics\n{other_rows}", gears, 1)
+  (gears, tracks.of_train(gears, 1, 32, listed))
+}
+
+test "an other source has its section, its peak and its rows, but no blame and no column" {
+  (gears, followed) = with_others("a,in,7,out,19", "pump,in,3/2,2")
+  found = all_whining(followed, 1)
+  report = sweep(gears, found, 600.0, 600.0)
+  expect report.starts_with("Loudest whine: a, 0.0 dB")
+  expect report.contains("pump at 600 rpm; pump x2 at 600 rpm; a at 600 rpm\n")
+  expect report.contains(
+    "Order 3.00: pump x2\n  pump x2 is 3/2 per turn of in, order 3\n  whines at"
+  )
+  expect report.ends_with("\n  rpm  7.00\n  600   0.0\n")
+  expect curves_csv(found).lines()[2] == "pump x2,3.00,600.0,70.0,9.5,-inf,yes"
+}
+
+test "no caution names a group without a mesh" {
+  (_, followed) = with_others("a,in,7,out,19", "pump,in,3,1")
+  var found = all_whining(followed, 0)
+  (found.findings[0].moves_clear, found.findings[0].exceeds_rate) = (false, true)
+  found.findings[0].lasts_on_a_pass = each(true, false)
+  found.findings[1].lasts_on_a_pass = false
+  expect caution(found) == "Caution: a whines too briefly to tell from a knock.\n"
+}

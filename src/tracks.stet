@@ -60,6 +60,8 @@ pub fn Track.name(self) -> Text {
   @sources.map(source => source.name()).join(" + ")
 }
 
+pub fn Track.has_mesh(self) -> Bool { @sources.any(source => source.is_mesh()) }
+
 pub fn Track.has_first_harmonic(self) -> Bool {
   @sources.any(source => source.origin is :mesh(_, 1))
 }
