@@ -58,8 +58,9 @@ pub fn Analysis.with_mesh(self) -> List<Finding> {
 // The finding with a mesh that has the loudest whine, and where that is.
 pub fn Analysis.culprit(self) -> (Finding, Point)? { loudest_of(@with_mesh()) }
 
-pub fn Analysis.loudest_lasting(self) -> (Finding, Point)? {
-  loudest_of(@with_mesh().filter(finding => finding.is_lasting()))
+// Of the wanted tracks whose whine is lasting, the one that's loudest, and where that is.
+pub fn Analysis.loudest_lasting(self, is_wanted: fn(Track) -> Bool) -> (Finding, Point)? {
+  loudest_of(@findings.filter(finding => is_wanted(finding.track) and finding.is_lasting()))
 }
 
 fn loudest_of(findings: [Finding]) -> (Finding, Point)? {

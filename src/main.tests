@@ -381,3 +381,29 @@ test "--csv names the meshes that are too high for the rate, before the counts" 
       """)
   })
 }
+
+// These are run-ups of `tractor`, with an engine, a pump or both.
+fn write_tractor_run(name: Str, source_rows: Str) {
+  write_saved_sweep(name)
+  write_sources(source_rows)
+}
+
+fn tractor_line(window: Int) -> Text {
+  "analyze gears --vibration samples --rate 800 --tach pulses --pulses-per-rev 4 --window {window} --harmonics 1 --sources sources"
+}
+
+test "a mesh is blamed, and a louder engine is named after it" with scenarios {
+  with_tool(() => {
+    write_tractor_run("engine.txt", "engine,input,3,3\n")
+    expect run_command(tractor_line(22))
+      == CommandResult { stdout: text_of(expected, "engine_in_22.txt") }
+  })
+}
+
+test "with no mesh to blame, the pump is named, and not a knock on the engine's order"
+    with scenarios {
+  with_tool(() => {
+    write_tractor_run("pump.txt", "engine,input,3,2\npump,input,11,3\n")
+    expect run_command(tractor_line(16)) == CommandResult { stdout: text_of(expected, "pump.txt") }
+  })
+}

@@ -212,6 +212,10 @@ fn verdict(found: Analysis) -> Text {
     text = "Loudest whine: {title(blamed.track)}, {described(point)}\n"
   }
 
+  if found.loudest_lasting(track => not track.has_mesh()) is some((other, point)) {
+    text.add("Loudest other source: {title(other.track)}, {described(point)}\n")
+  }
+
   text + caution(found)
 }
 
@@ -269,7 +273,7 @@ fn knock_caution(found: Analysis) -> Text {
   (blamed, _) = found.culprit() else return ""
   if blamed.is_lasting() or not found.is_sweep { return "" }
   var line = "Caution: {blamed.track.name()} whines too briefly to tell from a knock."
-  if found.loudest_lasting() is some((other, point)) {
+  if found.loudest_lasting(track => track.has_mesh()) is some((other, point)) {
     line.add(" The loudest lasting whine is {other.track.name()}, {described(point)}.")
   }
 

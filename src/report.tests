@@ -597,3 +597,21 @@ test "no caution names a group without a mesh" {
   found.findings[1].lasts_on_a_pass = false
   expect caution(found) == "Caution: a whines too briefly to tell from a knock.\n"
 }
+
+test "the loudest other source is titled and chosen as in the verdict, before the cautions" {
+  (_, followed) = with_others("a,in,7,out,19", "pump,in,1,2")
+  var found = all_whining(followed, 2)
+  found.coverage.measured_percent = 89
+  (power, named) =
+    each((1.0, "pump + shaft in (too close to tell apart), 0.0"), (2.0, "pump x2, 3.0"))
+  found.findings[1].curve[0].power = power
+  expect verdict(found) == """
+    Loudest whine: a, 9.5 dB at 600 rpm and 70 Hz
+    Loudest other source: {named} dB at 600 rpm and 70 Hz
+    Caution: only 89% of the recording was measured, so a louder whine may have been missed.
+
+    """
+
+  for edit finding in found.findings { finding.lasts_on_a_pass = finding.track.has_mesh() }
+  expect not verdict(found).contains("other source")
+}
