@@ -268,12 +268,17 @@ fn group(sources: [Source], window: Window) -> List<Track> {
   // A track that names a source also names everything that's too close to it.
   claim every track in result { is_complete(track.sources, sources, window) }
 
-  var tracks = List<Track>()
-  for source in sources {
-    if not source.is_shaft() and not tracks.any(track => track.sources.has(source)) {
-      members = inseparable_from(source, sources, window)
-      tracks.push(Track { sources: sources.filter(other => members.has(other)) })
+  // Closeness chains: if b overlaps both a and c, no part of the spectrum is a's or c's alone. So a
+  // group ends only at a gap.
+  var tracks = List<Track>(), first = 0
+  for last, source in sources {
+    if sources.get(last + 1) is some(next) and is_too_close(source.order, next.order, window) {
+      continue
     }
+
+    members = sources[first..last + 1]
+    if members.any(member => not member.is_shaft()) { tracks.push(Track { sources: members }) }
+    first = last + 1
   }
 
   tracks
@@ -284,20 +289,5 @@ spec fn is_complete(members: [Source], sources: [Source], window: Window) -> Boo
     every other in sources {
       if is_too_close(member.order, other.order, window) { members.has(other) }
     }
-  }
-}
-
-// Closeness chains: if b overlaps both a and c, no part of the spectrum is a's or c's alone.
-fn inseparable_from(first: Source, sources: [Source], window: Window) -> List<Source> {
-  claim result.has(first) and is_complete(result, sources, window)
-
-  var members: List<Source> = [first]
-  loop {
-    next = sources.first_where(other => {
-      not members.has(other)
-        and members.any(member => is_too_close(member.order, other.order, window))
-    }) else return members
-
-    members.push(next)
   }
 }

@@ -66,3 +66,8 @@ test "an other source can chain two meshes together" {
 test "at equal orders meshes come first, then other sources in their order, then shafts" {
   expect names_of("m,in,1,out,9", 1, 32, "z,in,1,1\na,out,9,1") == ["m + z + a + shaft in"]
 }
+
+test "thousands of harmonics can be one track" {
+  rows = List.filled_by(50, index => "s{index},in,{50 + index}/100,100").join("\n")
+  expect tracks_of("a,in,20,out,40", 1, 8, rows).map(track => track.sources.size) == [5003]
+}
