@@ -106,8 +106,8 @@ test "orders lists the other sources, and the groups that they're in" with scena
           shaft output + engine + shaft counter: orders 384/1189, 1/2, 24/41
           engine x2 + shaft input: orders 1, 1
           engine x6 + bearing: orders 3, 3252/1025
-          range + bearing x3: orders 384/41, 9756/1025
-          head + pump x2: orders 24, 24
+          range + bearing x3: orders 384/41, 9756/1025. Try --window 53.
+          head + pump x2: orders 24, 24. No window separates them.
 
         """,
     }

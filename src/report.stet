@@ -96,13 +96,20 @@ fn unresolved(tracks: [Track], window: Window) -> Text {
   for track in tracks {
     if track.sources.size > 1 {
       lines.add(
-        "  {track.name()}: orders {track.sources.map(source => "{source.order}").join(", ")}\n"
+        "  {track.name()}: orders {track.sources.map(source => "{source.order}").join(", ")}"
       )
+      lines.add(if track.is_mixed() { ". {advice(track)}\n" } else { "\n" })
     }
   }
 
   if lines.is_empty() { return "" }
   "\nToo close to tell apart in a window of {window} revolutions\n{lines}"
+}
+
+// How to tell a mixed track's meshes from its other sources.
+fn advice(track: Track) -> Text {
+  window = track.separating_window() else return "No window separates them."
+  "Try --window {window}."
 }
 
 pub fn sweep(train: Train, found: Analysis, low_rpm: F64, high_rpm: F64) -> Text {

@@ -4,7 +4,10 @@ import ./others { Cycles, Other }
 import ./train { Mesh, Name, Pair, Train }
 
 // How many revolutions each spectrum covers. A spectrum has this many lines to an order.
-pub type Window = Int where 8 <= it <= 1_000_000
+pub type Window = Int where shortest_window <= it <= longest_window
+
+const shortest_window = 8
+const longest_window = 1_000_000
 
 pub type Harmonics = Int where 1 <= it <= 100
 
@@ -52,6 +55,7 @@ pub fn Source.name(self) -> Text {
 }
 
 pub fn Source.is_mesh(self) -> Bool { @origin is :mesh(_, _) }
+pub fn Source.is_other(self) -> Bool { @origin is :other(_, _, _) }
 pub fn Source.is_shaft(self) -> Bool { @origin is :shaft(_) }
 
 pub fn Track.name(self) -> Text {
@@ -61,6 +65,7 @@ pub fn Track.name(self) -> Text {
 }
 
 pub fn Track.has_mesh(self) -> Bool { @sources.any(source => source.is_mesh()) }
+pub fn Track.is_mixed(self) -> Bool { @has_mesh() and @sources.any(source => source.is_other()) }
 
 pub fn Track.has_first_harmonic(self) -> Bool {
   @sources.any(source => source.origin is :mesh(_, 1))
@@ -290,4 +295,20 @@ spec fn is_complete(members: [Source], sources: [Source], window: Window) -> Boo
       if is_too_close(member.order, other.order, window) { members.has(other) }
     }
   }
+}
+
+// The shortest window at which none of this track's meshes shares a track with an other source, if
+// there's one. A longer window only ever splits a track, so no source outside it matters.
+pub fn Track.separating_window(self) -> Window? {
+  var low = shortest_window, high = longest_window + 1
+  while low < high {
+    middle = (low + high) / 2
+    if mixes(@sources, middle) { low = middle + 1 } else { high = middle }
+  }
+
+  Window.of(low)
+}
+
+fn mixes(sources: [Source], window: Window) -> Bool {
+  group(sources, window).any(track => track.is_mixed())
 }

@@ -71,3 +71,54 @@ test "thousands of harmonics can be one track" {
   rows = List.filled_by(50, index => "s{index},in,{50 + index}/100,100").join("\n")
   expect tracks_of("a,in,20,out,40", 1, 8, rows).map(track => track.sources.size) == [5003]
 }
+
+// The advice for the only mixed track in a window of 8. Mesh a is at order 20, and b at 20.25.
+fn advised(other_rows: Str) -> Window? {
+  mixed =
+    tracks_of("a,in,20,mid,80\nb,mid,81,out,90", 1, 8, other_rows).filter(track => track.is_mixed())
+  [track] = mixed else panic("there are {mixed.size} mixed tracks")
+  track.separating_window()
+}
+
+test "the advised window clears every mesh in the track, but needn't part the meshes" {
+  expect advised("pump,in,19.5,1") == 16
+  expect advised("pump,in,19.5,1\nfan,in,20.6,1") == 23
+  expect advised("pump,in,20.1,1") == 80
+}
+
+test "no window is advised beyond the longest that's allowed" {
+  expect advised("pump,in,20.000008,1") == 1_000_000
+  expect advised("pump,in,{each("20.000007999999", "20")},1") is none
+}
+
+test "a shaft can chain a mesh to an other source" {
+  // The orders are 0.6 for the mesh, 1 for the shaft and 1.5 for the pump.
+  track = tracks_of("a,in,10,mid,1000\nb,mid,60,out,9000", 1, 8, "pump,in,3/2,1")[0]
+  expect track.name().ends_with("b + shaft in + pump") and track.separating_window() == 16
+}
+
+type Speeds = List<(Teeth, Repeats)> where it.size <= 4
+type Repeats = Int where 1 <= it <= 4
+
+// The meshes are at 1.25 to 2.5 and twice that, among shafts and other sources from 0.8 up.
+test "the advised window separates a track's meshes when all is grouped again, and no shorter does" (
+  branches: Branches,
+  speeds: Speeds,
+) {
+  var rows = "top,in,10,mid,160\n", other_rows = ""
+  for index, teeth in branches { rows.add("m{index},mid,{teeth},s{index},{19 + 3 * index}\n") }
+  for index, (cycles, repeats) in speeds { other_rows.add("o{index},in,{cycles}/25,{repeats}\n") }
+  for track in tracks_of(rows, 2, 8, other_rows).filter(track => track.is_mixed()) {
+    meshes = track.sources.filter(source => source.is_mesh())
+    advice = track.separating_window()
+    enough = advice else 1_000_001
+    for window in [8, (8 + enough) / 2, enough - 1, enough].filter(window => window <= 1_000_000) {
+      is_shared = tracks_of(rows, 2, window, other_rows).any(again => {
+        meshes.any(mesh => again.sources.has(mesh))
+          and again.sources.any(source => source.origin is :other(_, _, _))
+      })
+
+      expect is_shared == (window < enough)
+    }
+  }
+}
