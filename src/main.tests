@@ -407,3 +407,31 @@ test "with no mesh to blame, the pump is named, and not a knock on the engine's 
     expect run_command(tractor_line(16)) == CommandResult { stdout: text_of(expected, "pump.txt") }
   })
 }
+
+test "a mesh that's blamed with an other source gets a caution, with its advice" with scenarios {
+  (name, rows) = each(
+    ("engine_and_pump.txt", "engine,input,3,2\npump,input,12,2\n"),
+    ("engine.txt", "engine,input,3,3\n"),
+  )
+  with_tool(() => {
+    write_tractor_run(name, rows)
+    expect run_command(tractor_line(16)) == CommandResult { stdout: text_of(expected, name) }
+  })
+}
+
+test "--csv has the other sources' rows, and a mixed group's caution before the counts"
+    with scenarios {
+  with_tool(() => {
+    write_tractor_run("engine_and_pump.txt", "engine,input,3,2\npump,input,12,2\n")
+    expect run_command("{tractor_line(16)} --csv") == CommandResult {
+      stdout: text_of(expected, "engine_and_pump.csv"),
+      stderr: """
+        Caution: head + pump x2 may not be gear whine. No window separates them. The loudest lasting whine of gears alone is range, 17.1 dB at 668 rpm and 104 Hz.
+        pulses: 700 measured, 0 repaired, 0 outside the recording
+        revolutions: 174 kept, 0 left out with more than 1 repaired pulse, 0 left out with a stray pulse
+        windows of 16 revolutions: 40 used, 0 skipped as the speed changes too fast
+
+        """,
+    }
+  })
+}

@@ -234,6 +234,7 @@ pub fn caution(found: Analysis) -> Text {
     + coverage_caution(found)
     + found.with_mesh().map(finding => rate_caution(finding)).join("")
     + knock_caution(found)
+    + mixed_caution(found)
 }
 
 fn sweep_caution(found: Analysis) -> Text {
@@ -282,6 +283,20 @@ fn knock_caution(found: Analysis) -> Text {
   var line = "Caution: {blamed.track.name()} whines too briefly to tell from a knock."
   if found.loudest_lasting(track => track.has_mesh()) is some((other, point)) {
     line.add(" The loudest lasting whine is {other.track.name()}, {described(point)}.")
+  }
+
+  line + "\n"
+}
+
+fn mixed_caution(found: Analysis) -> Text {
+  (blamed, _) = found.culprit() else return ""
+  if not blamed.track.is_mixed() { return "" }
+  var line = "Caution: {blamed.track.name()} may not be gear whine. {advice(blamed.track)}"
+  if found.loudest_lasting(track => track.has_mesh() and not track.is_mixed())
+      is some((gears_alone, point)) {
+    line.add(
+      " The loudest lasting whine of gears alone is {gears_alone.track.name()}, {described(point)}."
+    )
   }
 
   line + "\n"

@@ -1,3 +1,4 @@
+import math
 import random
 import ./resample { Recording }
 import ./revolutions
@@ -614,4 +615,64 @@ test "the loudest other source is titled and chosen as in the verdict, before th
 
   for edit finding in found.findings { finding.lasts_on_a_pass = finding.track.has_mesh() }
   expect not verdict(found).contains("other source")
+}
+
+test "a mixed group's caution comes last, and passes over other mixed groups for gears alone" {
+  // The groups are a + pump, b + pump x2, c + d and e.
+  rows = "a,in,7,v,19\nb,in,14,w,19\nc,in,20,x,19\nd,in,20,y,19\ne,in,30,z,19"
+  var found = all_whining(with_others(rows, "pump,in,7.1,2").1, 0)
+  found.findings[0].lasts_on_a_pass = false
+  expect caution(found) == """
+    Caution: a + pump whines too briefly to tell from a knock. The loudest lasting whine is b + pump x2, 0.0 dB at 600 rpm and 70 Hz.
+    Caution: a + pump may not be gear whine. Try --window 80. The loudest lasting whine of gears alone is c + d, 0.0 dB at 600 rpm and 70 Hz.
+
+    """
+
+  found.is_sweep = false
+  for edit finding in found.findings[2..] { finding.lasts_on_a_pass = false }
+  expect caution(found) == """
+    Caution: too few speeds were seen to tell whine from a fixed frequency.
+    Caution: a + pump may not be gear whine. Try --window 80.
+
+    """
+}
+
+test "a mixed group gets no caution unless it's blamed" {
+  expect caution(all_whining(with_others("a,in,7,x,19\nb,in,20,y,19", "pump,in,7,1").1, 1)) == ""
+}
+
+type Cylinders = Int where 2 <= it <= 8
+type Vanes = Int where 7 <= it <= 13
+
+test "under a louder engine and pump, the verdict is the true whine or else has a caution" (
+  cylinders: Cylinders,
+  vanes: Vanes,
+  drive: u8,
+  head_whines: Bool,
+) {
+  // The pump is driven at up to 1.25 times the input's speed.
+  (engine, pump) = (F64(cylinders) / 2.0, F64(vanes) * (1.0 + F64(drive) / 1000.0))
+  (whining, order) = if head_whines { ("head", 23.0) } else { ("range", range_order) }
+  ramp = Ramp { from_rpm: 400.0, to_rpm: 750.0, seconds: 20.0 }
+  var rng = random.new(1)
+  recording = record(1200.0, ramp.seconds, time => {
+    turns = ramp.turns_at(time)
+    loud = [engine, 2.0 * engine, 3.0 * engine, pump, 2.0 * pump].map(each => tone(each * turns))
+    10.0 * math.sum(loud) + tone(order * turns) + 0.1 * rng.normal()
+  })
+
+  gears = train.parse(gearbox, none)
+  rows = "engine,input,{cylinders}/2,3\npump,input,{vanes * (1000 + Int(drive))}/1000,2"
+  listed = others.parse("source,shaft,per_turn,harmonics\n{rows}", gears, 1)
+  settings = analysis.Settings { per_revolution: 4, max_repaired: 1, window: 16 }
+  followed = tracks.of_train(gears, 1, 16, listed)
+  lines = verdict(analysis.analyze(recording, ramp.pulse_times(4), followed, settings)).lines()
+  expect lines[1].starts_with("Loudest other source: ")
+  if lines[0].contains("engine") or lines[0].contains("pump") {
+    expect lines[0].contains("head") or lines[0].contains("range")
+    expect lines.size == 3 and lines[2].contains("may not be gear whine")
+    expect not lines[2].contains("gears alone") or lines[2].contains("gears alone is {whining}, ")
+  } else {
+    expect lines.size == 2 and lines[0].starts_with("Loudest whine: {whining}, ")
+  }
 }
