@@ -44,7 +44,8 @@ data BadInput { message: Text }
 
 fn read_lists(file: cli.File, options: Orders) -> (Train, List<Other>, List<Track>) {
   claim if succeeds {
-    tracks.covers(result.2, result.0, options.harmonics, options.window)
+    tracks.covers(result.2, result.0, result.1, options.harmonics, options.window)
+      and every other in result.1 { others.is_exact(other, result.0) }
   }
 
   text = io.read_text(file.path())

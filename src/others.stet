@@ -37,8 +37,20 @@ pub Problem is Shown {
   }
 }
 
+// Whether each harmonic's order is exactly its multiple of `per_turn` times the shaft's speed.
+pub spec fn is_exact(other: Other, train: Train) -> Bool {
+  train.speeds.get(other.cycles.shaft) is some(speed) and every index, order in other.orders {
+    order.top * speed.bottom * other.cycles.per_turn.bottom
+      == order.bottom * speed.top * other.cycles.per_turn.top * (index + 1)
+  }
+}
+
 // Reads a list of other sources. `harmonics` is for the rows that don't give their own.
 pub fn parse(text: Str, train: Train, harmonics: Harmonics) -> List<Other> {
+  claim if succeeds {
+    every other in result { is_exact(other, train) }
+  }
+
   rows = csv.decode<Row>(text, ',', csv.RecordOptions { trim_cells: true })
   var names = Set<Text>()
   for row in rows {
@@ -51,6 +63,10 @@ pub fn parse(text: Str, train: Train, harmonics: Harmonics) -> List<Other> {
 }
 
 fn other_of(row: Row, train: Train, harmonics: Harmonics) -> Other {
+  claim if succeeds {
+    is_exact(result, train) and result.orders.size == (row.harmonics else harmonics)
+  }
+
   speed = train.speeds.get(row.shaft) else fail Problem.unknown_shaft(row.name, row.shaft)
   per_turn = fraction.parse(row.per_turn) catch e {
     fail match e {

@@ -24,6 +24,17 @@ pub data Source { origin: Origin, order: Fraction }
 // Sources that are measured as one, from the lowest order up. Nothing measures or names a source
 // except through its track, and only this module can make one.
 pub type Track { pub readonly sources: List<Source> } where sources.size > 0
+  claim is_rising(@sources)
+
+spec fn is_at_most(low: Fraction, high: Fraction) -> Bool {
+  low.top * high.bottom <= high.top * low.bottom
+}
+
+spec fn is_rising(sources: [Source]) -> Bool {
+  every high in 0..sources.size {
+    every low in 0..high { is_at_most(sources[low].order, sources[high].order) }
+  }
+}
 
 spec fn source_name(source: Source) -> [u8] {
   match source.origin {
@@ -85,10 +96,36 @@ spec fn has_harmonic(sources: [Source], mesh: Mesh, harmonic: Int) -> Bool {
   any source in sources { is_harmonic(source, mesh, harmonic) }
 }
 
-spec fn lists_all(sources: [Source], train: Train, harmonics: Int) -> Bool {
-  every mesh in train.meshes {
+spec fn lists_meshes(sources: [Source], meshes: [Mesh], harmonics: Int) -> Bool {
+  every mesh in meshes {
     every harmonic in 1..=harmonics { has_harmonic(sources, mesh, harmonic) }
   }
+}
+
+spec fn has_other_harmonic(
+  sources: [Source],
+  other: Other,
+  harmonic: Int,
+  order: Fraction,
+) -> Bool {
+  any source in sources {
+    source.origin is :other(name, cycles, number)
+      and name == other.name
+      and cycles == other.cycles
+      and number == harmonic
+      and source.order == order
+  }
+}
+
+spec fn lists_others(sources: [Source], others: [Other]) -> Bool {
+  every other in others {
+    every index, order in other.orders { has_other_harmonic(sources, other, index + 1, order) }
+  }
+}
+
+spec fn lists_all(sources: [Source], train: Train, others: [Other], harmonics: Int) -> Bool {
+  lists_meshes(sources, train.meshes, harmonics)
+    and lists_others(sources, others)
     and every shaft, speed in train.speeds {
       sources.has(Source { origin: :shaft(shaft), order: speed })
     }
@@ -97,7 +134,7 @@ spec fn lists_all(sources: [Source], train: Train, harmonics: Int) -> Bool {
 // Lists each harmonic of each mesh and each other source. The shafts are listed too, so that a slow
 // mesh isn't blamed alone for what may be a shaft's unbalance.
 fn sources_of(train: Train, harmonics: Harmonics, others: [Other]) -> List<Source> {
-  claim if succeeds { lists_all(result, train, harmonics) }
+  claim if succeeds { lists_all(result, train, others, harmonics) }
 
   // So there's no room for anything else, or for a source to be listed twice.
   claim if succeeds {
@@ -105,30 +142,27 @@ fn sources_of(train: Train, harmonics: Harmonics, others: [Other]) -> List<Sourc
       == train.meshes.size * harmonics + others.sum(other => other.orders.size) + train.speeds.size
   }
 
-  // They go from the lowest order up.
-  claim if succeeds {
-    every index in 1..result.size {
-      spec low = result[index - 1].order
-      spec high = result[index].order
-      low.top * high.bottom <= high.top * low.bottom
-    }
-  }
+  claim if succeeds { is_rising(result) }
 
-  var sources = List<Source>()
-  for mesh in train.meshes {
-    for harmonic in 1..=harmonics { sources.push(harmonic_of(mesh, harmonic)) }
-  }
-
-  for other in others {
-    for index, order in other.orders {
-      sources.push(Source { origin: :other(other.name, other.cycles, index + 1), order })
-    }
-  }
-
-  for shaft, speed in train.speeds { sources.push(Source { origin: :shaft(shaft), order: speed }) }
+  var sources = harmonics_of_meshes(train.meshes, harmonics)
+    + harmonics_of_others(others)
+    + train.speeds.map((shaft, speed) => Source { origin: :shaft(shaft), order: speed })
 
   // Those of equal order stay as they were listed.
   sources.sort_with((a, b) => a.order.is_below(b.order))
+  sources
+}
+
+fn harmonics_of_meshes(meshes: [Mesh], harmonics: Harmonics) -> List<Source> {
+  claim if succeeds {
+    lists_meshes(result, meshes, harmonics) and result.size == meshes.size * harmonics
+  }
+
+  var sources = List<Source>()
+  for mesh in meshes {
+    for harmonic in 1..=harmonics { sources.push(harmonic_of(mesh, harmonic)) }
+  }
+
   sources
 }
 
@@ -140,6 +174,19 @@ fn harmonic_of(mesh: Mesh, harmonic: Term) -> Source {
 
   order = mesh.order.scaled(harmonic, 1) else fail train.Problem.too_long(mesh.pair.name)
   Source { origin: :mesh(mesh.pair, harmonic), order }
+}
+
+fn harmonics_of_others(others: [Other]) -> List<Source> {
+  claim lists_others(result, others) and result.size == others.sum(other => other.orders.size)
+
+  var sources = List<Source>()
+  for other in others {
+    for index, order in other.orders {
+      sources.push(Source { origin: :other(other.name, other.cycles, index + 1), order })
+    }
+  }
+
+  sources
 }
 
 // Whether two tones at these orders would overlap in the spectrum.
@@ -161,11 +208,12 @@ spec fn is_beside(order: Fraction, top: Int, bottom: Int, window: Int) -> Bool {
     < 8 * order.bottom * bottom
 }
 
-// Whether a track holds every shaft and every harmonic of the train that's beside this order.
+// Whether a track holds every shaft and every harmonic that's beside this order.
 spec fn holds_all_beside(
   track: Track,
   order: Fraction,
   train: Train,
+  others: [Other],
   harmonics: Int,
   window: Int,
 ) -> Bool {
@@ -181,19 +229,36 @@ spec fn holds_all_beside(
         }
       }
     }
+    and every other in others {
+      every index, own in other.orders {
+        if is_beside(order, own.top, own.bottom, window) {
+          has_other_harmonic(track.sources, other, index + 1, own)
+        }
+      }
+    }
 }
 
-// Whether each harmonic of each mesh has a track, and no track leaves out what it could be taken
-// for.
-pub spec fn covers(tracks: [Track], train: Train, harmonics: Int, window: Int) -> Bool {
+// Whether each harmonic has a track, and no track leaves out what it could be taken for.
+pub spec fn covers(
+  tracks: [Track],
+  train: Train,
+  others: [Other],
+  harmonics: Int,
+  window: Int,
+) -> Bool {
   every mesh in train.meshes {
     every harmonic in 1..=harmonics {
       any track in tracks { has_harmonic(track.sources, mesh, harmonic) }
     }
   }
+    and every other in others {
+      every index, order in other.orders {
+        any track in tracks { has_other_harmonic(track.sources, other, index + 1, order) }
+      }
+    }
     and every track in tracks {
       every source in track.sources {
-        holds_all_beside(track, source.order, train, harmonics, window)
+        holds_all_beside(track, source.order, train, others, harmonics, window)
       }
     }
 }
@@ -204,16 +269,16 @@ pub fn of_train(
   window: Window,
   others: [Other] = [],
 ) -> List<Track> {
-  claim if succeeds { covers(result, train, harmonics, window) }
+  claim if succeeds { covers(result, train, others, harmonics, window) }
 
   sources = sources_of(train, harmonics, others)
   tracks = group(sources, window)
   prove every track in tracks {
     every member in track.sources {
-      holds_all_beside(track, member.order, train, harmonics, window)
+      holds_all_beside(track, member.order, train, others, harmonics, window)
     }
   } by {
-    complete_track_holds_all(track, member, sources, train, harmonics, window)
+    complete_track_holds_all(track, member, sources, train, others, harmonics, window)
   }
 
   tracks
@@ -224,13 +289,14 @@ proof fn complete_track_holds_all(
   member: Source,
   sources: [Source],
   train: Train,
+  others: [Other],
   harmonics: Harmonics,
   window: Window,
 ) {
-  require lists_all(sources, train, harmonics),
+  require lists_all(sources, train, others, harmonics),
     is_complete(track.sources, sources, window),
     track.sources.has(member)
-  claim holds_all_beside(track, member.order, train, harmonics, window)
+  claim holds_all_beside(track, member.order, train, others, harmonics, window)
 
   prove every mesh in train.meshes {
     every harmonic in 1..=harmonics {
@@ -260,9 +326,10 @@ proof fn beside_equal_order(order: Fraction, other: Fraction, top: Int, bottom: 
   claim is_beside(order, other.top, other.bottom, window)
 }
 
-// Makes a track for each harmonic, or for each group that's too close to resolve. `sources` has to
-// be sorted by order.
+// Makes a track for each harmonic, or for each group that's too close to resolve.
 fn group(sources: [Source], window: Window) -> List<Track> {
+  proved require is_rising(sources)
+
   // No harmonic is left out.
   claim every source in sources {
     if not source.is_shaft() {
@@ -277,11 +344,19 @@ fn group(sources: [Source], window: Window) -> List<Track> {
   // group ends only at a gap.
   var tracks = List<Track>(), first = 0
   for last, source in sources {
+    invariant 0 <= first <= last and is_split(sources, first, window)
+    invariant last < sources.size or first == last
+    invariant every track in tracks { is_complete(track.sources, sources, window) }
+    invariant every index in 0..first {
+      sources[index].is_shaft() or any track in tracks { track.sources.has(sources[index]) }
+    }
+
     if sources.get(last + 1) is some(next) and is_too_close(source.order, next.order, window) {
       continue
     }
 
     members = sources[first..last + 1]
+    proof complete_between_splits(sources, first, last + 1, window)
     if members.any(member => not member.is_shaft()) { tracks.push(Track { sources: members }) }
     first = last + 1
   }
@@ -297,6 +372,54 @@ spec fn is_complete(members: [Source], sources: [Source], window: Window) -> Boo
   }
 }
 
+// Whether this position is at either end of the sources, or in a gap between two of them.
+spec fn is_split(sources: [Source], at: Int, window: Window) -> Bool {
+  at <= 0
+    or at >= sources.size
+    or not is_too_close(sources[at - 1].order, sources[at].order, window)
+}
+
+proof fn complete_between_splits(sources: [Source], first: Int, end: Int, window: Window) {
+  require is_rising(sources),
+    0 <= first < end <= sources.size,
+    is_split(sources, first, window),
+    is_split(sources, end, window)
+  claim is_complete(sources[first..end], sources, window)
+
+  prove every inside in first..end {
+    every below in 0..first {
+      not is_too_close(sources[inside].order, sources[below].order, window)
+    }
+  } by {
+    apart_across_gap(
+      sources[below].order,
+      sources[first - 1].order,
+      sources[first].order,
+      sources[inside].order,
+      window,
+    )
+  }
+
+  prove every inside in first..end {
+    every above in end..sources.size {
+      not is_too_close(sources[inside].order, sources[above].order, window)
+    }
+  } by {
+    apart_across_gap(
+      sources[inside].order,
+      sources[end - 1].order,
+      sources[end].order,
+      sources[above].order,
+      window,
+    )
+  }
+}
+
+proof fn apart_across_gap(a: Fraction, b: Fraction, c: Fraction, d: Fraction, window: Window) {
+  require is_at_most(a, b), is_at_most(b, c), is_at_most(c, d), not is_too_close(b, c, window)
+  claim not is_too_close(a, d, window) and not is_too_close(d, a, window)
+}
+
 // The shortest window at which none of this track's meshes shares a track with an other source, if
 // there's one. A longer window only ever splits a track, so no source outside it matters.
 pub fn Track.separating_window(self) -> Window? {
@@ -310,5 +433,7 @@ pub fn Track.separating_window(self) -> Window? {
 }
 
 fn mixes(sources: [Source], window: Window) -> Bool {
+  proved require is_rising(sources)
+
   group(sources, window).any(track => track.is_mixed())
 }
