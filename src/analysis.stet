@@ -56,7 +56,13 @@ pub fn Analysis.with_mesh(self) -> List<Finding> {
 }
 
 // The finding with a mesh that has the loudest whine, and where that is.
-pub fn Analysis.culprit(self) -> (Finding, Point)? { loudest_of(@with_mesh()) }
+pub fn Analysis.culprit(self) -> (Finding, Point)? {
+  claim if result is some((blamed, _)) {
+    any source in blamed.track.sources { source.origin is :mesh(_, _) }
+  }
+
+  loudest_of(@with_mesh())
+}
 
 // Of the wanted tracks whose whine is lasting, the one that's loudest, and where that is.
 pub fn Analysis.loudest_lasting(self, is_wanted: fn(Track) -> Bool) -> (Finding, Point)? {

@@ -25,6 +25,7 @@ spec fn names_groups(text: [u8], tracks: [Track]) -> Bool {
 spec fn warns(text: [u8], found: Analysis) -> Bool {
   warns_of_loss(text, found.coverage.measured_percent)
     and warns_of_knock(text, found)
+    and warns_of_other_source(text, found)
     and every finding in found.findings { warns_of_rate(text, finding) }
 }
 
@@ -49,6 +50,13 @@ spec fn warns_of_knock(text: [u8], found: Analysis) -> Bool {
     } else {
       text.contains("Caution: too few speeds")
     }
+  }
+}
+
+spec fn warns_of_other_source(text: [u8], found: Analysis) -> Bool {
+  if found.culprit() is some((blamed, _))
+      and any source in blamed.track.sources { source.origin is :other(_, _, _) } {
+    text.contains("Caution: " + full_name(blamed.track) + " may not be gear whine. ")
   }
 }
 
@@ -118,6 +126,7 @@ pub fn sweep(train: Train, found: Analysis, low_rpm: F64, high_rpm: F64) -> Text
     result.starts_with("Loudest whine: " + full_name(blamed.track))
   }
 
+  claim if found.culprit() is none { result.starts_with("No listed mesh stands out") }
   claim every finding in found.findings { result.contains(full_name(finding.track)) }
   claim warns(result, found)
 
@@ -212,6 +221,7 @@ fn verdict(found: Analysis) -> Text {
     result.starts_with("Loudest whine: " + full_name(blamed.track))
   }
 
+  claim if found.culprit() is none { result.starts_with("No listed mesh stands out") }
   claim warns(result, found)
 
   var text = "No listed mesh stands out from the background where it could be measured.\n"
@@ -289,6 +299,8 @@ fn knock_caution(found: Analysis) -> Text {
 }
 
 fn mixed_caution(found: Analysis) -> Text {
+  claim warns_of_other_source(result, found)
+
   (blamed, _) = found.culprit() else return ""
   if not blamed.track.is_mixed() { return "" }
   var line = "Caution: {blamed.track.name()} may not be gear whine. {advice(blamed.track)}"

@@ -340,13 +340,18 @@ fn group(sources: [Source], window: Window) -> List<Track> {
   // A track that names a source also names everything that's too close to it.
   claim every track in result { is_complete(track.sources, sources, window) }
 
+  // And it holds no more than it has to.
+  claim every track in result { is_chain_in(track.sources, sources, window) }
+
   // Closeness chains: if b overlaps both a and c, no part of the spectrum is a's or c's alone. So a
   // group ends only at a gap.
   var tracks = List<Track>(), first = 0
   for last, source in sources {
     invariant 0 <= first <= last and is_split(sources, first, window)
     invariant last < sources.size or first == last
+    invariant if last < sources.size { is_chain(sources, first, last, window) }
     invariant every track in tracks { is_complete(track.sources, sources, window) }
+    invariant every track in tracks { is_chain_in(track.sources, sources, window) }
     invariant every index in 0..first {
       sources[index].is_shaft() or any track in tracks { track.sources.has(sources[index]) }
     }
@@ -369,6 +374,20 @@ spec fn is_complete(members: [Source], sources: [Source], window: Window) -> Boo
     every other in sources {
       if is_too_close(member.order, other.order, window) { members.has(other) }
     }
+  }
+}
+
+// Whether each source from `first` to `last` is too close to the next.
+spec fn is_chain(sources: [Source], first: Int, last: Int, window: Window) -> Bool {
+  0 <= first <= last < sources.size and every at in first..last {
+    is_too_close(sources[at].order, sources[at + 1].order, window)
+  }
+}
+
+spec fn is_chain_in(members: [Source], sources: [Source], window: Window) -> Bool {
+  any first in 0..sources.size {
+    is_chain(sources, first, first + members.size - 1, window)
+      and members == sources[first..first + members.size]
   }
 }
 
@@ -420,12 +439,52 @@ proof fn apart_across_gap(a: Fraction, b: Fraction, c: Fraction, d: Fraction, wi
   claim not is_too_close(a, d, window) and not is_too_close(d, a, window)
 }
 
+// Whether a chain of sources that are too close leads from a mesh to an other source.
+pub spec fn has_mixed_chain(sources: [Source], window: Window) -> Bool {
+  any mesh_at, mesh in sources {
+    any other_at, other in sources {
+      mesh.origin is :mesh(_, _)
+        and other.origin is :other(_, _, _)
+        and is_chain(sources, min(mesh_at, other_at), max(mesh_at, other_at), window)
+    }
+  }
+}
+
 // The shortest window at which none of this track's meshes shares a track with an other source, if
 // there's one. A longer window only ever splits a track, so no source outside it matters.
 pub fn Track.separating_window(self) -> Window? {
+  claim every window: Window {
+    has_mixed_chain(@sources, window) == (window < (result else 1_000_001))
+  }
+
   var low = shortest_window, high = longest_window + 1
   while low < high {
+    invariant shortest_window <= low <= high <= longest_window + 1
+    invariant every window: Window {
+      if window < low { has_mixed_chain(@sources, window) }
+    }
+
+    invariant every window: Window {
+      if window >= high { not has_mixed_chain(@sources, window) }
+    }
+
     middle = (low + high) / 2
+    prove every window: Window {
+      if window <= middle and has_mixed_chain(@sources, middle) {
+        has_mixed_chain(@sources, window)
+      }
+    } by {
+      shorter_mixes_too(@sources, window, middle)
+    }
+
+    prove every window: Window {
+      if window >= middle and has_mixed_chain(@sources, window) {
+        has_mixed_chain(@sources, middle)
+      }
+    } by {
+      shorter_mixes_too(@sources, middle, window)
+    }
+
     if mixes(@sources, middle) { low = middle + 1 } else { high = middle }
   }
 
@@ -434,6 +493,52 @@ pub fn Track.separating_window(self) -> Window? {
 
 fn mixes(sources: [Source], window: Window) -> Bool {
   proved require is_rising(sources)
+  claim result == has_mixed_chain(sources, window)
 
-  group(sources, window).any(track => track.is_mixed())
+  tracks = group(sources, window)
+  prove every track in tracks {
+    if track.is_mixed() { has_mixed_chain(sources, window) }
+  } by {
+    mixed_track_is_chain(track, sources, window)
+  }
+
+  prove every track in tracks {
+    every first in 0..sources.size {
+      every last in first..sources.size {
+        if is_chain(sources, first, last, window) {
+          track.sources.has(sources[first]) == track.sources.has(sources[last])
+        }
+      }
+    }
+  } by {
+    chain_stays_together(track.sources, sources, first, last, window)
+  }
+
+  tracks.any(track => track.is_mixed())
+}
+
+proof fn mixed_track_is_chain(track: Track, sources: [Source], window: Window) {
+  require track.is_mixed(), is_chain_in(track.sources, sources, window)
+  claim has_mixed_chain(sources, window)
+}
+
+proof fn chain_stays_together(
+  members: [Source],
+  sources: [Source],
+  first: Int,
+  last: Int,
+  window: Window,
+) {
+  require is_complete(members, sources, window), is_chain(sources, first, last, window)
+  claim members.has(sources[first]) == members.has(sources[last])
+  decreases last - first
+
+  if first < last {
+    chain_stays_together(members, sources, first, last - 1, window)
+  }
+}
+
+proof fn shorter_mixes_too(sources: [Source], shorter: Window, longer: Window) {
+  require shorter <= longer, has_mixed_chain(sources, longer)
+  claim has_mixed_chain(sources, shorter)
 }
