@@ -347,11 +347,9 @@ fn group(sources: [Source], window: Window) -> List<Track> {
   // group ends only at a gap.
   var tracks = List<Track>(), first = 0
   for last, source in sources {
+    // The group so far begins after a gap, and has none inside it.
     invariant 0 <= first <= last and is_split(sources, first, window)
-    invariant last < sources.size or first == last
     invariant if last < sources.size { is_chain(sources, first, last, window) }
-    invariant every track in tracks { is_complete(track.sources, sources, window) }
-    invariant every track in tracks { is_chain_in(track.sources, sources, window) }
     invariant every index in 0..first {
       sources[index].is_shaft() or any track in tracks { track.sources.has(sources[index]) }
     }
@@ -405,6 +403,7 @@ proof fn complete_between_splits(sources: [Source], first: Int, end: Int, window
     is_split(sources, end, window)
   claim is_complete(sources[first..end], sources, window)
 
+  // The sources are in order, so whatever is beyond a gap is at least that far away.
   prove every inside in first..end {
     every below in 0..first {
       not is_too_close(sources[inside].order, sources[below].order, window)
@@ -419,6 +418,7 @@ proof fn complete_between_splits(sources: [Source], first: Int, end: Int, window
     )
   }
 
+  // The same goes for the gap above.
   prove every inside in first..end {
     every above in end..sources.size {
       not is_too_close(sources[inside].order, sources[above].order, window)
@@ -475,14 +475,6 @@ pub fn Track.separating_window(self) -> Window? {
       }
     } by {
       shorter_mixes_too(@sources, window, middle)
-    }
-
-    prove every window: Window {
-      if window >= middle and has_mixed_chain(@sources, window) {
-        has_mixed_chain(@sources, middle)
-      }
-    } by {
-      shorter_mixes_too(@sources, middle, window)
     }
 
     if mixes(@sources, middle) { low = middle + 1 } else { high = middle }
