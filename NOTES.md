@@ -1,7 +1,11 @@
 # Notes
 
 ## Open questions about the spec
-None.
+- **Should a listed source's tones count as a hum?** Tones that take turns at a frequency look like
+  one that lingers there, and listing them doesn't change that. So two louder ones within 14% of a
+  mesh can break up its whine, which then gets the knock's caution. An engine whose every half order
+  is as loud as a mesh at order 23 hides it altogether, with no caution. Leaving listed sources out of
+  that check would show the mesh, but would miss a real hum while one of them is crossing it.
 
 ## Rules that must always hold
 1. Every shaft ratio and mesh order is the exact fraction that the tooth counts give.

@@ -650,15 +650,23 @@ test "under a louder engine and pump, the verdict is the true whine or else has 
   drive: u8,
   head_whines: Bool,
 ) {
+  check_tractor(cylinders, vanes, drive, head_whines)
+}
+
+test "a mesh that's just clear of a louder engine and pump on either side is still blamed" {
+  check_tractor(6, 9, 116, false)
+}
+
+fn check_tractor(cylinders: Cylinders, vanes: Vanes, drive: u8, head_whines: Bool) {
   // The pump is driven at up to 1.25 times the input's speed.
   (engine, pump) = (F64(cylinders) / 2.0, F64(vanes) * (1.0 + F64(drive) / 1000.0))
   (whining, order) = if head_whines { ("head", 23.0) } else { ("range", range_order) }
   ramp = Ramp { from_rpm: 400.0, to_rpm: 750.0, seconds: 20.0 }
   var rng = random.new(1)
+  loud = [engine, 2.0 * engine, 3.0 * engine, pump, 2.0 * pump]
   recording = record(1200.0, ramp.seconds, time => {
     turns = ramp.turns_at(time)
-    loud = [engine, 2.0 * engine, 3.0 * engine, pump, 2.0 * pump].map(each => tone(each * turns))
-    10.0 * math.sum(loud) + tone(order * turns) + 0.1 * rng.normal()
+    10.0 * math.sum_of(loud, each => tone(each * turns)) + tone(order * turns) + 0.1 * rng.normal()
   })
 
   gears = train.parse(gearbox, none)
@@ -673,6 +681,13 @@ test "under a louder engine and pump, the verdict is the true whine or else has 
     expect lines.size == 3 and lines[2].contains("may not be gear whine")
     expect not lines[2].contains("gears alone") or lines[2].contains("gears alone is {whining}, ")
   } else {
-    expect lines.size == 2 and lines[0].starts_with("Loudest whine: {whining}, ")
+    expect lines[0].starts_with("Loudest whine: {whining}, ")
+
+    // Two loud tones near the mesh take turns at its frequency, as a hum would linger there. That
+    // can break up its whine, whether or not they're listed.
+    is_crowded = loud.count(each => order / 1.14 < each < 1.14 * order) >= 2
+    expect lines.size == 2
+      or (is_crowded
+        and lines[2..] == ["Caution: {whining} whines too briefly to tell from a knock."])
   }
 }
