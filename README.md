@@ -47,6 +47,34 @@ in speed doesn't end a pass. A resonance is listed once, with each mesh's loudes
 peak's level is from its own pass, so it may be above the table's. Crossing a resonance again at the
 same speed doesn't make it `fixed`.
 
+## The engine and the pump
+A gearbox shakes with its engine, its pump and its bearings too. **A source that isn't listed is
+still taken for a mesh that it lands on,** so list them in a file such as example/sources.csv, and
+give it to `orders` or `analyze` with `--sources`:
+
+    source,shaft,per_turn,harmonics
+    engine,input,3/2,8
+    pump,input,8.2,
+
+Each row is an *other source*, with `per_turn` cycles for each turn of a shaft in the gear list. That's
+a whole number, a fraction or a decimal, and is taken exactly. A four-stroke engine with three
+cylinders fires 3/2 times a turn, and a pump with ten teeth that's driven at 0.82 of the shaft's speed
+gives 8.2. `harmonics` is 1 to 100, or empty for the value of `--harmonics`. Each name has to differ
+from the others and from the meshes'.
+
+Their harmonics are grouped, measured and searched for resonances as a mesh's are. But a group without
+a mesh is never blamed, and has no column in the table of levels. The loudest one with a lasting whine
+is named under the verdict:
+
+    Loudest other source: engine, 43.0 dB at 730 rpm and 36 Hz
+
+A group with both a mesh and an other source is *mixed*, and gets a caution if it's blamed. That gives
+the shortest window that separates the two kinds, or says that none does. So does `orders`, before you
+record anything:
+
+    Too close to tell apart in a window of 32 revolutions
+      third + pump x2: orders 667/41, 82/5. Try --window 61.
+
 ## Cautions
 The recording can't always settle which pair is loudest. A line under the verdict then says why, or
 with `--csv`, a line on standard error before the counts.
@@ -58,6 +86,9 @@ with `--csv`, a line on standard error before the counts.
 | only 54% of the recording was measured | The used windows cover under 90% of the vibration's length, for whatever reason |
 | head is too high for the sample rate | It was in some used window, and the group holds a mesh's first harmonic or whines somewhere |
 | head whines too briefly to tell from a knock | The blamed group's whine isn't lasting, and the run isn't cautioned for too few speeds. It also names the loudest lasting whine, if there's one |
+| head + pump x2 may not be gear whine | The blamed group is mixed. It also advises a window, and names the loudest lasting whine of gears alone, if there's one |
+
+No caution names a group without a mesh.
 
 A whine is *lasting* if the group whines at every measured point from some speed to at least 1.12
 times that, in its curve or on one pass alone. A hole doesn't break the stretch.
@@ -66,6 +97,12 @@ times that, in its curve or on one pass alone. A hole doesn't break the stretch.
 - A knock that lands on a lasting whine still gets no caution, and nor does one elsewhere in a group
   that has such a whine. Knocks in quick succession can look lasting too. A mesh that's only heard on
   a sharp resonance gets the caution, though its whine is real.
+- Loud tones that crowd around a mesh look like a hum, even if they're listed. Two can get a real whine
+  the caution for a knock, and an engine that's as loud at every half order can hide it, with no warning.
+- The advised window may be longer than the recording can fill.
+- Harmonics that are 8/N orders apart or less, as half orders are at `--window 16`, leave no spectrum
+  between them to judge the noise by. If they cover all of it, noise can pass for whine. Use a longer
+  window, or list fewer harmonics.
 - A speed that goes back by less than 10% has only wobbled, so a resonance that shows only on so short
   a way back isn't found.
 - Peaks within 2% in frequency are listed as one resonance. Two that are a little further apart may be
@@ -86,6 +123,7 @@ In the last two, a line that begins with `#` is a comment.
 | Option | Default | |
 |-|-|-|
 | `--tach-shaft NAME` | the first row's driver | The shaft that the tachometer is on |
+| `--sources FILE` | none | The list of other sources, such as the engine and the pump |
 | `--window N` | 32 | Revolutions in each spectrum. Orders under 8/N apart are named together. A longer window separates closer orders, but blurs the speed |
 | `--harmonics N` | 3 | Multiples of each mesh order to follow |
 | `--max-repaired N` | a tenth of `--pulses-per-rev`, or 1 | A revolution with more repaired pulses is left out |
@@ -99,9 +137,17 @@ and 3 if output was lost. It writes no files. Ten minutes at 51.2 kHz takes abou
 - For every gear list that's accepted, the shaft ratios and mesh orders are exactly those that the
   tooth counts give. Reading the counts from the file, and that no sound list is refused, is only
   tested.
-- The sources are each shaft and each mesh's harmonics up to `--harmonics`, at their exact orders, and
-  nothing else. Every harmonic is in a group, and a group holds every harmonic and shaft that's less
-  than 8/N orders from one of its members. That it holds no more than it needs to is only tested.
+- Each harmonic of an other source has exactly the order that its `per_turn` and its shaft give.
+  Reading its row and its number from the file, and what's refused, is only tested.
+- The sources are each shaft, each mesh's harmonics up to `--harmonics` and each other source's, at
+  their exact orders, and nothing else. Every harmonic is in a group, and a group holds every harmonic
+  and shaft that's less than 8/N orders from one of its members. It has no gap of 8/N or more. The
+  order of names at equal orders is only tested.
+- Only a group with a mesh is blamed, and if it's mixed, the report says that it may not be gear whine.
+  Choosing the loudest group, the loudest other source and that of gears alone is only tested.
+- At the advised window, no chain of close orders within the group joins a mesh to an other source,
+  and at every shorter one, some chain does. None is advised only if that's so of every allowed window.
+  That nothing outside the group joins it at a longer window, and printing the advice, is only tested.
 - When the report blames a group, its first line names all of it. Each group's whole name is in the
   report, and in `orders` if it has several sources. The CSV parses, with a row for each point that
   begins with its group's whole name. That no other line names just part of a group, as in the table
@@ -134,5 +180,5 @@ These hold for a run that finishes. It isn't proved that the program never panic
   modes with a Q of up to 100, and hums that come, go and grow. At a Q of 200, about 3 in 1,000 such
   runs still list a mode twice. With a fast wobble of 3 to 4% and the default window, about 1 in 10
   shows no resonance at all, and `--window 16` finds it. The cautions are tested on drawn knocks,
-  brief whines, lost pulses and sample rates.
+  brief whines, lost pulses, sample rates, and engines and pumps that are louder than the whine.
   **It hasn't been tried on a recording of a real gearbox.**

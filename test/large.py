@@ -33,9 +33,17 @@ with open("tach.txt", "w") as out:
 
 arguments = "analyze gears.csv --vibration vibration.txt --rate 51200 --tach tach.txt --pulses-per-rev 60"
 report = subprocess.check_output([os.environ["PROGRAM"], *arguments.split()], text=True)
+
+with open("sources.csv", "w") as out:
+    out.write("source,shaft,per_turn,harmonics\nengine,in,1/2,100\npump,in,11,100\nbearing,mid,5.42,100\n")
+
+crowded = subprocess.check_output([os.environ["PROGRAM"], *arguments.split(), "--sources", "sources.csv"], text=True)
 os.remove("vibration.txt")
 
 assert report.startswith("Loudest whine: head, 0.0 dB"), report
 assert "1069200 measured, 10800 repaired" in report and "17999 kept, 0 left out" in report, report
 resonances = [line.split() for line in report.splitlines() if "fixed" in line or "possible" in line]
 assert len(resonances) == 1 and abs(int(resonances[0][0]) - 700) <= 4, report
+
+assert crowded.startswith("Loudest whine: head + engine x46 (too close to tell apart), 0.0 dB"), crowded
+assert "\nCaution: head + engine x46 may not be gear whine. No window separates them.\n" in crowded, crowded

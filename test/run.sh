@@ -26,3 +26,17 @@ expect_line '^  passes the ... Hz resonance at 18[23][0-9]-18[23][0-9] rpm, with
 
 # Only the three tracks that were put in the signal whine, though others cross the loud hum.
 [ "$(grep -c '^  whines at' out)" = 3 ]
+
+# The listed pump's second harmonic is too close to the third pair, until the advice is taken.
+with_sources() {
+  "$PROGRAM" analyze "$example/gears.csv" --vibration vibration.txt --rate 8000 \
+    --tach tach.txt --pulses-per-rev 60 --sources "$example/sources.csv" "$@" > out
+}
+
+with_sources
+expect_line '^Caution: third \+ pump x2 may not be gear whine\. Try --window 61\.'
+with_sources --window 60
+expect_line '^Loudest whine: third \+ pump x2 '
+with_sources --window 61
+expect_line '^Loudest whine: third, '
+[ "$(grep -c '^Caution' out)" = 0 ]
