@@ -1,16 +1,17 @@
 # Notes
 
 ## Open questions about the spec
-- **Should a listed source's tones count as a hum?** Tones that take turns at a frequency look like
-  one that lingers there, and listing them doesn't change that. So two louder ones within 14% of a
-  mesh can break up its whine, which then gets the knock's caution. An engine whose every half order
-  is as loud as a mesh at order 23 hides it altogether, with no caution. Leaving listed sources out of
-  that check would show the mesh, but would miss a real hum while one of them is crossing it.
+- **Is this how `--rank` should name a group?** Its ticket gives each mesh a line with just its own
+  name, which breaks rule 2 when the level is a group's. So such a line ends with the whole group, as in
+  `head: 29.1 dB at 572 rpm and 229 Hz, harmonic 1, in head + pump x2 (too close to tell apart)`.
+- **Should the lower lines of `--rank` get cautions too?** The cautions are those of `--csv`, so the
+  ones for a knock and a mixed group are about the first line only. The runner-up may be a knock, and
+  nothing says so.
 
 ## Rules that must always hold
 1. Every shaft ratio and mesh order is the exact fraction that the tooth counts give.
 2. No gear pair is blamed alone when another mesh, a shaft or a listed other source, at its exact
-   order, is too close to tell from it.
+   order, is too close to tell from it. Nor is it ranked alone by a level that they share.
 3. A revolution with too many repaired pulses, or a stray one, never affects a level, and every
    revolution is counted as kept or left out.
 4. Repair fills in the pulses that were missed, and never moves or drops one that was measured.
@@ -22,9 +23,11 @@
    other passes.
 10. A group whose whine isn't lasting is never blamed without a caution.
 11. If over a tenth of the recording went unmeasured, or a mesh's first harmonic was too high for
-    the rate at some speed, a caution says so, with `--csv` too.
+    the rate at some speed, a caution says so, with `--csv` or `--rank` too.
 12. A group with no mesh is never blamed, and a mixed one never without its caution.
 13. The advised window separates the group's meshes from every other source, and no shorter one does.
+14. With `--rank`, every mesh in the gear list has exactly one line.
+15. No mesh is ranked above a louder one, and if any whines, the first line has the verdict's figures.
 
 ## Other rules that a user would notice
 Gears
@@ -45,7 +48,7 @@ Other sources
 - An other source below 4/W doesn't stop a mesh in its group from being measured, as a shaft doesn't.
 - A mixed group's advice is about the harmonics in that group, and counts chains through shafts and
   other meshes. It goes up to the longest `--window`, 1,000,000, whatever the recording's length.
-- The loudest other source is named only if its whine is lasting, and not with `--csv`.
+- The loudest other source is named only if its whine is lasting, and not with `--csv` or `--rank`.
 
 Files
 - A blank line between samples is refused, since a lost sample would shift all the later ones.
@@ -73,7 +76,7 @@ Levels
   other speeds. A mesh more than about 70 dB below the whole signal never counts as whine.
 - Nor does it whine where a tone within 10 dB of it stays at that frequency while the speed changes by
   12%, or by the width of its band if that's more. A crowd of sidebands nearly as loud as their mesh
-  can do that too, and hide its whine at some speeds.
+  can do that too, and hide its whine at some speeds. So can the tones of a listed source.
 - A run that covers fewer than twelve 1% steps of speed gets a caution, since an order and a fixed
   frequency then look alike. So does a group that whines if the speed changes by less than the width
   of its band, which is wide at a low order. A longer `--window` narrows it.
@@ -95,6 +98,12 @@ Cautions
 - The loudest lasting whine in the knock's caution holds a mesh, and may be mixed.
 - The loudest lasting whine, that of gears alone and the loudest other source each have the figures of
   their group's `loudest:` line. Of two that tie, the lower order is named, as in the verdict.
+
+Ranking
+- Meshes whose loudest whine is in the same group each get that group's level. The tie goes by the exact
+  order of the harmonic on each line, and at equal orders by the gear list.
+- If a mesh has several harmonics in its loudest group, its line gives the lowest, and names the group.
+- A line that says `no whine` or `not measured` blames nothing, so it names no group.
 
 Resonances
 - A resonance is a peak of 6 dB in a whining group's level on one pass, beyond what noise or the
