@@ -69,7 +69,8 @@ pub fn Analysis.loudest_lasting(self, is_wanted: fn(Track) -> Bool) -> (Finding,
   loudest_of(@findings.filter(finding => is_wanted(finding.track) and finding.is_lasting()))
 }
 
-fn loudest_of(findings: [Finding]) -> (Finding, Point)? {
+// Of those that tie, this takes the first.
+pub fn loudest_of(findings: [Finding]) -> (Finding, Point)? {
   whines = findings.filter_map(finding => some((finding, try finding.loudest_whine())))
   whines.max_by(((_, point)) => point.power)
 }

@@ -82,6 +82,15 @@ pub fn Track.has_first_harmonic(self) -> Bool {
   @sources.any(source => source.origin is :mesh(_, 1))
 }
 
+// The lowest of this pair's harmonics that the track holds, with its order.
+pub fn Track.lowest_harmonic_of(self, pair: Pair) -> (Int, Fraction)? {
+  for source in @sources {
+    if source.origin is :mesh(own, harmonic) and own == pair { return (harmonic, source.order) }
+  }
+
+  none
+}
+
 pub fn Track.lowest_order(self) -> F64 { @sources[0].order.to_float() }
 pub fn Track.highest_order(self) -> F64 { @sources[@sources.size - 1].order.to_float() }
 
