@@ -32,8 +32,9 @@ data Analyze {
   pulses_per_rev: PulsesPerRevolution,  // pulses in one turn of the tachometer's shaft
   max_repaired: Size?,  // leave out a revolution with more repaired pulses (default: a tenth, or 1)
   csv: Bool,  // print each curve's points as CSV, and the counts on standard error
+  rank: Bool,  // print a line for each mesh, loudest first, and the counts on standard error
   orders: Orders,
-}
+} where not (rank and csv), "--rank can't be used with --csv"
 
 Options is cli.Cli { command as "COMMAND" }
 Orders is cli.Cli { tach_shaft as "--tach-shaft NAME" }
@@ -102,9 +103,9 @@ fn analyze(file: cli.File, options: Analyze) -> Text {
     message: "no window can be used: {report.coverage(found).lines().join("; ")}",
   }
 
-  if not options.csv { return report.sweep(gears, found, low_rpm, high_rpm) }
+  if not (options.csv or options.rank) { return report.sweep(gears, found, low_rpm, high_rpm) }
   io.print_error((report.caution(found) + report.coverage(found)).trim_end())
-  report.curves_csv(found)
+  if options.rank { report.ranked(gears, found) } else { report.curves_csv(found) }
 }
 
 fn run(command: Command) -> Text {

@@ -435,3 +435,109 @@ test "--csv has the other sources' rows, and a mixed group's caution before the 
     }
   })
 }
+
+const with_final_drive = "{tractor}\nfinal,output,17,axle,52"
+
+const run_up_counts = """
+  pulses: 700 measured, 0 repaired, 0 outside the recording
+  revolutions: 174 kept, 0 left out with more than 1 repaired pulse, 0 left out with a stray pulse
+  windows of 16 revolutions: 40 used, 0 skipped as the speed changes too fast
+
+  """
+
+fn ranking_of(lines: [Str], cautions: Str = "") -> CommandResult {
+  CommandResult { stdout: lines.join("\n") + "\n", stderr: cautions + run_up_counts }
+}
+
+test "--rank lists the meshes by their loudest harmonic, up to --harmonics" with scenarios {
+  with_tool(() => {
+    write_saved_sweep("three_whines.txt")
+    write_file("gears", with_final_drive)
+    expect run_command("{run_up_line(800, 2)} --rank") == ranking_of([
+      "range: 35.1 dB at 626 rpm and 196 Hz, harmonic 2",
+      "head: 29.1 dB at 572 rpm and 229 Hz, harmonic 1",
+      "final: 23.1 dB at 730 rpm and 67 Hz, harmonic 1",
+    ])
+    expect run_command("{run_up_line(800, 1)} --rank") == ranking_of([
+      "head: 29.1 dB at 572 rpm and 229 Hz, harmonic 1",
+      "final: 23.1 dB at 730 rpm and 67 Hz, harmonic 1",
+      "range: 17.1 dB at 668 rpm and 104 Hz, harmonic 1",
+    ])
+  })
+}
+
+test "--rank is refused with --csv, before any file is read" with scenarios {
+  with_tool(() => {
+    expect run_command("{analyze_line} {each("--rank --csv", "--csv --rank")}")
+      == refusal(2, "--rank can't be used with --csv (see --help)")
+  })
+}
+
+test "--rank fails as the report does if no window can be used" with scenarios {
+  with_tool(() => {
+    write_saved_sweep("three_whines.txt")
+    write_file("gears", with_final_drive)
+    command = run_up_line(800, 3).replace("--window 16", "--window 1000")
+    ran = run_command("{command} --rank")
+    expect ran.exit_code == 1 and ran.stdout == "" and ran.stderr.contains("no window can be used")
+    expect ran == run_command(command)
+  })
+}
+
+test "--rank gives a louder engine no line" with scenarios {
+  with_tool(() => {
+    write_tractor_run("engine_and_final.txt", "engine,input,2,2\n")
+    write_file("gears", with_final_drive)
+    expect run_command("{tractor_line(16)} --rank") == ranking_of([
+      "final: 17.1 dB at 730 rpm and 67 Hz, harmonic 1",
+      "head: no whine",
+      "range: no whine",
+    ])
+  })
+}
+
+test "--rank counts a knock, and puts its caution before the counts" with scenarios {
+  with_tool(() => {
+    write_saved_sweep("knock_and_range.txt")
+    write_file("gears", with_final_drive)
+    expect run_command("{run_up_line(800)} --rank") == ranking_of(
+      [
+        "head: 45.0 dB at 523 rpm and 209 Hz, harmonic 1",
+        "range: 17.1 dB at 572 rpm and 89 Hz, harmonic 1",
+        "final: no whine",
+      ],
+      "Caution: head whines too briefly to tell from a knock. "
+        + "The loudest lasting whine is range, 17.1 dB at 572 rpm and 89 Hz.\n",
+    )
+  })
+}
+
+test "--rank tells a mesh that wasn't measured from a quiet one, in the gear list's order"
+    with scenarios {
+  with_tool(() => {
+    write_saved_sweep("noise.txt")
+    write_file("gears", tractor.replace("range", "pto,input,71,stub,90\nrange"))
+    expect run_command("{run_up_line(800, 3)} --rank") == ranking_of(
+      ["head: no whine", "pto: not measured", "range: no whine"],
+      "Caution: pto is too high for the sample rate at every speed.\n",
+    )
+  })
+}
+
+test "--rank names a mesh with the pump that it can't be told from, and cautions as --csv does"
+    with scenarios {
+  with_tool(() => {
+    write_tractor_run("engine_and_pump.txt", "engine,input,3,2\npump,input,12,2\n")
+    group = "head + pump x2 (too close to tell apart)"
+    verdict = text_of(expected, "engine_and_pump.txt").lines()[0]
+    figures = verdict.trim_prefix("Loudest whine: {group}, ")
+    expect run_command("{tractor_line(16)} --rank") == CommandResult {
+      stdout: """
+        head: {figures}, harmonic 1, in {group}
+        range: 17.1 dB at 668 rpm and 104 Hz, harmonic 1
+
+        """,
+      stderr: run_command("{tractor_line(16)} --csv").stderr,
+    }
+  })
+}

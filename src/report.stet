@@ -5,6 +5,7 @@ import ./analysis { Analysis, Finding }
 import ./curves { Point, decibels, step_ratio }
 import ./frames
 import ./others { Other }
+import ./ranking { Entry }
 import ./resonances { Resonance }
 import ./tracks { Track, Window, full_name }
 import ./train { Pair, Train }
@@ -214,6 +215,25 @@ fn csv_text(rows: [List<Text>]) -> Text {
 
   proof csv.written_table_reads_back(out.pending_text(), rows, ',', false)
   out.take_text()
+}
+
+// A line for each mesh, loudest first.
+pub fn ranked(train: Train, found: Analysis) -> Text {
+  ranking.rank(train.meshes, found.findings).map(entry => rank_line(entry)).join("")
+}
+
+fn rank_line(entry: Entry) -> Text {
+  standing = match entry.standing {
+    :whines(whine) => {
+      // The level is the whole group's, so the mesh mustn't take the blame alone.
+      group = if whine.track.sources.size > 1 { ", in {title(whine.track)}" } else { "" }
+      "{described(whine.point)}, harmonic {whine.harmonic}{group}"
+    }
+    :no_whine => "no whine"
+    :not_measured => "not measured"
+  }
+
+  "{entry.pair.name}: {standing}\n"
 }
 
 fn verdict(found: Analysis) -> Text {

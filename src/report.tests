@@ -691,3 +691,30 @@ fn check_tractor(cylinders: Cylinders, vanes: Vanes, drive: u8, head_whines: Boo
         and lines[2..] == ["Caution: {whining} whines too briefly to tell from a knock."])
   }
 }
+
+test "a mesh that's ranked by a group's level is named with all of it, on any line" {
+  rows = "a,in,7,mid,49\nb,mid,48,v,1000\nc,in,20,w,1000\nd,mid,8,x,1000\ne,in,30,y,1000\n"
+    + "f,in,40,z,1000\ng,in,40,u,1000"
+  (gears, followed) = with_others(rows, "pump,in,20.1,1")
+  var found = all_whining(followed, 3)
+  found.findings[4].curve[0].background = 100.0
+  expect ranked(gears, found) == """
+    e: 9.5 dB at 600 rpm and 70 Hz, harmonic 1
+    d: 0.0 dB at 600 rpm and 70 Hz, harmonic 1, in shaft in + d (too close to tell apart)
+    b: 0.0 dB at 600 rpm and 70 Hz, harmonic 1, in b + a (too close to tell apart)
+    a: 0.0 dB at 600 rpm and 70 Hz, harmonic 1, in b + a (too close to tell apart)
+    c: 0.0 dB at 600 rpm and 70 Hz, harmonic 1, in c + pump (too close to tell apart)
+    f: no whine
+    g: no whine
+
+    """
+}
+
+test "a mesh with several harmonics in one group has one line, which gives the lowest" {
+  gears = train.parse(gear_header + "fast,in,10,mid,1000\nslow,mid,20,out,1000", none)
+  expect ranked(gears, all_whining(tracks.of_train(gears, 2, 32), 0)) == """
+    slow: 9.5 dB at 600 rpm and 70 Hz, harmonic 1, in shaft out + shaft mid + slow + slow x2 (too close to tell apart)
+    fast: 0.0 dB at 600 rpm and 70 Hz, harmonic 1
+
+    """
+}
