@@ -61,6 +61,18 @@ pub fn Analysis.culprit(self) -> (Finding, Point)? {
     any source in blamed.track.sources { source.origin is :mesh(_, _) }
   }
 
+  claim if result is some((blamed, top)) {
+    any finding in @findings {
+      finding.track == blamed.track and identical(finding.loudest_whine(), some(top))
+    }
+  }
+
+  claim every finding in @findings {
+    if finding.track.has_mesh() and finding.loudest_whine() is some(point) {
+      result is some((_, top)) and not (point.power > top.power)
+    }
+  }
+
   loudest_of(@with_mesh())
 }
 

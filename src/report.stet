@@ -223,6 +223,9 @@ pub fn ranked(train: Train, found: Analysis) -> Text {
 }
 
 fn rank_line(entry: Entry) -> Text {
+  // A level is never given without all the sources that it may be from.
+  claim if entry.standing is :whines(whine) { names_groups(result, [whine.track]) }
+
   standing = match entry.standing {
     :whines(whine) => {
       // The level is the whole group's, so the mesh mustn't take the blame alone.
