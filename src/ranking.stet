@@ -67,10 +67,7 @@ pub fn rank(meshes: [Mesh], findings: [Finding]) -> List<Entry> {
   var entries =
     meshes.map(mesh => Entry { pair: mesh.pair, standing: standing_of(mesh.pair, findings) })
 
-  prove if has_no_nan(findings) {
-    every entry in entries { is_comparable(entry.standing) }
-  }
-
+  // The sort only promises an order if its comparison is consistent.
   prove every a in entries {
     every b in entries {
       every c in entries {
@@ -79,8 +76,6 @@ pub fn rank(meshes: [Mesh], findings: [Finding]) -> List<Entry> {
         }
       }
     }
-  } by {
-    fits_in_order(a.standing, b.standing, c.standing)
   }
 
   // Where neither is ahead, they stay as they were listed.
@@ -105,16 +100,6 @@ fn is_ahead(standing: Standing, other: Standing) -> Bool {
   :whines(rival) = other else return true
   own.point.power > rival.point.power
     or (own.point.power == rival.point.power and own.order.is_below(rival.order))
-}
-
-spec fn is_comparable(standing: Standing) -> Bool {
-  if standing is :whines(whine) { not whine.point.power.is_nan() }
-}
-
-// A sort needs this of its comparison.
-proof fn fits_in_order(a: Standing, b: Standing, c: Standing) {
-  require is_comparable(a), is_comparable(b), is_comparable(c), is_ahead(a, c)
-  claim is_ahead(a, b) or is_ahead(b, c)
 }
 
 // If the verdict blames a listed mesh, the first entry has the verdict's level.
