@@ -47,6 +47,25 @@ in speed doesn't end a pass. A resonance is listed once, with each mesh's loudes
 peak's level is from its own pass, so it may be above the table's. Crossing a resonance again at the
 same speed doesn't make it `fixed`.
 
+## Ranking the gear pairs
+To see how far behind the next pair is, add `--rank` to that `analyze` command. In place of the
+report, it prints a line for each mesh, loudest first:
+
+    third: 16.9 dB at 1913 rpm and 519 Hz, harmonic 1
+    range: -1.2 dB at 1353 rpm and 518 Hz, harmonic 2, in range x2 + head (too close to tell apart)
+    head: -1.2 dB at 1353 rpm and 518 Hz, harmonic 1, in range x2 + head (too close to tell apart)
+
+A mesh is ranked by its loudest whine up to `--harmonics`, lasting or not, with the figures of that
+harmonic's `loudest:` line in the report. Levels are compared before rounding, and a tie goes to the
+lower order. If the harmonic is too close to something else, the line names the whole group: the level
+is the group's, and may come from any of its members.
+
+Meshes with no whine come last, in the gear list's order. Their lines say `not measured` if no harmonic
+was measured at any speed, and otherwise `no whine`. Shafts and other sources have no lines.
+
+The cautions and the counts go to standard error. Only the first line can get the caution for a knock.
+`--rank` can't be used with `--csv`.
+
 ## The engine and the pump
 A gearbox shakes with its engine, its pump and its bearings too. **A source that isn't listed is
 still taken for a mesh that it lands on,** so list them in a file such as example/sources.csv, and
@@ -77,7 +96,7 @@ record anything:
 
 ## Cautions
 The recording can't always settle which pair is loudest. A line under the verdict then says why, or
-with `--csv`, a line on standard error before the counts.
+with `--csv` or `--rank`, a line on standard error before the counts.
 
 | The caution | When it's given |
 |-|-|
@@ -128,6 +147,7 @@ In the last two, a line that begins with `#` is a comment.
 | `--harmonics N` | 3 | Multiples of each mesh order to follow |
 | `--max-repaired N` | a tenth of `--pulses-per-rev`, or 1 | A revolution with more repaired pulses is left out |
 | `--csv` | | Prints each curve in 1% steps of speed, with the counts on standard error |
+| `--rank` | | Prints a line for each mesh, loudest first, with the counts on standard error |
 
 It exits with 1 if the input can't be analyzed, 2 for a wrong option or a file that can't be read,
 and 3 if output was lost. It writes no files. Ten minutes at 51.2 kHz takes about 5 seconds and
@@ -144,7 +164,8 @@ and 3 if output was lost. It writes no files. Ten minutes at 51.2 kHz takes abou
   and shaft that's less than 8/N orders from one of its members. It has no gap of 8/N or more. The
   order of names at equal orders is only tested.
 - Only a group with a mesh is blamed, and if it's mixed, the report says that it may not be gear whine.
-  Choosing the loudest group, the loudest other source and that of gears alone is only tested.
+  No group with a mesh was found to whine louder than the blamed one. Choosing the loudest other source
+  and that of gears alone is only tested.
 - At the advised window, no chain of close orders within the group joins a mesh to an other source,
   and at every shorter one, some chain does. None is advised only if that's so of every allowed window.
   That nothing outside the group joins it at a longer window, and printing the advice, is only tested.
@@ -156,7 +177,14 @@ and 3 if output was lost. It writes no files. Ten minutes at 51.2 kHz takes abou
   recording was found to be measured, or a group with a mesh's first harmonic was found too high for
   the rate. A curve is taken to last only if it whines at every point from some speed to 1.12 times
   that. Judging each pass, working out the share and what's too high, the caution for a higher
-  harmonic, that no caution is given needlessly, and printing them with `--csv` are only tested.
+  harmonic, that no caution is given needlessly, and printing them with `--csv` or `--rank` are only
+  tested.
+- The ranking holds each mesh once, with the loudest whine of the groups that it's in, or else with
+  whether any of them has a measured point. Provided that no level is NaN, no mesh is above a louder one,
+  those with no whine come last, and the first has the verdict's level. A line that gives a group's
+  level names all of it. Finding a group's loudest whine, the harmonic's number, the order of ties and
+  of meshes with no whine, that the first line has the verdict's speed and frequency too, and the rest
+  of printing the lines are only tested.
 - Repair never moves or drops a pulse that it's given. Finding which pulses were missed or stray, and
   where the repairs go, is only tested.
 - A revolution is kept exactly when it has no more repaired pulses than the limit, and no stray one.

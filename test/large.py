@@ -33,6 +33,7 @@ with open("tach.txt", "w") as out:
 
 arguments = "analyze gears.csv --vibration vibration.txt --rate 51200 --tach tach.txt --pulses-per-rev 60"
 report = subprocess.check_output([os.environ["PROGRAM"], *arguments.split()], text=True)
+ranking = subprocess.check_output([os.environ["PROGRAM"], *arguments.split(), "--rank"], text=True)
 
 with open("sources.csv", "w") as out:
     out.write("source,shaft,per_turn,harmonics\nengine,in,1/2,100\npump,in,11,100\nbearing,mid,5.42,100\n")
@@ -47,3 +48,6 @@ assert len(resonances) == 1 and abs(int(resonances[0][0]) - 700) <= 4, report
 
 assert crowded.startswith("Loudest whine: head + engine x46 (too close to tell apart), 0.0 dB"), crowded
 assert "\nCaution: head + engine x46 may not be gear whine. No window separates them.\n" in crowded, crowded
+
+figures = report.splitlines()[0].split(", ")[1]
+assert ranking == f"head: {figures}, harmonic 1\nlow: no whine\n", ranking

@@ -40,3 +40,11 @@ expect_line '^Loudest whine: third \+ pump x2 '
 with_sources --window 61
 expect_line '^Loudest whine: third, '
 [ "$(grep -c '^Caution' out)" = 0 ]
+
+# The two meshes that can't be told apart share a level, and each line names both.
+"$PROGRAM" analyze "$example/gears.csv" --vibration vibration.txt --rate 8000 \
+  --tach tach.txt --pulses-per-rev 60 --rank > out
+[ "$(cut -d: -f1 out | tr '\n' ' ')" = 'third range head ' ]
+expect_line '^third: (16\.9|17\.0) dB at 19[12][0-9] rpm and 5.. Hz, harmonic 1$'
+expect_line '^range: .*, harmonic 2, in range x2 \+ head \(too close to tell apart\)$'
+expect_line '^head: .*, harmonic 1, in range x2 \+ head \(too close to tell apart\)$'
