@@ -154,54 +154,63 @@ and 3 if output was lost. It writes no files. Ten minutes at 51.2 kHz takes abou
 370 MB on four cores.
 
 ## What's proved
-- For every gear list that's accepted, the shaft ratios and mesh orders are exactly those that the
-  tooth counts give. Reading the counts from the file, and that no sound list is refused, is only
-  tested.
-- Each harmonic of an other source has exactly the order that its `per_turn` and its shaft give.
-  Reading its row and its number from the file, and what's refused, is only tested.
-- The sources are each shaft, each mesh's harmonics up to `--harmonics` and each other source's, at
-  their exact orders, and nothing else. Every harmonic is in a group, and a group holds every harmonic
-  and shaft that's less than 8/N orders from one of its members. It has no gap of 8/N or more. The
-  order of names at equal orders is only tested.
-- Only a group with a mesh is blamed, and if it's mixed, the report says that it may not be gear whine.
-  No group with a mesh was found to whine louder than the blamed one. Choosing the loudest other source
-  and that of gears alone is only tested.
-- At the advised window, no chain of close orders within the group joins a mesh to an other source,
-  and at every shorter one, some chain does. None is advised only if that's so of every allowed window.
-  That nothing outside the group joins it at a longer window, and printing the advice, is only tested.
-- When the report blames a group, its first line names all of it. Each group's whole name is in the
-  report, and in `orders` if it has several sources. The CSV parses, with a row for each point that
-  begins with its group's whole name. That no other line names just part of a group, as in the table
-  of resonances, is only tested.
-- The report has a caution whenever the blamed group's whine wasn't found to last, under 90% of the
-  recording was found to be measured, or a group with a mesh's first harmonic was found too high for
-  the rate. A curve is taken to last only if it whines at every point from some speed to 1.12 times
-  that. Judging each pass, working out the share and what's too high, the caution for a higher
-  harmonic, that no caution is given needlessly, and printing them with `--csv` or `--rank` are only
-  tested.
-- The ranking holds each mesh once, with the loudest whine of the groups that it's in, or else with
-  whether any of them has a measured point. Provided that no level is NaN, no mesh is above a louder one,
-  those with no whine come last, and the first has the verdict's level. A line that gives a group's
-  level names all of it. Finding a group's loudest whine, the harmonic's number, the order of ties and
-  of meshes with no whine, that the first line has the verdict's speed and frequency too, and the rest
-  of printing the lines are only tested.
-- Repair never moves or drops a pulse that it's given. Finding which pulses were missed or stray, and
-  where the repairs go, is only tested.
-- A revolution is kept exactly when it has no more repaired pulses than the limit, and no stray one.
-  The counts of those kept and left out add up to all the whole revolutions.
-- No window that's passed on to be measured holds a revolution with too many repaired pulses or a
-  stray one. Wherever a window would fit among the kept revolutions, one is placed there or under a
-  quarter of a window earlier. That measuring a window reads only its own stretch is only tested.
-- A recording's windows are split into passes that are in order and share no window. Where the splits
-  fall is only tested.
-- A resonance never names a group twice, and merging the passes leaves every group that peaked named
-  on some resonance. Which peaks are one resonance, and that the loudest is kept, is only tested.
+These hold for a run that finishes. It isn't proved that the program never panics, or that it accepts
+every sound input. **The proofs take the measurements as given.** Whether a group whines, and how loud
+its loudest whine is, are only tested, so no proof says that the right gear is blamed.
 
-These hold for a run that finishes. It isn't proved that the program never panics.
+Orders and groups
+- The shaft ratios and mesh orders are exactly those that the tooth counts give. Each harmonic of an
+  other source has exactly the order that its `per_turn` and its shaft give.
+- The sources are the shafts, each mesh's harmonics up to `--harmonics` and each other source's, and
+  nothing else. Every harmonic is in a group.
+- Two orders are too close if they're less than 8/N apart, where N is `--window`. A group holds every
+  source that's too close to one of its members, and has no gap of 8/N or more inside it.
+- The advised window is the shortest that separates a group's meshes from its other sources. If none is
+  advised, no allowed window does. That nothing else joins the group at that window is only tested.
+
+The verdict and the ranking
+- Only a group with a mesh is blamed, and no such group has a higher `loudest:` level. That level comes
+  from the average over the passes, if the group whines there at all, so one pass may hold a louder whine.
+- The ranking holds each mesh once, with the highest `loudest:` level of the groups that it's in. If it
+  has none, it's `not measured` exactly when none of those groups has a measured point.
+- No mesh is ranked above a louder one, those with no whine come last, and the first has the verdict's
+  level. The proof assumes that every level is a number. The order of ties and of meshes with no whine,
+  the harmonic's number, and that the first has the verdict's speed and frequency are only tested.
+- A group is named in full in the verdict, in each of its CSV rows, and in each line of the ranking
+  that gives its level. Its full name is also somewhere in the report, and in `orders` if it has several
+  sources. The CSV parses, and has a row for each point. That no other line names just part of a group
+  is only tested.
+
+Cautions
+- The report has a caution if the blamed group is mixed, or if its whine wasn't found to last. A curve
+  counts as lasting only if it whines at every point from some speed to 1.12 times that. Judging each
+  pass alone is only tested.
+- It has one if under 90% of the recording was measured, or if a group with a mesh's first harmonic was
+  too high for the rate. Working out that share, and what's too high, is only tested.
+- The other reasons for a caution, that none is given needlessly, and printing them with `--csv` or
+  `--rank` are only tested.
+
+Pulses and windows
+- Repair never moves or drops a pulse that's within the recording. Finding which pulses were missed or
+  stray, and where the repairs go, is only tested. The next two rules take its findings as given.
+- A revolution is kept exactly when it has no more repaired pulses than the limit, and no stray one.
+  Every whole revolution is counted as kept or left out.
+- A window holds only kept revolutions. Wherever one would fit, one is placed there or under a quarter
+  of a window earlier. That a window reads only its own stretch of the vibration, and is skipped only
+  if the speed changes too fast, is only tested.
+
+Passes and resonances
+- The passes are in order and share no window. Where they end, and which windows near a turn belong to
+  no pass, is only tested.
+- A resonance never names a group twice. Merging the passes' lists of resonances loses no group that
+  they name. That every peak gets onto such a list and from there into the report, which peaks are one
+  resonance, and that the loudest is kept, are only tested.
 
 ## What else is only tested
-- Reading the files, how the command hands its options and results from one step to the next, and the
-  rest of what's printed.
+- Reading the files and what's refused, how the command hands its options and results from one step to
+  the next, and the rest of what's printed, including the figures and the advice.
+- The order of names at equal orders, and choosing the loudest other source and the whines that the
+  cautions name.
 - All the signal processing: resampling, levels, telling whine from the background, and finding
   resonances. The tests use made-up sweeps with known answers, where a steady mesh reads within
   0.05 dB. They also draw recordings of several passes, with waits, dips and wobbles of up to 4%, over
