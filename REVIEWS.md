@@ -105,3 +105,93 @@ Each of these follows the written rules, but can mislead with no warning.
 - I also saw these limits that README.md gives: a knock on a faint lasting whine and an unlisted source
   each took the verdict with no caution, and noise was named as the loudest other source at
   `--window 16`. Pulses that were doubled for the faster half were read at twice the speed, with cautions.
+
+## 2027-01-07, at 99bb7a9: three more bugs
+The code is the same as above, so those three bugs still stand. I read it all, and looked where that
+review didn't: other gear trains, long windows, a tachometer on a slow shaft, changes of load, and
+broad modes. I ran about 1,900 drawn recordings of trains with 3 to 6 meshes, at windows of 16 to 128,
+with hums, knocks, modes rung by noise, or steady meshes alone. In those, no steady mesh gave a
+resonance, and no knock or noise took the verdict without a caution. I also tried odd gear lists and
+headers, a stuck or drifting sensor, pulses that were uneven or rounded to the sample clock, wobbles
+over a sharp mode, a full disk, and half an hour of hunting speed at `--window 8` (8 s). I saw no panic.
+
+For the recordings, put this after `make` in the script above, and run them by the same command.
+Orders 23 and 69 are `head` and `head x3`.
+
+```python
+tones = lambda t, n, rpm: [(0, n * 667 / 41), (-15, n * 69), (10, t * 2760)]
+make("hold", [(60, 800, 2400, 0.02), (10, 2400, 2400, 0.02)], tones)
+
+up = [(60, 800, 2400, 0.02)]
+gain = lambda hz: -10 * math.log10((1 - (hz / 520)**2)**2 + (hz / 520 / 5)**2)  # 520 Hz, a Q of 5
+rung = lambda t, n, rpm: [(db + gain(o * rpm / 60), n * o) for db, o in [(0, 667 / 41), (-6, 23)]]
+make("mode", up, rung)
+make("mode_hum", up, lambda t, n, rpm: rung(t, n, rpm) + [(-30, t * 560)])
+
+load = lambda t: -5 * min(2, max(0, 10 - t, t - 50))
+make("load", up, lambda t, n, rpm: [(load(t), n * 667 / 41), (load(t) - 3, n * 8004 / 697)])
+```
+
+### 4. With a longer window, a steady hum is blamed on a gear even in a slow sweep, with no caution
+**Input:** `hold`, with `--window 128`. A run-up of 60 s ends with 10 s at 2400 rpm. `third` whines at 0 dB,
+`head x3` at -15 dB, and a 2760 Hz hum of 10 dB never stops. `head x3` is on the hum during the hold.
+
+**Right answer:** `third`, at 0 dB, as at `--window 32` or 64. Rule 6 in NOTES.md says that a fixed
+frequency isn't blamed on a gear, and the program itself advises longer windows.
+
+**It printed** no caution, and:
+
+    Loudest whine: head x3, 10.5 dB at 2400 rpm and 2760 Hz
+      2757  2715-2798  fixed  the background
+
+`--rank` puts `head` first. Windows of 80, 96, 112 and 243 blame it too. So does the default window if
+the pulses come from `pinion`, with a hold of only 3 s. This looks like bug 1, but that needed a fast
+sweep, so try a cure on both. I didn't see it without a hold.
+
+### 5. A faint hum takes the place of a real resonance, which is then given at the wrong frequency
+**Input:** `mode_hum`. Two meshes go through a broad 520 Hz mode, which lifts `third` to 14 dB. An unrelated
+hum of -30 dB is at 560 Hz.
+
+**Right answer:** a resonance near 512 Hz, which is what `mode` gives without the hum, and the hum on a
+line of its own. They're 9% apart, and the recording is one steady pass. README.md allows two peaks to
+be merged only within about 2%, or if a mesh goes through both in one window.
+
+**It printed** just one resonance, though both meshes peak at 513 Hz:
+
+      560  553-569  fixed  the background; range x2 + head at 1339 rpm; third at 1893 rpm
+      peaks on the 560 Hz resonance: 14.0 dB at 1893 rpm and 513 Hz, a rise of at least 9 dB
+
+So the mode that causes the whine isn't listed, and the other harmonics are said to cross it at speeds
+that are 9% too high. A hum at 470 Hz moves it to 470. At a Q of 10, hums at 500 and 545 Hz each did the same.
+
+### 6. One spell of load is reported as a `fixed` resonance
+**Input:** `load`. On one run-up, the load comes on at 8 to 10 s and goes off at 50 to 52 s. It lifts `third`
+and `range` together by 10 dB, and both are flat in between. There's no mode and no hum.
+
+**Right answer:** no resonance, or only `possible` ones. NOTES.md says that any change of load within a pass
+is `possible`. Both meshes rise at the same speed and fall at the same speed, so nothing stays at one
+frequency.
+
+**It printed** a confirmed resonance, and put a "peak" at 439 Hz on it, which is outside its own range:
+
+      295  201-413  fixed  range at 1367 rpm; third at 1620 rpm
+      peaks on the 295 Hz resonance: 0.0 dB at 1620 rpm and 439 Hz, a rise of at least 9 dB
+
+With six whining harmonics and a drawn spell of load of 10 s or more, 43 of 60 runs listed a `fixed` one.
+
+### For the owner to decide
+Each of these follows the written rules, or has none. All use example/gears.csv.
+- **A harmonic just above `--harmonics` gets a silent pair blamed alone,** with no caution. A 6 dB whine of
+  `range x4` (order 45.93) gave `Loudest whine: head x2, 6.0 dB`, and `head` came first with `--rank`.
+  The tooth counts show that clash, so rule 2 could cover it.
+- **Unevenly spaced pulses lower the high orders,** with no caution, and README.md doesn't ask for even
+  ones. With two marks on the shaft, one of them 3 degrees out, `head x2` read 3.4 dB low. At 5 degrees
+  it read 12 dB low, and `third`, which was 6 dB quieter, was blamed. With one pulse a turn, a 7.5% ripple
+  in speed at the engine's order 3/2 changed the verdict too.
+- **One short gap in each turn, as at the joint of a striped tape, loses the whole recording.** With 60
+  pulses and one gap 30% short, every revolution was left out as stray, and it exited with 1.
+- **A whine that's only there under drive is averaged down by the coast,** as README.md allows. `third` at 5 dB
+  through a 60 s run-up, and quiet in a 90 s coast, lost to a steady `range` at 3 dB, with no caution.
+- **Two close meshes are ranked at the crest of their beat.** `head` and `range x2`, at -4.5 dB each and
+  -1.5 dB together, both got 1.0 dB, so `third` at 0 dB came last. At `--window 256` it comes first, but no
+  window is advised for a group of gears alone.
