@@ -541,3 +541,17 @@ test "--rank names a mesh with the pump that it can't be told from, and cautions
     }
   })
 }
+
+test "a hum isn't ranked as the whine of a mesh that waits on it" with scenarios {
+  (name, window, range, head) = each(
+    ("idle_on_a_hum.txt", 32, "543 rpm and 122 Hz", "15.1 dB at 591 rpm and 591 Hz, harmonic 1"),
+    ("hold_on_a_hum.txt", 48, "720 rpm and 162 Hz", "no whine"),
+  )
+  with_tool(() => {
+    write_saved_sweep(name)
+    write_file("gears", tractor.replace("24,counter,41", "60,counter,71"))
+    ran = run_command(run_up_line(2000).replace("--window 16", "--window {window} --rank"))
+    expect ran.stdout == "range: 26.5 dB at {range}, harmonic 1\nhead: {head}\n"
+    expect ran.exit_code == 0 and not ran.stderr.contains("Caution")
+  })
+}
