@@ -1,0 +1,102 @@
+// Recordings in which the shaft waits at one speed.
+import random
+import ./analysis { Analysis, Settings }
+import ./curves { decibels }
+import ./report
+import ./synthetic { Drive, Leg, tone }
+import ./tracks
+import ./train
+
+const range_order = 960.0 / 71.0
+const head_order = 60.0
+
+table Place | rpm: F64 {
+  bottom    | 300.0
+  middle    | 480.0
+  top       | 720.0
+}
+
+// A sweep between 300 and 720 rpm with one wait.
+data Run { place: Place, is_rising: Bool, shortening: u8, slowing: u8, lengthening: u8 }
+
+fn Run.window(self) -> Int { 67 - Int(@shortening) / 5 }
+
+// Where head is during the wait.
+fn Run.hertz(self) -> F64 { head_order * @place.rpm / 60.0 }
+
+// The sweep takes 5 to 9 windows, and the wait up to 3. A leg's level is 1 in the wait, or else 0.
+fn Run.drive(self, least_windows: F64) -> Drive {
+  (from_rpm, to_rpm) = if @is_rising { (300.0, 720.0) } else { (720.0, 300.0) }
+  turns = F64(@window())
+  seconds_per_rpm = (5.0 + F64(@slowing) / 64.0) * turns * 60.0 / 510.0 / 420.0
+  wait = (least_windows + F64(@lengthening) / 128.0) * turns * 60.0 / @place.rpm
+  legs: List<Leg> = [
+    Leg {
+      to_rpm: @place.rpm,
+      seconds: (@place.rpm - from_rpm).abs() * seconds_per_rpm,
+      level: 0.0,
+    },
+    Leg { to_rpm: @place.rpm, seconds: wait, level: 1.0 },
+    Leg { to_rpm, seconds: (to_rpm - @place.rpm).abs() * seconds_per_rpm, level: 0.0 },
+  ]
+
+  Drive { from_rpm, legs: legs.filter(leg => leg.seconds > 0.0) }
+}
+
+// Adds range, at 0 dB, and noise to a signal that takes the leg, the time and the turns.
+fn Run.analyzed(self, least_windows: F64, signal: fn(Leg, F64, F64) -> F64) -> Analysis {
+  drive = @drive(least_windows)
+  var rng = random.new(1)
+  recording = drive.record(2000.0, (leg, time, turns) => {
+    signal(leg, time, turns) + tone(range_order * turns) + leg.noise * rng.normal()
+  })
+
+  rows = "head,input,60,counter,71\nrange,counter,16,output,29"
+  gears = train.parse("mesh,driver,driver_teeth,driven,driven_teeth\n{rows}", none)
+  settings = Settings { per_revolution: 4, max_repaired: 1, window: @window() }
+  analysis.analyze(recording, drive.pulse_times(4), tracks.of_train(gears, 1, @window()), settings)
+}
+
+fn head_level(found: Analysis) -> F64? { decibels((try found.findings[1].loudest_whine()).power) }
+
+test "a mesh that waits on a steady hum keeps its own level, however the sweep goes" (
+  run: Run,
+  offset: i8,
+  head_whines: Bool,
+) {
+  check_hum(run, offset, head_whines)
+}
+
+test "a wait of a quarter of a window doesn't get a hum blamed" {
+  run = Run { place: :middle, is_rising: false, shortening: 0, slowing: 0, lengthening: 2 }
+  check_hum(run, 0, false)
+}
+
+fn check_hum(run: Run, offset: i8, head_whines: Bool) {
+  // The hum is at 10 dB, and up to six lines from head's order.
+  hertz = run.hertz() * (1.0 + F64(offset) / 21.0 / (head_order * F64(run.window())))
+  found = run.analyzed(0.25, (_, time, turns) => {
+    3.0 * tone(hertz * time) + if head_whines { 0.1 * tone(head_order * turns) } else { 0.0 }
+  })
+
+  if head_whines {
+    expect head_level(found) is some(level) and level.is_near(-20.0, 3.0)
+  } else {
+    expect head_level(found) == none
+  }
+
+  expect not report.caution(found).contains("head")
+}
+
+test "a whine that's loudest in a wait counts in full, even on a faint hum" (
+  run: Run,
+  has_hum: Bool,
+) {
+  found = run.analyzed(1.0, (leg, time, turns) => {
+    hum = if has_hum { 0.2 * tone(run.hertz() * time) } else { 0.0 }
+    hum + (9.0 + leg.level) * tone(head_order * turns)
+  })
+
+  expect head_level(found) is some(level) and level.is_near(20.0, 0.4)
+  expect not report.caution(found).contains("head")
+}
