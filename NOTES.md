@@ -77,6 +77,8 @@ Levels
 - Nor does it whine where a tone within 10 dB of it stays at that frequency while the speed changes by
   12%, or by the width of its band if that's more. A crowd of sidebands nearly as loud as their mesh
   can do that too, and hide its whine at some speeds. So can the tones of a listed source.
+- Nor does it whine where a steady hum gives its band over a quarter of its power, as when the shaft
+  waits on one. A hum is steady if it stands out at one frequency at three quarters of the speeds.
 - A run that covers fewer than twelve 1% steps of speed gets a caution, since an order and a fixed
   frequency then look alike. So does a group that whines if the speed changes by less than the width
   of its band, which is wide at a low order. A longer `--window` narrows it.

@@ -16,7 +16,7 @@ const cell_count = 900
 const min_speeds = 5
 
 // With fewer speeds than this, an order and a fixed frequency look alike.
-const sweep_speeds = 12
+pub const sweep_speeds = 12
 
 // A peak has to have this many times the power of the cells around it: 10 dB.
 const min_rise = 10.0

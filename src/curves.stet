@@ -12,6 +12,10 @@ pub const step_ratio = 1.01
 // A track whines where it has this many times the power that its band would have without it: 10 dB.
 const whine_ratio = 10.0
 
+// A band with over this many times a hum's power holds something louder than the hum, even if the
+// two are in phase.
+const beyond_hum_ratio = 4.0
+
 // A whine that holds while the speed changes by this ratio isn't a knock.
 const lasting_ratio = 1.12
 
@@ -71,6 +75,13 @@ pub fn points_of(
       power: reading.power,
       background: max(usual, reading.floor),
       crest,
+    }
+
+    // Where the shaft waits, the band holds more of a hum than it does at other speeds. But one
+    // that holds under a tenth of it shows that the hum has stopped.
+    if point.is_whine()
+        and reading.hum / whine_ratio < point.power < beyond_hum_ratio * reading.hum {
+      point.background = reading.hum
     }
 
     // What looks like whine may still be a hum that most speeds don't have.

@@ -2,6 +2,7 @@
 import math
 import parallel
 import ./background { Cells, Scale }
+import ./hums { Dwell, Hum, Stretch }
 import ./resample { Recording }
 import ./revolutions { PulsesPerRevolution }
 import ./spectrum { Transform }
@@ -20,6 +21,7 @@ const least_share = 1e-9
 pub data Reading {
   power: F64,  // The mean square of the vibration in the track's band.
   floor: F64,  // What the band would hold if it were like the lines beside it.
+  hum: F64,    // What the steady hums alone would put in the band.
   hertz: F64,  // Where in the band the power is centered.
   low_hertz: F64,
   high_hertz: F64,
@@ -48,7 +50,13 @@ data Span {
   rpm: F64,
   spread: F64,
   top_rpm: F64,
+  dwell: Dwell,
   points: Size,
+}
+
+fn Span.stretch(self) -> Stretch {
+  start_time = @pulses[0].time
+  Stretch { start_time, seconds: @pulses[@pulses.size - 1].time - start_time, rpm: @rpm }
 }
 
 // Returns a frame for each start, apart from those where the speed changes too fast.
@@ -74,6 +82,7 @@ pub fn measure(
   }
 
   scale = Scale { highest_hertz: recording.highest_hertz() }
+  steady = hums.find(recording, spans.map(span => span.stretch()))
   parallel.map(spans, span => {
     powers = transforms[span.points].powers(recording.at_equal_angles(span.pulses, span.points))
     lines = lines_of(powers, tracks, window, span.rpm)
@@ -86,7 +95,7 @@ pub fn measure(
       spread: span.spread,
       line_hertz: lines.line_hertz,
       highest_order,
-      readings: tracks.map(track => lines.read(track, window, highest_order)),
+      readings: tracks.map(track => lines.read(track, window, highest_order, steady, span.dwell)),
       cells: scale.cells(lines.clear, lines.line_hertz),
       whole_cells: scale.cells(lines.powers.map(power => some(power)), lines.line_hertz),
     }
@@ -121,7 +130,15 @@ fn span_of(pulses: [Pulse], first_revolution: Int, window: Window, rate: F64) ->
   middle = turns[window / 4..window - window / 4]
   rpm = 60.0 * F64(middle.size) / math.sum(middle)
   (some(quick), some(slow)) = (middle.min(), middle.max()) else panic("a window has a middle")
-  Span { first_revolution, pulses, rpm, spread: slow / quick, top_rpm: 60.0 / shortest, points }
+  Span {
+    first_revolution,
+    pulses,
+    rpm,
+    spread: slow / quick,
+    top_rpm: 60.0 / shortest,
+    dwell: Dwell(turns),
+    points,
+  }
 }
 
 // Whether a track is too near order 0 to be told from a steady offset. That goes by its slowest
@@ -150,7 +167,14 @@ fn lines_of(take powers: List<F64>, tracks: [Track], window: Window, rpm: F64) -
   Lines { powers, clear, least, line_hertz: rpm / 60.0 / F64(window) }
 }
 
-fn Lines.read(self, track: Track, window: Window, highest_order: F64) -> Reading? {
+fn Lines.read(
+  self,
+  track: Track,
+  window: Window,
+  highest_order: F64,
+  steady: [Hum],
+  dwell: Dwell,
+) -> Reading? {
   if is_too_slow(track, window) or is_too_high(track, window, highest_order) { return none }
 
   (first, end) = band(track, window, @powers.size)
@@ -164,6 +188,8 @@ fn Lines.read(self, track: Track, window: Window, highest_order: F64) -> Reading
   Reading {
     power,
     floor: @floor_around(first, end) * F64(end - first),
+    // A hum on the line just beside the band still puts much of its power in it.
+    hum: dwell.power_between(steady, F64(first - 1) / F64(window), F64(end) / F64(window)),
     hertz: center * @line_hertz,
     low_hertz: F64(first) * @line_hertz,
     high_hertz: F64(end) * @line_hertz,
