@@ -28,6 +28,8 @@
 13. The advised window separates the group's meshes from every other source, and no shorter one does.
 14. With `--rank`, every mesh in the gear list has exactly one line.
 15. No mesh is ranked above a louder one, and if any whines, the first line has the verdict's figures.
+16. Waiting at one speed never gets a steady hum blamed on a gear, or ranked as its whine, without a
+    caution.
 
 ## Other rules that a user would notice
 Gears
@@ -92,9 +94,12 @@ Cautions
 - Whether a whine lasts is judged on every pass, however short, against that pass's own background.
   The windows at a turn count only in the curve, and brief whines on different passes don't add up
   unless the curve joins them.
-- The cautions come in this order: too few speeds or too little change, the share that was measured,
-  the rate in the report's order of groups, the knock, and the mixed group. All but the last two apply
-  when no mesh stands out.
+- The sweep's pace, by which a wait is judged, is the upper quartile over its 1% steps of speed, each
+  taken at its calmest window. A speed is apart from a wait if it's over 1% beyond what its windows span.
+- A group whose speed changes too little gets that caution in place of the one for a wait.
+- The cautions come in this order: too few speeds, too little change or a wait, the share that was
+  measured, the rate, the knock, and the mixed group. Those of one kind are in the report's order of
+  groups. All but the last two apply when no mesh stands out.
 - Any lasting stretch clears its whole group of the knock's caution, even if it doesn't hold the
   verdict's own point.
 - The loudest lasting whine in the knock's caution holds a mesh, and may be mixed.

@@ -10,6 +10,7 @@ import ./resonances { Resonance }
 import ./revolutions { Census, PulsesPerRevolution }
 import ./tach
 import ./tracks { Track, Window }
+import ./waiting
 
 pub data Settings { per_revolution: PulsesPerRevolution, max_repaired: Int, window: Window }
 
@@ -31,6 +32,7 @@ pub data Finding {
   lasts_on_a_pass: Bool,  // Whether any pass alone has a lasting whine.
   moves_clear: Bool,  // Whether the speed changes by more than the width of the track's band.
   exceeds_rate: Bool,  // Whether it's too high for the sample rate in any window.
+  may_be_hum: Bool = false,  // Whether it's only in a wait that its whine is so loud.
 }
 
 pub data Analysis {
@@ -145,9 +147,10 @@ pub fn analyze(
 
   fixed = background_of(measured, recording)
   searched = search_passes(measured, recording, tracks, settings.window, fixed)
+  waits = waiting.speeds(measured)
   findings = List.filled_by(tracks.size, index => {
     points = curves.points_of(measured, tracks[index], index, fixed)
-    Finding {
+    var finding = Finding {
       track: tracks[index],
       curve: curves.curve(points),
       loudest_on_a_pass: searched.whines[index].max_by(point => point.power),
@@ -157,6 +160,13 @@ pub fn analyze(
         frame => frames.is_too_high(tracks[index], settings.window, frame.highest_order)
       ),
     }
+
+    if finding.loudest_whine() is some(loudest) {
+      whines = finding.curve.filter(point => point.is_whine()) + searched.whines[index]
+      finding.may_be_hum = waiting.is_in_doubt(loudest, whines, waits)
+    }
+
+    finding
   })
 
   Analysis {

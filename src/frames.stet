@@ -3,6 +3,7 @@ import math
 import parallel
 import ./background { Cells, Scale }
 import ./hums { Dwell, Hum, Stretch }
+import ./passes
 import ./resample { Recording }
 import ./revolutions { PulsesPerRevolution }
 import ./spectrum { Transform }
@@ -34,6 +35,7 @@ pub data Frame {
   end_time: F64,    // Of its last pulse.
   rpm: F64,
   spread: F64,  // The speed of the fastest turn that `rpm` averages, over that of the slowest.
+  pace: F64,  // How fast the speed changes in those turns, in rpm a second.
   line_hertz: F64,  // The width of the spectrum's lines.
   highest_order: F64,  // The most that the sample rate allows in the fastest turn.
   readings: List<Reading?>,
@@ -49,6 +51,7 @@ data Span {
   pulses: [Pulse],
   rpm: F64,
   spread: F64,
+  pace: F64,
   top_rpm: F64,
   dwell: Dwell,
   points: Size,
@@ -93,6 +96,7 @@ pub fn measure(
       end_time: span.pulses[span.pulses.size - 1].time,
       rpm: span.rpm,
       spread: span.spread,
+      pace: span.pace,
       line_hertz: lines.line_hertz,
       highest_order,
       readings: tracks.map(track => lines.read(track, window, highest_order, steady, span.dwell)),
@@ -135,10 +139,22 @@ fn span_of(pulses: [Pulse], first_revolution: Int, window: Window, rate: F64) ->
     pulses,
     rpm,
     spread: slow / quick,
+    pace: pace_of(middle),
     top_rpm: 60.0 / shortest,
     dwell: Dwell(turns),
     points,
   }
+}
+
+// It compares whole quarters of these turns, so that the pulses' jitter doesn't hide a wait.
+fn pace_of(turns: [F64]) -> F64 {
+  speeds = List.filled_by(4, quarter => {
+    own = turns[quarter * turns.size / 4..(quarter + 1) * turns.size / 4]
+    60.0 * F64(own.size) / math.sum(own)
+  })
+
+  (slowest, fastest) = passes.extremes(speeds) else panic("there are four")
+  (fastest - slowest) / (0.75 * math.sum(turns))
 }
 
 // Whether a track is too near order 0 to be told from a steady offset. That goes by its slowest

@@ -28,6 +28,19 @@ spec fn warns(text: [u8], found: Analysis) -> Bool {
     and warns_of_knock(text, found)
     and warns_of_other_source(text, found)
     and every finding in found.findings { warns_of_rate(text, finding) }
+    and every finding in found.findings { warns_of_hum(text, finding, found.is_sweep) }
+}
+
+spec fn warns_of_hum(text: [u8], finding: Finding, is_sweep: Bool) -> Bool {
+  if finding.may_be_hum and finding.track.has_mesh() and finding.loudest_whine() is not none {
+    if not is_sweep {
+      text.contains("Caution: too few speeds")
+    } else if not finding.moves_clear {
+      text.contains("Caution: the speed changes too little to tell " + full_name(finding.track))
+    } else {
+      text.contains("Caution: " + full_name(finding.track) + " may be a hum")
+    }
+  }
 }
 
 spec fn warns_of_loss(text: [u8], percent: Int) -> Bool {
@@ -277,12 +290,19 @@ fn sweep_caution(found: Analysis) -> Text {
     return "Caution: too few speeds were seen to tell whine from a fixed frequency.\n"
   }
 
-  found.with_mesh()
-    .filter(finding => not finding.moves_clear and finding.loudest_whine() is not none)
-    .map(
-      finding => "Caution: the speed changes too little to tell {finding.track.name()} from a fixed frequency.\n"
-    )
-    .join("")
+  found.with_mesh().map(finding => hum_caution(finding)).join("")
+}
+
+fn hum_caution(finding: Finding) -> Text {
+  loudest = finding.loudest_whine() else return ""
+  name = finding.track.name()
+  if not finding.moves_clear {
+    "Caution: the speed changes too little to tell {name} from a fixed frequency.\n"
+  } else if finding.may_be_hum {
+    "Caution: {name} may be a hum, as it's only so loud while the shaft waits at {loudest.rpm.to_fixed(0)} rpm.\n"
+  } else {
+    ""
+  }
 }
 
 fn coverage_caution(found: Analysis) -> Text {

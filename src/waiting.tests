@@ -100,3 +100,52 @@ test "a whine that's loudest in a wait counts in full, even on a faint hum" (
   expect head_level(found) is some(level) and level.is_near(20.0, 0.4)
   expect not report.caution(found).contains("head")
 }
+
+fn doubts_head(found: Analysis) -> Bool {
+  report.caution(found).contains("Caution: head may be a hum, as it's only so loud while the shaft")
+}
+
+test "a tone that's only there in a wait counts, with a caution, though the mesh has a lasting whine" (
+  run: Run,
+  has_hum: Bool,
+) {
+  // The steady hum is 8 dB quieter, and in phase with the tone.
+  found = run.analyzed(1.0, (leg, time, turns) => {
+    steady = if has_hum { 4.0 } else { 0.0 }
+    (steady + 10.0 * leg.level) * tone(run.hertz() * time) + 0.1 * tone(head_order * turns)
+  })
+
+  expect head_level(found) is some(level) and level.is_near(if has_hum { 22.9 } else { 20.0 }, 1.5)
+  expect doubts_head(found)
+}
+
+test "a hum that drifts, or that the sweep's noise drowns, isn't ranked without a caution" (
+  run: Run,
+  drift: u8,
+  noise: u8,
+) {
+  var rng = random.new(2)
+  found = run.analyzed(0.5, (leg, time, _) => {
+    cycles = run.hertz() * (time + F64(drift) / 10000.0 * (time / 5.0).sin())
+    3.0 * tone(cycles) + (1.0 - leg.level) * F64(noise) * rng.normal()
+  })
+
+  expect head_level(found) is none or doubts_head(found)
+}
+
+test "a whine in a wait is borne out by one with half its power, whose windows are clear of it" {
+  (rpm, spread, power, is_doubted) =
+    each((620.0, 1.02, 5.0, false), (620.0, 1.02, 4.9, true), (620.0, 1.03, 5.0, true))
+  loudest = Point {
+    rpm: 600.0,
+    spread: 1.0,
+    hertz: 70.0,
+    power: 10.0,
+    background: 0.0,
+    crest: 10.0,
+  }
+
+  whines = [loudest, Point { ..loudest, rpm, spread, power }]
+  expect is_in_doubt(loudest, whines, [600.0]) == is_doubted
+  expect not is_in_doubt(loudest, whines, [500.0])
+}
