@@ -555,3 +555,18 @@ test "a hum isn't ranked as the whine of a mesh that waits on it" with scenarios
     expect ran.exit_code == 0 and not ran.stderr.contains("Caution")
   })
 }
+
+test "a noisy pull doesn't hide the loud part of a whine that the coast-down shows" with scenarios {
+  with_tool(() => {
+    write_tractor_run("noisy_pull.txt", "")
+    expect run_command("{tractor_line(16)} --rank").stdout == """
+      head: 29.0 dB at 628 rpm and 251 Hz, harmonic 1
+      range: 26.6 dB at 392 rpm and 61 Hz, harmonic 1
+
+      """
+    lines = run_command(tractor_line(16)).stdout.lines()
+    expect lines[0] == "Loudest whine: head, 29.0 dB at 628 rpm and 251 Hz"
+    expect lines.filter(line => line.contains("by itself"))
+      == ["  loudest: 29.0 dB at 628 rpm and 251 Hz, on a pass by itself"]
+  })
+}
