@@ -290,6 +290,7 @@ test "a mesh that peaks on the coast-down is blamed, though the run-up is noisie
   expect report.contains("peaks on the 60 Hz")
   expect report.starts_with("Loudest whine: a, ") and not report.contains("never stands out")
   expect report.contains("whines on a pass by itself, but not in the average")
+  expect not report.contains(", on a pass by itself")
 }
 
 type Noises = List<u8> where 1 <= it.size <= 3
@@ -435,6 +436,37 @@ test "a whine that lasts on one fast pass gets no caution, though the other pass
   )
   report = gearbox_report(recording, drive.pulse_times(4))
   expect report.starts_with("Loudest whine: head, ") and not report.contains("knock")
+}
+
+test "the verdict is the quiet pass's own, whichever of its speeds another pass drowns" (
+  reach: u8,
+  noise: u8,
+  pace: u8,
+  is_loudest_at_top: Bool,
+) {
+  // The noisy pass covers the speeds at which head is louder than range, and up to all the rest.
+  (loud_rpm, faint_rpm) = if is_loudest_at_top { (750.0, 350.0) } else { (350.0, 750.0) }
+  share = 0.4 + F64(reach) / 425.0
+  drive = Drive {
+    from_rpm: loud_rpm + share * (faint_rpm - loud_rpm),
+    legs: [
+      Leg { to_rpm: loud_rpm, seconds: 40.0 * share, level: 1.0, noise: 20.0 + F64(noise) },
+      Leg { to_rpm: faint_rpm, seconds: 6.0 + F64(pace) / 8.0, level: 1.0 },
+    ],
+  }
+
+  // Head is at 6 dB for a third of the speeds, and then fades to -6 dB. Range is at 0 dB.
+  var rng = random.new(1), last_turns = 0.0
+  recording = drive.record(800.0, (leg, _, turns) => {
+    done = ((turns - last_turns) * 800.0 * 60.0 - loud_rpm) / (faint_rpm - loud_rpm)
+    last_turns = turns
+    head = (2.0 - 20.0 * (done - 0.33)).clamp(0.5, 2.0)
+    head * tone(23.0 * turns) + tone(range_order * turns) + leg.noise * rng.normal()
+  })
+
+  lines = gearbox_report(recording, drive.pulse_times(4)).lines().map(line => copy line)
+  expect lines[0].starts_with("Loudest whine: head, ")
+  expect numbers_in(lines, "Loudest whine")[0].is_near(6.0, 1.0)
 }
 
 type Loss = late_start | early_end | dropout | bouncing
