@@ -30,6 +30,8 @@
 15. No mesh is ranked above a louder one, and if any whines, the first line has the verdict's figures.
 16. Waiting at one speed never gets a steady hum blamed on a gear, or ranked as its whine, without a
     caution.
+17. A whine that one pass shows clearly never loses to a quieter one because another pass's noise
+    hides it.
 
 ## Other rules that a user would notice
 Gears
@@ -81,6 +83,8 @@ Levels
   can do that too, and hide its whine at some speeds. So can the tones of a listed source.
 - Nor does it whine where a steady hum gives its band over a quarter of its power, as when the shaft
   waits on one. A hum is steady if it stands out at one frequency at three quarters of the speeds.
+- A whine on a single pass counts toward the loudest if the average has none in that 1% step of speed,
+  and loses a tie. On a pass of under twelve steps, it has to be a peak, or its group's whine has to last.
 - A run that covers fewer than twelve 1% steps of speed gets a caution, since an order and a fixed
   frequency then look alike. So does a group that whines if the speed changes by less than the width
   of its band, which is wide at a low order. A longer `--window` narrows it.

@@ -28,7 +28,7 @@ pub data Coverage {
 pub data Finding {
   track: Track,
   curve: List<Point>,
-  loudest_on_a_pass: Point?,  // Its loudest whine when each pass is judged alone.
+  loudest_on_a_pass: Point?,  // Its loudest whine on a pass alone, where the curve has none.
   lasts_on_a_pass: Bool,  // Whether any pass alone has a lasting whine.
   moves_clear: Bool,  // Whether the speed changes by more than the width of the track's band.
   exceeds_rate: Bool,  // Whether it's too high for the sample rate in any window.
@@ -46,7 +46,29 @@ pub data Analysis {
 
 // The noise of one pass can hide the whine of another in the curve, which averages them.
 pub fn Finding.loudest_whine(self) -> Point? {
-  @curve.filter(point => point.is_whine()).max_by(point => point.power) else @loudest_on_a_pass
+  claim every point in @curve {
+    if point.is_whine() {
+      result is some(loudest) and not (point.power > loudest.power)
+    }
+  }
+
+  claim if @loudest_on_a_pass is some(point) {
+    result is some(loudest) and not (point.power > loudest.power)
+  }
+
+  if @is_louder_on_a_pass() { return @loudest_on_a_pass }
+  @loudest_in_curve() else @loudest_on_a_pass
+}
+
+// Whether the curve whines, but hides a louder whine at another speed.
+pub fn Finding.is_louder_on_a_pass(self) -> Bool {
+  @loudest_on_a_pass is some(hidden)
+    and @loudest_in_curve() is some(shown)
+    and hidden.power > shown.power
+}
+
+fn Finding.loudest_in_curve(self) -> Point? {
+  @curve.filter(point => point.is_whine()).max_by(point => point.power)
 }
 
 // Whether it whines for too long to be a knock. The stretch needn't hold its loudest whine.
@@ -149,11 +171,11 @@ pub fn analyze(
   searched = search_passes(measured, recording, tracks, settings.window, fixed)
   waits = waiting.speeds(measured)
   findings = List.filled_by(tracks.size, index => {
-    points = curves.points_of(measured, tracks[index], index, fixed)
+    curve = curves.curve(curves.points_of(measured, tracks[index], index, fixed))
     var finding = Finding {
       track: tracks[index],
-      curve: curves.curve(points),
-      loudest_on_a_pass: searched.whines[index].max_by(point => point.power),
+      curve,
+      loudest_on_a_pass: curves.loudest_hidden(curve, searched.whines[index]),
       lasts_on_a_pass: searched.lasting[index],
       moves_clear: lingering.moves_clear(measured, index),
       exceeds_rate: measured.any(
@@ -224,11 +246,12 @@ fn search_passes(
       }
 
       curve = curves.curve(points)
-      if curves.has_lasting_whine(curve) { lasting[index] = true }
+      lasts = curves.has_lasting_whine(curve)
+      if lasts { lasting[index] = true }
 
-      // On a short pass, only a peak tells a whine from a hum.
+      // On a short pass, a whine has to peak or last to be told from a hum.
       whines[index].append(found.map(((_, top)) => top))
-      if fixed.is_sweep() and lingering.moves_clear(own, index) {
+      if (fixed.is_sweep() or lasts) and lingering.moves_clear(own, index) {
         whines[index].append(
           curve.filter(point => point.is_whine() and not point.is_leak(track, window))
         )

@@ -103,6 +103,12 @@ pub fn curve(points: [Point?]) -> List<Point> {
     .sorted_by(point => point.rpm)
 }
 
+// The loudest of these whines that's at a speed where the curve shows none.
+pub fn loudest_hidden(curve: [Point], whines: [Point]) -> Point? {
+  shown = Set.of(curve.filter(point => point.is_whine()).map(point => speed_step(point.rpm)))
+  whines.filter(whine => not shown.has(speed_step(whine.rpm))).max_by(whine => whine.power)
+}
+
 spec fn whines_long(curve: [Point], first: Int, last: Int) -> Bool {
   0 <= first <= last < curve.size
     and curve[last].rpm >= 1.12 * curve[first].rpm

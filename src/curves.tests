@@ -29,3 +29,10 @@ test "one point with no whine breaks the stretch" {
 
 expect not has_lasting_whine([])
 expect not has_lasting_whine([point_at(500.0, false), point_at(900.0, false)])
+
+test "a whine on one pass counts only in a step of speed where the curve has none" {
+  curve = [point_at(500.0, true), point_at(600.0, false)]
+  louder = Point { ..point_at(500.1, true), power: 900.0 }
+  expect loudest_hidden(curve, [louder, point_at(600.1, true)]) == point_at(600.1, true)
+  expect loudest_hidden(curve, [louder]) == none
+}

@@ -421,7 +421,8 @@ fn track_section(found: Analysis, track_index: Int) -> Text {
       lines.push("whines on a pass by itself, but not in the average over all of them")
     }
 
-    lines.push("loudest: {described(loudest)}")
+    where_heard = if finding.is_louder_on_a_pass() { ", on a pass by itself" } else { "" }
+    lines.push("loudest: {described(loudest)}{where_heard}")
   } else {
     lines.push("no whine: it never stands out from the background")
   }
