@@ -570,3 +570,12 @@ test "a noisy pull doesn't hide the loud part of a whine that the coast-down sho
       == ["  loudest: 29.0 dB at 628 rpm and 251 Hz, on a pass by itself"]
   })
 }
+
+test "a faint hum is listed beside a broad resonance, which keeps its meshes" with scenarios {
+  with_tool(() => {
+    write_saved_sweep("mode_and_hum.txt")
+    write_file("gears", tractor.replace("16", "31"))
+    expect run_command(run_up_line(800))
+      == CommandResult { stdout: text_of(expected, "mode_and_hum.txt") }
+  })
+}
