@@ -2,6 +2,7 @@
 import random
 import ./analysis { Settings }
 import ./curves { decibels }
+import ./resample { Recording }
 import ./synthetic { Drive, Leg, Mode, tone }
 import ./tracks
 import ./train
@@ -22,9 +23,17 @@ fn resonances_of(
     recording.samples[index] += noise
   }
 
+  resonances_in(recording, drive.pulse_times(4), settings.window)
+}
+
+fn resonances_in(
+  recording: Recording,
+  pulse_times: [F64],
+  window: tracks.Window,
+) -> List<Resonance> {
   gears = train.parse("mesh,driver,driver_teeth,driven,driven_teeth\nhead,in,7,out,19", none)
-  followed = tracks.of_train(gears, 2, settings.window)
-  analysis.analyze(recording, drive.pulse_times(4), followed, settings).resonances
+  followed = tracks.of_train(gears, 2, window)
+  analysis.analyze(recording, pulse_times, followed, Settings { ..settings, window }).resonances
 }
 
 fn mesh(leg: Leg, _time: F64, turns: F64) -> F64 { leg.level * tone(7.0 * turns) }
@@ -414,6 +423,59 @@ test "a hum is still found when it takes several fast passes to see enough speed
     and only.hertz.is_near(110.0, 2.0)
     and only.is_in_background
     and only.responses.is_empty()
+}
+
+type Hearing = on_one_pass | on_both_passes | on_different_passes
+
+test "a hum on the flank of a broad mode is listed by itself, whichever passes show them" (
+  hearing: Hearing,
+  sharpness: u8,
+  distance: u8,
+  is_above: Bool,
+) {
+  // The hum is 7 to 15% from the mode. A noisy pass drowns it, but not the mesh.
+  mode = Mode { hertz: 60.0, q: 4.5 + F64(sharpness) / 64.0 }
+  hertz = 60.0 * (1.07 + F64(distance) / 3200.0).powi(if is_above { 1 } else { -1 })
+  up = Leg { to_rpm: 750.0, seconds: 90.0, level: 10.0 }
+  down = Leg { ..up, to_rpm: 270.0 }
+  legs: List<Leg> = match hearing {
+    :on_one_pass => [up]
+    :on_both_passes => [up, down]
+    :on_different_passes => [Leg { ..up, noise: 1.0 }, Leg { ..down, level: 0.0 }]
+  }
+
+  drive = Drive { from_rpm: 270.0, legs }
+  var rng = random.new(1), recording = mode.excited_by(drive.record(rate, mesh))
+  rest = drive.record(rate, (leg, time, _) => 0.02 * tone(hertz * time) + leg.noise * rng.normal())
+  for index, sample in rest.samples { recording.samples[index] += sample }
+
+  found = resonances_in(recording, drive.pulse_times(4), 32)
+  expect found.size == 2
+  (hum, real) = if is_above { (found[1], found[0]) } else { (found[0], found[1]) }
+  expect hum.hertz.is_near(hertz, 1.0) and hum.is_in_background and hum.responses.is_empty()
+  expect real.hertz.is_near(60.0, 1.0) and not real.is_in_background and real.responses.size == 1
+}
+
+test "a mode that noise sounds too is listed once, even if a dropout cuts off the mesh's peak" (
+  sharpness: u8,
+  pace: u8,
+  dropout: i8?,
+  seed: u8,
+) {
+  drive = trend_of(270.0, [(750.0, 30.0 + F64(pace) / 8.0, 1.0)])
+  var rng = random.new(seed)
+  force = drive.record(rate, (leg, time, turns) => mesh(leg, time, turns) + 0.1 * rng.normal())
+  recording = Mode { hertz: 60.0, q: 10.0 + F64(sharpness) / 8.0 }.excited_by(force)
+
+  // The mesh is on the mode 51% of the way through, and a dropout takes 4% of the time.
+  times = drive.pulse_times(4).filter(time => {
+    not (dropout is some(shift)
+      and (time / recording.seconds()).is_near(0.51 + F64(shift) / 2000.0, 0.02))
+  })
+
+  expect resonances_in(recording, times, 16) is [only]
+    and only.is_in_background
+    and only.responses.size == 1
 }
 
 fn sighting(hertz: F64, half_width: F64, track_index: Int, rpm: F64, power: F64) -> Resonance {
