@@ -134,8 +134,9 @@ Resonances
   went through in the middle half of a window at its top.
 - Peaks within 2% of each other in frequency are one resonance, and so are peaks of different passes
   whose ranges overlap. The sharpest gives the frequency. Two that one pass tells apart stay apart.
-- A background peak that only several passes together show is listed, unless it overlaps a resonance
-  that a pass shows. It never makes that one `fixed`.
+  So does a background peak that's off another peak's center, by the rule in README.md.
+- A background peak that only several passes together show is listed, unless those rules join it to a
+  resonance that a pass shows. It never makes that one `fixed`.
 - With several passes, two kinds of peak are ignored: one that's over 30% wide and ends within 5% of
   an end of its pass, which is a change of load, and one whose power is at the very edge of the
   group's band, which is a mode still ringing.

@@ -13,6 +13,7 @@ pub data Peak {
   low_hertz: F64,
   high_hertz: F64,
   rise: F64,  // The least that the peak's power can be, over that of the higher valley beside it.
+  spacing: F64,  // The hertz from its highest sample to the further of the two beside that.
 }
 
 pub fn Peak.covers(self, hertz: F64) -> Bool { @low_hertz <= hertz <= @high_hertz }
@@ -58,5 +59,7 @@ fn peak_at(samples: [Sample], index: Int, rise: F64) -> Peak {
     high_hertz = max(high_hertz, sample.hertz)
   }
 
-  Peak { index, hertz, low_hertz, high_hertz, rise }
+  top = samples[index].hertz
+  spacing = max((top - samples[index - 1].hertz).abs(), (samples[index + 1].hertz - top).abs())
+  Peak { index, hertz, low_hertz, high_hertz, rise, spacing }
 }

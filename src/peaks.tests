@@ -21,7 +21,7 @@ test tops {
 
 test "a peak is centered on its upper half" {
   expect find(exact([1.0, 4.0, 8.0, 12.0, 3.0, 2.0]), 4.0)
-    == [Peak { index: 3, hertz: 26.0, low_hertz: 10.0, high_hertz: 40.0, rise: 6.0 }]
+    == [Peak { index: 3, hertz: 26.0, low_hertz: 10.0, high_hertz: 40.0, rise: 6.0, spacing: 10.0 }]
 }
 
 test "a rise that noise could explain isn't a peak" {

@@ -79,6 +79,8 @@ fn all_whining(followed: [Track], loudest: Int) -> Analysis {
         hertz: 70.0,
         low_hertz: 69.0,
         high_hertz: 71.0,
+        spacing: 1.0,
+        is_from_background: false,
         is_in_background: false,
         responses,
       },

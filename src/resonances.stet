@@ -10,10 +10,13 @@ const distinct_speed_ratio = 1.1
 // A track's peak on a resonance.
 pub data Response { track_index: Int, top: Point, rise: F64 }
 
+// Its first five fields are those of its sharpest peak.
 pub data Resonance {
   hertz: F64,
   low_hertz: F64,
   high_hertz: F64,
+  spacing: F64,
+  is_from_background: Bool,
   is_in_background: Bool,
   responses: List<Response>,
   // By responses that louder ones may have replaced.
@@ -55,16 +58,18 @@ pub fn gather(track_peaks: [List<(Peak, Point)>], background_peaks: [Peak]) -> L
   sightings.sort_by(((peak, _)) => peak.high_hertz / peak.low_hertz)
   var found = List<Resonance>()
   for (peak, response) in sightings {
-    index = covered_by(peak, found) else found.size
-    if index == found.size {
-      found.push(Resonance {
-        hertz: peak.hertz,
-        low_hertz: peak.low_hertz,
-        high_hertz: peak.high_hertz,
-        is_in_background: false,
-        responses: [],
-      })
+    alone = Resonance {
+      hertz: peak.hertz,
+      low_hertz: peak.low_hertz,
+      high_hertz: peak.high_hertz,
+      spacing: peak.spacing,
+      is_from_background: response is none,
+      is_in_background: false,
+      responses: [],
     }
+
+    index = covered_by(alone, found) else found.size
+    if index == found.size { found.push(alone) }
 
     edit resonance = found[index]
     if response is some(own) {
@@ -90,10 +95,21 @@ fn blurred(peak: Peak, top: Point) -> Peak {
 
 // The position of the resonance that's nearest to the peak's center, if it's under the peak or too
 // near to tell from it.
-fn covered_by(peak: Peak, found: [Resonance]) -> Int? {
-  nearest = try found.find_min_by(resonance => (resonance.hertz - peak.hertz).abs())
+fn covered_by(peak: Resonance, found: [Resonance]) -> Int? {
+  nearest =
+    try found.find_min_by(known => (known.is_hum_beside(peak), (known.hertz - peak.hertz).abs()))
+  if found[nearest].is_hum_beside(peak) { return none }
   hertz = found[nearest].hertz
-  if peak.covers(hertz) or is_too_near(peak.hertz, hertz) { nearest } else { none }
+  is_under = peak.low_hertz <= hertz <= peak.high_hertz
+  if is_under or is_too_near(peak.hertz, hertz) { nearest } else { none }
+}
+
+// Whether this is a peak in the background that's clearly off the center of another peak. A mode is
+// about as broad in the background as in a track, but a hum is sharp wherever it falls.
+fn Resonance.is_hum_beside(self, other: Resonance) -> Bool {
+  // A center is known to a step of speed, or to halfway across any wider gap beside the top.
+  leeway = max((step_ratio - 1.0) * other.hertz, other.spacing / 2.0)
+  @is_from_background and not (@low_hertz - leeway <= other.hertz <= @high_hertz + leeway)
 }
 
 // Two peaks need a step of speed between them to be told apart. Their ranges may be narrower than
@@ -180,6 +196,7 @@ pub fn with_background(found: [Resonance], pooled: [Peak]) -> List<Resonance> {
 }
 
 fn Resonance.could_be(self, other: Resonance) -> Bool {
+  if @is_hum_beside(other) or other.is_hum_beside(self) { return false }
   (@low_hertz <= other.high_hertz and other.low_hertz <= @high_hertz)
     or is_too_near(@hertz, other.hertz)
 }

@@ -484,6 +484,8 @@ fn sighting(hertz: F64, half_width: F64, track_index: Int, rpm: F64, power: F64)
     hertz,
     low_hertz: hertz - half_width,
     high_hertz: hertz + half_width,
+    spacing: 1.0,
+    is_from_background: false,
     is_in_background: false,
     responses: [Response { track_index, top, rise: 10.0 }],
   }
@@ -545,10 +547,27 @@ test "peaks are one resonance if they're under 2% apart, though their ranges don
       low_hertz: seen.low_hertz,
       high_hertz: seen.high_hertz,
       rise: 10.0,
+      spacing: 1.0,
     }
 
     (peak, seen.responses[0].top)
   })
 
   expect gather([one_pass], []).size == count
+}
+
+test "a hum is too near to separate from a peak that's centered within 1% of its range" {
+  (hertz, count) = each((96.0, 2), (96.1, 1), (104.0, 1), (104.1, 2))
+  hum = Peak {
+    index: 0,
+    hertz: 100.0,
+    low_hertz: 97.0,
+    high_hertz: 103.0,
+    rise: 10.0,
+    spacing: 1.0,
+  }
+
+  mode = sighting(hertz, 10.0, 0, 600.0, 1.0)
+  expect merge([[mode], gather([], [hum])]).size == count
+  expect with_background([mode], [hum]).size == count
 }
