@@ -579,3 +579,12 @@ test "a faint hum is listed beside a broad resonance, which keeps its meshes" wi
       == CommandResult { stdout: text_of(expected, "mode_and_hum.txt") }
   })
 }
+
+test "one spell of load is only a possible resonance" with scenarios {
+  with_tool(() => {
+    write_saved_sweep("spell_of_load.txt")
+    write_file("gears", tractor.replace("16", "34"))
+    expect run_command(run_up_line(800))
+      == CommandResult { stdout: text_of(expected, "spell_of_load.txt") }
+  })
+}
