@@ -306,6 +306,31 @@ test "a load that swells at one speed confirms no resonance" {
   expect found.resonances.map(resonance => resonance.is_confirmed()) == [false, false]
 }
 
+test "a spell of load confirms no resonance, however long it is and wherever each mesh tops out" (
+  start: u8,
+  shortening: u8,
+  tilts: [i8; 3],
+  is_rising: Bool,
+) {
+  ramp = if is_rising { run_up } else { run_down }
+  (from, to) = (3.0 + F64(start) / 25.0, 27.0 - F64(shortening) / 25.0)
+  var rng = random.new(1)
+  found = sweep(ramp, "a,in,23,x,41\nb,in,20,y,37\nc,in,17,z,37", time => {
+    load = 1.0 + 9.0 * min(time - from, to - time).clamp(0.0, 1.0)
+
+    // Each mesh grows or fades by up to 2 dB over the whole sweep.
+    meshes = List.filled_by(3, index => {
+      level = 1.0 + F64(tilts[index]) / 128.0 * (time - 15.0) / 130.0
+      level * tone((23.0 - 3.0 * F64(index)) * ramp.turns_at(time))
+    })
+
+    load * math.sum(meshes) + 0.1 * rng.normal()
+  })
+
+  expect found.resonances.sum(resonance => resonance.responses.size) == 3
+  expect found.resonances.all(resonance => not resonance.is_confirmed())
+}
+
 test "noise, a faint mesh and orders that aren't listed make no resonance" {
   ramp = each(run_up, Ramp { from_rpm: 1000.0, to_rpm: 1200.0, seconds: 5.0 })
   var rng = random.new(each(1, 2))
