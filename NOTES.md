@@ -120,7 +120,8 @@ Resonances
 - A resonance is a peak of 6 dB in a whining group's level on one pass, beyond what noise or the
   beating of its sources could explain, or one of 10 dB in the background that stays put as the speed
   changes. Each pass is judged against its own background.
-- It's `fixed` if it's in the background, or if groups peak on it at speeds over 10% apart. A hum from
+- It's `fixed` if it's in the background, or if two peaks on it are over 10% apart in speed and neither's
+  top is within the measured speeds over which the other stays above half its power. A hum from
   another machine is listed as fixed too, and so is a sharp mode that a wobble keeps sounding.
 - A peak in the background is listed only if the sweep would move an order at that frequency by 24/W,
   so a very low hum may not be.

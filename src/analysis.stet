@@ -1,6 +1,6 @@
 // The whole analysis, from samples and pulses to each track's level against speed.
 import ./background { Background, Scale }
-import ./curves { Point }
+import ./curves { Point, Summit }
 import ./frames { Frame }
 import ./lingering
 import ./passes
@@ -234,13 +234,13 @@ fn search_passes(
     var fixed = background_of(own, recording)
     fixed.fill_from(whole)
     onward = passes.onward(speeds)
-    var track_peaks = List<List<(Peak, Point)>>()
+    var track_peaks = List<List<Summit>>()
     for index, track in tracks {
       points = curves.points_of(own, track, index, fixed)
       var found = curves.whine_peaks(points, onward)
       if own.size < measured.size {
         // A mode may still ring from the pass before, and die away as the track comes near it.
-        found.retain(((peak, top)) => {
+        found.retain((Summit { peak, top, .. }) => {
           not top.is_leak(track, window) and not curves.is_load_step(peak, top, slowest, fastest)
         })
       }
@@ -250,7 +250,7 @@ fn search_passes(
       if lasts { lasting[index] = true }
 
       // On a short pass, a whine has to peak or last to be told from a hum.
-      whines[index].append(found.map(((_, top)) => top))
+      whines[index].append(found.map(summit => summit.top))
       if (fixed.is_sweep() or lasts) and lingering.moves_clear(own, index) {
         whines[index].append(
           curve.filter(point => point.is_whine() and not point.is_leak(track, window))

@@ -180,17 +180,21 @@ fn crest_near(frame: Frame, frames: [Frame], track_index: Int, reach: F64) -> F6
     else panic("the frame itself has a reading")
 }
 
-// The places where a track's own level rises and falls again in one pass, each with its top.
+// A peak of a track's level, with the lowest and highest speeds at which it has over half its
+// power.
+pub data Summit { peak: Peak, top: Point, rpm_range: (F64, F64) }
+
+// The places where a track's own level rises and falls again in one pass.
 // A peak has to show among the `onward` points. It's measured on all of them if it's there too,
 // since they give a steadier level and reach further, and then half the rise is enough to show it.
-pub fn whine_peaks(points: [Point?], onward: [Int]) -> List<(Peak, Point)> {
+pub fn whine_peaks(points: [Point?], onward: [Int]) -> List<Summit> {
   overall = peaks_in(curve(points), min_rise)
-  var found = List<(Peak, Point)>()
-  for (peak, top) in peaks_in(curve(onward.map(index => points[index])), min_rise / 2.0) {
-    if overall.filter(((other, _)) => peak.overlaps(other)) is [same] {
-      if not found.any(((other, _)) => other == same.0) { found.push(same) }
-    } else if peak.rise > min_rise {
-      found.push((peak, top))
+  var found = List<Summit>()
+  for summit in peaks_in(curve(onward.map(index => points[index])), min_rise / 2.0) {
+    if overall.filter(other => summit.peak.overlaps(other.peak)) is [same] {
+      if not found.any(other => other.peak == same.peak) { found.push(same) }
+    } else if summit.peak.rise > min_rise {
+      found.push(summit)
     }
   }
 
@@ -206,7 +210,7 @@ pub fn is_load_step(peak: Peak, top: Point, slowest_rpm: F64, fastest_rpm: F64) 
     and (low_rpm < abrupt_ratio * slowest_rpm or abrupt_ratio * high_rpm > fastest_rpm)
 }
 
-fn peaks_in(levels: [Point], rise: F64) -> List<(Peak, Point)> {
+fn peaks_in(levels: [Point], rise: F64) -> List<Summit> {
   // The background may add to the track's amplitude or take from it.
   samples = levels.map(point => Sample {
     hertz: point.hertz,
@@ -219,7 +223,14 @@ fn peaks_in(levels: [Point], rise: F64) -> List<(Peak, Point)> {
     most: (point.crest.sqrt() + point.background.sqrt()).powi(2),
   })
 
-  peaks.find(samples, rise).map(peak => (peak, levels[peak.index]))
+  peaks.find(samples, rise).map(peak => {
+    (before, after) = peaks.half_power_ends(samples, peak.index)
+    Summit {
+      peak,
+      top: levels[peak.index],
+      rpm_range: (levels[before + 1].rpm, levels[after - 1].rpm),
+    }
+  })
 }
 
 pub fn average(points: [Point]) -> Point {

@@ -43,11 +43,17 @@ pub fn find(samples: [Sample], min_rise: F64) -> List<Peak> {
   peaks
 }
 
-fn peak_at(samples: [Sample], index: Int, rise: F64) -> Peak {
+// The nearest samples on each side of a peak's top that have no more than half its power.
+pub fn half_power_ends(samples: [Sample], index: Int) -> (Int, Int) {
   half = samples[index].power / 2.0
   before = samples[..index].find_last_where(other => other.power <= half) else panic("a peak falls")
   after =
     index + (samples[index..].find_where(other => other.power <= half) else panic("a peak falls"))
+  (before, after)
+}
+
+fn peak_at(samples: [Sample], index: Int, rise: F64) -> Peak {
+  (before, after) = half_power_ends(samples, index)
   summit = samples[before + 1..after]
   hertz =
     math.sum_of(summit, each => each.hertz * each.power) / math.sum_of(summit, each => each.power)

@@ -50,7 +50,12 @@ fn all_whining(followed: [Track], loudest: Int) -> Analysis {
   })
 
   responses = List.filled_by(tops.size, index => {
-    resonances.Response { track_index: index, top: tops[index], rise: 10.0 }
+    resonances.Response {
+      track_index: index,
+      top: tops[index],
+      rise: 10.0,
+      rpm_range: (600.0, 600.0),
+    }
   })
 
   Analysis {
@@ -166,6 +171,7 @@ test "a resonance is printed as fixed only if tracks peak on it over 10% apart" 
   var found =
     all_whining(tracks.of_train(train.parse(gear_header + "a,in,7,out,19", none), 2, 32), 0)
   found.resonances[0].responses[0].top.rpm = rpm
+  found.resonances[0].responses[0].rpm_range = (rpm, rpm)
   expect resonance_section(found).lines()[2].words().list()[2] == kind
   expect track_section(found, 0).contains("possible resonance") == (kind == "possible")
 }

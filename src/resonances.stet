@@ -1,14 +1,23 @@
 // Gathers the peaks of the tracks and of the background into resonances. A resonance belongs to the
 // structure, so whatever excites it peaks at the same frequency, each at its own speed.
-import ./curves { Point, step_ratio }
+import ./curves { Point, Summit, step_ratio }
 import ./peaks { Peak }
 import ./tracks { Track }
 
 // Peaks at speeds that are closer than this ratio could come from one change of load.
 const distinct_speed_ratio = 1.1
 
-// A track's peak on a resonance.
-pub data Response { track_index: Int, top: Point, rise: F64 }
+// A track's peak on a resonance. It has over half its power throughout `rpm_range`.
+pub data Response { track_index: Int, top: Point, rise: F64, rpm_range: (F64, F64) }
+
+fn Response.spans(self, rpm: F64) -> Bool { @rpm_range.0 <= rpm <= @rpm_range.1 }
+
+// One spell of load lifts every track over the same speeds, wherever in them each has its top.
+fn are_distinct(slow: Response, fast: Response) -> Bool {
+  fast.top.rpm > distinct_speed_ratio * slow.top.rpm
+    and not slow.spans(fast.top.rpm)
+    and not fast.spans(slow.top.rpm)
+}
 
 // Its first five fields are those of its sharpest peak.
 pub data Resonance {
@@ -25,9 +34,9 @@ pub data Resonance {
 
 // Whether it's known to stay at one frequency. One peak alone may be a change of load.
 pub fn Resonance.is_confirmed(self) -> Bool {
-  @is_in_background or @was_confirmed or @responses.any(slow => {
-    @responses.any(fast => fast.top.rpm > distinct_speed_ratio * slow.top.rpm)
-  })
+  @is_in_background
+    or @was_confirmed
+    or @responses.any(slow => { @responses.any(fast => are_distinct(slow, fast)) })
 }
 
 pub fn Resonance.response_of(self, track_index: Int) -> Response? {
@@ -41,16 +50,18 @@ pub fn Resonance.crossing_rpm(self, track: Track, curve: [Point]) -> (F64, F64)?
   if low <= high { (low, high) } else { none }
 }
 
-// Takes each track's peaks on one pass, with their tops. The result is in order of frequency.
-pub fn gather(track_peaks: [List<(Peak, Point)>], background_peaks: [Peak]) -> List<Resonance> {
+// Takes each track's peaks on one pass. The result is in order of frequency.
+pub fn gather(track_peaks: [List<Summit>], background_peaks: [Peak]) -> List<Resonance> {
   claim if track_peaks.is_empty() {
     every resonance in result { resonance.responses.is_empty() }
   }
 
   var sightings: List<(Peak, Response?)> = background_peaks.map(peak => (peak, none))
   for track_index, own in track_peaks {
-    for (peak, top) in own {
-      sightings.push((blurred(peak, top), Response { track_index, top, rise: peak.rise }))
+    for Summit { peak, top, rpm_range } in own {
+      sightings.push(
+        (blurred(peak, top), Response { track_index, top, rise: peak.rise, rpm_range })
+      )
     }
   }
 

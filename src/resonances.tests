@@ -487,7 +487,7 @@ fn sighting(hertz: F64, half_width: F64, track_index: Int, rpm: F64, power: F64)
     spacing: 1.0,
     is_from_background: false,
     is_in_background: false,
-    responses: [Response { track_index, top, rise: 10.0 }],
+    responses: [Response { track_index, top, rise: 10.0, rpm_range: (rpm, rpm) }],
   }
 }
 
@@ -507,6 +507,15 @@ test "a mesh that crosses a resonance again is named once, and doesn't confirm i
 test "two meshes confirm a resonance, even if each peaks on a different pass" {
   found = merge([[sighting(70.0, 3.0, 0, 600.0, 1.0)], [sighting(70.0, 3.0, 1, 300.0, 1.0)]])
   expect found is [only] and only.is_confirmed() and only.responses.size == 2
+}
+
+test "two peaks confirm a resonance only if neither's top is in the other's upper half" {
+  (slow_end, fast_start) = (each(599.0, 600.0), each(401.0, 400.0))
+  var slow = sighting(70.0, 3.0, 0, 400.0, 1.0), fast = sighting(70.0, 3.0, 1, 600.0, 1.0)
+  slow.responses[0].rpm_range = (300.0, slow_end)
+  fast.responses[0].rpm_range = (fast_start, 700.0)
+  expect merge([[slow], [fast]]) is [only]
+    and only.is_confirmed() == (slow_end == 599.0 and fast_start == 401.0)
 }
 
 test "a resonance that one pass confirms stays confirmed" {
@@ -550,7 +559,7 @@ test "peaks are one resonance if they're under 2% apart, though their ranges don
       spacing: 1.0,
     }
 
-    (peak, seen.responses[0].top)
+    Summit { peak, top: seen.responses[0].top, rpm_range: seen.responses[0].rpm_range }
   })
 
   expect gather([one_pass], []).size == count
