@@ -588,3 +588,18 @@ test "one spell of load is only a possible resonance" with scenarios {
       == CommandResult { stdout: text_of(expected, "spell_of_load.txt") }
   })
 }
+
+test "a burst of false pulses costs only the revolutions around it" with scenarios {
+  with_tool(() => {
+    write_tractor_run("burst.txt", "")
+    ran = run_command(tractor_line(16).replace("--pulses-per-rev 4", "--pulses-per-rev 20 --rank"))
+    expect ran.exit_code == 0 and ran.stdout == """
+      head: 29.0 dB at 445 rpm and 178 Hz, harmonic 1
+      range: 17.0 dB at 407 rpm and 63 Hz, harmonic 1
+
+      """
+    expect ran.stderr.contains(
+      "revolutions: 173 kept, 0 left out with more than 2 repaired pulses, 6 left out with a stray pulse"
+    )
+  })
+}
