@@ -150,6 +150,66 @@ test "a faulty stretch costs only its own pulses, and none of them passes for an
   }
 }
 
+type Wheel = sound | with_teeth_cut_away | missing_some
+type Interference = even | jittery | chirping | erratic
+
+// The next gap of a burst, as a share of its usual one, when it's had `count` pulses.
+fn Interference.gap(self, count: Int, edit rng: random.Rng) -> F64 {
+  match self {
+    :even => 1.0
+    :jittery => 0.85 + 0.3 * rng.float()
+    :chirping => (0.92).powi(count % 20)
+    :erratic => 0.01 + 2.0 * rng.float()
+  }
+}
+
+// It has 700 to 50,000 pulses a second, among 300 to 600 true ones, which it may drown.
+data Burst { kind: Interference, start: u8, length: u8, pace: u8, drowns: Bool }
+
+test "a burst of false pulses leaves the rest as they'd be without it, whatever the wheel" (
+  wheel: Wheel,
+  burst: Burst,
+  is_rising: Bool,
+  seed: u8,
+) {
+  var rng = random.new(seed)
+  truth = (if is_rising { run_up } else { run_down }).pulse_times(30)
+  missed = List.filled_by(truth.size, index => match wheel {
+    :sound => false
+    :with_teeth_cut_away => index % 30 is 14 | 15
+    :missing_some => 2 <= index < truth.size - 2 and rng.chance(0.02)
+  })
+
+  hertz = 700.0 * (1.017).powi(burst.pace)
+  seconds = 0.5 * (0.98).powi(burst.length)
+  start = (10.0 - seconds) * F64(burst.start) / 255.0
+  var false_times: List<F64> = [start + 1e-7]
+  while false_times.last() is some(last) and last < start + seconds {
+    gap = burst.kind.gap(false_times.size, edit rng) / hertz
+    false_times.push(last + gap)
+  }
+
+  heard = without(
+    truth,
+    index => missed[index] or (burst.drowns and start <= truth[index] < start + seconds),
+  )
+  pulses = repair((heard + false_times).sorted())
+
+  // More than a turn from the burst, every true pulse is there, and nothing else.
+  (from, to) = (start - 0.1, start + seconds + 0.1)
+  (before, after) = (truth.count(time => time < from), truth.count(time => time > to))
+  kept = pulses.first_items(before) + pulses.last_items(after)
+  for index, time in truth.first_items(before) + truth.last_items(after) {
+    expect kept[index].kind != :stray and kept[index].time.is_near(time, 1e-5)
+  }
+
+  // And no window takes the burst for a fast shaft. The quickest true one takes 1.6 s, but a false
+  // gap that's within 20% of the period passes for a true one.
+  for turn in revolutions.window_starts(revolutions.judge(pulses, 30, 3), 32) {
+    expect pulses[(turn + 32) * 30].time - pulses[turn * 30].time > 1.6 - 0.25 * seconds - 0.01
+  }
+}
+
 test "the period is found again after the speed halves in a silence" {
   times = List.filled_by(300, i => F64(i) / 100.0) + List.filled_by(100, i => 6.0 + F64(i) / 50.0)
   expect repair(times).last_items(100).all(pulse => pulse.kind == :measured)
