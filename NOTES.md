@@ -65,6 +65,8 @@ Pulses
 - Pulses that jump to a multiple or a fraction of their rate are a fault of the sensor, unless a
   second passed with no pulses or only erratic ones, or the speed was changing by half within eight
   pulses, as it does at a stop. The rate that leaves the fewest faults is taken as the true one.
+- Pulses that come over 3.5 times as fast as they mostly do in the two seconds before and after are a
+  burst, and all stray. They still count toward the revolutions, so a burst adds to those left out.
 - A speed that doubles or halves within a few pulses can be taken for such a fault too.
 - Revolutions are counted from the first pulse, and a part of one at the end is ignored. The pulse
   between two revolutions counts against both.

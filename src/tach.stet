@@ -4,6 +4,7 @@
 // the period follows the gaps before it. A median of the nearby gaps would be simpler, but it takes
 // a long stretch in which every second pulse is missed for half the speed.
 import math
+import ./bursts
 
 // A gap may differ from the period by this fraction. The period is smoothed and lags by about two
 // gaps, so it can follow a speed that changes by up to half of this with each pulse.
@@ -52,7 +53,7 @@ pub fn repair(times: [F64]) -> List<Pulse> {
   // No measured pulse is moved or dropped.
   claim if succeeds { identical(measured_times(result), times) }
 
-  gaps = count_periods(List.filled_by(max(times.size - 1, 0), i => times[i + 1] - times[i]))
+  gaps = count_around_bursts(List.filled_by(max(times.size - 1, 0), i => times[i + 1] - times[i]))
   if gaps.sum(gap => i128(gap.periods - 1)) > i128(times.size) * max_repairs_per_pulse {
     fail MostlyMissing {}
   }
@@ -87,6 +88,27 @@ fn period_slope(gaps: [Gap], index: Int) -> F64 {
   change / (F64(gap.periods) + (F64(before.periods) + F64(after.periods)) / 2.0)
 }
 
+// A burst of false pulses is followed as one gap. Or it could set the period for all the rest,
+// since it may be steadier than the true pulses, and outnumber them.
+fn count_around_bursts(seconds: [F64]) -> List<Gap> {
+  runs = bursts.runs(seconds)
+  var gaps = List<Gap>()
+  for index, gap in count_periods(runs.map(((first, end)) => math.sum(seconds[first..end]))) {
+    (first, end) = runs[index]
+    if end - first == 1 {
+      gaps.push(gap)
+    } else {
+      gaps.append(seconds[first..end].map(length => Gap {
+        seconds: length,
+        periods: 1,
+        fits: false,
+      }))
+    }
+  }
+
+  gaps
+}
+
 // Follows the period both ways from the longest steady run, which is the likeliest to be faultless.
 fn count_periods(seconds: [F64]) -> List<Gap> {
   if seconds.is_empty() { return [] }
@@ -94,9 +116,9 @@ fn count_periods(seconds: [F64]) -> List<Gap> {
   middle = (start + end) / 2
   before = seconds[..middle].reversed()
 
-  // Even that run may skip or double its pulses, so take the reading that finds the fewest faults.
+  // Even that run may skip or multiply its pulses, so take the reading with the fewest faults.
   var best = List<Gap>()
-  for periods in [1.0, 2.0, 3.0, 0.5] {
+  for periods in [1.0, 2.0, 3.0, 0.5, 1.0 / 3.0] {
     period = seconds[middle] / periods
     gaps = follow(before, period).reversed() + follow(seconds[middle..], period)
     if best.is_empty() or faults(gaps) < faults(best) { best = gaps }
@@ -145,6 +167,9 @@ fn follow(seconds: [F64], first_period: F64) -> List<Gap> {
 
   // A stray pulse or a silence puts the period in doubt, until the gaps are steady again.
   var doubt_seconds: F64? = none, sure_period = first_period, was_racing = false
+
+  // The last period that the shaft clearly had, in case false pulses draw `period` away from it.
+  var settled = first_period, unsettled_seconds = 0.0
   for index, length in seconds {
     gap = fit(length, period)
     gaps.push(Gap { ..gap, is_in_doubt: doubt_seconds is not none })
@@ -163,6 +188,20 @@ fn follow(seconds: [F64], first_period: F64) -> List<Gap> {
     if gaps.last_items(4).all(recent => recent.fits)
         and (doubt_seconds is none or gap.periods == 1) {
       period = (period + gap.seconds) / (1.0 + F64(gap.periods))
+    }
+
+    // If the pulses soon go back to the settled period, those in between were false.
+    is_recent = unsettled_seconds < silence_seconds
+    unsettled_seconds += length
+    if is_recent
+        and gap.is_fault()
+        and not is_near(period, settled)
+        and steady_period(ahead) is some(fresh)
+        and is_near(fresh, settled) {
+      (period, doubt_seconds) = (fresh, none)
+    } else if (is_near(period, settled) or not is_recent)
+        and gaps.last_items(steady_gaps).all(recent => recent.fits) {
+      (settled, unsettled_seconds) = (period, 0.0)
     }
 
     is_lost = (doubt_seconds else continue) > silence_seconds
