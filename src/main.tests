@@ -603,3 +603,17 @@ test "a burst of false pulses costs only the revolutions around it" with scenari
     )
   })
 }
+
+test "--rank gives a caution for a runner-up that's a knock" with scenarios {
+  with_tool(() => {
+    write_tractor_run("knock_as_runner_up.txt", "")
+    expect run_command("{tractor_line(16)} --rank") == ranking_of(
+      [
+        "range: 49.0 dB at 652 rpm and 102 Hz, harmonic 1",
+        "head: 35.5 dB at 523 rpm and 209 Hz, harmonic 1",
+      ],
+      "Caution: head whines too briefly to tell from a knock.\n",
+    )
+    expect run_command("{tractor_line(16)} --csv").stderr == run_up_counts
+  })
+}
