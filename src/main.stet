@@ -104,7 +104,8 @@ fn analyze(file: cli.File, options: Analyze) -> Text {
   }
 
   if not (options.csv or options.rank) { return report.sweep(gears, found, low_rpm, high_rpm) }
-  io.print_error((report.caution(found) + report.coverage(found)).trim_end())
+  cautions = if options.rank { report.rank_caution(gears, found) } else { report.caution(found) }
+  io.print_error((cautions + report.coverage(found)).trim_end())
   if options.rank { report.ranked(gears, found) } else { report.curves_csv(found) }
 }
 

@@ -6,7 +6,7 @@ import ./tracks { Track }
 import ./train { Mesh, Pair }
 
 // One harmonic's loudest whine. The level is that of its whole track, which may hold other sources.
-pub data Whine { harmonic: Int, order: Fraction, track: Track, point: Point }
+pub data Whine { harmonic: Int, order: Fraction, track: Track, point: Point, is_lasting: Bool }
 
 pub type Standing = whines(Whine) | no_whine | not_measured
 
@@ -27,7 +27,9 @@ spec fn is_fair(standing: Standing, pair: Pair, findings: [Finding]) -> Bool {
   match standing {
     :whines(whine) => holds(whine.track, pair)
       and any finding in findings {
-        finding.track == whine.track and identical(finding.loudest_whine(), some(whine.point))
+        finding.track == whine.track
+          and identical(finding.loudest_whine(), some(whine.point))
+          and finding.is_lasting() == whine.is_lasting
       }
       and every finding in findings {
         if holds(finding.track, pair) and finding.loudest_whine() is some(point) {
@@ -92,7 +94,7 @@ fn standing_of(pair: Pair, findings: [Finding]) -> Standing {
   }
 
   (harmonic, order) = loudest.track.lowest_harmonic_of(pair) else panic("the track holds the pair")
-  :whines(Whine { harmonic, order, track: loudest.track, point })
+  :whines(Whine { harmonic, order, track: loudest.track, point, is_lasting: loudest.is_lasting() })
 }
 
 fn is_ahead(standing: Standing, other: Standing) -> Bool {

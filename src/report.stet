@@ -283,6 +283,24 @@ pub fn caution(found: Analysis) -> Text {
     + mixed_caution(found)
 }
 
+// A line for each reason to doubt the ranking.
+pub fn rank_caution(train: Train, found: Analysis) -> Text {
+  claim warns(result, found)
+
+  // No line has the level of a whine that isn't lasting, without a caution.
+  claim every entry in ranking.rank(train.meshes, found.findings) {
+    if entry.standing is :whines(whine) and not whine.is_lasting {
+      if found.is_sweep {
+        result.contains("Caution: " + full_name(whine.track) + " whines too briefly")
+      } else {
+        result.contains("Caution: too few speeds")
+      }
+    }
+  }
+
+  caution(found)
+}
+
 fn sweep_caution(found: Analysis) -> Text {
   claim if not found.is_sweep { result.starts_with("Caution: too few speeds") }
 
