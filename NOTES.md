@@ -1,12 +1,7 @@
 # Notes
 
 ## Open questions about the spec
-- **Is this how `--rank` should name a group?** Its ticket gives each mesh a line with just its own
-  name, which breaks rule 2 when the level is a group's. So such a line ends with the whole group, as in
-  `head: 29.1 dB at 572 rpm and 229 Hz, harmonic 1, in head + pump x2 (too close to tell apart)`.
-- **Should the lower lines of `--rank` get cautions too?** The cautions are those of `--csv`, so the
-  ones for a knock and a mixed group are about the first line only. The runner-up may be a knock, and
-  nothing says so.
+None.
 
 ## Rules that must always hold
 1. Every shaft ratio and mesh order is the exact fraction that the tooth counts give.
@@ -21,7 +16,7 @@
 8. A mesh whose level is steady on each pass never gives a resonance, however the passes differ.
 9. A resonance that one pass shows clearly isn't lost or listed twice because the recording holds
    other passes.
-10. A group whose whine isn't lasting is never blamed without a caution.
+10. A group whose whine isn't lasting is never blamed or ranked without a caution.
 11. If over a tenth of the recording went unmeasured, or a mesh's first harmonic was too high for
     the rate at some speed, a caution says so, with `--csv` or `--rank` too.
 12. A group with no mesh is never blamed, and a mixed one never without its caution.

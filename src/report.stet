@@ -298,7 +298,17 @@ pub fn rank_caution(train: Train, found: Analysis) -> Text {
     }
   }
 
-  caution(found)
+  var text = caution(found)
+  if not found.is_sweep { return text }
+  for entry in ranking.rank(train.meshes, found.findings) {
+    if entry.standing is :whines(whine) and not whine.is_lasting {
+      // The group may have had it already, for the verdict or for another of its meshes.
+      sentence = knock_sentence(whine.track)
+      if not text.contains(sentence) { text.add("{sentence}\n") }
+    }
+  }
+
+  text
 }
 
 fn sweep_caution(found: Analysis) -> Text {
@@ -351,12 +361,16 @@ fn knock_caution(found: Analysis) -> Text {
 
   (blamed, _) = found.culprit() else return ""
   if blamed.is_lasting() or not found.is_sweep { return "" }
-  var line = "Caution: {blamed.track.name()} whines too briefly to tell from a knock."
+  var line = knock_sentence(blamed.track)
   if found.loudest_lasting(track => track.has_mesh()) is some((other, point)) {
     line.add(" The loudest lasting whine is {other.track.name()}, {described(point)}.")
   }
 
   line + "\n"
+}
+
+fn knock_sentence(track: Track) -> Text {
+  "Caution: {track.name()} whines too briefly to tell from a knock."
 }
 
 fn mixed_caution(found: Analysis) -> Text {

@@ -758,3 +758,24 @@ test "a mesh with several harmonics in one group has one line, which gives the l
 
     """
 }
+
+test "each further group with a brief whine gets one caution, last and in the ranking's order" {
+  // The groups are a, b + c, d and e, and then their second harmonics, which give no line its
+  // level.
+  rows = "a,in,7,v,19\nb,in,9,w,19\nc,in,9,x,19\nd,in,11,y,19\ne,in,13,z,19"
+  gears = train.parse(gear_header + rows, none)
+  var found = all_whining(tracks.of_train(gears, 2, 32), 3)
+  for index in 0..found.findings.size { found.findings[index].lasts_on_a_pass = index == 2 }
+  found.findings[1].curve[0].power = 2.0
+  found.coverage.measured_percent = 89
+  expect rank_caution(gears, found) == """
+    Caution: only 89% of the recording was measured, so a louder whine may have been missed.
+    Caution: e whines too briefly to tell from a knock. The loudest lasting whine is d, 0.0 dB at 600 rpm and 70 Hz.
+    Caution: b + c whines too briefly to tell from a knock.
+    Caution: a whines too briefly to tell from a knock.
+
+    """
+
+  found.is_sweep = false
+  expect rank_caution(gears, found) == caution(found)
+}
