@@ -119,6 +119,7 @@ test "a bad list of sources is refused with its name, by either command" with sc
   (rows, message) = each(
     ("pump,pto,11,3", "pump is on pto, which isn't a shaft in the gear list"),
     ("range,input,11,3", "range is already the name of a mesh"),
+    ("head x2,input,11,1", "head x2 is already the name of a shaft or a harmonic"),
     ("pump,input,11,3\npump,input,12,3", "two sources are named pump"),
     (",input,11,3", "source: must be a printable name, on line 2"),
     ("pump,input,11,101", "harmonics: must be 1 to 100, on line 2"),
