@@ -35,6 +35,29 @@ test "a name that's blank, unprintable, repeated or a mesh's is refused" {
   expect listed("head,input,3,1") fails Problem.named_as_mesh("head")
 }
 
+test "a list is refused exactly if two of the names that would be printed are the same" {
+  names = [
+    "pump", "pump x2", "pump x3", "fan", "head x1", "head x2", "head x3", "shaft counter", "input",
+  ]
+  (first, second) = (each(names), each(names))
+  gears = train.parse("{gear_list}\nfan x2,counter,16,output,29", none)
+  printed: List<Text> = [
+    "head",
+    "head x2",
+    "fan x2",
+    "fan x2 x2",
+    "shaft input",
+    "shaft counter",
+    "shaft output",
+    first,
+    "{first} x2",
+    second,
+  ]
+
+  listed = parse("{header}{first},input,3,\n{second},input,5,1", gears, 2) catch Problem(_) { [] }
+  expect listed.is_empty() == (Set.of(printed).size < printed.size)
+}
+
 test "an unknown shaft is refused" {
   expect listed("pump,pto,11,3") fails Problem.unknown_shaft("pump", "pto")
 }
