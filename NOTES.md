@@ -1,7 +1,8 @@
 # Notes
 
 ## Open questions about the spec
-None.
+- **Should a mesh be refused too if it has a harmonic's or a shaft's printed name?** Only other sources
+  are, so a gear list with both `head` and `head x2` still prints one name for two things.
 
 ## Rules that must always hold
 1. Every shaft ratio and mesh order is the exact fraction that the tooth counts give.
@@ -42,6 +43,8 @@ Gears
 Other sources
 - `per_turn` is digits, with at most one `/` or `.`, and no sign or exponent. It may be written at any
   length, but in lowest terms it has the limit of a ratio, as does each harmonic's order.
+- An other source is also refused if one of its own harmonics has a name that's taken, as `fan` is
+  beside a mesh called `fan x2`. A harmonic that isn't followed takes no name.
 - A group with other sources but no mesh is measured as a mesh's is. It has its section, its CSV rows
   and its peaks among the resonances, but no column in the table of levels, and no caution names it.
 - An other source below 4/W doesn't stop a mesh in its group from being measured, as a shaft doesn't.

@@ -2,7 +2,7 @@
 // pump.
 import csv
 import ./fraction { Fraction }
-import ./tracks { Harmonics }
+import ./tracks { Harmonics, Origin }
 import ./train { Name, Train }
 
 data Row { name: Name, shaft: Name, per_turn: Text, harmonics: Harmonics? }
@@ -21,6 +21,7 @@ pub data Other { name: Name, cycles: Cycles, orders: List<Fraction> }
 pub type Problem =
   | repeated(Text)
   | named_as_mesh(Text)
+  | name_taken(Text)
   | unknown_shaft(name: Text, shaft: Text)
   | bad_number(name: Text, per_turn: Text)
   | too_long(Text)
@@ -30,6 +31,7 @@ pub Problem is Shown {
     match self {
       :repeated(name) => "two sources are named {name}"
       :named_as_mesh(name) => "{name} is already the name of a mesh"
+      :name_taken(name) => "{name} is already the name of a shaft or a harmonic"
       :unknown_shaft(name, shaft) => "{name} is on {shaft}, which isn't a shaft in the gear list"
       :bad_number(name, per_turn) => "the per_turn of {name} must be a positive whole number, fraction or decimal, and not \"{per_turn}\""
       :too_long(name) => "the exact fraction for {name} needs more than 15 digits"
@@ -59,7 +61,27 @@ pub fn parse(text: Str, train: Train, harmonics: Harmonics) -> List<Other> {
     names.add(row.name)
   }
 
-  rows.map(row => other_of(row, train, harmonics))
+  listed = rows.map(row => other_of(row, train, harmonics))
+  if taken_name(listed, train, harmonics) is some(name) { fail Problem.name_taken(name) }
+  listed
+}
+
+// A name that would be printed both for a harmonic of one of these sources and for something else.
+fn taken_name(listed: [Other], train: Train, harmonics: Harmonics) -> Text? {
+  var printed = Set.of(train.speeds.map((shaft, _) => Origin.shaft(shaft).printed_name()))
+  for mesh in train.meshes {
+    for harmonic in 1..=harmonics { printed.add(Origin.mesh(mesh.pair, harmonic).printed_name()) }
+  }
+
+  for other in listed {
+    for harmonic in 1..=other.orders.size {
+      name = Origin.other(other.name, other.cycles, harmonic).printed_name()
+      if printed.has(name) { return name }
+      printed.add(name)
+    }
+  }
+
+  none
 }
 
 fn other_of(row: Row, train: Train, harmonics: Harmonics) -> Other {

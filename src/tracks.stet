@@ -56,7 +56,11 @@ pub spec fn full_name(track: Track) -> [u8] {
 pub fn Source.name(self) -> Text {
   claim result == source_name(self)
 
-  match @origin {
+  @origin.printed_name()
+}
+
+pub fn Origin.printed_name(self) -> Text {
+  match self {
     :mesh(pair, 1) => pair.name
     :mesh(pair, harmonic) => "{pair.name} x{harmonic}"
     :other(name, _, 1) => name
