@@ -35,17 +35,24 @@ of cycles for each turn of the tachometer's shaft. Here are parts of what `analy
 
 A level is the RMS in dB above one of the samples' units, and `third x2` is that mesh's second
 harmonic. At 1800 rpm, order 23 is loud only because it's crossing a hum, so it's in brackets. A
-resonance is `possible` if it was seen at just one speed, where a change of load would look the same.
+resonance is `possible` if one change of load would look the same. It's `fixed` if it's in the
+background, or if two peaks on it are over 10% apart in speed, and neither's top is within the speeds
+over which the other stays above half its power.
 
 A recording may hold several *passes*, such as a run-up and a coast-down. The level at a speed is an
 average over the passes: each 1% step of speed has the mean power of all the windows in it, so a pass
-that spends longer there weighs more. If the noise of one pass hides a mesh's whine in that average,
-the report gives its loudest whine on a single pass, and says so.
+that spends longer there weighs more. At speeds where that average shows no whine, as under one pass's
+noise, a whine on a single pass counts toward the group's loudest. If it wins, the group's section of
+the report says `on a pass by itself`.
 
 Resonances are looked for in each pass alone, since the load differs between them, and a small wobble
 in speed doesn't end a pass. A resonance is listed once, with each mesh's loudest peak on it. That
 peak's level is from its own pass, so it may be above the table's. Crossing a resonance again at the
 same speed doesn't make it `fixed`.
+
+A hum on the flank of a resonance has a line of its own. The two are too near to separate if the
+resonance's peak is centered within 1% of the hum's range. Where the curve's points are over 2% apart,
+that margin is half the gap between them.
 
 ## Ranking the gear pairs
 To see how far behind the next pair is, add `--rank` to that `analyze` command. In place of the
@@ -63,7 +70,8 @@ is the group's, and may come from any of its members.
 Meshes with no whine come last, in the gear list's order. Their lines say `not measured` if no harmonic
 was measured at any speed, and otherwise `no whine`. Shafts and other sources have no lines.
 
-The cautions and the counts go to standard error. Only the first line can get the caution for a knock.
+The cautions and the counts go to standard error. After the verdict's cautions, each further group that
+gives a line its level gets the first sentence of the knock's caution, if its whine isn't lasting.
 `--rank` can't be used with `--csv`.
 
 ## The engine and the pump
@@ -79,7 +87,8 @@ Each row is an *other source*, with `per_turn` cycles for each turn of a shaft i
 a whole number, a fraction or a decimal, and is taken exactly. A four-stroke engine with three
 cylinders fires 3/2 times a turn, and a pump with ten teeth that's driven at 0.82 of the shaft's speed
 gives 8.2. `harmonics` is 1 to 100, or empty for the value of `--harmonics`. Each name has to differ
-from the others and from the meshes'.
+from the others, from the meshes', and from what's printed for a shaft or a harmonic that's followed,
+such as `shaft input` or `head x2`.
 
 Their harmonics are grouped, measured and searched for resonances as a mesh's are. But a group without
 a mesh is never blamed, and has no column in the table of levels. The loudest one with a lasting whine
@@ -102,6 +111,7 @@ with `--csv` or `--rank`, a line on standard error before the counts.
 |-|-|
 | too few speeds were seen | The run covers fewer than twelve 1% steps of speed |
 | the speed changes too little | A group whines, and the speed changes by less than the width of its band |
+| head may be a hum | A group's loudest whine is in a wait, and is over 3 dB above its whine at every other speed. It still counts |
 | only 54% of the recording was measured | The used windows cover under 90% of the vibration's length, for whatever reason |
 | head is too high for the sample rate | It was in some used window, and the group holds a mesh's first harmonic or whines somewhere |
 | head whines too briefly to tell from a knock | The blamed group's whine isn't lasting, and the run isn't cautioned for too few speeds. It also names the loudest lasting whine, if there's one |
@@ -109,10 +119,38 @@ with `--csv` or `--rank`, a line on standard error before the counts.
 
 No caution names a group without a mesh.
 
+The shaft *waits* where its speed changes less than a fifth as fast as in the sweep. A steady hum that
+a mesh waits on is known from the other speeds, and isn't counted as whine.
+
 A whine is *lasting* if the group whines at every measured point from some speed to at least 1.12
 times that, in its curve or on one pass alone. A hole doesn't break the stretch.
 
 ## Limits
+The recording
+- A vibration file that's cut short, or a sensor that goes dead, gets no caution, and the loudest whine
+  may be missed. Look at the range of speeds, and at the count of pulses outside the recording.
+- The pulses have to be evenly spaced. Uneven ones lower the high orders, with no caution: with two
+  marks on the shaft, one of them 3 degrees out, order 46 reads 3 dB low. A ripple in speed between
+  pulses does the same. A gap in each turn that's over 20% out, as at the joint of a striped tape, gets
+  every revolution left out.
+- Missed pulses are taken to be likelier than extra ones. So a sensor that doubles its pulses evenly
+  for over a third of the turns is read at twice the speed, with the good pulses "repaired".
+- A burst of false pulses can still be taken for the shaft if it lasts over a second, or over half a
+  second at under four times the true rate.
+
+Whine
+- A group whose slowest mesh is below order 4/N isn't measured, even if its other meshes are above
+  that. Its section says so, but there's no caution. Use a longer window.
+- A harmonic above `--harmonics` is taken for any mesh that it lands on, with no caution.
+- A whine that's only there under drive is averaged down by the coast, and can lose to a quieter one
+  that's there on both passes.
+- Two meshes that are too close to tell apart beat, and are ranked at the crest of their beat, up to
+  3 dB above their joint level. A longer window may separate them, but none is advised.
+- Only a caution marks a hum in a wait that drifts, or is off or drowned at over a quarter of the
+  speeds. It gets none if the wait is under half a window, or if it's within 3 dB of the mesh's own
+  whine. A real whine gets that caution if the shaft waits on a sharp resonance, or under more load.
+- A whine that's less than 6 to 10 dB above a hum at the same frequency doesn't count there, in a wait
+  or in a sweep.
 - A knock that lands on a lasting whine still gets no caution, and nor does one elsewhere in a group
   that has such a whine. Knocks in quick succession can look lasting too. A mesh that's only heard on
   a sharp resonance gets the caution, though its whine is real.
@@ -122,14 +160,21 @@ times that, in its curve or on one pass alone. A hole doesn't break the stretch.
 - Harmonics that are 8/N orders apart or less, as half orders are at `--window 16`, leave no spectrum
   between them to judge the noise by. If they cover all of it, noise can pass for whine. Use a longer
   window, or list fewer harmonics.
+
+Resonances
+- Listing a source that's very close to a mesh can hide that mesh's peak, even if the source is silent,
+  since a slow beat could explain it.
+- A hum that's too near a resonance to separate gives the line its own frequency, which can be 3 to 6%
+  out, the more so in a fast sweep. The other way round, about 3 in 1,000 short runs over a broad mode
+  in noise list it twice, as its background tops out off center.
+- A real mode is only `possible` if it's broader than the gap between the orders that cross it, and
+  isn't in the background. Two spells of load can still make a resonance `fixed`.
 - A speed that goes back by less than 10% has only wobbled, so a resonance that shows only on so short
   a way back isn't found.
 - Peaks within 2% in frequency are listed as one resonance. Two that are a little further apart may be
   too, if no one pass shows both, and so may any two that a mesh goes through within one window.
 - A wobble of 3 to 4% that goes back and forth within a window can hide a sharp mode, with no warning.
   A shorter `--window` shows it.
-- Missed pulses are taken to be likelier than extra ones. So a sensor that doubles its pulses evenly
-  for over a third of the turns is read at twice the speed, with the good pulses "repaired".
 
 ## Inputs
 - **The gear list** is CSV, with a row for each pair, as in example/gears.csv. `driver` and `driven`
@@ -138,6 +183,9 @@ times that, in its curve or on one pass alone. A hole doesn't break the stretch.
 - **The tachometer file** has one pulse on each line, as a time in seconds on the same clock.
 
 In the last two, a line that begins with `#` is a comment.
+
+`--pulses-per-rev` counts any teeth that are cut away, so a 60-2 wheel needs `--pulses-per-rev 60`,
+though it gives 58 pulses.
 
 | Option | Default | |
 |-|-|-|
@@ -151,7 +199,7 @@ In the last two, a line that begins with `#` is a comment.
 
 It exits with 1 if the input can't be analyzed, 2 for a wrong option or a file that can't be read,
 and 3 if output was lost. It writes no files. Ten minutes at 51.2 kHz takes about 5 seconds and
-370 MB on four cores.
+400 MB on four cores.
 
 ## What's proved
 These hold for a run that finishes. It isn't proved that the program never panics, or that it accepts
@@ -169,8 +217,9 @@ Orders and groups
   advised, no allowed window does. That nothing else joins the group at that window is only tested.
 
 The verdict and the ranking
-- Only a group with a mesh is blamed, and no such group has a higher `loudest:` level. That level comes
-  from the average over the passes, if the group whines there at all, so one pass may hold a louder whine.
+- Only a group with a mesh is blamed, and no such group has a higher `loudest:` level. That level is no
+  lower than any whine in the average over the passes, or the one that was picked from a single pass.
+  Picking that is only tested. Where the average whines too, one pass may hold a louder whine.
 - The ranking holds each mesh once, with the highest `loudest:` level of the groups that it's in. If it
   has none, it's `not measured` exactly when none of those groups has a measured point.
 - No mesh is ranked above a louder one, those with no whine come last, and the first has the verdict's
@@ -187,6 +236,10 @@ Cautions
   pass alone is only tested.
 - It has one if under 90% of the recording was measured, or if a group with a mesh's first harmonic was
   too high for the rate. Working out that share, and what's too high, is only tested.
+- It has one for each group with a mesh that was found to be so loud only in a wait. Finding the waits
+  and the hums is only tested.
+- The ranking has all of those cautions, and one for each line whose whine wasn't found to last. With
+  too few speeds, that caution stands in for those of a knock and a wait.
 - The other reasons for a caution, that none is given needlessly, and printing them with `--csv` or
   `--rank` are only tested.
 
@@ -217,5 +270,6 @@ Passes and resonances
   modes with a Q of up to 100, and hums that come, go and grow. At a Q of 200, about 3 in 1,000 such
   runs still list a mode twice. With a fast wobble of 3 to 4% and the default window, about 1 in 10
   shows no resonance at all, and `--window 16` finds it. The cautions are tested on drawn knocks,
-  brief whines, lost pulses, sample rates, and engines and pumps that are louder than the whine.
+  brief whines, lost pulses, sample rates, and engines and pumps that are louder than the whine. Others
+  draw waits on a hum, noisy passes, hums beside a mode, spells of load and bursts of false pulses.
   **It hasn't been tried on a recording of a real gearbox.**

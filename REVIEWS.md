@@ -1,4 +1,6 @@
 # Reviews
+Bugs 1 to 6 have since been fixed, and so has the knock in `--rank`. The other points for the owner
+stay as they are, and README.md gives them.
 
 ## 2027-01-07, at b724221: three bugs
 I read all the code, and ran the built program on about 1,400 made-up recordings with known answers:

@@ -19,7 +19,7 @@ fn are_distinct(slow: Response, fast: Response) -> Bool {
     and not fast.spans(slow.top.rpm)
 }
 
-// Its first five fields are those of its sharpest peak.
+// The fields up to `is_from_background` describe its sharpest peak.
 pub data Resonance {
   hertz: F64,
   low_hertz: F64,
