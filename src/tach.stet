@@ -152,11 +152,14 @@ fn period_beside(gaps: [Gap], index: Int, direction: Int) -> F64? {
 // Gaps in doubt count too, or a false reading could lose the period and find the true one for free.
 fn faults(gaps: [Gap]) -> Int { gaps.count(gap => gap.is_fault() or gap.is_in_doubt) }
 
+// Of runs that tie, as on a wheel with teeth cut away, this takes one near the middle. At an end, a
+// false reading could have too few true pulses against it.
 fn longest_steady_run(seconds: [F64]) -> (Int, Int) {
   var longest = (0, 1), start = 0
   for index in 1..seconds.size {
     if not is_near(seconds[index], seconds[index - 1]) { start = index }
-    if index + 1 - start > longest.1 - longest.0 { longest = (start, index + 1) }
+    lead = index + 1 - start - (longest.1 - longest.0)
+    if lead > 0 or (lead == 0 and index < seconds.size / 2) { longest = (start, index + 1) }
   }
 
   longest

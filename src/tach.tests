@@ -172,6 +172,15 @@ test "a burst of false pulses leaves the rest as they'd be without it, whatever 
   is_rising: Bool,
   seed: u8,
 ) {
+  check_burst(wheel, burst, is_rising, seed)
+}
+
+test "a slow burst doesn't outvote the few true pulses before it" {
+  burst = Burst { kind: :jittery, start: 6, length: 15, pace: 14, drowns: false }
+  check_burst(:with_teeth_cut_away, burst, true, 0)
+}
+
+fn check_burst(wheel: Wheel, burst: Burst, is_rising: Bool, seed: u8) {
   var rng = random.new(seed)
   truth = (if is_rising { run_up } else { run_down }).pulse_times(30)
   missed = List.filled_by(truth.size, index => match wheel {
