@@ -82,9 +82,11 @@ Levels
   12%, or by the width of its band if that's more. A crowd of sidebands nearly as loud as their mesh
   can do that too, and hide its whine at some speeds. So can the tones of a listed source.
 - Nor does it whine where a steady hum gives its band over a quarter of its power, as when the shaft
-  waits on one. A hum is steady if it stands out at one frequency at three quarters of the speeds.
+  waits on one. A hum is steady if it stands out at one frequency at three quarters of the speeds, each
+  judged by its quietest window.
 - A whine on a single pass counts toward the loudest if the average has none in that 1% step of speed,
-  and loses a tie. On a pass of under twelve steps, it has to be a peak, or its group's whine has to last.
+  and loses a tie. On a pass of under twelve steps, it has to be a peak, or its group's whine has to
+  last.
 - A run that covers fewer than twelve 1% steps of speed gets a caution, since an order and a fixed
   frequency then look alike. So does a group that whines if the speed changes by less than the width
   of its band, which is wide at a low order. A longer `--window` narrows it.
@@ -99,7 +101,8 @@ Cautions
   The windows at a turn count only in the curve, and brief whines on different passes don't add up
   unless the curve joins them.
 - The sweep's pace, by which a wait is judged, is the upper quartile over its 1% steps of speed, each
-  taken at its calmest window. A speed is apart from a wait if it's over 1% beyond what its windows span.
+  taken at its calmest window. A speed is apart from a wait if it's over 1% beyond what its windows
+  span.
 - A group whose speed changes too little gets that caution in place of the one for a wait.
 - The cautions come in this order: too few speeds, too little change or a wait, the share that was
   measured, the rate, the knock, and the mixed group. Those of one kind are in the report's order of

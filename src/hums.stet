@@ -23,13 +23,27 @@ pub data Hum { hertz: F64, power: F64 }
 // A stretch of the recording, and the shaft's speed in it.
 pub data Stretch { start_time: F64, seconds: F64, rpm: F64 }
 
+fn Stretch.mean_square(self, recording: Recording) -> F64 {
+  size = recording.samples.size
+  first = (@start_time * recording.rate).to_int_clamped(0, size - 1)
+  end = ((@start_time + @seconds) * recording.rate).to_int_clamped(first + 1, size)
+  math.dot(recording.samples[first..end], recording.samples[first..end]) / F64(end - first)
+}
+
 // Returns them from the lowest up. It finds none if there are too few speeds to tell a hum from an
 // order.
 pub fn find(recording: Recording, stretches: [Stretch]) -> List<Hum> {
-  var by_speed = stretches.sorted_by(stretch => stretch.rpm)
-  by_speed.dedup_by(stretch => speed_step(stretch.rpm))
-  if by_speed.size < sweep_speeds { return [] }
-  chosen = List.filled_by(sweep_speeds, at => by_speed[at * by_speed.size / sweep_speeds])
+  by_speed = stretches.group_by(stretch => speed_step(stretch.rpm))
+  steps = by_speed.keys().sorted()
+  if steps.size < sweep_speeds { return [] }
+
+  // Each range of speeds gives its quietest stretch, so that a noisy pass doesn't drown a hum.
+  chosen = parallel.filled_by(sweep_speeds, at => {
+    own = steps[at * steps.size / sweep_speeds..(at + 1) * steps.size / sweep_speeds]
+    own.flat_map(step => by_speed[step]).min_by(stretch => stretch.mean_square(recording))
+      else panic("each range has a speed")
+  })
+
   spectra = spectra_of(recording, chosen)
   size = spectra.first()?.size else return []
 
@@ -39,7 +53,7 @@ pub fn find(recording: Recording, stretches: [Stretch]) -> List<Hum> {
   })
 
   // As in the background, an order has to move well clear of a line, or it would pass for a hum.
-  lowest = F64(6 * lobe_lines) / (by_speed[by_speed.size - 1].rpm / by_speed[0].rpm).ln()
+  lowest = F64(6 * lobe_lines) / (chosen[chosen.size - 1].rpm / chosen[0].rpm).ln()
   var found = List<Hum>()
   for line in floor_lines..size - floor_lines {
     lobe = steady[line - lobe_lines..=line + lobe_lines]

@@ -45,7 +45,10 @@ fn Run.drive(self, least_windows: F64) -> Drive {
 
 // Adds range, at 0 dB, and noise to a signal that takes the leg, the time and the turns.
 fn Run.analyzed(self, least_windows: F64, signal: fn(Leg, F64, F64) -> F64) -> Analysis {
-  drive = @drive(least_windows)
+  @analyzed_over(@drive(least_windows), signal)
+}
+
+fn Run.analyzed_over(self, drive: Drive, signal: fn(Leg, F64, F64) -> F64) -> Analysis {
   var rng = random.new(1)
   recording = drive.record(2000.0, (leg, time, turns) => {
     signal(leg, time, turns) + tone(range_order * turns) + leg.noise * rng.normal()
@@ -86,6 +89,24 @@ fn check_hum(run: Run, offset: i8, head_whines: Bool) {
   }
 
   expect not report.caution(found).contains("head")
+}
+
+test "a noisy way back doesn't get a hum blamed on the mesh that waited on it" {
+  run = Run {
+    place: each(Place.bottom, Place.middle),
+    is_rising: true,
+    shortening: 0,
+    slowing: 0,
+    lengthening: 0,
+  }
+
+  var drive = run.drive(each(0.3, 1.0))
+  drive.legs.push(Leg { to_rpm: 300.0, seconds: 30.0, level: 0.0, noise: 300.0 })
+  found = run.analyzed_over(drive, (_, time, turns) => {
+    3.0 * tone(run.hertz() * time) + 0.1 * tone(head_order * turns)
+  })
+
+  expect head_level(found) is some(level) and level.is_near(-20.0, 3.0)
 }
 
 test "a whine that's loudest in a wait counts in full, even on a faint hum" (
