@@ -135,8 +135,8 @@ The recording
   every revolution left out.
 - Missed pulses are taken to be likelier than extra ones. So a sensor that doubles its pulses evenly
   for over a third of the turns is read at twice the speed, with the good pulses "repaired".
-- A burst of false pulses can still be taken for the shaft if it lasts over a second, or over half a
-  second at under four times the true rate.
+- A burst of false pulses can still be taken for the shaft if it lasts over a second. Of
+  60,000 drawn shorter ones, one erratic burst cost more than the revolutions around it.
 
 Whine
 - A group whose slowest mesh is below order 4/N isn't measured, even if its other meshes are above

@@ -16,23 +16,31 @@ const sample_seconds = 0.25
 // Splits the gaps into runs, each from its first gap to the one after its last. A burst is one run,
 // and every other gap is a run by itself.
 pub fn runs(seconds: [F64]) -> List<(Int, Int)> {
+  var found = List<(Int, Int)>(), is_in_burst = false
+  for index, usual in usual_gaps(seconds) {
+    is_short = least_ratio * seconds[index] < usual
+    if is_short and is_in_burst {
+      found[found.size - 1].1 += 1
+    } else {
+      found.push((index, index + 1))
+    }
+
+    is_in_burst = is_short
+  }
+
+  found
+}
+
+// For each gap, the usual one before it or the usual one after it, whichever is shorter.
+pub fn usual_gaps(seconds: [F64]) -> List<F64> {
   marks = sampled(seconds)
 
   // A sample may fall in a dropout, so the gaps beside it have their say.
   samples = marks.map(index => median_from(seconds, index - side_samples / 2))
-  var found = List<(Int, Int)>(), is_in_burst = false
-  for at, first in marks {
-    usual = min(median_from(samples, at + 1 - side_samples), median_from(samples, at + 1))
-    for index in first..(marks.get(at + 1) else seconds.size) {
-      is_short = least_ratio * seconds[index] < usual
-      if is_short and is_in_burst {
-        found[found.size - 1].1 += 1
-      } else {
-        found.push((index, index + 1))
-      }
-
-      is_in_burst = is_short
-    }
+  var found = List<F64>()
+  for next in 1..=marks.size {
+    usual = min(median_from(samples, next - side_samples), median_from(samples, next))
+    found.grow_to(marks.get(next) else seconds.size, usual)
   }
 
   found

@@ -112,16 +112,23 @@ fn count_around_bursts(seconds: [F64]) -> List<Gap> {
 // Follows the period both ways from the longest steady run, which is the likeliest to be faultless.
 fn count_periods(seconds: [F64]) -> List<Gap> {
   if seconds.is_empty() { return [] }
-  (start, end) = longest_steady_run(seconds)
+
+  // A slower burst is still among these gaps, and mustn't have a say in the period.
+  usual = bursts.usual_gaps(seconds)
+  is_suspect = List.filled_by(seconds.size, index => {
+    seconds[..=index].last_items(steady_gaps).all(gap => gap < (1.0 - tolerance) * usual[index])
+  })
+
+  (start, end) = longest_steady_run(seconds, is_suspect)
   middle = (start + end) / 2
   before = seconds[..middle].reversed()
 
-  // Even that run may skip or multiply its pulses, so take the reading with the fewest faults.
+  // Even that run may skip or double its pulses, so take the reading with the fewest faults.
   var best = List<Gap>()
-  for periods in [1.0, 2.0, 3.0, 0.5, 1.0 / 3.0] {
+  for periods in [1.0, 2.0, 3.0, 0.5] {
     period = seconds[middle] / periods
     gaps = follow(before, period).reversed() + follow(seconds[middle..], period)
-    if best.is_empty() or faults(gaps) < faults(best) { best = gaps }
+    if best.is_empty() or faults(gaps, is_suspect) < faults(best, is_suspect) { best = gaps }
   }
 
   List.filled_by(best.size, index => recounted(best, index))
@@ -150,14 +157,21 @@ fn period_beside(gaps: [Gap], index: Int, direction: Int) -> F64? {
 }
 
 // Gaps in doubt count too, or a false reading could lose the period and find the true one for free.
-fn faults(gaps: [Gap]) -> Int { gaps.count(gap => gap.is_fault() or gap.is_in_doubt) }
+fn faults(gaps: [Gap], is_suspect: [Bool]) -> Int {
+  var count = 0
+  for index, gap in gaps {
+    if (gap.is_fault() or gap.is_in_doubt) and not is_suspect[index] { count += 1 }
+  }
+
+  count
+}
 
 // Of runs that tie, as on a wheel with teeth cut away, this takes one near the middle. At an end, a
 // false reading could have too few true pulses against it.
-fn longest_steady_run(seconds: [F64]) -> (Int, Int) {
+fn longest_steady_run(seconds: [F64], is_suspect: [Bool]) -> (Int, Int) {
   var longest = (0, 1), start = 0
   for index in 1..seconds.size {
-    if not is_near(seconds[index], seconds[index - 1]) { start = index }
+    if is_suspect[index] or not is_near(seconds[index], seconds[index - 1]) { start = index }
     lead = index + 1 - start - (longest.1 - longest.0)
     if lead > 0 or (lead == 0 and index < seconds.size / 2) { longest = (start, index + 1) }
   }

@@ -176,7 +176,10 @@ test "a burst of false pulses leaves the rest as they'd be without it, whatever 
 }
 
 test "a slow burst doesn't outvote the few true pulses before it" {
-  burst = Burst { kind: :jittery, start: 6, length: 15, pace: 14, drowns: false }
+  burst = each(
+    Burst { kind: :jittery, start: 6, length: 15, pace: 14, drowns: false },
+    Burst { kind: :even, start: 5, length: 5, pace: 2, drowns: true },
+  )
   check_burst(:with_teeth_cut_away, burst, true, 0)
 }
 
