@@ -33,7 +33,8 @@ of cycles for each turn of the tachometer's shaft. Here are parts of what `analy
       1800  (-55.9)    7.9        (1.2)   -30.6  (-59.1)  (-60.3)  (-60.2)  (-60.5)
       1900  (-52.7)   15.3      (-28.1)   -31.8  (-58.9)  (-58.1)  (-59.9)  (-60.4)
 
-A level is the RMS in dB above one of the samples' units, and `third x2` is that mesh's second
+A group whines where it's 10 dB above both the spectrum beside it and what its frequency holds at other
+speeds. A level is the RMS in dB above one of the samples' units, and `third x2` is that mesh's second
 harmonic. At 1800 rpm, order 23 is loud only because it's crossing a hum, so it's in brackets. A
 resonance is `possible` if one change of load would look the same. It's `fixed` if it's in the
 background, or if two peaks on it are over 10% apart in speed, and neither's top is within the speeds
@@ -138,12 +139,19 @@ The recording
 - A burst of false pulses can still be taken for the shaft if it lasts over a second. Of
   60,000 drawn shorter ones, one erratic burst cost more than the revolutions around it.
 
+Names
+- A mesh may be named like a shaft or another mesh's harmonic, such as `head x2`, and then one name is
+  printed for two things.
+
 Whine
 - A group whose slowest mesh is below order 4/N isn't measured, even if its other meshes are above
   that. Its section says so, but there's no caution. Use a longer window.
 - A harmonic above `--harmonics` is taken for any mesh that it lands on, with no caution.
 - A whine that's only there under drive is averaged down by the coast, and can lose to a quieter one
   that's there on both passes.
+- A pass whose noise is nearly as loud as a whine can lift that whine's level, and get the quieter of
+  two meshes blamed with no caution. Levels up to 7 dB high have been seen. With a noisy run-up, a
+  quiet coast-down and meshes 3.7 dB apart, 7 of 240 such runs blamed the wrong one.
 - Two meshes that are too close to tell apart beat, and are ranked at the crest of their beat, up to
   3 dB above their joint level. A longer window may separate them, but none is advised.
 - Only a caution marks a hum in a wait that drifts, or is off or drowned at over a quarter of the
