@@ -1,13 +1,12 @@
 import math
 import random
+import ./bench { Bench }
 import ./curves { decibels }
 import ./report
 import ./synthetic { Mode, Ramp, record, tone, without }
-import ./train
 
 const run_up = Ramp { from_rpm: 600.0, to_rpm: 1500.0, seconds: 30.0 }
 const run_down = Ramp { from_rpm: 1500.0, to_rpm: 600.0, seconds: 30.0 }
-const usual = Settings { per_revolution: 8, max_repaired: 1, window: 16 }
 
 // The orders are 23 for a, and 437/41 for b.
 const two_stages = "a,in,23,mid,41\nb,mid,19,out,37"
@@ -22,13 +21,10 @@ const tractor = """
   final,diff,13,wheel,67
   """
 
-fn tracks_of(rows: Str) -> List<Track> {
-  gears = train.parse("mesh,driver,driver_teeth,driven,driven_teeth\n{rows}", none)
-  tracks.of_train(gears, 1, usual.window)
-}
+fn bench_of(gear_rows: Str) -> Bench { Bench { gear_rows, window: 16, per_revolution: 8 } }
 
 fn sweep(ramp: Ramp, rows: Str, signal: fn(F64) -> F64) -> Analysis {
-  analyze(record(2000.0, ramp.seconds, signal), ramp.pulse_times(8), tracks_of(rows), usual)
+  bench_of(rows).analyze(record(2000.0, ramp.seconds, signal), ramp.pulse_times(8))
 }
 
 fn Analysis.of(self, name: Str) -> Finding {
@@ -46,7 +42,7 @@ test "each mesh reads at its true level, even 60 dB below another and with misse
   })
 
   times = without(ramp.pulse_times(8), index => index % 11 == 5)
-  found = analyze(recording, times, tracks_of(two_stages), usual)
+  found = bench_of(two_stages).analyze(recording, times)
   expect found.of("a").stays_at(20.0) and found.of("b").stays_at(-40.0)
   expect found.of("a").curve.all(point => point.hertz.is_near(23.0 * point.rpm / 60.0, 0.01))
   expect (found.coverage.repaired_pulses, found.coverage.revolutions.kept) == (382, 524)
@@ -65,7 +61,7 @@ test "a bang in a revolution that's left out changes no level" {
     (1.0 + bang) * tone(23.0 * run_up.turns_at(time))
   })
 
-  found = analyze(recording, without(truth, i => i is 1602 | 1605), tracks_of(two_stages), usual)
+  found = bench_of(two_stages).analyze(recording, without(truth, i => i is 1602 | 1605))
   expect found.coverage.revolutions == Census { kept: 523, too_many_repairs: 1, stray_pulse: 0 }
   expect found.of("a").stays_at(0.0)
 }
@@ -78,7 +74,7 @@ test "a bang in a revolution with a stray pulse changes no level" {
   })
 
   times.insert(1604, times[1603] + each(0.1, 0.5) * (times[1604] - times[1603]))
-  found = analyze(recording, times, tracks_of(two_stages), usual)
+  found = bench_of(two_stages).analyze(recording, times)
   expect found.coverage.revolutions == Census { kept: 524, too_many_repairs: 0, stray_pulse: 1 }
   expect found.of("a").stays_at(0.0)
 }
@@ -101,7 +97,7 @@ test "an order has no level where it's too high for the rate, or too low for the
 test "pulses outside the recording are counted, and windows that change speed too fast" {
   ramp = Ramp { from_rpm: 200.0, to_rpm: 1400.0, seconds: 3.0 }
   times = [-1.0] + ramp.pulse_times(8) + [4.0, 5.0]
-  coverage = analyze(record(2000.0, 3.0, _ => 0.0), times, tracks_of(two_stages), usual).coverage
+  coverage = bench_of(two_stages).analyze(record(2000.0, 3.0, _ => 0.0), times).coverage
   expect (coverage.outside_pulses, coverage.windows, coverage.unsteady_windows) == (3, 5, 1)
 
   // The windows that are used hold turns 4 to 36, from 0.704 to 2.824 s.
@@ -110,7 +106,7 @@ test "pulses outside the recording are counted, and windows that change speed to
 
 test "a pulse is outside the recording however little it misses it by" {
   times = [-0.001, 0.0, 1.5, 3.0, 3.001]
-  coverage = analyze(record(2000.0, 3.0, _ => 0.0), times, tracks_of(two_stages), usual).coverage
+  coverage = bench_of(two_stages).analyze(record(2000.0, 3.0, _ => 0.0), times).coverage
   expect (coverage.measured_pulses, coverage.outside_pulses) == (3, 2)
 }
 
@@ -119,7 +115,7 @@ test "the share that was measured is rounded down, and an exact one stays as it 
   (seconds, percent) = each((40.0, 57), (40.01, 56), (25.33, 90), (25.34, 89), (24.0, 95))
   start = each(0.0, 0.1, 0.7)
   times = List.filled_by(231 * 8, index => start + F64(index) / 80.0)
-  found = analyze(record(200.0, seconds, _ => 0.0), times, tracks_of(two_stages), usual)
+  found = bench_of(two_stages).analyze(record(200.0, seconds, _ => 0.0), times)
   expect found.coverage.measured_percent == percent
   expect report.caution(found).contains("of the recording was measured") == (percent < 90)
 }
@@ -194,9 +190,7 @@ test "a mesh's own sidebands aren't taken for a hum" {
 fn humming_tractor(ramp: Ramp, hertz: F64, window: Window) -> Analysis {
   var rng = random.new(1)
   recording = record(200.0, ramp.seconds, time => tone(hertz * time) + 0.002 * rng.normal())
-  gears = train.parse("mesh,driver,driver_teeth,driven,driven_teeth\n{tractor}", none)
-  followed = tracks.of_train(gears, 3, window)
-  analyze(recording, ramp.pulse_times(8), followed, Settings { ..usual, window })
+  Bench { ..bench_of(tractor), harmonics: 3, window }.analyze(recording, ramp.pulse_times(8))
 }
 
 test "a slow sway just under a slow mesh's band isn't blamed on it" {
@@ -269,7 +263,7 @@ test "a steady speed isn't taken for a sweep" {
 
 fn ringing(mode: Mode, ramp: Ramp, rows: Str, force: fn(F64) -> F64) -> Analysis {
   recording = mode.excited_by(record(2000.0, ramp.seconds, force))
-  analyze(recording, ramp.pulse_times(8), tracks_of(rows), usual)
+  bench_of(rows).analyze(recording, ramp.pulse_times(8))
 }
 
 test "two meshes that peak at one frequency, each at its own speed, confirm a resonance" {
@@ -349,10 +343,10 @@ test "the beats of two close meshes aren't resonances, and don't hide one" {
     tone(20.0 * run_up.turns_at(time)) + tone(20.02 * run_up.turns_at(time))
   })
 
-  expect analyze(force, run_up.pulse_times(8), tracks_of(rows), usual).resonances.is_empty()
+  expect bench_of(rows).analyze(force, run_up.pulse_times(8)).resonances.is_empty()
 
   recording = Mode { hertz: 350.0, q: 20.0 }.excited_by(force)
-  found = analyze(recording, run_up.pulse_times(8), tracks_of(rows), usual)
+  found = bench_of(rows).analyze(recording, run_up.pulse_times(8))
   expect found.resonances is [only] and only.hertz.is_near(350.0, 15.0)
 }
 

@@ -1,9 +1,10 @@
-const header = "source,shaft,per_turn,harmonics\n"
-const gear_list = "mesh,driver,driver_teeth,driven,driven_teeth\nhead,input,24,counter,41"
+import ./bench { gear_list, source_list }
+
+const head = "head,input,24,counter,41"
 
 // Reads these rows with `--harmonics 2`.
 fn listed(rows: Str, tach_shaft: Text? = none) -> List<Other> {
-  parse(header + rows, train.parse(gear_list, tach_shaft), 2)
+  parse(source_list(rows), train.parse(gear_list(head), tach_shaft), 2)
 }
 
 fn described(other: Other) -> Text {
@@ -40,7 +41,7 @@ test "a list is refused exactly if two of the names that would be printed are th
     "pump", "pump x2", "pump x3", "fan", "head x1", "head x2", "head x3", "shaft counter", "input",
   ]
   (first, second) = (each(names), each(names))
-  gears = train.parse("{gear_list}\nfan x2,counter,16,output,29", none)
+  gears = train.parse(gear_list("{head}\nfan x2,counter,16,output,29"), none)
   printed: List<Text> = [
     "head",
     "head x2",
@@ -54,7 +55,8 @@ test "a list is refused exactly if two of the names that would be printed are th
     second,
   ]
 
-  listed = parse("{header}{first},input,3,\n{second},input,5,1", gears, 2) catch Problem(_) { [] }
+  rows = "{first},input,3,\n{second},input,5,1"
+  listed = parse(source_list(rows), gears, 2) catch Problem(_) { [] }
   expect listed.is_empty() == (Set.of(printed).size < printed.size)
 }
 

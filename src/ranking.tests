@@ -1,4 +1,4 @@
-import ./others
+import ./bench { Bench }
 
 // What a track showed. With so few levels, many of them tie.
 type Heard = unmeasured | noise(Power) | in_the_curve(Power) | on_a_pass(Power)
@@ -33,10 +33,8 @@ fn point_of(track: Track, power: Int, background: F64) -> Point {
 }
 
 // The meshes are m0, m1 and so on, and their orders are their teeth.
-fn train_of(teeth: [Int]) -> train.Train {
-  var rows = "mesh,driver,driver_teeth,driven,driven_teeth\n"
-  for index, count in teeth { rows.add("m{index},in,{count},s{index},1000\n") }
-  train.parse(rows, none)
+fn rows_of(teeth: [Int]) -> Text {
+  List.filled_by(teeth.size, index => "m{index},in,{teeth[index]},s{index},1000").join("\n")
 }
 
 fn summary(entries: [Entry]) -> List<Text> {
@@ -48,18 +46,18 @@ fn summary(entries: [Entry]) -> List<Text> {
 }
 
 test "levels are compared before rounding, and a tie goes to the lower order" {
-  gears = train_of([9, 7])
-  var findings = tracks.of_train(gears, 1, 32).map(track => finding_of(track, :in_the_curve(1)))
-  expect summary(rank(gears.meshes, findings)) == ["m1 x1 at 1", "m0 x1 at 1"]
+  bench = Bench { gear_rows: rows_of([9, 7]) }
+  var findings = bench.tracks().map(track => finding_of(track, :in_the_curve(1)))
+  expect summary(rank(bench.train().meshes, findings)) == ["m1 x1 at 1", "m0 x1 at 1"]
   findings[1].curve[1].power = 1.000001
-  expect summary(rank(gears.meshes, findings)) == ["m0 x1 at 1.000001", "m1 x1 at 1"]
+  expect summary(rank(bench.train().meshes, findings)) == ["m0 x1 at 1.000001", "m1 x1 at 1"]
 }
 
 test "a tie goes by the order of the loudest harmonic, and not by the mesh's own" {
-  gears = train_of([7, 9])
-  var findings = tracks.of_train(gears, 2, 32).map(track => finding_of(track, :in_the_curve(2)))
+  bench = Bench { gear_rows: rows_of([7, 9]), harmonics: 2 }
+  var findings = bench.tracks().map(track => finding_of(track, :in_the_curve(2)))
   findings[0].curve[1].power = 1.0
-  expect summary(rank(gears.meshes, findings)) == ["m1 x1 at 2", "m0 x2 at 2"]
+  expect summary(rank(bench.train().meshes, findings)) == ["m1 x1 at 2", "m0 x2 at 2"]
 }
 
 // Goes down the levels and up the orders, and lists each mesh where it's first met.
@@ -106,12 +104,10 @@ test "the ranking matches a plain model, and begins with the verdict's whine" (
   by_order: [Heard; 19],
 ) {
   teeth = gearbox.map(count => Int(count))
-  gears = train_of(teeth)
-  pump = others.parse("source,shaft,per_turn,harmonics\npump,in,5,3", gears, 1)
-  findings = tracks.of_train(gears, harmonics, 32, pump)
-    .map(track => { finding_of(track, by_order[track.sources[0].order.top]) })
+  bench = Bench { gear_rows: rows_of(teeth), source_rows: "pump,in,5,3", harmonics }
+  findings = bench.tracks().map(track => finding_of(track, by_order[track.sources[0].order.top]))
 
-  ranked = rank(gears.meshes, findings)
+  ranked = rank(bench.train().meshes, findings)
   expect summary(ranked) == plain_ranking(teeth, harmonics, by_order)
   if analysis.loudest_of(findings.filter(finding => finding.track.has_mesh()))
       is some((blamed, point)) {

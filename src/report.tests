@@ -1,11 +1,18 @@
 import math
 import random
+import ./bench { Bench }
 import ./resample { Recording }
 import ./revolutions
 import ./synthetic { Drive, Leg, Mode, Ramp, record, tone }
 import ./tach
 
-const gear_header = "mesh,driver,driver_teeth,driven,driven_teeth\n"
+const one_pair = Bench { gear_rows: "a,in,7,out,19" }
+
+// The whole report, on an analysis that could use some windows.
+fn report_of(bench: Bench, found: Analysis) -> Text {
+  (low, high) = found.rpm_range else panic("there are windows")
+  sweep(bench.train(), found, low, high)
+}
 
 // A run of similar gaps between pulses, from microseconds to seconds long.
 data Run { octave: Octave, count: u8 }
@@ -24,26 +31,28 @@ test "any pulses give a report that accounts for every revolution" (
     }
   }
 
-  gears = train.parse(gear_header + "a,in,3,out,7", none)
-  followed = tracks.of_train(gears, 2, 8)
-  recording = Recording { samples: List.filled_by(400, _ => rng.normal()), rate: 50.0 }
-  settings = analysis.Settings { per_revolution: 2, max_repaired, window: 8 }
-  found = analysis.analyze(recording, times, followed, settings) catch tach.MostlyMissing(_) {
-    return
+  bench = Bench {
+    gear_rows: "a,in,3,out,7",
+    harmonics: 2,
+    window: 8,
+    per_revolution: 2,
+    max_repaired,
   }
+
+  recording = Recording { samples: List.filled_by(400, _ => rng.normal()), rate: 50.0 }
+  found = bench.analyze(recording, times) catch tach.MostlyMissing(_) { return }
 
   used = found.coverage
   counts = used.revolutions
   expect used.measured_pulses + used.outside_pulses == times.size
   expect counts.kept + counts.too_many_repairs + counts.stray_pulse
     == (used.measured_pulses + used.repaired_pulses - 1) / 2
-  if found.rpm_range is some((low, high)) {
-    expect not sweep(gears, found, low, high).contains("NaN")
-  }
+  if found.rpm_range is not none { expect not report_of(bench, found).contains("NaN") }
 }
 
 // Every track whines and peaks on one resonance, and the one at `loudest` is blamed.
-fn all_whining(followed: [Track], loudest: Int) -> Analysis {
+fn all_whining(bench: Bench, loudest: Int) -> Analysis {
+  followed = bench.tracks()
   tops = List.filled_by(followed.size, index => {
     power = if index == loudest { 9.0 } else { 1.0 }
     Point { rpm: 600.0, spread: 1.0, hertz: 70.0, power, background: 0.0, crest: power }
@@ -102,12 +111,12 @@ test "no line of the report or the CSV names part of a group, except to say what
   branches: Branches,
   loudest: u8,
 ) {
-  var rows = gear_header + "top,in,10,mid,160\n"
+  var rows = "top,in,10,mid,160\n"
   for index, teeth in branches { rows.add("\"m,{index}\",mid,{teeth},s{index},1000\n") }
-  gears = train.parse(rows, none)
-  followed = tracks.of_train(gears, 1, 32)
-  found = all_whining(followed, Int(loudest) % followed.size)
-  printed = sweep(gears, found, 600.0, 600.0) + curves_csv(found)
+  bench = Bench { gear_rows: rows }
+  followed = bench.tracks()
+  found = all_whining(bench, Int(loudest) % followed.size)
+  printed = report_of(bench, found) + curves_csv(found)
   for index, track in followed {
     names = track.sources.map(source => source.name())
     naming = printed.lines().filter(line => {
@@ -122,7 +131,7 @@ test "no line of the report or the CSV names part of a group, except to say what
 }
 
 test "each count is printed in its own place" {
-  var found = all_whining([], 0)
+  var found = all_whining(one_pair, 0)
   found.coverage = analysis.Coverage {
     measured_pulses: 900,
     repaired_pulses: 80,
@@ -142,11 +151,11 @@ test "each count is printed in its own place" {
 }
 
 test "an order that wasn't measured says why, and has no level in either format" {
-  gears = train.parse(gear_header + "fast,in,40,mid,4000\nslow,mid,2,out,9", none)
-  var found = all_whining(tracks.of_train(gears, 1, 32), 0)
+  bench = Bench { gear_rows: "fast,in,40,mid,4000\nslow,mid,2,out,9" }
+  var found = all_whining(bench, 0)
   found.resonances = []
   for edit finding in found.findings { finding.curve = [] }
-  report = sweep(gears, found, 600.0, 600.0)
+  report = report_of(bench, found)
   expect report.starts_with("No listed mesh stands out")
   expect report.contains("order 1/50\n  not measured: the order is too low for this --window\n")
   expect report.contains("order 40\n  not measured: the order is too high for the sample rate\n")
@@ -155,10 +164,10 @@ test "an order that wasn't measured says why, and has no level in either format"
 }
 
 test "a level that doesn't stand out is marked as no whine in either format" {
-  gears = train.parse(gear_header + "a,in,7,out,19", none)
-  var found = all_whining(tracks.of_train(gears, 2, 32), 1)
+  bench = Bench { ..one_pair, harmonics: 2 }
+  var found = all_whining(bench, 1)
   found.findings[1].curve[0].background = 1.0
-  report = sweep(gears, found, 600.0, 600.0)
+  report = report_of(bench, found)
   expect report.starts_with("Loudest whine: a, 0.0 dB")
   expect report.contains("order 14\n  no whine: it never stands out from the background\n")
   expect report.ends_with("\n  600   0.0  (9.5)\n")
@@ -168,8 +177,7 @@ test "a level that doesn't stand out is marked as no whine in either format" {
 
 test "a resonance is printed as fixed only if tracks peak on it over 10% apart" {
   (rpm, kind) = each((655.0, "possible"), (665.0, "fixed"))
-  var found =
-    all_whining(tracks.of_train(train.parse(gear_header + "a,in,7,out,19", none), 2, 32), 0)
+  var found = all_whining(Bench { ..one_pair, harmonics: 2 }, 0)
   found.resonances[0].responses[0].top.rpm = rpm
   found.resonances[0].responses[0].rpm_range = (rpm, rpm)
   expect resonance_section(found).lines()[2].words().list()[2] == kind
@@ -182,9 +190,7 @@ const run_up = Ramp { from_rpm: 600.0, to_rpm: 1500.0, seconds: 60.0 }
 fn section_on(teeth: Int, pulse_times: [F64], signal: fn(F64, F64) -> F64) -> List<Text> {
   var rng = random.new(1)
   recording = record(500.0, 60.0, time => signal(time, run_up.turns_at(time)) + 0.01 * rng.normal())
-  gears = train.parse(gear_header + "a,in,{teeth},out,70", none)
-  settings = analysis.Settings { per_revolution: 4, max_repaired: 1, window: 16 }
-  found = analysis.analyze(recording, pulse_times, tracks.of_train(gears, 1, 16), settings)
+  found = Bench { gear_rows: "a,in,{teeth},out,70", window: 16 }.analyze(recording, pulse_times)
   track_section(found, 0).lines().map(line => line.trim())
 }
 
@@ -204,8 +210,8 @@ test "a mesh passes a resonance where its order has that frequency, whatever its
   pitch: u8,
   pulls: [i8; 16],
 ) {
-  gears = train.parse(gear_header + "a,in,{teeth},out,70", none)
-  var found = all_whining(tracks.of_train(gears, 1, 32), 0)
+  bench = Bench { gear_rows: "a,in,{teeth},out,70" }
+  var found = all_whining(bench, 0)
 
   // Noise or a hum may draw the band's center up to four lines to either side of the order.
   top = found.findings[0].curve[0]
@@ -286,11 +292,8 @@ fn report_on(passes: [(F64, F64)], modes: [Mode]) -> Text {
     recording.samples[index] += noise
   }
 
-  gears = train.parse(gear_header + "a,in,7,out,19", none)
-  settings = analysis.Settings { per_revolution: 4, max_repaired: 1, window: 8 }
-  found = analysis.analyze(recording, drive.pulse_times(4), tracks.of_train(gears, 1, 8), settings)
-  (low, high) = found.rpm_range else panic("there are windows")
-  sweep(gears, found, low, high)
+  bench = Bench { ..one_pair, window: 8 }
+  report_of(bench, bench.analyze(recording, drive.pulse_times(4)))
 }
 
 test "a mesh that peaks on the coast-down is blamed, though the run-up is noisier than it" {
@@ -317,7 +320,11 @@ test "a mesh is blamed exactly when it whines on some pass, however noisy the ot
 }
 
 // The orders are 23 for head, and 391/41 for range.
-const gearbox = gear_header + "head,input,23,counter,41\nrange,counter,17,output,29"
+const gearbox = Bench {
+  gear_rows: "head,input,23,counter,41\nrange,counter,17,output,29",
+  window: 16,
+}
+
 const range_order = 391.0 / 41.0
 
 // The pulses come four to a turn.
@@ -326,11 +333,8 @@ fn gearbox_report(
   pulse_times: [F64],
   harmonics: tracks.Harmonics = 1,
 ) -> Text {
-  gears = train.parse(gearbox, none)
-  settings = analysis.Settings { per_revolution: 4, max_repaired: 1, window: 16 }
-  found = analysis.analyze(recording, pulse_times, tracks.of_train(gears, harmonics, 16), settings)
-  (low, high) = found.rpm_range else panic("there are windows")
-  sweep(gears, found, low, high)
+  bench = Bench { ..gearbox, harmonics }
+  report_of(bench, bench.analyze(recording, pulse_times))
 }
 
 fn cautions_in(report: Str) -> List<Text> {
@@ -406,8 +410,8 @@ test "a whine gets the caution if it's brief and not if it lasts, whatever anoth
 }
 
 test "the loudest lasting whine is the one that the verdict would name without the brief one" {
-  gears = train.parse(gear_header + "a,in,7,out,19", none)
-  var found = all_whining(tracks.of_train(gears, 4, 32), 1)
+  bench = Bench { ..one_pair, harmonics: 4 }
+  var found = all_whining(bench, 1)
   found.findings[1].lasts_on_a_pass = false
   (power, named) = each((1.0, "a, 0.0"), (2.0, "a x3, 3.0"))
   found.findings[2].curve[0].power = power
@@ -420,7 +424,7 @@ test "the loudest lasting whine is the one that the verdict would name without t
 }
 
 test "a run with too few speeds gets no caution for a knock" {
-  var found = all_whining(tracks.of_train(train.parse(gearbox, none), 1, 32), 1)
+  var found = all_whining(gearbox, 1)
   found.findings[1].lasts_on_a_pass = false
   found.is_sweep = false
   expect caution(found)
@@ -569,8 +573,8 @@ test "a mesh or a whining harmonic that outgrows the rate gets a caution, and no
 
 // Every caution applies. The groups are a, a x2 + b, and b x2, of which the second is blamed.
 fn all_in_doubt() -> Analysis {
-  gears = train.parse(gear_header + "a,in,7,x,19\nb,in,14,y,19", none)
-  var found = all_whining(tracks.of_train(gears, 2, 32), 1)
+  bench = Bench { gear_rows: "a,in,7,x,19\nb,in,14,y,19", harmonics: 2 }
+  var found = all_whining(bench, 1)
   found.coverage.measured_percent = 89
   for edit finding in found.findings { finding.exceeds_rate = true }
   (found.findings[1].moves_clear, found.findings[1].lasts_on_a_pass) = (false, false)
@@ -611,16 +615,10 @@ test "a harmonic that whines only on one pass gets the caution for the rate" {
   expect caution(found).contains("Caution: b x2 is too high")
 }
 
-fn with_others(rows: Str, other_rows: Str) -> (Train, List<Track>) {
-  gears = train.parse(gear_header + rows, none)
-  listed = others.parse("source,shaft,per_turn,harmonics\n{other_rows}", gears, 1)
-  (gears, tracks.of_train(gears, 1, 32, listed))
-}
-
 test "an other source has its section, its peak and its rows, but no blame and no column" {
-  (gears, followed) = with_others("a,in,7,out,19", "pump,in,3/2,2")
-  found = all_whining(followed, 1)
-  report = sweep(gears, found, 600.0, 600.0)
+  bench = Bench { ..one_pair, source_rows: "pump,in,3/2,2" }
+  found = all_whining(bench, 1)
+  report = report_of(bench, found)
   expect report.starts_with("Loudest whine: a, 0.0 dB")
   expect report.contains("pump at 600 rpm; pump x2 at 600 rpm; a at 600 rpm\n")
   expect report.contains(
@@ -631,8 +629,8 @@ test "an other source has its section, its peak and its rows, but no blame and n
 }
 
 test "no caution names a group without a mesh" {
-  (_, followed) = with_others("a,in,7,out,19", "pump,in,3,1")
-  var found = all_whining(followed, 0)
+  bench = Bench { ..one_pair, source_rows: "pump,in,3,1" }
+  var found = all_whining(bench, 0)
   (found.findings[0].moves_clear, found.findings[0].exceeds_rate) = (false, true)
   found.findings[0].lasts_on_a_pass = each(true, false)
   found.findings[1].lasts_on_a_pass = false
@@ -640,8 +638,8 @@ test "no caution names a group without a mesh" {
 }
 
 test "the loudest other source is titled and chosen as in the verdict, before the cautions" {
-  (_, followed) = with_others("a,in,7,out,19", "pump,in,1,2")
-  var found = all_whining(followed, 2)
+  bench = Bench { ..one_pair, source_rows: "pump,in,1,2" }
+  var found = all_whining(bench, 2)
   found.coverage.measured_percent = 89
   (power, named) =
     each((1.0, "pump + shaft in (too close to tell apart), 0.0"), (2.0, "pump x2, 3.0"))
@@ -660,7 +658,7 @@ test "the loudest other source is titled and chosen as in the verdict, before th
 test "a mixed group's caution comes last, and passes over other mixed groups for gears alone" {
   // The groups are a + pump, b + pump x2, c + d and e.
   rows = "a,in,7,v,19\nb,in,14,w,19\nc,in,20,x,19\nd,in,20,y,19\ne,in,30,z,19"
-  var found = all_whining(with_others(rows, "pump,in,7.1,2").1, 0)
+  var found = all_whining(Bench { gear_rows: rows, source_rows: "pump,in,7.1,2" }, 0)
   found.findings[0].lasts_on_a_pass = false
   expect caution(found) == """
     Caution: a + pump whines too briefly to tell from a knock. The loudest lasting whine is b + pump x2, 0.0 dB at 600 rpm and 70 Hz.
@@ -678,7 +676,8 @@ test "a mixed group's caution comes last, and passes over other mixed groups for
 }
 
 test "a mixed group gets no caution unless it's blamed" {
-  expect caution(all_whining(with_others("a,in,7,x,19\nb,in,20,y,19", "pump,in,7,1").1, 1)) == ""
+  bench = Bench { gear_rows: "a,in,7,x,19\nb,in,20,y,19", source_rows: "pump,in,7,1" }
+  expect caution(all_whining(bench, 1)) == ""
 }
 
 type Cylinders = Int where 2 <= it <= 8
@@ -709,12 +708,8 @@ fn check_tractor(cylinders: Cylinders, vanes: Vanes, drive: u8, head_whines: Boo
     10.0 * math.sum_of(loud, each => tone(each * turns)) + tone(order * turns) + 0.1 * rng.normal()
   })
 
-  gears = train.parse(gearbox, none)
-  rows = "engine,input,{cylinders}/2,3\npump,input,{vanes * (1000 + Int(drive))}/1000,2"
-  listed = others.parse("source,shaft,per_turn,harmonics\n{rows}", gears, 1)
-  settings = analysis.Settings { per_revolution: 4, max_repaired: 1, window: 16 }
-  followed = tracks.of_train(gears, 1, 16, listed)
-  lines = verdict(analysis.analyze(recording, ramp.pulse_times(4), followed, settings)).lines()
+  source_rows = "engine,input,{cylinders}/2,3\npump,input,{vanes * (1000 + Int(drive))}/1000,2"
+  lines = verdict(Bench { ..gearbox, source_rows }.analyze(recording, ramp.pulse_times(4))).lines()
   expect lines[1].starts_with("Loudest other source: ")
   if lines[0].contains("engine") or lines[0].contains("pump") {
     expect lines[0].contains("head") or lines[0].contains("range")
@@ -735,10 +730,10 @@ fn check_tractor(cylinders: Cylinders, vanes: Vanes, drive: u8, head_whines: Boo
 test "a mesh that's ranked by a group's level is named with all of it, on any line" {
   rows = "a,in,7,mid,49\nb,mid,48,v,1000\nc,in,20,w,1000\nd,mid,8,x,1000\ne,in,30,y,1000\n"
     + "f,in,40,z,1000\ng,in,40,u,1000"
-  (gears, followed) = with_others(rows, "pump,in,20.1,1")
-  var found = all_whining(followed, 3)
+  bench = Bench { gear_rows: rows, source_rows: "pump,in,20.1,1" }
+  var found = all_whining(bench, 3)
   found.findings[4].curve[0].background = 100.0
-  expect ranked(gears, found) == """
+  expect ranked(bench.train(), found) == """
     e: 9.5 dB at 600 rpm and 70 Hz, harmonic 1
     d: 0.0 dB at 600 rpm and 70 Hz, harmonic 1, in shaft in + d (too close to tell apart)
     b: 0.0 dB at 600 rpm and 70 Hz, harmonic 1, in b + a (too close to tell apart)
@@ -751,8 +746,8 @@ test "a mesh that's ranked by a group's level is named with all of it, on any li
 }
 
 test "a mesh with several harmonics in one group has one line, which gives the lowest" {
-  gears = train.parse(gear_header + "fast,in,10,mid,1000\nslow,mid,20,out,1000", none)
-  expect ranked(gears, all_whining(tracks.of_train(gears, 2, 32), 0)) == """
+  bench = Bench { gear_rows: "fast,in,10,mid,1000\nslow,mid,20,out,1000", harmonics: 2 }
+  expect ranked(bench.train(), all_whining(bench, 0)) == """
     slow: 9.5 dB at 600 rpm and 70 Hz, harmonic 1, in shaft out + shaft mid + slow + slow x2 (too close to tell apart)
     fast: 0.0 dB at 600 rpm and 70 Hz, harmonic 1
 
@@ -763,12 +758,12 @@ test "each further group with a brief whine gets one caution, last and in the ra
   // The groups are a, b + c, d and e, and then their second harmonics, which give no line its
   // level.
   rows = "a,in,7,v,19\nb,in,9,w,19\nc,in,9,x,19\nd,in,11,y,19\ne,in,13,z,19"
-  gears = train.parse(gear_header + rows, none)
-  var found = all_whining(tracks.of_train(gears, 2, 32), 3)
+  bench = Bench { gear_rows: rows, harmonics: 2 }
+  var found = all_whining(bench, 3)
   for index in 0..found.findings.size { found.findings[index].lasts_on_a_pass = index == 2 }
   found.findings[1].curve[0].power = 2.0
   found.coverage.measured_percent = 89
-  expect rank_caution(gears, found) == """
+  expect rank_caution(bench.train(), found) == """
     Caution: only 89% of the recording was measured, so a louder whine may have been missed.
     Caution: e whines too briefly to tell from a knock. The loudest lasting whine is d, 0.0 dB at 600 rpm and 70 Hz.
     Caution: b + c whines too briefly to tell from a knock.
@@ -777,5 +772,5 @@ test "each further group with a brief whine gets one caution, last and in the ra
     """
 
   found.is_sweep = false
-  expect rank_caution(gears, found) == caution(found)
+  expect rank_caution(bench.train(), found) == caution(found)
 }

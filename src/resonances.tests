@@ -1,16 +1,15 @@
 // Recordings that go through their speeds more than once.
 import random
-import ./analysis { Settings }
+import ./bench { Bench }
 import ./curves { decibels }
-import ./resample { Recording }
 import ./synthetic { Drive, Leg, Mode, tone }
-import ./tracks
-import ./train
 
 const rate = 400.0
-const settings = Settings { per_revolution: 4, max_repaired: 1, window: 8 }
 
-// Follows orders 7 and 14, and adds the sensor's noise to what `force` does to the modes.
+// The mesh and its second harmonic are at orders 7 and 14.
+const one_pair = Bench { gear_rows: "head,in,7,out,19", harmonics: 2, window: 8 }
+
+// Adds the sensor's noise to what `force` does to the modes.
 fn resonances_of(
   drive: Drive,
   modes: [Mode],
@@ -23,17 +22,7 @@ fn resonances_of(
     recording.samples[index] += noise
   }
 
-  resonances_in(recording, drive.pulse_times(4), settings.window)
-}
-
-fn resonances_in(
-  recording: Recording,
-  pulse_times: [F64],
-  window: tracks.Window,
-) -> List<Resonance> {
-  gears = train.parse("mesh,driver,driver_teeth,driven,driven_teeth\nhead,in,7,out,19", none)
-  followed = tracks.of_train(gears, 2, window)
-  analysis.analyze(recording, pulse_times, followed, Settings { ..settings, window }).resonances
+  one_pair.analyze(recording, drive.pulse_times(4)).resonances
 }
 
 fn mesh(leg: Leg, _time: F64, turns: F64) -> F64 { leg.level * tone(7.0 * turns) }
@@ -449,7 +438,7 @@ test "a hum on the flank of a broad mode is listed by itself, whichever passes s
   rest = drive.record(rate, (leg, time, _) => 0.02 * tone(hertz * time) + leg.noise * rng.normal())
   for index, sample in rest.samples { recording.samples[index] += sample }
 
-  found = resonances_in(recording, drive.pulse_times(4), 32)
+  found = Bench { ..one_pair, window: 32 }.analyze(recording, drive.pulse_times(4)).resonances
   expect found.size == 2
   (hum, real) = if is_above { (found[1], found[0]) } else { (found[0], found[1]) }
   expect hum.hertz.is_near(hertz, 1.0) and hum.is_in_background and hum.responses.is_empty()
@@ -473,7 +462,7 @@ test "a mode that noise sounds too is listed once, even if a dropout cuts off th
       and (time / recording.seconds()).is_near(0.51 + F64(shift) / 2000.0, 0.02))
   })
 
-  expect resonances_in(recording, times, 16) is [only]
+  expect Bench { ..one_pair, window: 16 }.analyze(recording, times).resonances is [only]
     and only.is_in_background
     and only.responses.size == 1
 }

@@ -1,11 +1,12 @@
-fn tracks_of(rows: Str, harmonics: Harmonics, window: Window, other_rows: Str) -> List<Track> {
-  gears = train.parse("mesh,driver,driver_teeth,driven,driven_teeth\n{rows}", none)
-  listed = others.parse("source,shaft,per_turn,harmonics\n{other_rows}", gears, harmonics)
-  of_train(gears, harmonics, window, listed)
-}
+import ./bench { Bench }
 
-fn names_of(rows: Str, harmonics: Harmonics, window: Window, other_rows: Str = "") -> List<Text> {
-  tracks_of(rows, harmonics, window, other_rows).map(track => track.name())
+fn names_of(
+  gear_rows: Str,
+  harmonics: Harmonics,
+  window: Window,
+  source_rows: Str = "",
+) -> List<Text> {
+  Bench { gear_rows, source_rows, harmonics, window }.tracks().map(track => track.name())
 }
 
 test "each harmonic has its own track, from the lowest order up" {
@@ -69,13 +70,14 @@ test "at equal orders meshes come first, then other sources in their order, then
 
 test "thousands of harmonics can be one track" {
   rows = List.filled_by(50, index => "s{index},in,{50 + index}/100,100").join("\n")
-  expect tracks_of("a,in,20,out,40", 1, 8, rows).map(track => track.sources.size) == [5003]
+  bench = Bench { gear_rows: "a,in,20,out,40", source_rows: rows, window: 8 }
+  expect bench.tracks().map(track => track.sources.size) == [5003]
 }
 
 // The advice for the only mixed track in a window of 8. Mesh a is at order 20, and b at 20.25.
-fn advised(other_rows: Str) -> Window? {
-  mixed =
-    tracks_of("a,in,20,mid,80\nb,mid,81,out,90", 1, 8, other_rows).filter(track => track.is_mixed())
+fn advised(source_rows: Str) -> Window? {
+  bench = Bench { gear_rows: "a,in,20,mid,80\nb,mid,81,out,90", source_rows, window: 8 }
+  mixed = bench.tracks().filter(track => track.is_mixed())
   [track] = mixed else panic("there are {mixed.size} mixed tracks")
   track.separating_window()
 }
@@ -93,7 +95,8 @@ test "no window is advised beyond the longest that's allowed" {
 
 test "a shaft can chain a mesh to an other source" {
   // The orders are 0.6 for the mesh, 1 for the shaft and 1.5 for the pump.
-  track = tracks_of("a,in,10,mid,1000\nb,mid,60,out,9000", 1, 8, "pump,in,3/2,1")[0]
+  gear_rows = "a,in,10,mid,1000\nb,mid,60,out,9000"
+  track = Bench { gear_rows, source_rows: "pump,in,3/2,1", window: 8 }.tracks()[0]
   expect track.name().ends_with("b + shaft in + pump") and track.separating_window() == 16
 }
 
@@ -108,12 +111,13 @@ test "the advised window separates a track's meshes when all is grouped again, a
   var rows = "top,in,10,mid,160\n", other_rows = ""
   for index, teeth in branches { rows.add("m{index},mid,{teeth},s{index},{19 + 3 * index}\n") }
   for index, (cycles, repeats) in speeds { other_rows.add("o{index},in,{cycles}/25,{repeats}\n") }
-  for track in tracks_of(rows, 2, 8, other_rows).filter(track => track.is_mixed()) {
+  bench = Bench { gear_rows: rows, source_rows: other_rows, harmonics: 2, window: 8 }
+  for track in bench.tracks().filter(track => track.is_mixed()) {
     meshes = track.sources.filter(source => source.is_mesh())
     advice = track.separating_window()
     enough = advice else 1_000_001
     for window in [8, (8 + enough) / 2, enough - 1, enough].filter(window => window <= 1_000_000) {
-      is_shared = tracks_of(rows, 2, window, other_rows).any(again => {
+      is_shared = Bench { ..bench, window }.tracks().any(again => {
         meshes.any(mesh => again.sources.has(mesh))
           and again.sources.any(source => source.origin is :other(_, _, _))
       })

@@ -1,5 +1,6 @@
-const header = "mesh,driver,driver_teeth,driven,driven_teeth\n"
-const two_stages = header + "first,input,23,counter,41\nsecond, counter, 19, output, 37\n"
+import ./bench { gear_list }
+
+const two_stages = gear_list("first,input,23,counter,41\nsecond, counter, 19, output, 37\n")
 
 fn speeds_of(train: Train) -> List<Text> { train.speeds.map((shaft, speed) => "{shaft} {speed}") }
 fn orders_of(train: Train) -> List<Text> { train.meshes.map(mesh => "{mesh.order}") }
@@ -18,22 +19,23 @@ test "the tachometer can be on any shaft" {
 
 test "twin countershafts make a loop that turns" {
   train =
-    parse(header + "a,in,20,left,40\nb,in,20,right,40\nc,left,15,out,45\nd,right,15,out,45", none)
+    parse(gear_list("a,in,20,left,40\nb,in,20,right,40\nc,left,15,out,45\nd,right,15,out,45"), none)
   expect orders_of(train) == ["20", "20", "15/2", "15/2"]
 }
 
 test "a list that isn't one working train is refused" {
-  expect parse(header, none) fails Problem.no_meshes
+  expect parse(gear_list(""), none) fails Problem.no_meshes
   expect parse(two_stages, "axle") fails Problem.unknown_shaft("axle")
   expect parse(two_stages + "first,output,9,axle,9", none) fails Problem.repeated_mesh("first")
   expect parse(two_stages + "third,output,9,output,9", none) fails Problem.same_shaft("third")
   expect parse(two_stages + "third,pump,9,fan,9", none) fails Problem.not_connected("third")
   expect parse(two_stages + "third,input,9,output,9", none) fails Problem.locked("third")
-  expect parse(header + "a,in,0,out,9", none) fails csv.RecordError { line: 2, .. }
-  expect parse(header + " ,in,9,out,9", none) fails csv.RecordError { line: 2, .. }
-  expect parse(header + "a,in,999999999,mid,1\nb,mid,999999999,out,1", none) fails Problem.too_long(
-    "out"
-  )
+  expect parse(gear_list("a,in,0,out,9"), none) fails csv.RecordError { line: 2, .. }
+  expect parse(gear_list(" ,in,9,out,9"), none) fails csv.RecordError { line: 2, .. }
+  expect parse(
+    gear_list("a,in,999999999,mid,1\nb,mid,999999999,out,1"),
+    none,
+  ) fails Problem.too_long("out")
 }
 
 type Teeth = Int where 1 <= it <= 150
@@ -48,11 +50,11 @@ test "every chain turns at the product of its ratios" (stages: Stages, is_listed
   }
 
   if is_listed_backward { rows.reverse() }
-  last = parse(header + rows.join("\n"), "s0").speeds["s{stages.size}"]
+  last = parse(gear_list(rows.join("\n")), "s0").speeds["s{stages.size}"]
   expect (last.top, last.bottom) == (top / top.gcd(bottom), bottom / top.gcd(bottom))
 }
 
 test "a chain whose fractions fit in 15 digits isn't refused for what cancels" {
   rows = "a,in,51239,x,60013\nb,x,70001,y,80021\nc,y,90001,out,99991"
-  expect orders_of(parse(header + rows, none))[2] == "{51239 * 70001 * 90001}/{60013 * 80021}"
+  expect orders_of(parse(gear_list(rows), none))[2] == "{51239 * 70001 * 90001}/{60013 * 80021}"
 }

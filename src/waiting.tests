@@ -1,12 +1,12 @@
 // Recordings in which the shaft waits at one speed.
 import random
-import ./analysis { Analysis, Settings }
+import ./analysis { Analysis }
+import ./bench { Bench }
 import ./curves { decibels }
 import ./report
 import ./synthetic { Drive, Leg, tone }
-import ./tracks
-import ./train
 
+const gear_rows = "head,input,60,counter,71\nrange,counter,16,output,29"
 const range_order = 960.0 / 71.0
 const head_order = 60.0
 
@@ -54,10 +54,7 @@ fn Run.analyzed_over(self, drive: Drive, signal: fn(Leg, F64, F64) -> F64) -> An
     signal(leg, time, turns) + tone(range_order * turns) + leg.noise * rng.normal()
   })
 
-  rows = "head,input,60,counter,71\nrange,counter,16,output,29"
-  gears = train.parse("mesh,driver,driver_teeth,driven,driven_teeth\n{rows}", none)
-  settings = Settings { per_revolution: 4, max_repaired: 1, window: @window() }
-  analysis.analyze(recording, drive.pulse_times(4), tracks.of_train(gears, 1, @window()), settings)
+  Bench { gear_rows, window: @window() }.analyze(recording, drive.pulse_times(4))
 }
 
 fn head_level(found: Analysis) -> F64? { decibels((try found.findings[1].loudest_whine()).power) }
