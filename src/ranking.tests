@@ -1,4 +1,5 @@
 import ./bench { Bench }
+import ./synthetic { steady_point }
 
 // What a track showed. With so few levels, many of them tie.
 type Heard = unmeasured | noise(Power) | in_the_curve(Power) | on_a_pass(Power)
@@ -28,8 +29,7 @@ fn finding_of(track: Track, heard: Heard) -> Finding {
 }
 
 fn point_of(track: Track, power: Int, background: F64) -> Point {
-  hertz = 10.0 * track.lowest_order()
-  Point { rpm: 600.0, spread: 1.0, hertz, power: F64(power), background, crest: F64(power) }
+  steady_point(600.0, F64(power), background, 10.0 * track.lowest_order())
 }
 
 // The meshes are m0, m1 and so on, and their orders are their teeth.

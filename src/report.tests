@@ -3,7 +3,7 @@ import random
 import ./bench { Bench }
 import ./resample { Recording }
 import ./revolutions
-import ./synthetic { Drive, Leg, Mode, Ramp, record, tone }
+import ./synthetic { Drive, Leg, Mode, Ramp, record, steady_point, tone }
 import ./tach
 
 const one_pair = Bench { gear_rows: "a,in,7,out,19" }
@@ -54,8 +54,7 @@ test "any pulses give a report that accounts for every revolution" (
 fn all_whining(bench: Bench, loudest: Int) -> Analysis {
   followed = bench.tracks()
   tops = List.filled_by(followed.size, index => {
-    power = if index == loudest { 9.0 } else { 1.0 }
-    Point { rpm: 600.0, spread: 1.0, hertz: 70.0, power, background: 0.0, crest: power }
+    steady_point(600.0, if index == loudest { 9.0 } else { 1.0 })
   })
 
   responses = List.filled_by(tops.size, index => {

@@ -1,8 +1,9 @@
-// Recordings that go through their speeds more than once.
+// Tests the search for resonances: first on whole recordings, with one pass or several, and then on
+// peaks that are made by hand.
 import random
 import ./bench { Bench }
 import ./curves { decibels }
-import ./synthetic { Drive, Leg, Mode, tone }
+import ./synthetic { Drive, Leg, Mode, steady_point, tone }
 
 const rate = 400.0
 
@@ -216,41 +217,39 @@ test "a loud start the wrong way, or two quiet dips, are no resonance" {
   expect resonances_of(drive_with(dips, each(true, false), 0), [], 1, both_harmonics) == []
 }
 
-// Goes from 400 to 650 rpm or back in 20 s, and swings to either side by `share` of the speed.
-fn wobbling(is_up: Bool, share: F64, swings: Int, level_going_back: F64) -> Drive {
-  (from_rpm, change) = if is_up { (400.0, 250.0) } else { (650.0, -250.0) }
-  legs = List.filled_by(swings, index => {
-    is_onward = index % 2 == 0
-    trend = from_rpm + change * F64(index + 1) / F64(swings)
-    Leg {
-      to_rpm: trend * if is_onward == is_up { 1.0 + share } else { 1.0 - share },
-      seconds: 20.0 / F64(swings),
-      level: if is_onward { 1.0 } else { level_going_back },
-    }
+// Cuts a pass into this many legs, which swing to either side of it by `share` of the speed. The
+// first goes the pass's own way, the second goes back, and so on.
+fn swings_of(from_rpm: F64, pass: Leg, share: F64, swings: Int) -> List<Leg> {
+  List.filled_by(swings, index => {
+    rpm = from_rpm + (pass.to_rpm - from_rpm) * F64(index + 1) / F64(swings)
+    is_above = (index % 2 == 0) == (pass.to_rpm > from_rpm)
+    to_rpm = rpm * if is_above { 1.0 + share } else { 1.0 - share }
+    Leg { ..pass, to_rpm, seconds: pass.seconds / F64(swings) }
   })
+}
 
-  Drive { from_rpm, legs }
+// Goes from 400 to 650 rpm or back in 20 s.
+fn one_swinging_pass(is_up: Bool, share: F64, swings: Int) -> Drive {
+  (from_rpm, to_rpm) = if is_up { (400.0, 650.0) } else { (650.0, 400.0) }
+  Drive { from_rpm, legs: swings_of(from_rpm, Leg { to_rpm, seconds: 20.0 }, share, swings) }
 }
 
 test "a wobble doesn't hide a resonance" (is_up: Bool, size: u8, pace: u8, sharpness: u8) {
-  drive = wobbling(is_up, F64(size) / 6400.0, 10 + Int(pace) / 4, 1.0)
+  drive = one_swinging_pass(is_up, F64(size) / 6400.0, 10 + Int(pace) / 4)
   mode = Mode { hertz: 60.0, q: 10.0 + F64(sharpness) / 8.0 }
   found = resonances_of(drive, [mode], 1, mesh)
   expect found is [only] and only.hertz.is_near(60.0, 2.0) and only.responses.size == 1
 }
 
 test "a fast wobble doesn't split a sharp resonance" {
-  found = resonances_of(
-    wobbling(true, 199.0 / 6400.0, 55, 1.0),
-    [Mode { hertz: 60.0, q: 31.375 }],
-    1,
-    mesh,
-  )
+  drive = one_swinging_pass(true, 199.0 / 6400.0, 55)
+  found = resonances_of(drive, [Mode { hertz: 60.0, q: 31.375 }], 1, mesh)
   expect found is [only] and only.responses.size == 1
 }
 
 test "a wobble doesn't hide or split a resonance when the load wobbles with it" {
-  drive = wobbling(each(true, false), 0.04, each(10, 16), 0.3)
+  var drive = one_swinging_pass(each(true, false), 0.04, each(10, 16))
+  for going_back in 1..drive.legs.size by 2 { drive.legs[going_back].level = 0.3 }
   found = resonances_of(drive, [Mode { hertz: 60.0, q: 20.0 }], 1, mesh)
   expect found is [only] and only.hertz.is_near(60.0, 2.0) and only.responses.size == 1
 }
@@ -260,13 +259,7 @@ fn swinging(trend: Drive, share: F64, swing_seconds: F64) -> Drive {
   var legs = List<Leg>(), from_rpm = trend.from_rpm
   for pass in trend.legs {
     swings = (pass.seconds / swing_seconds).to_int() else panic("a swing takes time")
-    for index in 0..swings {
-      rpm = from_rpm + (pass.to_rpm - from_rpm) * F64(index + 1) / F64(swings)
-      is_above = (index % 2 == 0) == (pass.to_rpm > from_rpm)
-      to_rpm = rpm * if is_above { 1.0 + share } else { 1.0 - share }
-      legs.push(Leg { ..pass, to_rpm, seconds: pass.seconds / F64(swings) })
-    }
-
+    legs.append(swings_of(from_rpm, pass, share, swings))
     from_rpm = pass.to_rpm
   }
 
@@ -468,7 +461,7 @@ test "a mode that noise sounds too is listed once, even if a dropout cuts off th
 }
 
 fn sighting(hertz: F64, half_width: F64, track_index: Int, rpm: F64, power: F64) -> Resonance {
-  top = Point { rpm, spread: 1.0, hertz, power, background: 0.0, crest: power }
+  top = steady_point(rpm, power, hertz: hertz)
   Resonance {
     hertz,
     low_hertz: hertz - half_width,

@@ -1,5 +1,6 @@
-// Recordings whose right answers are known from their formulas.
+// Made-up recordings, whose right answers are known from their formulas, and points of a curve.
 import math { tau }
+import ./curves { Point }
 import ./resample { Rate, Recording }
 
 // A shaft whose speed changes at a steady rate.
@@ -55,7 +56,7 @@ pub fn Mode.excited_by(self, force: Recording) -> Recording {
 }
 
 // A stretch of a recording in which the mesh and the sensor's noise each keep one RMS.
-pub data Leg { to_rpm: F64, seconds: F64, level: F64, noise: F64 = 0.01 }
+pub data Leg { to_rpm: F64, seconds: F64, level: F64 = 1.0, noise: F64 = 0.01 }
 
 // A shaft that follows one ramp after another.
 pub data Drive { from_rpm: F64, legs: List<Leg> }
@@ -99,4 +100,9 @@ pub fn Drive.record(self, rate: Rate, signal: fn(Leg, F64, F64) -> F64) -> Recor
   }
 
   Recording { samples, rate }
+}
+
+// A point of a curve, measured at a steady speed on a track that doesn't beat.
+pub fn steady_point(rpm: F64, power: F64, background: F64 = 0.0, hertz: F64 = 70.0) -> Point {
+  Point { rpm, spread: 1.0, hertz, power, background, crest: power }
 }

@@ -240,10 +240,7 @@ test "the period is found again after the shaft stops and restarts" {
 // Holds 1200 rpm for 2 s, slows to a stop, waits, and speeds up to 1500 rpm and on to 2000.
 fn stop_and_go(slowing: F64, wait: F64, speeding: F64) -> Drive {
   ends = [(1200.0, 2.0), (0.0, slowing), (0.0, wait), (1500.0, speeding), (2000.0, 5.0)]
-  Drive {
-    from_rpm: 1200.0,
-    legs: ends.map(((to_rpm, seconds)) => Leg { to_rpm, seconds, level: 0.0 }),
-  }
+  Drive { from_rpm: 1200.0, legs: ends.map(((to_rpm, seconds)) => Leg { to_rpm, seconds }) }
 }
 
 test "a stop of under a second doesn't make a sound sensor look faulty" {

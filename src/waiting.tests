@@ -4,7 +4,7 @@ import ./analysis { Analysis }
 import ./bench { Bench }
 import ./curves { decibels }
 import ./report
-import ./synthetic { Drive, Leg, tone }
+import ./synthetic { Drive, Leg, steady_point, tone }
 
 const gear_rows = "head,input,60,counter,71\nrange,counter,16,output,29"
 const range_order = 960.0 / 71.0
@@ -24,34 +24,31 @@ fn Run.window(self) -> Int { 67 - Int(@shortening) / 5 }
 // Where head is during the wait.
 fn Run.hertz(self) -> F64 { head_order * @place.rpm / 60.0 }
 
-// The sweep takes 5 to 9 windows, and the wait up to 3. A leg's level is 1 in the wait, or else 0.
-fn Run.drive(self, least_windows: F64) -> Drive {
+// The seconds that the sweep takes between the wait and this speed. All of it takes 5 to 9 windows.
+fn Run.seconds_to(self, rpm: F64) -> F64 {
+  seconds_per_rpm = (5.0 + F64(@slowing) / 64.0) * F64(@window()) * 60.0 / 510.0 / 420.0
+  (rpm - @place.rpm).abs() * seconds_per_rpm
+}
+
+// Adds range, at 0 dB, and noise to a signal that takes whether the shaft is waiting, the time and
+// the turns. The wait takes `least_windows`, and up to two more. Any `later` legs follow the sweep.
+fn Run.analyzed(
+  self,
+  least_windows: F64,
+  later: [Leg] = [],
+  signal: fn(Bool, F64, F64) -> F64,
+) -> Analysis {
   (from_rpm, to_rpm) = if @is_rising { (300.0, 720.0) } else { (720.0, 300.0) }
-  turns = F64(@window())
-  seconds_per_rpm = (5.0 + F64(@slowing) / 64.0) * turns * 60.0 / 510.0 / 420.0
-  wait = (least_windows + F64(@lengthening) / 128.0) * turns * 60.0 / @place.rpm
-  legs: List<Leg> = [
-    Leg {
-      to_rpm: @place.rpm,
-      seconds: (@place.rpm - from_rpm).abs() * seconds_per_rpm,
-      level: 0.0,
-    },
-    Leg { to_rpm: @place.rpm, seconds: wait, level: 1.0 },
-    Leg { to_rpm, seconds: (to_rpm - @place.rpm).abs() * seconds_per_rpm, level: 0.0 },
-  ]
+  windows = least_windows + F64(@lengthening) / 128.0
+  approach = Leg { to_rpm: @place.rpm, seconds: @seconds_to(from_rpm) }
+  wait = Leg { to_rpm: @place.rpm, seconds: windows * F64(@window()) * 60.0 / @place.rpm }
+  legs = [approach, wait, Leg { to_rpm, seconds: @seconds_to(to_rpm) }] + later
+  drive = Drive { from_rpm, legs: legs.filter(leg => leg.seconds > 0.0) }
 
-  Drive { from_rpm, legs: legs.filter(leg => leg.seconds > 0.0) }
-}
-
-// Adds range, at 0 dB, and noise to a signal that takes the leg, the time and the turns.
-fn Run.analyzed(self, least_windows: F64, signal: fn(Leg, F64, F64) -> F64) -> Analysis {
-  @analyzed_over(@drive(least_windows), signal)
-}
-
-fn Run.analyzed_over(self, drive: Drive, signal: fn(Leg, F64, F64) -> F64) -> Analysis {
   var rng = random.new(1)
   recording = drive.record(2000.0, (leg, time, turns) => {
-    signal(leg, time, turns) + tone(range_order * turns) + leg.noise * rng.normal()
+    is_waiting = approach.seconds <= time < approach.seconds + wait.seconds
+    signal(is_waiting, time, turns) + tone(range_order * turns) + leg.noise * rng.normal()
   })
 
   Bench { gear_rows, window: @window() }.analyze(recording, drive.pulse_times(4))
@@ -97,9 +94,8 @@ test "a noisy way back doesn't get a hum blamed on the mesh that waited on it" {
     lengthening: 0,
   }
 
-  var drive = run.drive(each(0.3, 1.0))
-  drive.legs.push(Leg { to_rpm: 300.0, seconds: 30.0, level: 0.0, noise: 300.0 })
-  found = run.analyzed_over(drive, (_, time, turns) => {
+  way_back = Leg { to_rpm: 300.0, seconds: 30.0, noise: 300.0 }
+  found = run.analyzed(each(0.3, 1.0), later: [way_back], (_, time, turns) => {
     3.0 * tone(run.hertz() * time) + 0.1 * tone(head_order * turns)
   })
 
@@ -110,9 +106,9 @@ test "a whine that's loudest in a wait counts in full, even on a faint hum" (
   run: Run,
   has_hum: Bool,
 ) {
-  found = run.analyzed(1.0, (leg, time, turns) => {
+  found = run.analyzed(1.0, (is_waiting, time, turns) => {
     hum = if has_hum { 0.2 * tone(run.hertz() * time) } else { 0.0 }
-    hum + (9.0 + leg.level) * tone(head_order * turns)
+    hum + (if is_waiting { 10.0 } else { 9.0 }) * tone(head_order * turns)
   })
 
   expect head_level(found) is some(level) and level.is_near(20.0, 0.4)
@@ -128,9 +124,10 @@ test "a tone that's only there in a wait counts, with a caution, though the mesh
   has_hum: Bool,
 ) {
   // The steady hum is 8 dB quieter, and in phase with the tone.
-  found = run.analyzed(1.0, (leg, time, turns) => {
+  found = run.analyzed(1.0, (is_waiting, time, turns) => {
     steady = if has_hum { 4.0 } else { 0.0 }
-    (steady + 10.0 * leg.level) * tone(run.hertz() * time) + 0.1 * tone(head_order * turns)
+    brief = if is_waiting { 10.0 } else { 0.0 }
+    (steady + brief) * tone(run.hertz() * time) + 0.1 * tone(head_order * turns)
   })
 
   expect head_level(found) is some(level) and level.is_near(if has_hum { 22.9 } else { 20.0 }, 1.5)
@@ -143,9 +140,9 @@ test "a hum that drifts, or that the sweep's noise drowns, isn't ranked without 
   noise: u8,
 ) {
   var rng = random.new(2)
-  found = run.analyzed(0.5, (leg, time, _) => {
+  found = run.analyzed(0.5, (is_waiting, time, _) => {
     cycles = run.hertz() * (time + F64(drift) / 10000.0 * (time / 5.0).sin())
-    3.0 * tone(cycles) + (1.0 - leg.level) * F64(noise) * rng.normal()
+    3.0 * tone(cycles) + (if is_waiting { 0.0 } else { F64(noise) }) * rng.normal()
   })
 
   expect head_level(found) is none or doubts_head(found)
@@ -154,15 +151,7 @@ test "a hum that drifts, or that the sweep's noise drowns, isn't ranked without 
 test "a whine in a wait is borne out by one with half its power, whose windows are clear of it" {
   (rpm, spread, power, is_doubted) =
     each((620.0, 1.02, 5.0, false), (620.0, 1.02, 4.9, true), (620.0, 1.03, 5.0, true))
-  loudest = Point {
-    rpm: 600.0,
-    spread: 1.0,
-    hertz: 70.0,
-    power: 10.0,
-    background: 0.0,
-    crest: 10.0,
-  }
-
+  loudest = steady_point(600.0, 10.0)
   whines = [loudest, Point { ..loudest, rpm, spread, power }]
   expect is_in_doubt(loudest, whines, [600.0]) == is_doubted
   expect not is_in_doubt(loudest, whines, [500.0])
