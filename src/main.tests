@@ -1,15 +1,20 @@
 // These tests run the real main on a simulated machine.
 import server/scenarios { CommandResult, run_command, write_file }
+import ./bench { gear_list, source_list }
 import ./synthetic { Ramp, record, tone, without }
 
-const gears = """
-  mesh,driver,driver_teeth,driven,driven_teeth
-  first,input,23,counter,41
-  second,counter,19,output,37
-  """
+// The second pair's driver has this many teeth.
+fn two_stage_list(teeth: Int = 19) -> Text {
+  gear_list("first,input,23,counter,41\nsecond,counter,{teeth},output,37")
+}
 
 fn with_tool(scene: fn()) {
-  scenarios.run(main, autostart: false, files: [("gears", gears)], scene)
+  scenarios.run(main, autostart: false, files: [("gears", two_stage_list())], scene)
+}
+
+// The command for the files that these tests write, with only the options that it has to have.
+fn analyze_line(rate: Str = "1000", pulses_per_rev: Int = 4) -> Text {
+  "analyze gears --vibration samples --rate {rate} --tach pulses --pulses-per-rev {pulses_per_rev}"
 }
 
 fn refusal(exit_code: Int, message: Str) -> CommandResult {
@@ -40,7 +45,7 @@ test "a bad gear list is refused with its name" with scenarios {
     expect run_command("orders absent") == refusal(2, "\"absent\": no such file or folder")
     expect run_command("orders gears --tach-shaft axle")
       == refusal(1, "gears: no gear is on a shaft named axle")
-    write_file("bad", gears.replace("19", "0"))
+    write_file("bad", two_stage_list(0))
     expect run_command("orders bad")
       == refusal(1, "bad: driver_teeth: must be 1 to 1000000000000000, on line 3")
   })
@@ -48,7 +53,7 @@ test "a bad gear list is refused with its name" with scenarios {
 
 test "orders says which sources a window can't resolve" with scenarios {
   with_tool(() => {
-    write_file("close", gears.replace("19", "20"))
+    write_file("close", two_stage_list(20))
     expect not run_command("orders close").stdout.contains("Too close")
     expect run_command("orders close --window 8").stdout.ends_with("""
 
@@ -61,7 +66,7 @@ test "orders says which sources a window can't resolve" with scenarios {
 
 test "orders lists every group, up to the highest" with scenarios {
   with_tool(() => {
-    write_file("idler", gears.replace("19", "41"))
+    write_file("idler", two_stage_list(41))
     expect run_command("orders idler --harmonics 2").stdout.ends_with("""
       Too close to tell apart in a window of 32 revolutions
         first + second: orders 23, 23
@@ -71,19 +76,14 @@ test "orders lists every group, up to the highest" with scenarios {
   })
 }
 
-const tractor = """
-  mesh,driver,driver_teeth,driven,driven_teeth
-  head,input,24,counter,41
-  range,counter,16,output,29
-  """
+// The range pair's driver has this many teeth.
+fn tractor(teeth: Int = 16) -> Text { "head,input,24,counter,41\nrange,counter,{teeth},output,29" }
 
-fn write_sources(rows: Str) {
-  write_file("gears", tractor)
-  write_file("sources", "source,shaft,per_turn,harmonics\n{rows}")
-}
+fn write_sources(rows: Str) { write_file("sources", source_list(rows)) }
 
 test "orders lists the other sources, and the groups that they're in" with scenarios {
   with_tool(() => {
+    write_file("gears", gear_list(tractor()))
     write_sources("engine,input,1/2,6\npump,input,12,\nbearing,counter,5.42,3\n")
     expect run_command("orders gears --harmonics 2 --sources sources") == CommandResult {
       stdout: """
@@ -115,7 +115,7 @@ test "orders lists the other sources, and the groups that they're in" with scena
 }
 
 test "a bad list of sources is refused with its name, by either command" with scenarios {
-  command = each("orders gears", analyze_line)
+  command = each("orders gears", analyze_line())
   (rows, message) = each(
     ("pump,pto,11,3", "pump is on pto, which isn't a shaft in the gear list"),
     ("range,input,11,3", "range is already the name of a mesh"),
@@ -130,6 +130,7 @@ test "a bad list of sources is refused with its name, by either command" with sc
     ("pump,input,600000000000000,", "the exact fraction for pump needs more than 15 digits"),
   )
   with_tool(() => {
+    write_file("gears", gear_list(tractor()))
     write_sources(rows)
     expect run_command("{command} --sources sources") == refusal(1, "sources: {message}")
     expect run_command("{command} --sources absent")
@@ -138,10 +139,10 @@ test "a bad list of sources is refused with its name, by either command" with sc
 }
 
 test "a list of sources with only a header changes nothing" with scenarios {
-  command = each("orders gears --window 8", analyze_line, "{analyze_line} --csv")
+  command = each("orders gears --window 8", analyze_line(), "{analyze_line()} --csv")
   with_tool(() => {
     write_sweep()
-    write_file("sources", "source,shaft,per_turn,harmonics\n")
+    write_sources("")
     ran = run_command(command)
     expect ran.exit_code == 0 and run_command("{command} --sources sources") == ran
   })
@@ -149,9 +150,6 @@ test "a list of sources with only a header changes nothing" with scenarios {
 
 const sweep_report: Str = embed "../test/expected/sweep.txt"
 const ramp = Ramp { from_rpm: 900.0, to_rpm: 1140.0, seconds: 6.0 }
-
-const analyze_line =
-  "analyze gears --vibration samples --rate 1000 --tach pulses --pulses-per-rev 4"
 
 fn write_numbers(path: Str, values: [F64]) {
   write_file(path, values.map(value => value.to_fixed(7)).join("\n"))
@@ -172,9 +170,9 @@ fn write_sweep() {
 test "analyze reports levels against speed, and counts what it left out" with scenarios {
   with_tool(() => {
     write_sweep()
-    expect run_command("{analyze_line} --harmonics 1 --window 16")
+    expect run_command("{analyze_line()} --harmonics 1 --window 16")
       == CommandResult { stdout: sweep_report }
-    expect run_command("{analyze_line} --max-repaired 0").stdout
+    expect run_command("{analyze_line()} --max-repaired 0").stdout
       .contains("99 kept, 2 left out with more than 0 repaired pulses")
   })
 }
@@ -184,8 +182,8 @@ test "analyze counts speeds and orders in turns of the tachometer's shaft" with 
     write_sweep()
 
     // The same two meshes, listed from the other end.
-    write_file("gears", gears.replace("input,23,counter,41", "counter,41,input,23"))
-    report = run_command("{analyze_line} --harmonics 1 --window 16 --tach-shaft input").stdout
+    write_file("gears", gear_list("first,counter,41,input,23\nsecond,counter,19,output,37"))
+    report = run_command("{analyze_line()} --harmonics 1 --window 16 --tach-shaft input").stdout
     expect report == sweep_report.replace("input 23T : counter 41T", "counter 41T : input 23T")
   })
 }
@@ -193,27 +191,27 @@ test "analyze counts speeds and orders in turns of the tachometer's shaft" with 
 test "analyze says why it can't use its input" with scenarios {
   with_tool(() => {
     write_sweep()
-    expect run_command("{analyze_line} --window 64") == refusal(
+    expect run_command("{analyze_line()} --window 64") == refusal(
       1,
       "no window can be used: pulses: 405 measured, 3 repaired, 0 outside the recording; "
         + "revolutions: 100 kept, 1 left out with more than 1 repaired pulse, 0 left out with a stray pulse; "
         + "windows of 64 revolutions: 0 used, 0 skipped as the speed changes too fast",
     )
-    expect run_command(analyze_line.replace("1000", each("0", "nan"))).exit_code == 2
+    expect run_command(analyze_line(rate: each("0", "nan"))).exit_code == 2
     write_file("pulses", "0\n0.001\n0.002\n0.003\n5")
-    expect run_command(analyze_line)
+    expect run_command(analyze_line())
       == refusal(1, "pulses: more than 99% of the pulses are missing")
     write_file("samples", "1\nx")
-    expect run_command(analyze_line) == refusal(1, "samples: line 2: expected one number")
+    expect run_command(analyze_line()) == refusal(1, "samples: line 2: expected one number")
     write_file("pulses", "")
-    expect run_command(analyze_line) == refusal(1, "pulses: there are no numbers in it")
+    expect run_command(analyze_line()) == refusal(1, "pulses: there are no numbers in it")
   })
 }
 
 test "--csv lists each measured point, and still counts what was left out" with scenarios {
   with_tool(() => {
     write_sweep()
-    ran = run_command("{analyze_line} --harmonics 1 --window 16 --csv")
+    ran = run_command("{analyze_line()} --harmonics 1 --window 16 --csv")
     rows = ran.stdout.lines()
     expect rows[0] == "sources,order,rpm,hertz,level_db,background_db,whine"
     expect rows[1].starts_with("second,10.66,921.0,163.6,-20.7,") and rows[1].ends_with(",yes")
@@ -227,8 +225,8 @@ test "--csv lists each measured point, and still counts what was left out" with 
 test "a run with too few speeds says so, in either format" with scenarios {
   with_tool(() => {
     write_sweep()
-    expect run_command(analyze_line).stdout.lines()[1].starts_with("Caution: too few speeds")
-    expect run_command("{analyze_line} --csv").stderr.starts_with("Caution: too few speeds")
+    expect run_command(analyze_line()).stdout.lines()[1].starts_with("Caution: too few speeds")
+    expect run_command("{analyze_line()} --csv").stderr.starts_with("Caution: too few speeds")
   })
 }
 
@@ -236,7 +234,7 @@ test "a silent recording is reported, and blames nothing" with scenarios {
   with_tool(() => {
     write_sweep()
     write_file("samples", "0\n".repeat(6000))
-    report = run_command(analyze_line).stdout
+    report = run_command(analyze_line()).stdout
     expect report.starts_with("No listed mesh stands out") and report.contains("(-inf)")
   })
 }
@@ -245,7 +243,7 @@ test "pulses too close to give a finite speed are refused" with scenarios {
   with_tool(() => {
     write_sweep()
     write_file("pulses", List.filled_by(200, index => "{index}e-320").join("\n"))
-    expect run_command(analyze_line)
+    expect run_command(analyze_line())
       == refusal(1, "pulses: line 2: each pulse has to come after the one before it")
   })
 }
@@ -254,32 +252,43 @@ test "pulses too close to give a finite speed are refused" with scenarios {
 const sweeps = embed "../test/sweeps/"
 const expected = embed "../test/expected/"
 
-const sweep_line = "analyze gears --vibration samples --rate 500 --tach pulses --pulses-per-rev 4 --window 8 --harmonics 2"
+// The command for a saved sweep. The defaults suit most of them.
+fn sweep_line(
+  rate: Int = 800,
+  window: Int = 16,
+  harmonics: Int = 1,
+  pulses_per_rev: Int = 4,
+) -> Text {
+  "{analyze_line("{rate}", pulses_per_rev)} --window {window} --harmonics {harmonics}"
+}
 
 fn text_of(files: [(Str, [u8])], name: Str) -> Text {
   (_, bytes) = files.first_where(file => file.0 == name) else panic("there's no file {name}")
   bytes.utf8_lossy()
 }
 
-fn write_saved_sweep(name: Str) {
+fn write_saved_sweep(name: Str, gear_rows: Str) {
   lines = text_of(sweeps, name).lines()
-  write_file("gears", "mesh,driver,driver_teeth,driven,driven_teeth\nhead,input,7,counter,19\n")
+  write_file("gears", gear_list(gear_rows))
   write_file("samples", lines[0].replace(" ", "\n"))
   write_file("pulses", lines[1].replace(" ", "\n"))
 }
 
+const one_pair = "head,input,7,counter,19"
+const one_pair_line = sweep_line(rate: 500, window: 8, harmonics: 2)
+
 test "a mesh that's 10 dB louder under load than when coasting has no resonance" with scenarios {
   name = each("up_and_down.txt", "down_and_up.txt", "three_passes.txt")
   with_tool(() => {
-    write_saved_sweep(name)
-    expect run_command(sweep_line) == CommandResult { stdout: text_of(expected, name) }
+    write_saved_sweep(name, one_pair)
+    expect run_command(one_pair_line) == CommandResult { stdout: text_of(expected, name) }
   })
 }
 
 test "--csv averages the passes" with scenarios {
   with_tool(() => {
-    write_saved_sweep("up_and_down.txt")
-    ran = run_command("{sweep_line} --csv")
+    write_saved_sweep("up_and_down.txt", one_pair)
+    ran = run_command("{one_pair_line} --csv")
     expect ran.exit_code == 0 and ran.stdout == text_of(expected, "up_and_down.csv")
     expect ran.stderr.contains("127 kept")
   })
@@ -287,40 +296,26 @@ test "--csv averages the passes" with scenarios {
 
 test "a sweep in one direction reports its resonance" with scenarios {
   with_tool(() => {
-    write_saved_sweep("one_way.txt")
-    expect run_command(sweep_line) == CommandResult { stdout: text_of(expected, "one_way.txt") }
+    write_saved_sweep("one_way.txt", one_pair)
+    expect run_command(one_pair_line) == CommandResult { stdout: text_of(expected, "one_way.txt") }
   })
 }
 
-// These are 20 s run-ups of a gearbox with two meshes, at orders 23 and 9.54.
-fn write_run_up(name: Str) {
-  write_saved_sweep(name)
-  write_file(
-    "gears",
-    """
-      mesh,driver,driver_teeth,driven,driven_teeth
-      head,input,23,counter,41
-      range,counter,17,output,29
-      """,
-  )
-}
-
-fn run_up_line(rate: Int, harmonics: Int = 1) -> Text {
-  "analyze gears --vibration samples --rate {rate} --tach pulses --pulses-per-rev 4 --window 16 --harmonics {harmonics}"
-}
+// The meshes are at orders 23 and 9.54. The sweeps of this gearbox are run-ups of 20 s.
+const gearbox = "head,input,23,counter,41\nrange,counter,17,output,29"
 
 test "a knock that's blamed on a silent mesh gets a caution" with scenarios {
   name = each("knock.txt", "knock_alone.txt")
   with_tool(() => {
-    write_run_up(name)
-    expect run_command(run_up_line(800)) == CommandResult { stdout: text_of(expected, name) }
+    write_saved_sweep(name, gearbox)
+    expect run_command(sweep_line()) == CommandResult { stdout: text_of(expected, name) }
   })
 }
 
 test "--csv puts the caution for a knock before the counts" with scenarios {
   with_tool(() => {
-    write_run_up("knock.txt")
-    expect run_command("{run_up_line(800)} --csv") == CommandResult {
+    write_saved_sweep("knock.txt", gearbox)
+    expect run_command("{sweep_line()} --csv") == CommandResult {
       stdout: text_of(expected, "knock.csv"),
       stderr: """
         Caution: head whines too briefly to tell from a knock. The loudest lasting whine is range, 17.1 dB at 635 rpm and 101 Hz.
@@ -335,7 +330,7 @@ test "--csv puts the caution for a knock before the counts" with scenarios {
 
 // The tachometer loses the pulses from `first` up to `end`, of its 700.
 fn write_run_up_without(first: Int, end: Int) {
-  write_run_up("late_peak.txt")
+  write_saved_sweep("late_peak.txt", gearbox)
   pulses = text_of(sweeps, "late_peak.txt").lines()[1].words().list()
   write_file("pulses", (pulses[..first] + pulses[end..]).join("\n"))
 }
@@ -348,14 +343,14 @@ test "a recording gets a caution if under 90% of it was measured" with scenarios
   )
   with_tool(() => {
     write_run_up_without(first, end)
-    expect run_command(run_up_line(800)) == CommandResult { stdout: text_of(expected, name) }
+    expect run_command(sweep_line()) == CommandResult { stdout: text_of(expected, name) }
   })
 }
 
 test "--csv says how little was measured, before the counts" with scenarios {
   with_tool(() => {
     write_run_up_without(315, 700)
-    expect run_command("{run_up_line(800)} --csv").stderr.starts_with(
+    expect run_command("{sweep_line()} --csv").stderr.starts_with(
       "Caution: only 54% of the recording was measured, so a louder whine may have been missed.\npulses: "
     )
   })
@@ -366,16 +361,16 @@ test "a mesh that's too high for the rate gets a caution, and its silent harmoni
   (rate, harmonics) = each((500, 2), (250, 1))
   name = "late_peak_at_{rate}.txt"
   with_tool(() => {
-    write_run_up(name)
-    expect run_command(run_up_line(rate, harmonics))
+    write_saved_sweep(name, gearbox)
+    expect run_command(sweep_line(rate, harmonics: harmonics))
       == CommandResult { stdout: text_of(expected, name) }
   })
 }
 
 test "--csv names the meshes that are too high for the rate, before the counts" with scenarios {
   with_tool(() => {
-    write_run_up("late_peak_at_250.txt")
-    expect run_command("{run_up_line(250)} --csv").stderr.starts_with("""
+    write_saved_sweep("late_peak_at_250.txt", gearbox)
+    expect run_command("{sweep_line(rate: 250)} --csv").stderr.starts_with("""
       Caution: range is too high for the sample rate above 591 rpm.
       Caution: head is too high for the sample rate at every speed.
       pulses: 700 measured
@@ -385,18 +380,16 @@ test "--csv names the meshes that are too high for the rate, before the counts" 
 
 // These are run-ups of `tractor`, with an engine, a pump or both.
 fn write_tractor_run(name: Str, source_rows: Str) {
-  write_saved_sweep(name)
+  write_saved_sweep(name, tractor())
   write_sources(source_rows)
 }
 
-fn tractor_line(window: Int) -> Text {
-  "analyze gears --vibration samples --rate 800 --tach pulses --pulses-per-rev 4 --window {window} --harmonics 1 --sources sources"
-}
+fn sources_line(window: Int = 16) -> Text { "{sweep_line(window: window)} --sources sources" }
 
 test "a mesh is blamed, and a louder engine is named after it" with scenarios {
   with_tool(() => {
     write_tractor_run("engine.txt", "engine,input,3,3\n")
-    expect run_command(tractor_line(22))
+    expect run_command(sources_line(window: 22))
       == CommandResult { stdout: text_of(expected, "engine_in_22.txt") }
   })
 }
@@ -405,7 +398,7 @@ test "with no mesh to blame, the pump is named, and not a knock on the engine's 
     with scenarios {
   with_tool(() => {
     write_tractor_run("pump.txt", "engine,input,3,2\npump,input,11,3\n")
-    expect run_command(tractor_line(16)) == CommandResult { stdout: text_of(expected, "pump.txt") }
+    expect run_command(sources_line()) == CommandResult { stdout: text_of(expected, "pump.txt") }
   })
 }
 
@@ -416,7 +409,7 @@ test "a mesh that's blamed with an other source gets a caution, with its advice"
   )
   with_tool(() => {
     write_tractor_run(name, rows)
-    expect run_command(tractor_line(16)) == CommandResult { stdout: text_of(expected, name) }
+    expect run_command(sources_line()) == CommandResult { stdout: text_of(expected, name) }
   })
 }
 
@@ -424,7 +417,7 @@ test "--csv has the other sources' rows, and a mixed group's caution before the 
     with scenarios {
   with_tool(() => {
     write_tractor_run("engine_and_pump.txt", "engine,input,3,2\npump,input,12,2\n")
-    expect run_command("{tractor_line(16)} --csv") == CommandResult {
+    expect run_command("{sources_line()} --csv") == CommandResult {
       stdout: text_of(expected, "engine_and_pump.csv"),
       stderr: """
         Caution: head + pump x2 may not be gear whine. No window separates them. The loudest lasting whine of gears alone is range, 17.1 dB at 668 rpm and 104 Hz.
@@ -437,7 +430,7 @@ test "--csv has the other sources' rows, and a mixed group's caution before the 
   })
 }
 
-const with_final_drive = "{tractor}\nfinal,output,17,axle,52"
+const with_final_drive = "{tractor()}\nfinal,output,17,axle,52"
 
 const run_up_counts = """
   pulses: 700 measured, 0 repaired, 0 outside the recording
@@ -452,14 +445,13 @@ fn ranking_of(lines: [Str], cautions: Str = "") -> CommandResult {
 
 test "--rank lists the meshes by their loudest harmonic, up to --harmonics" with scenarios {
   with_tool(() => {
-    write_saved_sweep("three_whines.txt")
-    write_file("gears", with_final_drive)
-    expect run_command("{run_up_line(800, 2)} --rank") == ranking_of([
+    write_saved_sweep("three_whines.txt", with_final_drive)
+    expect run_command("{sweep_line(harmonics: 2)} --rank") == ranking_of([
       "range: 35.1 dB at 626 rpm and 196 Hz, harmonic 2",
       "head: 29.1 dB at 572 rpm and 229 Hz, harmonic 1",
       "final: 23.1 dB at 730 rpm and 67 Hz, harmonic 1",
     ])
-    expect run_command("{run_up_line(800, 1)} --rank") == ranking_of([
+    expect run_command("{sweep_line(harmonics: 1)} --rank") == ranking_of([
       "head: 29.1 dB at 572 rpm and 229 Hz, harmonic 1",
       "final: 23.1 dB at 730 rpm and 67 Hz, harmonic 1",
       "range: 17.1 dB at 668 rpm and 104 Hz, harmonic 1",
@@ -469,16 +461,15 @@ test "--rank lists the meshes by their loudest harmonic, up to --harmonics" with
 
 test "--rank is refused with --csv, before any file is read" with scenarios {
   with_tool(() => {
-    expect run_command("{analyze_line} {each("--rank --csv", "--csv --rank")}")
+    expect run_command("{analyze_line()} {each("--rank --csv", "--csv --rank")}")
       == refusal(2, "--rank can't be used with --csv (see --help)")
   })
 }
 
 test "--rank fails as the report does if no window can be used" with scenarios {
   with_tool(() => {
-    write_saved_sweep("three_whines.txt")
-    write_file("gears", with_final_drive)
-    command = run_up_line(800, 3).replace("--window 16", "--window 1000")
+    write_saved_sweep("three_whines.txt", with_final_drive)
+    command = sweep_line(window: 1000, harmonics: 3)
     ran = run_command("{command} --rank")
     expect ran.exit_code == 1 and ran.stdout == "" and ran.stderr.contains("no window can be used")
     expect ran == run_command(command)
@@ -487,9 +478,9 @@ test "--rank fails as the report does if no window can be used" with scenarios {
 
 test "--rank gives a louder engine no line" with scenarios {
   with_tool(() => {
-    write_tractor_run("engine_and_final.txt", "engine,input,2,2\n")
-    write_file("gears", with_final_drive)
-    expect run_command("{tractor_line(16)} --rank") == ranking_of([
+    write_saved_sweep("engine_and_final.txt", with_final_drive)
+    write_sources("engine,input,2,2\n")
+    expect run_command("{sources_line()} --rank") == ranking_of([
       "final: 17.1 dB at 730 rpm and 67 Hz, harmonic 1",
       "head: no whine",
       "range: no whine",
@@ -499,9 +490,8 @@ test "--rank gives a louder engine no line" with scenarios {
 
 test "--rank counts a knock, and puts its caution before the counts" with scenarios {
   with_tool(() => {
-    write_saved_sweep("knock_and_range.txt")
-    write_file("gears", with_final_drive)
-    expect run_command("{run_up_line(800)} --rank") == ranking_of(
+    write_saved_sweep("knock_and_range.txt", with_final_drive)
+    expect run_command("{sweep_line()} --rank") == ranking_of(
       [
         "head: 45.0 dB at 523 rpm and 209 Hz, harmonic 1",
         "range: 17.1 dB at 572 rpm and 89 Hz, harmonic 1",
@@ -516,9 +506,11 @@ test "--rank counts a knock, and puts its caution before the counts" with scenar
 test "--rank tells a mesh that wasn't measured from a quiet one, in the gear list's order"
     with scenarios {
   with_tool(() => {
-    write_saved_sweep("noise.txt")
-    write_file("gears", tractor.replace("range", "pto,input,71,stub,90\nrange"))
-    expect run_command("{run_up_line(800, 3)} --rank") == ranking_of(
+    write_saved_sweep(
+      "noise.txt",
+      "head,input,24,counter,41\npto,input,71,stub,90\nrange,counter,16,output,29",
+    )
+    expect run_command("{sweep_line(harmonics: 3)} --rank") == ranking_of(
       ["head: no whine", "pto: not measured", "range: no whine"],
       "Caution: pto is too high for the sample rate at every speed.\n",
     )
@@ -532,13 +524,13 @@ test "--rank names a mesh with the pump that it can't be told from, and cautions
     group = "head + pump x2 (too close to tell apart)"
     verdict = text_of(expected, "engine_and_pump.txt").lines()[0]
     figures = verdict.trim_prefix("Loudest whine: {group}, ")
-    expect run_command("{tractor_line(16)} --rank") == CommandResult {
+    expect run_command("{sources_line()} --rank") == CommandResult {
       stdout: """
         head: {figures}, harmonic 1, in {group}
         range: 17.1 dB at 668 rpm and 104 Hz, harmonic 1
 
         """,
-      stderr: run_command("{tractor_line(16)} --csv").stderr,
+      stderr: run_command("{sources_line()} --csv").stderr,
     }
   })
 }
@@ -549,9 +541,8 @@ test "a hum isn't ranked as the whine of a mesh that waits on it" with scenarios
     ("hold_on_a_hum.txt", 48, "720 rpm and 162 Hz", "no whine"),
   )
   with_tool(() => {
-    write_saved_sweep(name)
-    write_file("gears", tractor.replace("24,counter,41", "60,counter,71"))
-    ran = run_command(run_up_line(2000).replace("--window 16", "--window {window} --rank"))
+    write_saved_sweep(name, "head,input,60,counter,71\nrange,counter,16,output,29")
+    ran = run_command("{sweep_line(2000, window)} --rank")
     expect ran.stdout == "range: 26.5 dB at {range}, harmonic 1\nhead: {head}\n"
     expect ran.exit_code == 0 and not ran.stderr.contains("Caution")
   })
@@ -560,12 +551,12 @@ test "a hum isn't ranked as the whine of a mesh that waits on it" with scenarios
 test "a noisy pull doesn't hide the loud part of a whine that the coast-down shows" with scenarios {
   with_tool(() => {
     write_tractor_run("noisy_pull.txt", "")
-    expect run_command("{tractor_line(16)} --rank").stdout == """
+    expect run_command("{sources_line()} --rank").stdout == """
       head: 29.0 dB at 628 rpm and 251 Hz, harmonic 1
       range: 26.6 dB at 392 rpm and 61 Hz, harmonic 1
 
       """
-    lines = run_command(tractor_line(16)).stdout.lines()
+    lines = run_command(sources_line()).stdout.lines()
     expect lines[0] == "Loudest whine: head, 29.0 dB at 628 rpm and 251 Hz"
     expect lines.filter(line => line.contains("by itself"))
       == ["  loudest: 29.0 dB at 628 rpm and 251 Hz, on a pass by itself"]
@@ -574,18 +565,16 @@ test "a noisy pull doesn't hide the loud part of a whine that the coast-down sho
 
 test "a faint hum is listed beside a broad resonance, which keeps its meshes" with scenarios {
   with_tool(() => {
-    write_saved_sweep("mode_and_hum.txt")
-    write_file("gears", tractor.replace("16", "31"))
-    expect run_command(run_up_line(800))
+    write_saved_sweep("mode_and_hum.txt", tractor(31))
+    expect run_command(sweep_line())
       == CommandResult { stdout: text_of(expected, "mode_and_hum.txt") }
   })
 }
 
 test "one spell of load is only a possible resonance" with scenarios {
   with_tool(() => {
-    write_saved_sweep("spell_of_load.txt")
-    write_file("gears", tractor.replace("16", "34"))
-    expect run_command(run_up_line(800))
+    write_saved_sweep("spell_of_load.txt", tractor(34))
+    expect run_command(sweep_line())
       == CommandResult { stdout: text_of(expected, "spell_of_load.txt") }
   })
 }
@@ -593,7 +582,7 @@ test "one spell of load is only a possible resonance" with scenarios {
 test "a burst of false pulses costs only the revolutions around it" with scenarios {
   with_tool(() => {
     write_tractor_run("burst.txt", "")
-    ran = run_command(tractor_line(16).replace("--pulses-per-rev 4", "--pulses-per-rev 20 --rank"))
+    ran = run_command("{sweep_line(pulses_per_rev: 20)} --sources sources --rank")
     expect ran.exit_code == 0 and ran.stdout == """
       head: 29.0 dB at 445 rpm and 178 Hz, harmonic 1
       range: 17.0 dB at 407 rpm and 63 Hz, harmonic 1
@@ -608,13 +597,13 @@ test "a burst of false pulses costs only the revolutions around it" with scenari
 test "--rank gives a caution for a runner-up that's a knock" with scenarios {
   with_tool(() => {
     write_tractor_run("knock_as_runner_up.txt", "")
-    expect run_command("{tractor_line(16)} --rank") == ranking_of(
+    expect run_command("{sources_line()} --rank") == ranking_of(
       [
         "range: 49.0 dB at 652 rpm and 102 Hz, harmonic 1",
         "head: 35.5 dB at 523 rpm and 209 Hz, harmonic 1",
       ],
       "Caution: head whines too briefly to tell from a knock.\n",
     )
-    expect run_command("{tractor_line(16)} --csv").stderr == run_up_counts
+    expect run_command("{sources_line()} --csv").stderr == run_up_counts
   })
 }
