@@ -76,6 +76,35 @@ test "orders lists every group, up to the highest" with scenarios {
   })
 }
 
+test "orders lists twin countershafts, whose meshes no window can resolve" with scenarios {
+  rows = "left,input,20,upper,40\nright,input,20,lower,40\n"
+    + "first,upper,15,output,46\nsecond,lower,15,output,46"
+  with_tool(() => {
+    write_file("twins", gear_list(rows))
+    expect run_command("orders twins --tach-shaft output --harmonics 1") == CommandResult {
+      stdout: """
+        Shafts and meshes, for each turn of output
+          shaft    ratio  exactly
+          output  1.0000  1
+          upper   3.0667  46/15
+          lower   3.0667  46/15
+          input   6.1333  92/15
+
+          mesh    gears                      order  exactly
+          left    input 20T : upper 40T   122.6667  368/3
+          right   input 20T : lower 40T   122.6667  368/3
+          first   upper 15T : output 46T   46.0000  46
+          second  lower 15T : output 46T   46.0000  46
+
+        Too close to tell apart in a window of 32 revolutions
+          first + second: orders 46, 46
+          left + right: orders 368/3, 368/3
+
+        """,
+    }
+  })
+}
+
 // The range pair's driver has this many teeth.
 fn tractor(teeth: Int = 16) -> Text { "head,input,24,counter,41\nrange,counter,{teeth},output,29" }
 
@@ -208,6 +237,15 @@ test "analyze says why it can't use its input" with scenarios {
   })
 }
 
+test "a blank line among the samples is refused, and comments count as lines" with scenarios {
+  with_tool(() => {
+    write_sweep()
+    write_file("samples", "# accelerometer\n1\n2\n\n3\n")
+    expect run_command(analyze_line())
+      == refusal(1, "samples: line 4: a blank line among the numbers may be a lost value")
+  })
+}
+
 test "--csv lists each measured point, and still counts what was left out" with scenarios {
   with_tool(() => {
     write_sweep()
@@ -274,6 +312,11 @@ fn write_saved_sweep(name: Str, gear_rows: Str) {
   write_file("pulses", lines[1].replace(" ", "\n"))
 }
 
+fn expect_saved_report(name: Str, gear_rows: Str) {
+  write_saved_sweep(name, gear_rows)
+  expect run_command(sweep_line()) == CommandResult { stdout: text_of(expected, name) }
+}
+
 const one_pair = "head,input,7,counter,19"
 const one_pair_line = sweep_line(rate: 500, window: 8, harmonics: 2)
 
@@ -306,10 +349,7 @@ const gearbox = "head,input,23,counter,41\nrange,counter,17,output,29"
 
 test "a knock that's blamed on a silent mesh gets a caution" with scenarios {
   name = each("knock.txt", "knock_alone.txt")
-  with_tool(() => {
-    write_saved_sweep(name, gearbox)
-    expect run_command(sweep_line()) == CommandResult { stdout: text_of(expected, name) }
-  })
+  with_tool(() => expect_saved_report(name, gearbox))
 }
 
 test "--csv puts the caution for a knock before the counts" with scenarios {
@@ -564,19 +604,11 @@ test "a noisy pull doesn't hide the loud part of a whine that the coast-down sho
 }
 
 test "a faint hum is listed beside a broad resonance, which keeps its meshes" with scenarios {
-  with_tool(() => {
-    write_saved_sweep("mode_and_hum.txt", tractor(31))
-    expect run_command(sweep_line())
-      == CommandResult { stdout: text_of(expected, "mode_and_hum.txt") }
-  })
+  with_tool(() => expect_saved_report("mode_and_hum.txt", tractor(31)))
 }
 
 test "one spell of load is only a possible resonance" with scenarios {
-  with_tool(() => {
-    write_saved_sweep("spell_of_load.txt", tractor(34))
-    expect run_command(sweep_line())
-      == CommandResult { stdout: text_of(expected, "spell_of_load.txt") }
-  })
+  with_tool(() => expect_saved_report("spell_of_load.txt", tractor(34)))
 }
 
 test "a burst of false pulses costs only the revolutions around it" with scenarios {
@@ -606,4 +638,41 @@ test "--rank gives a caution for a runner-up that's a knock" with scenarios {
     )
     expect run_command("{sources_line()} --csv").stderr == run_up_counts
   })
+}
+
+test "--rank names both meshes of an idler on each of their lines" with scenarios {
+  rows = "range,counter,16,output,29\nhead,input,24,idler,31\nreverse,idler,31,counter,41"
+  figures = "23.1 dB at 572 rpm and 229 Hz, harmonic 1, in head + reverse (too close to tell apart)"
+  with_tool(() => {
+    write_saved_sweep("idler.txt", rows)
+    expect run_command("{sweep_line()} --tach-shaft input --rank") == ranking_of([
+      "range: 31.0 dB at 457 rpm and 71 Hz, harmonic 1",
+      "head: {figures}",
+      "reverse: {figures}",
+    ])
+  })
+}
+
+test "a whine that's only so loud in a wait gets a caution" with scenarios {
+  with_tool(() => expect_saved_report("loud_in_a_wait.txt", tractor()))
+}
+
+test "the report says that a whine is on a pass by itself, and brackets the average"
+    with scenarios {
+  with_tool(() => expect_saved_report("noisy_pull.txt", tractor()))
+}
+
+test "a run with too few speeds gets a caution, and a group that's too slow no level"
+    with scenarios {
+  rows = "{tractor()}\nworm,output,1,drum,60\nwinch,drum,12,reel,50"
+  with_tool(() => expect_saved_report("few_speeds.txt", rows))
+}
+
+test "a slow mesh that never leaves its own band gets a caution" with scenarios {
+  rows = "head,input,24,counter,240\nfinal,counter,16,axle,67"
+  with_tool(() => expect_saved_report("little_change.txt", rows))
+}
+
+test "a dropout over a resonance is reported as not measured" with scenarios {
+  with_tool(() => expect_saved_report("dropout_on_a_mode.txt", tractor()))
 }
