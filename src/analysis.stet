@@ -8,6 +8,8 @@ import ./peaks { Peak }
 import ./resample { Recording }
 import ./resonances { Resonance }
 import ./revolutions { Census, PulsesPerRevolution }
+import ./speed_steps { speed_step }
+import ./statistics { extremes }
 import ./tach
 import ./tracks { Track, Window }
 import ./waiting
@@ -194,7 +196,7 @@ pub fn analyze(
   Analysis {
     settings,
     coverage,
-    rpm_range: passes.extremes(measured.map(frame => frame.rpm)),
+    rpm_range: extremes(measured.map(frame => frame.rpm)),
     is_sweep: fixed.is_sweep(),
     findings,
     resonances: searched.resonances,
@@ -230,7 +232,7 @@ fn search_passes(
   for pass in passes.split(measured.map(frame => frame.rpm)) {
     own = measured[pass.first..pass.end]
     speeds = own.map(frame => frame.rpm)
-    (slowest, fastest) = passes.extremes(speeds) else continue
+    (slowest, fastest) = extremes(speeds) else continue
     var fixed = background_of(own, recording)
     fixed.fill_from(whole)
     onward = passes.onward(speeds)
@@ -284,7 +286,7 @@ fn search_passes(
 fn line_hertz(rpm: F64, window: Window) -> F64 { rpm / 60.0 / F64(window) }
 
 fn background_of(measured: [Frame], recording: Recording) -> Background {
-  by_speed = measured.group_by(frame => curves.speed_step(frame.rpm))
+  by_speed = measured.group_by(frame => speed_step(frame.rpm))
   cells = by_speed.keys().sorted().map(step => by_speed[step].map(frame => frame.cells))
   Background(Scale { highest_hertz: recording.highest_hertz() }, cells)
 }

@@ -2,10 +2,9 @@
 //
 // It's measured between the tracks, in cells of frequency. Anything else that's tied to rotation
 // crosses a cell at only a few speeds, so it drops out of the median over all of them.
-import math
-import sorted
-import ./curves
 import ./peaks { Peak, Sample }
+import ./speed_steps { step_ratio }
+import ./statistics { mean, median, quantile }
 import ./tracks { lobe_lines }
 
 // Each cell spans this ratio of frequencies, and they reach down to 1/7750 of the highest.
@@ -17,6 +16,10 @@ const min_speeds = 5
 
 // With fewer speeds than this, an order and a fixed frequency look alike.
 pub const sweep_speeds = 12
+
+// An order also passes for a fixed frequency unless the sweep moves it well clear of where it was,
+// by this many lines of the spectrum. That's three times the width of a tone.
+pub const sweep_lines = 6 * lobe_lines
 
 // A peak has to have this many times the power of the cells around it: 10 dB.
 const min_rise = 10.0
@@ -69,7 +72,7 @@ pub fn Background.new(scale: Scale, by_speed: [List<Cells>]) -> Background {
     by_speed.map(windows => mean(windows.filter_map(cells => cells[cell])))
   })
 
-  medians = by_cell.map(levels => quantile(levels, 0.5, min_speeds))
+  medians = by_cell.map(levels => seen_quantile(levels, 0.5, min_speeds))
   Background { scale, speeds: by_speed.size, by_cell, medians }
 }
 
@@ -89,14 +92,13 @@ pub fn Background.power_between(self, low_hertz: F64, high_hertz: F64) -> F64? {
 
 // The peaks that stay at one frequency. `line_hertz` is the width of the coarsest spectrum's lines.
 pub fn Background.peaks(self, line_hertz: F64) -> List<Peak> {
-  // An order that isn't listed has to move well clear of a frequency, or it would look fixed.
   whole = @peaks_at(0, @speeds, sweep_speeds, min_rise)
-    .filter(peak => @span() * peak.hertz >= F64(6 * lobe_lines) * line_hertz)
+    .filter(peak => @span() * peak.hertz >= F64(sweep_lines) * line_hertz)
   @staying_put(whole)
 }
 
 // The share by which the speed changes over the speeds that were seen.
-fn Background.span(self) -> F64 { F64(@speeds) * (curves.step_ratio - 1.0) }
+fn Background.span(self) -> F64 { F64(@speeds) * (step_ratio - 1.0) }
 
 // The candidates that are there at both the slower speeds and the faster.
 // A wide family of sidebands never leaves the middle of its range, but its center moves by half
@@ -119,7 +121,7 @@ fn Background.peaks_at(self, first: Int, end: Int, least_seen: Int, rise: F64) -
   var steady = List<(F64, F64)>()
   for cell, levels in @by_cell {
     // What's fixed is there at every speed, so it shows even among the quietest quarter of them.
-    if quantile(levels[first..end], 0.25, least_seen) is some(power) {
+    if seen_quantile(levels[first..end], 0.25, least_seen) is some(power) {
       steady.push((@scale.hertz(F64(cell) + 0.5), power))
     }
   }
@@ -134,13 +136,8 @@ fn Background.peaks_at(self, first: Int, end: Int, least_seen: Int, rise: F64) -
   peaks.find(samples, rise)
 }
 
-fn quantile(levels: [F64?], fraction: F64, least_seen: Int) -> F64? {
+// A quantile of the levels that could be seen, if there are enough of them.
+fn seen_quantile(levels: [F64?], fraction: F64, least_seen: Int) -> F64? {
   seen = levels.filter_map(level => level)
-  if seen.size < least_seen { none } else { (try sorted.quantiles(seen, [fraction]))[0] }
-}
-
-pub fn median(values: [F64]) -> F64? { (try sorted.quantiles(values, [0.5]))[0] }
-
-fn mean(values: [F64]) -> F64? {
-  if values.is_empty() { none } else { math.sum(values) / F64(values.size) }
+  if seen.size < least_seen { none } else { quantile(seen, fraction) }
 }

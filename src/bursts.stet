@@ -2,7 +2,7 @@
 //
 // A burst may hold most of the pulses, but it takes little of the time. So the usual gap between
 // pulses is judged at even steps of time.
-import ./background { median }
+import ./statistics { median }
 
 // A burst's gaps are this many times shorter than the usual ones, both before and after it. Up to
 // three times, it may be the other pulses that are missing.

@@ -4,10 +4,8 @@ import ./background { Background }
 import ./frames { Frame }
 import ./lingering { History }
 import ./peaks { Peak, Sample }
+import ./speed_steps { speed_step, step_ratio }
 import ./tracks { Track, Window, lobe_lines }
-
-// Windows are averaged in steps of speed that each span this ratio.
-pub const step_ratio = 1.01
 
 // A track whines where it has this many times the power that its band would have without it: 10 dB.
 const whine_ratio = 10.0
@@ -46,10 +44,6 @@ pub fn Point.is_leak(self, track: Track, window: Window) -> Bool {
 
 // The level of the vibration's RMS, in dB above one of the samples' units.
 pub fn decibels(power: F64) -> F64 { 10.0 * power.log10() }
-
-pub fn speed_step(rpm: F64) -> Int {
-  (rpm.ln() / step_ratio.ln()).floor().to_int() else panic("a speed is positive and finite")
-}
 
 // Returns a point for each frame, or none where the track wasn't measured.
 pub fn points_of(

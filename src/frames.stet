@@ -3,10 +3,10 @@ import math
 import parallel
 import ./background { Cells, Scale }
 import ./hums { Dwell, Hum, Stretch }
-import ./passes
 import ./resample { Recording }
 import ./revolutions { PulsesPerRevolution }
 import ./spectrum { Transform }
+import ./statistics { extremes, median }
 import ./tach { Pulse }
 import ./tracks { Track, Window, lobe_lines }
 
@@ -153,7 +153,7 @@ fn pace_of(turns: [F64]) -> F64 {
     60.0 * F64(own.size) / math.sum(own)
   })
 
-  (slowest, fastest) = passes.extremes(speeds) else panic("there are four")
+  (slowest, fastest) = extremes(speeds) else panic("there are four")
   (fastest - slowest) / (0.75 * math.sum(turns))
 }
 
@@ -225,7 +225,7 @@ fn Lines.floor_around(self, first: Int, end: Int) -> F64 {
     if line is some(power) { above.push(power) }
   }
 
-  background.median(below + above) else @least
+  median(below + above) else @least
 }
 
 // The first line that a track's sources spread over, and the one after the last, as far as they're

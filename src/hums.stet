@@ -5,11 +5,11 @@
 // they're sharp and all that turns with the shaft is smeared.
 import math
 import parallel
-import sorted
-import ./background { median, sweep_speeds }
-import ./curves { speed_step }
+import ./background { sweep_lines, sweep_speeds }
 import ./resample { Recording }
 import ./spectrum { Transform, taper }
+import ./speed_steps { speed_step }
+import ./statistics { median, quantile }
 import ./tracks { lobe_lines }
 
 // A hum has this many times the power of the lines around it: 6 dB.
@@ -49,11 +49,11 @@ pub fn find(recording: Recording, stretches: [Stretch]) -> List<Hum> {
 
   // An order crosses a line at only a few speeds, so it drops out of the quietest quarter.
   steady = parallel.filled_by(size, line => {
-    (sorted.quantiles(spectra.map(powers => powers[line]), [0.25]) else panic("they're numbers"))[0]
+    quantile(spectra.map(powers => powers[line]), 0.25) else panic("they're numbers")
   })
 
-  // As in the background, an order has to move well clear of a line, or it would pass for a hum.
-  lowest = F64(6 * lobe_lines) / (chosen[chosen.size - 1].rpm / chosen[0].rpm).ln()
+  // Below this line, the sweep moves an order too little to tell it from a hum.
+  lowest = F64(sweep_lines) / (chosen[chosen.size - 1].rpm / chosen[0].rpm).ln()
   var found = List<Hum>()
   for line in floor_lines..size - floor_lines {
     lobe = steady[line - lobe_lines..=line + lobe_lines]

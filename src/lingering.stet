@@ -4,9 +4,9 @@
 // grows with speed. But a mesh's tone leaves a frequency as the speed changes, and a hum lingers
 // there.
 import ./background { Scale }
-import ./curves { speed_step, step_ratio }
 import ./frames { Frame, Reading }
-import ./passes
+import ./speed_steps { speed_step, step_ratio }
+import ./statistics { extremes }
 import ./tracks { lobe_lines }
 
 // A tone has to linger while the speed changes by at least this ratio. In less, a mesh's sidebands
@@ -21,7 +21,7 @@ fn clearing_ratio(reading: Reading) -> F64 {
 // Whether a track ever moves clear of a frequency. If not, a hum could stay in its band throughout.
 pub fn moves_clear(frames: [Frame], track_index: Int) -> Bool {
   speeds = frames.filter(frame => frame.readings[track_index] is not none).map(frame => frame.rpm)
-  (slowest, fastest) = passes.extremes(speeds) else return false
+  (slowest, fastest) = extremes(speeds) else return false
   frames.any(
     frame => frame.readings[track_index] is some(reading)
       and fastest >= clearing_ratio(reading) * slowest
@@ -60,7 +60,7 @@ pub fn History.lingering_power(self, index: Int, reading: Reading) -> F64 {
   for share_before in [0.0, 0.25, 0.5, 0.75, 1.0] {
     before = @leaving(index, -1, ratio.pow(share_before))
     stretch = before + [index] + @leaving(index, 1, ratio.pow(1.0 - share_before))
-    (slowest, fastest) = passes.extremes(stretch.map(at => @frames[at].rpm)) else continue
+    (slowest, fastest) = extremes(stretch.map(at => @frames[at].rpm)) else continue
     if fastest < ratio * slowest { continue }
     for cell in first..end {
       least = stretch.filter_map(at => @frames[at].whole_cells[cell]).min() else continue

@@ -2,7 +2,8 @@
 // differs from one pass to the next, so levels can only be compared within a pass.
 //
 // `speeds` is always the speed of each window, in order of time.
-import ./curves { speed_step, step_ratio }
+import ./speed_steps { speed_step, step_ratio }
+import ./statistics { extremes }
 
 // A speed that goes back by less than this ratio has only wobbled.
 const wobble_ratio = 1.1
@@ -94,9 +95,6 @@ fn can_skip(rpm: F64, covered: [(F64, F64)]) -> Bool {
   below = covered.filter(((low, _)) => low <= rpm).map(((_, high)) => high).max() else return false
   covered.any(((low, high)) => rpm <= high and low <= wobble_ratio * below)
 }
-
-// The lowest speed and the highest.
-pub fn extremes(speeds: [F64]) -> (F64, F64)? { (try speeds.min(), try speeds.max()) }
 
 // The positions at which the speed has come one way and then goes back, both by more than `ratio`.
 fn turns(speeds: [F64], ratio: F64) -> List<Int> {

@@ -2,11 +2,12 @@
 import csv
 import unicode
 import ./analysis { Analysis, Finding }
-import ./curves { Point, decibels, step_ratio }
+import ./curves { Point, decibels }
 import ./frames
 import ./others { Other }
 import ./ranking { Entry }
 import ./resonances { Resonance }
+import ./speed_steps { step_ratio }
 import ./tracks { Track, Window, full_name }
 import ./train { Pair, Train }
 

@@ -1,7 +1,8 @@
 // Gathers the peaks of the tracks and of the background into resonances. A resonance belongs to the
 // structure, so whatever excites it peaks at the same frequency, each at its own speed.
-import ./curves { Point, Summit, step_ratio }
+import ./curves { Point, Summit }
 import ./peaks { Peak }
+import ./speed_steps { step_ratio }
 import ./tracks { Track }
 
 // Peaks at speeds that are closer than this ratio could come from one change of load.

@@ -1,8 +1,9 @@
 // Finds the whines that are heard only while the shaft waits. A hum that runs just then, or that
 // drifts or is drowned at other speeds, would look the same.
-import sorted
-import ./curves { Point, speed_step, step_ratio }
+import ./curves { Point }
 import ./frames { Frame }
+import ./speed_steps { speed_step, step_ratio }
+import ./statistics { quantile }
 
 // The shaft waits where its speed changes this many times more slowly than in the sweep.
 const waiting_ratio = 5.0
@@ -18,8 +19,8 @@ pub fn speeds(frames: [Frame]) -> List<F64> {
     .filter_map((_, same) => same.min_by(((_, pace)) => pace))
 
   // A run that goes up in steps may wait at half of its speeds, so the median won't do.
-  usual = sorted.quantiles(calmest.map(((_, pace)) => pace), [0.75]) else return []
-  calmest.filter(((_, pace)) => waiting_ratio * pace < usual[0]).map(((rpm, _)) => rpm)
+  usual = quantile(calmest.map(((_, pace)) => pace), 0.75) else return []
+  calmest.filter(((_, pace)) => waiting_ratio * pace < usual).map(((rpm, _)) => rpm)
 }
 
 // Whether a track's loudest whine is in a wait, and none of its `whines` elsewhere is nearly as
