@@ -2,6 +2,8 @@
 //
 // It's measured between the tracks, in cells of frequency. Anything else that's tied to rotation
 // crosses a cell at only a few speeds, so it drops out of the median over all of them.
+//
+// hum_or_whine.stet says how this fits with the other ways of finding a hum.
 import ./peaks { Peak, Sample }
 import ./speed_steps { step_ratio }
 import ./statistics { mean, median, quantile }

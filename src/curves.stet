@@ -2,17 +2,11 @@
 import math
 import ./background { Background }
 import ./frames { Frame }
+import ./hum_or_whine
 import ./lingering { History }
 import ./peaks { Peak, Sample }
 import ./speed_steps { speed_step, step_ratio }
 import ./tracks { Track, Window, lobe_lines }
-
-// A track whines where it has this many times the power that its band would have without it: 10 dB.
-const whine_ratio = 10.0
-
-// A band with over this many times a hum's power holds something louder than the hum, even if the
-// two are in phase.
-const beyond_hum_ratio = 4.0
 
 // A whine that holds while the speed changes by this ratio isn't a knock.
 const lasting_ratio = 1.12
@@ -34,7 +28,7 @@ pub data Point {
   crest: F64,       // The power at the top of the nearest beat, if the track's sources beat.
 }
 
-pub fn Point.is_whine(self) -> Bool { @power > whine_ratio * @background }
+pub fn Point.is_whine(self) -> Bool { hum_or_whine.stands_out(@power, @background) }
 
 // Whether the power is at the very edge of the track's band, and so leaks in from a tone beside it.
 pub fn Point.is_leak(self, track: Track, window: Window) -> Bool {
@@ -57,34 +51,14 @@ pub fn points_of(
   List.filled_by(frames.size, index => {
     frame = frames[index]
     reading = try frame.readings[track_index]
-
-    // Noise that's louder at this speed shows in the floor, but a hum that the track is crossing
-    // shows only at other speeds.
-    usual = fixed.power_between(reading.low_hertz, reading.high_hertz) else 0.0
-    crest = crest_near(frame, frames, track_index, reach)
-    var point = Point {
+    some(Point {
       rpm: frame.rpm,
       spread: frame.spread,
       hertz: reading.hertz,
       power: reading.power,
-      background: max(usual, reading.floor),
-      crest,
-    }
-
-    // Where the shaft waits, the band holds more of a hum than it does at other speeds. But one
-    // that holds under a tenth of it shows that the hum has stopped.
-    if point.is_whine()
-        and reading.hum / whine_ratio < point.power < beyond_hum_ratio * reading.hum {
-      point.background = reading.hum
-    }
-
-    // What looks like whine may still be a hum that most speeds don't have.
-    if point.is_whine() {
-      on_hum = Point { ..point, background: history.lingering_power(index, reading) }
-      if not on_hum.is_whine() { point = on_hum }
-    }
-
-    some(point)
+      background: hum_or_whine.background_of(reading, index, fixed, history),
+      crest: crest_near(frame, frames, track_index, reach),
+    })
   })
 }
 

@@ -3,6 +3,8 @@
 // The background knows a hum only as the sweep smears it, which leaves little of it in any one
 // band. But a track that waits on it holds all of it. So hums are measured here against time, where
 // they're sharp and all that turns with the shaft is smeared.
+//
+// hum_or_whine.stet says how this fits with the other ways of finding a hum.
 import math
 import parallel
 import ./background { sweep_lines, sweep_speeds }

@@ -3,6 +3,8 @@
 // The background goes by all the speeds, so it misses a hum that's on for only a while, or that
 // grows with speed. But a mesh's tone leaves a frequency as the speed changes, and a hum lingers
 // there.
+//
+// hum_or_whine.stet says how this fits with the other ways of finding a hum.
 import ./background { Scale }
 import ./frames { Frame, Reading }
 import ./speed_steps { speed_step, step_ratio }

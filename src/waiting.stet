@@ -1,5 +1,7 @@
 // Finds the whines that are heard only while the shaft waits. A hum that runs just then, or that
 // drifts or is drowned at other speeds, would look the same.
+//
+// hum_or_whine.stet says how this fits with the other ways of finding a hum.
 import ./curves { Point }
 import ./frames { Frame }
 import ./speed_steps { speed_step, step_ratio }
