@@ -3,13 +3,11 @@ import ./background { Background, Scale }
 import ./curves { Point, Summit }
 import ./frames { Frame }
 import ./lingering
-import ./passes
-import ./peaks { Peak }
 import ./resample { Recording }
 import ./resonances { Resonance }
 import ./revolutions { Census, PulsesPerRevolution }
-import ./speed_steps { speed_step }
 import ./statistics { extremes }
+import ./survey { Survey }
 import ./tach
 import ./tracks { Track, Window }
 import ./waiting
@@ -169,16 +167,16 @@ pub fn analyze(
     measured_percent: whole_percent(frames.seconds_covered(measured) / recording.seconds()),
   }
 
-  fixed = background_of(measured, recording)
-  searched = search_passes(measured, recording, tracks, settings.window, fixed)
+  fixed = frames.background_of(measured, Scale { highest_hertz: recording.highest_hertz() })
+  by_pass = Survey(measured, tracks, settings.window, fixed)
   waits = waiting.speeds(measured)
   findings = List.filled_by(tracks.size, index => {
     curve = curves.curve(curves.points_of(measured, tracks[index], index, fixed))
     var finding = Finding {
       track: tracks[index],
       curve,
-      loudest_on_a_pass: curves.loudest_hidden(curve, searched.whines[index]),
-      lasts_on_a_pass: searched.lasting[index],
+      loudest_on_a_pass: curves.loudest_hidden(curve, by_pass.whines_of(index)),
+      lasts_on_a_pass: by_pass.has_lasting_whine(index),
       moves_clear: lingering.moves_clear(measured, index),
       exceeds_rate: measured.any(
         frame => frames.is_too_high(tracks[index], settings.window, frame.highest_order)
@@ -186,7 +184,7 @@ pub fn analyze(
     }
 
     if finding.loudest_whine() is some(loudest) {
-      whines = finding.curve.filter(point => point.is_whine()) + searched.whines[index]
+      whines = finding.curve.filter(point => point.is_whine()) + by_pass.whines_of(index)
       finding.may_be_hum = waiting.is_in_doubt(loudest, whines, waits)
     }
 
@@ -199,94 +197,11 @@ pub fn analyze(
     rpm_range: extremes(measured.map(frame => frame.rpm)),
     is_sweep: fixed.is_sweep(),
     findings,
-    resonances: searched.resonances,
+    resonances: by_pass.resonances(),
   }
 }
 
 // Rounds down, but not for an error in the arithmetic: 100 times 0.57 is just under 57.
 fn whole_percent(share: F64) -> Int {
   (100.0 * share).round_to(9).floor().to_int() else panic("a recording has samples")
-}
-
-data Search {
-  resonances: List<Resonance>,
-  whines: List<List<Point>>,  // The points at which each track whines on any pass.
-  lasting: List<Bool>,        // Whether each track has a lasting whine on any pass.
-}
-
-// Searches each pass as if it were a recording of its own. `whole` is the background of them all.
-fn search_passes(
-  measured: [Frame],
-  recording: Recording,
-  tracks: [Track],
-  window: Window,
-  whole: Background,
-) -> Search {
-  claim every resonance in result.resonances { resonances.names_each_once(resonance.responses) }
-
-  var whines = List.filled(tracks.size, List<Point>()), lasting = List.filled(tracks.size, false)
-  top_rpm = measured.map(frame => frame.rpm).max()
-    else return Search { resonances: [], whines, lasting }
-  pooled = whole.peaks(line_hertz(top_rpm, window))
-  var by_pass = List<List<Resonance>>(), seen_on_a_pass = List<Peak>(), is_any_a_sweep = false
-  for pass in passes.split(measured.map(frame => frame.rpm)) {
-    own = measured[pass.first..pass.end]
-    speeds = own.map(frame => frame.rpm)
-    (slowest, fastest) = extremes(speeds) else continue
-    var fixed = background_of(own, recording)
-    fixed.fill_from(whole)
-    onward = passes.onward(speeds)
-    var track_peaks = List<List<Summit>>()
-    for index, track in tracks {
-      points = curves.points_of(own, track, index, fixed)
-      var found = curves.whine_peaks(points, onward)
-      if own.size < measured.size {
-        // A mode may still ring from the pass before, and die away as the track comes near it.
-        found.retain((Summit { peak, top, .. }) => {
-          not top.is_leak(track, window) and not curves.is_load_step(peak, top, slowest, fastest)
-        })
-      }
-
-      curve = curves.curve(points)
-      lasts = curves.has_lasting_whine(curve)
-      if lasts { lasting[index] = true }
-
-      // On a short pass, a whine has to peak or last to be told from a hum.
-      whines[index].append(found.map(summit => summit.top))
-      if (fixed.is_sweep() or lasts) and lingering.moves_clear(own, index) {
-        whines[index].append(
-          curve.filter(point => point.is_whine() and not point.is_leak(track, window))
-        )
-      }
-
-      track_peaks.push(found)
-    }
-
-    // All the passes together see more speeds, so they're surer of a peak's frequency.
-    fixed_peaks = fixed.peaks(line_hertz(fastest, window)).map(peak => {
-      pooled.first_where(surer => surer.covers(peak.hertz)) else peak
-    })
-
-    by_pass.push(resonances.gather(track_peaks, fixed_peaks))
-    seen_on_a_pass.append(fixed.staying_put(pooled))
-    if fixed.is_sweep() { is_any_a_sweep = true }
-  }
-
-  // Fast passes may only show a fixed frequency together. But a mixture of passes can have a peak
-  // that none of them has, so one has to agree, if any sees enough speeds to tell.
-  together = pooled.filter(peak => seen_on_a_pass.has(peak) or not is_any_a_sweep)
-  Search {
-    resonances: resonances.with_background(resonances.merge(by_pass), together),
-    whines,
-    lasting,
-  }
-}
-
-// The width of a spectrum's lines at this speed.
-fn line_hertz(rpm: F64, window: Window) -> F64 { rpm / 60.0 / F64(window) }
-
-fn background_of(measured: [Frame], recording: Recording) -> Background {
-  by_speed = measured.group_by(frame => speed_step(frame.rpm))
-  cells = by_speed.keys().sorted().map(step => by_speed[step].map(frame => frame.cells))
-  Background(Scale { highest_hertz: recording.highest_hertz() }, cells)
 }

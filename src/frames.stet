@@ -1,11 +1,12 @@
 // Measures every track in each window of revolutions.
 import math
 import parallel
-import ./background { Cells, Scale }
+import ./background { Background, Cells, Scale }
 import ./hums { Dwell, Hum, Stretch }
 import ./resample { Recording }
 import ./revolutions { PulsesPerRevolution }
 import ./spectrum { Transform }
+import ./speed_steps { speed_step }
 import ./statistics { extremes, median }
 import ./tach { Pulse }
 import ./tracks { Track, Window, lobe_lines }
@@ -115,6 +116,11 @@ pub fn seconds_covered(frames: [Frame]) -> F64 {
   }
 
   seconds
+}
+
+pub fn background_of(frames: [Frame], scale: Scale) -> Background {
+  by_speed = frames.group_by(frame => speed_step(frame.rpm))
+  Background(scale, by_speed.keys().sorted().map(step => by_speed[step].map(frame => frame.cells)))
 }
 
 fn span_of(pulses: [Pulse], first_revolution: Int, window: Window, rate: F64) -> Span? {
