@@ -32,7 +32,7 @@ pub data Finding {
   lasts_on_a_pass: Bool,  // Whether any pass alone has a lasting whine.
   moves_clear: Bool,  // Whether the speed changes by more than the width of the track's band.
   exceeds_rate: Bool,  // Whether it's too high for the sample rate in any window.
-  may_be_hum: Bool = false,  // Whether it's only in a wait that its whine is so loud.
+  may_be_hum: Bool,  // Whether it's only in a wait that its whine is so loud.
 }
 
 pub data Analysis {
@@ -56,19 +56,23 @@ pub fn Finding.loudest_whine(self) -> Point? {
     result is some(loudest) and not (point.power > loudest.power)
   }
 
-  if @is_louder_on_a_pass() { return @loudest_on_a_pass }
-  @loudest_in_curve() else @loudest_on_a_pass
+  loudest_whine_in(@curve, @loudest_on_a_pass)
+}
+
+pub fn Finding.is_louder_on_a_pass(self) -> Bool { hides_louder(@curve, @loudest_on_a_pass) }
+
+fn loudest_whine_in(curve: [Point], on_a_pass: Point?) -> Point? {
+  if hides_louder(curve, on_a_pass) { return on_a_pass }
+  loudest_shown(curve) else on_a_pass
 }
 
 // Whether the curve whines, but hides a louder whine at another speed.
-pub fn Finding.is_louder_on_a_pass(self) -> Bool {
-  @loudest_on_a_pass is some(hidden)
-    and @loudest_in_curve() is some(shown)
-    and hidden.power > shown.power
+fn hides_louder(curve: [Point], on_a_pass: Point?) -> Bool {
+  on_a_pass is some(hidden) and loudest_shown(curve) is some(shown) and hidden.power > shown.power
 }
 
-fn Finding.loudest_in_curve(self) -> Point? {
-  @curve.filter(point => point.is_whine()).max_by(point => point.power)
+fn loudest_shown(curve: [Point]) -> Point? {
+  curve.filter(point => point.is_whine()).max_by(point => point.power)
 }
 
 // Whether it whines for too long to be a knock. The stretch needn't hold its loudest whine.
@@ -168,36 +172,39 @@ pub fn analyze(
   }
 
   fixed = frames.background_of(measured, Scale { highest_hertz: recording.highest_hertz() })
-  by_pass = Survey(measured, tracks, settings.window, fixed)
-  waits = waiting.speeds(measured)
-  findings = List.filled_by(tracks.size, index => {
-    curve = curves.curve(curves.points_of(measured, tracks[index], index, fixed))
-    var finding = Finding {
-      track: tracks[index],
-      curve,
-      loudest_on_a_pass: curves.loudest_hidden(curve, by_pass.whines_of(index)),
-      lasts_on_a_pass: by_pass.has_lasting_whine(index),
-      moves_clear: lingering.moves_clear(measured, index),
-      exceeds_rate: measured.any(
-        frame => frames.is_too_high(tracks[index], settings.window, frame.highest_order)
-      ),
-    }
-
-    if finding.loudest_whine() is some(loudest) {
-      whines = finding.curve.filter(point => point.is_whine()) + by_pass.whines_of(index)
-      finding.may_be_hum = waiting.is_in_doubt(loudest, whines, waits)
-    }
-
-    finding
-  })
-
+  survey = Survey(measured, tracks, settings.window, fixed)
+  evidence = Evidence { measured, fixed, survey, waits: waiting.speeds(measured) }
   Analysis {
     settings,
     coverage,
     rpm_range: extremes(measured.map(frame => frame.rpm)),
     is_sweep: fixed.is_sweep(),
-    findings,
-    resonances: by_pass.resonances(),
+    findings: List.filled_by(tracks.size, index => {
+      evidence.finding(tracks[index], index, settings.window)
+    }),
+    resonances: survey.resonances(),
+  }
+}
+
+// What the findings on all the tracks are drawn from. `waits` has the speeds of the shaft's waits.
+data Evidence { measured: [Frame], fixed: read Background, survey: read Survey, waits: List<F64> }
+
+fn Evidence.finding(self, track: Track, track_index: Int, window: Window) -> Finding {
+  curve = curves.curve(curves.points_of(@measured, track, track_index, @fixed))
+  on_passes = @survey.whines_of(track_index)
+  loudest_on_a_pass = curves.loudest_hidden(curve, on_passes)
+  whines = curve.filter(point => point.is_whine()) + on_passes
+  may_be_hum = loudest_whine_in(curve, loudest_on_a_pass) is some(loudest)
+    and waiting.is_in_doubt(loudest, whines, @waits)
+
+  Finding {
+    track,
+    curve,
+    loudest_on_a_pass,
+    lasts_on_a_pass: @survey.has_lasting_whine(track_index),
+    moves_clear: lingering.moves_clear(@measured, track_index),
+    exceeds_rate: @measured.any(frame => frames.is_too_high(track, window, frame.highest_order)),
+    may_be_hum,
   }
 }
 

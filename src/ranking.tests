@@ -13,6 +13,7 @@ fn finding_of(track: Track, heard: Heard) -> Finding {
     lasts_on_a_pass: false,
     moves_clear: true,
     exceeds_rate: false,
+    may_be_hum: false,
   }
 
   match heard {

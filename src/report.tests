@@ -86,6 +86,7 @@ fn all_whining(bench: Bench, loudest: Int) -> Analysis {
       lasts_on_a_pass: true,
       moves_clear: true,
       exceeds_rate: false,
+      may_be_hum: false,
     }),
     resonances: [
       Resonance {
