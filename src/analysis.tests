@@ -273,10 +273,10 @@ test "two meshes that peak at one frequency, each at its own speed, confirm a re
   })
 
   [resonance] = found.resonances else panic("there are {found.resonances.size} resonances")
-  expect resonance.hertz.is_near(300.0, 3.0) and resonance.is_confirmed()
+  expect resonance.peak.hertz.is_near(300.0, 3.0) and resonance.is_confirmed()
   expect not resonance.is_in_background
-  expect resonance.response_of(0) is some(b) and b.top.rpm.is_near(1200.0, 12.0)
-  expect resonance.response_of(1) is some(a) and a.top.rpm.is_near(783.0, 8.0)
+  expect resonance.response_of(0) is some(b) and b.summit.top.rpm.is_near(1200.0, 12.0)
+  expect resonance.response_of(1) is some(a) and a.summit.top.rpm.is_near(783.0, 8.0)
 }
 
 test "a resonance that only noise excites is found, and no gear is blamed for it" {
@@ -284,7 +284,7 @@ test "a resonance that only noise excites is found, and no gear is blamed for it
   found =
     ringing(Mode { hertz: 400.0, q: each(10.0, 100.0) }, run_up, two_stages, _ => rng.normal())
   [resonance] = found.resonances else panic("there are {found.resonances.size} resonances")
-  expect resonance.hertz.is_near(400.0, 8.0) and resonance.is_confirmed()
+  expect resonance.peak.hertz.is_near(400.0, 8.0) and resonance.is_confirmed()
   expect resonance.responses.is_empty() and found.blames() == "nothing"
   (a, b) = (found.of("a"), found.of("b"))
   expect resonance.crossing_rpm(a.track, a.curve) is some((rpm, _)) and rpm.is_near(1043.0, 21.0)
@@ -347,7 +347,7 @@ test "the beats of two close meshes aren't resonances, and don't hide one" {
 
   recording = Mode { hertz: 350.0, q: 20.0 }.excited_by(force)
   found = bench_of(rows).analyze(recording, run_up.pulse_times(8))
-  expect found.resonances is [only] and only.hertz.is_near(350.0, 15.0)
+  expect found.resonances is [only] and only.peak.hertz.is_near(350.0, 15.0)
 }
 
 test "a family of sidebands that's wider than the sweep isn't a resonance" {

@@ -152,6 +152,8 @@ fn crest_near(frame: Frame, frames: [Frame], track_index: Int, reach: F64) -> F6
 // power.
 pub data Summit { peak: Peak, top: Point, rpm_range: (F64, F64) }
 
+pub fn Summit.spans(self, rpm: F64) -> Bool { @rpm_range.0 <= rpm <= @rpm_range.1 }
+
 // The places where a track's own level rises and falls again in one pass.
 // A peak has to show among the `onward` points. It's measured on all of them if it's there too,
 // since they give a steadier level and reach further, and then half the rise is enough to show it.
@@ -171,9 +173,9 @@ pub fn whine_peaks(points: [Point?], onward: [Int]) -> List<Summit> {
 
 // Whether a broad peak ends abruptly at either end of its pass. That's the load changing a little
 // before or after the speed turns, as when the shaft overshoots.
-pub fn is_load_step(peak: Peak, top: Point, slowest_rpm: F64, fastest_rpm: F64) -> Bool {
-  rpm_per_hertz = top.rpm / top.hertz
-  (low_rpm, high_rpm) = (peak.low_hertz * rpm_per_hertz, peak.high_hertz * rpm_per_hertz)
+pub fn Summit.is_load_step(self, slowest_rpm: F64, fastest_rpm: F64) -> Bool {
+  rpm_per_hertz = @top.rpm / @top.hertz
+  (low_rpm, high_rpm) = (@peak.low_hertz * rpm_per_hertz, @peak.high_hertz * rpm_per_hertz)
   high_rpm > broad_ratio * low_rpm
     and (low_rpm < abrupt_ratio * slowest_rpm or abrupt_ratio * high_rpm > fastest_rpm)
 }

@@ -16,6 +16,9 @@ pub data Peak {
   spacing: F64,  // The hertz from its highest sample to the further of the two beside that.
 }
 
+// The ratio of frequencies that its range spans.
+pub fn Peak.breadth(self) -> F64 { @high_hertz / @low_hertz }
+
 pub fn Peak.covers(self, hertz: F64) -> Bool { @low_hertz <= hertz <= @high_hertz }
 
 pub fn Peak.overlaps(self, other: Peak) -> Bool {

@@ -412,14 +412,14 @@ fn resonance_section(found: Analysis) -> Text {
   var rows: List<List<Text>> = [["Hz", "range", "kind", "seen in"]]
   for resonance in found.resonances {
     var seen: List<Text> = if resonance.is_in_background { ["the background"] } else { [] }
-    for response in resonance.responses.sorted_by(each => each.top.rpm) {
+    for response in resonance.responses.sorted_by(each => each.summit.top.rpm) {
       track = found.findings[response.track_index].track
-      seen.push("{track.name()} at {response.top.rpm.to_fixed(0)} rpm")
+      seen.push("{track.name()} at {response.summit.top.rpm.to_fixed(0)} rpm")
     }
 
     rows.push([
-      resonance.hertz.to_fixed(0),
-      "{resonance.low_hertz.to_fixed(0)}-{resonance.high_hertz.to_fixed(0)}",
+      resonance.peak.hertz.to_fixed(0),
+      "{resonance.peak.low_hertz.to_fixed(0)}-{resonance.peak.high_hertz.to_fixed(0)}",
       if resonance.is_confirmed() { "fixed" } else { "possible" },
       seen.join("; "),
     ])
@@ -471,12 +471,13 @@ fn track_section(found: Analysis, track_index: Int) -> Text {
 // Says what a track does at a resonance, if it reaches it.
 fn passage(resonance: Resonance, finding: Finding, track_index: Int) -> Text? {
   kind = if resonance.is_confirmed() { "resonance" } else { "possible resonance" }
-  name = "the {resonance.hertz.to_fixed(0)} Hz {kind}"
+  name = "the {resonance.peak.hertz.to_fixed(0)} Hz {kind}"
   holes = curves.holes(finding.curve)
   if resonance.response_of(track_index) is some(response) {
-    rise = decibels(response.rise).floor()
-    is_cut_off = holes.any(((from, to)) => from / step_ratio < response.top.rpm < to * step_ratio)
-    return "peaks on {name}: {described(response.top)}, a rise of at least {rise} dB"
+    top = response.summit.top
+    rise = decibels(response.summit.peak.rise).floor()
+    is_cut_off = holes.any(((from, to)) => from / step_ratio < top.rpm < to * step_ratio)
+    return "peaks on {name}: {described(top)}, a rise of at least {rise} dB"
       + if is_cut_off { ", and may be louder where it wasn't measured" } else { "" }
   }
 

@@ -2,8 +2,9 @@ import math
 import random
 import ./bench { Bench }
 import ./resample { Recording }
+import ./resonances { Response }
 import ./revolutions
-import ./synthetic { Drive, Leg, Mode, Ramp, record, steady_point, tone }
+import ./synthetic { Drive, Leg, Mode, Ramp, peak_at, record, summit_at, tone }
 import ./tach
 
 const one_pair = Bench { gear_rows: "a,in,7,out,19" }
@@ -53,17 +54,10 @@ test "any pulses give a report that accounts for every revolution" (
 // Every track whines and peaks on one resonance, and the one at `loudest` is blamed.
 fn all_whining(bench: Bench, loudest: Int) -> Analysis {
   followed = bench.tracks()
-  tops = List.filled_by(followed.size, index => {
-    steady_point(600.0, if index == loudest { 9.0 } else { 1.0 })
-  })
-
-  responses = List.filled_by(tops.size, index => {
-    resonances.Response {
-      track_index: index,
-      top: tops[index],
-      rise: 10.0,
-      rpm_range: (600.0, 600.0),
-    }
+  peak = peak_at(70.0, 1.0)
+  responses = List.filled_by(followed.size, track_index => {
+    power = if track_index == loudest { 9.0 } else { 1.0 }
+    Response { track_index, summit: summit_at(peak, 600.0, power) }
   })
 
   Analysis {
@@ -79,26 +73,16 @@ fn all_whining(bench: Bench, loudest: Int) -> Analysis {
     },
     rpm_range: (600.0, 600.0),
     is_sweep: true,
-    findings: List.filled_by(tops.size, index => Finding {
+    findings: List.filled_by(followed.size, index => Finding {
       track: followed[index],
-      curve: [tops[index]],
+      curve: [responses[index].summit.top],
       loudest_on_a_pass: none,
       lasts_on_a_pass: true,
       moves_clear: true,
       exceeds_rate: false,
       may_be_hum: false,
     }),
-    resonances: [
-      Resonance {
-        hertz: 70.0,
-        low_hertz: 69.0,
-        high_hertz: 71.0,
-        spacing: 1.0,
-        is_from_background: false,
-        is_in_background: false,
-        responses,
-      },
-    ],
+    resonances: [Resonance { peak, placed_by: :track, is_in_background: false, responses }],
   }
 }
 
@@ -178,8 +162,8 @@ test "a level that doesn't stand out is marked as no whine in either format" {
 test "a resonance is printed as fixed only if tracks peak on it over 10% apart" {
   (rpm, kind) = each((655.0, "possible"), (665.0, "fixed"))
   var found = all_whining(Bench { ..one_pair, harmonics: 2 }, 0)
-  found.resonances[0].responses[0].top.rpm = rpm
-  found.resonances[0].responses[0].rpm_range = (rpm, rpm)
+  found.resonances[0].responses[0].summit.top.rpm = rpm
+  found.resonances[0].responses[0].summit.rpm_range = (rpm, rpm)
   expect resonance_section(found).lines()[2].words().list()[2] == kind
   expect track_section(found, 0).contains("possible resonance") == (kind == "possible")
 }
@@ -221,7 +205,7 @@ test "a mesh passes a resonance where its order has that frequency, whatever its
   })
 
   rpm = 950.0 + F64(pitch)
-  found.resonances[0].hertz = F64(teeth) * (rpm + 0.25) / 60.0
+  found.resonances[0].peak.hertz = F64(teeth) * (rpm + 0.25) / 60.0
   found.resonances[0].responses = []
   section = track_section(found, 0)
   expect section.contains("passes") == (1000.0 <= rpm < 1150.0)

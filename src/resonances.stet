@@ -8,36 +8,40 @@ import ./tracks { Track }
 // Peaks at speeds that are closer than this ratio could come from one change of load.
 const distinct_speed_ratio = 1.1
 
-// A track's peak on a resonance. It has over half its power throughout `rpm_range`.
-pub data Response { track_index: Int, top: Point, rise: F64, rpm_range: (F64, F64) }
-
-fn Response.spans(self, rpm: F64) -> Bool { @rpm_range.0 <= rpm <= @rpm_range.1 }
+// A track's peak on a resonance.
+pub data Response { track_index: Int, summit: Summit }
 
 // One spell of load lifts every track over the same speeds, wherever in them each has its top.
-fn are_distinct(slow: Response, fast: Response) -> Bool {
+fn are_distinct(slow: Summit, fast: Summit) -> Bool {
   fast.top.rpm > distinct_speed_ratio * slow.top.rpm
     and not slow.spans(fast.top.rpm)
     and not fast.spans(slow.top.rpm)
 }
 
-// The fields up to `is_from_background` describe its sharpest peak.
+pub type Witness = background | track
+
 pub data Resonance {
-  hertz: F64,
-  low_hertz: F64,
-  high_hertz: F64,
-  spacing: F64,
-  is_from_background: Bool,
-  is_in_background: Bool,
+  peak: Peak,              // The sharpest of its peaks, which gives its frequency and its range.
+  placed_by: Witness,      // Whose peak that is.
+  is_in_background: Bool,  // Whether the background has a peak on it, however broad.
   responses: List<Response>,
-  // By responses that louder ones may have replaced.
-  was_confirmed: Bool = false,
+  was_confirmed: Bool = false,  // By responses that louder ones may have replaced.
+}
+
+fn Resonance.of_background(peak: Peak) -> Resonance {
+  Resonance { peak, placed_by: :background, is_in_background: true, responses: [] }
+}
+
+fn Resonance.of_response(response: Response) -> Resonance {
+  peak = blurred(response.summit)
+  Resonance { peak, placed_by: :track, is_in_background: false, responses: [response] }
 }
 
 // Whether it's known to stay at one frequency. One peak alone may be a change of load.
 pub fn Resonance.is_confirmed(self) -> Bool {
-  @is_in_background
-    or @was_confirmed
-    or @responses.any(slow => { @responses.any(fast => are_distinct(slow, fast)) })
+  @is_in_background or @was_confirmed or @responses.any(slow => {
+    @responses.any(fast => are_distinct(slow.summit, fast.summit))
+  })
 }
 
 pub fn Resonance.response_of(self, track_index: Int) -> Response? {
@@ -46,58 +50,35 @@ pub fn Resonance.response_of(self, track_index: Int) -> Response? {
 
 // The lowest and highest speeds on a track's curve at which its orders have this frequency, if any.
 pub fn Resonance.crossing_rpm(self, track: Track, curve: [Point]) -> (F64, F64)? {
-  low = max(60.0 * @hertz / track.highest_order(), (try curve.first()).rpm)
-  high = min(60.0 * @hertz / track.lowest_order(), (try curve.last()).rpm)
+  low = max(60.0 * @peak.hertz / track.highest_order(), (try curve.first()).rpm)
+  high = min(60.0 * @peak.hertz / track.lowest_order(), (try curve.last()).rpm)
   if low <= high { (low, high) } else { none }
 }
 
-// Takes each track's peaks on one pass. The result is in order of frequency.
-pub fn gather(track_peaks: [List<Summit>], background_peaks: [Peak]) -> List<Resonance> {
-  claim if track_peaks.is_empty() {
-    every resonance in result { resonance.responses.is_empty() }
-  }
-
-  var sightings: List<(Peak, Response?)> = background_peaks.map(peak => (peak, none))
-  for track_index, own in track_peaks {
-    for Summit { peak, top, rpm_range } in own {
-      sightings.push(
-        (blurred(peak, top), Response { track_index, top, rise: peak.rise, rpm_range })
-      )
-    }
-  }
+// Takes the peaks of one pass. The result is in order of frequency.
+pub fn gather(responses: [Response], background_peaks: [Peak]) -> List<Resonance> {
+  sightings = background_peaks.map(peak => Resonance.of_background(peak))
+    + responses.map(response => Resonance.of_response(response))
 
   // The sharpest peak gives a resonance its frequency, and the broader ones that cover it join it.
-  sightings.sort_by(((peak, _)) => peak.high_hertz / peak.low_hertz)
   var found = List<Resonance>()
-  for (peak, response) in sightings {
-    alone = Resonance {
-      hertz: peak.hertz,
-      low_hertz: peak.low_hertz,
-      high_hertz: peak.high_hertz,
-      spacing: peak.spacing,
-      is_from_background: response is none,
-      is_in_background: false,
-      responses: [],
-    }
-
-    index = covered_by(alone, found) else found.size
-    if index == found.size { found.push(alone) }
-
-    edit resonance = found[index]
-    if response is some(own) {
-      resonance.responses.push(own)
+  for sighting in sightings.sorted_by(each => each.peak.breadth()) {
+    if covered_by(sighting.peak, found) is some(index) {
+      found[index].responses.extend(sighting.responses)
+      if sighting.is_in_background { found[index].is_in_background = true }
     } else {
-      resonance.is_in_background = true
+      found.push(sighting)
     }
   }
 
-  found.sorted_by(resonance => resonance.hertz)
+  found.sorted_by(resonance => resonance.peak.hertz)
 }
 
 // A track goes through a range of frequencies within each window, and far more so in a wobble. It
 // may have met the resonance at any of them, however narrow the peak looks.
-fn blurred(peak: Peak, top: Point) -> Peak {
-  reach = top.spread.sqrt()
+fn blurred(summit: Summit) -> Peak {
+  peak = summit.peak
+  reach = summit.top.spread.sqrt()
   Peak {
     ..peak,
     low_hertz: min(peak.low_hertz, peak.hertz / reach),
@@ -107,21 +88,22 @@ fn blurred(peak: Peak, top: Point) -> Peak {
 
 // The position of the resonance that's nearest to the peak's center, if it's under the peak or too
 // near to tell from it.
-fn covered_by(peak: Resonance, found: [Resonance]) -> Int? {
-  nearest =
-    try found.find_min_by(known => (known.is_hum_beside(peak), (known.hertz - peak.hertz).abs()))
+fn covered_by(peak: Peak, found: [Resonance]) -> Int? {
+  nearest = try found.find_min_by(
+    known => (known.is_hum_beside(peak), (known.peak.hertz - peak.hertz).abs())
+  )
   if found[nearest].is_hum_beside(peak) { return none }
-  hertz = found[nearest].hertz
-  is_under = peak.low_hertz <= hertz <= peak.high_hertz
-  if is_under or is_too_near(peak.hertz, hertz) { nearest } else { none }
+  hertz = found[nearest].peak.hertz
+  if peak.covers(hertz) or is_too_near(peak.hertz, hertz) { nearest } else { none }
 }
 
-// Whether this is a peak in the background that's clearly off the center of another peak. A mode is
+// Whether the background placed this, and clearly off the center of another peak. A mode is
 // about as broad in the background as in a track, but a hum is sharp wherever it falls.
-fn Resonance.is_hum_beside(self, other: Resonance) -> Bool {
+fn Resonance.is_hum_beside(self, other: Peak) -> Bool {
   // A center is known to a step of speed, or to halfway across any wider gap beside the top.
   leeway = max((step_ratio - 1.0) * other.hertz, other.spacing / 2.0)
-  @is_from_background and not (@low_hertz - leeway <= other.hertz <= @high_hertz + leeway)
+  @placed_by == :background
+    and not (@peak.low_hertz - leeway <= other.hertz <= @peak.high_hertz + leeway)
 }
 
 // Two peaks need a step of speed between them to be told apart. Their ranges may be narrower than
@@ -173,7 +155,9 @@ pub fn merge(by_pass: [List<Resonance>]) -> List<Resonance> {
 
     // Two that one pass tells apart stay apart, so each is paired just once, the nearest first.
     pairs.sort_by(
-      ((known_index, own_index)) => (found[known_index].hertz - own[own_index].hertz).abs()
+      ((known_index, own_index)) => (
+        found[known_index].peak.hertz - own[own_index].peak.hertz
+      ).abs()
     )
     var paired_known = Set<Int>(), paired_own = Set<Int>()
     for (known_index, own_index) in pairs {
@@ -193,7 +177,7 @@ pub fn merge(by_pass: [List<Resonance>]) -> List<Resonance> {
     }
   }
 
-  found.sorted_by(resonance => resonance.hertz)
+  found.sorted_by(resonance => resonance.peak.hertz)
 }
 
 // Adds the peaks of the background that only all the passes together show. These confirm nothing
@@ -203,14 +187,19 @@ pub fn with_background(found: [Resonance], pooled: [Peak]) -> List<Resonance> {
     every resonance in result { names_each_once(resonance.responses) }
   }
 
-  added = gather([], pooled).filter(other => not found.any(known => known.could_be(other)))
-  (found + added).sorted_by(resonance => resonance.hertz)
+  // As on one pass, a peak that covers a sharper one is the same resonance.
+  var distinct = List<Resonance>()
+  for peak in pooled.sorted_by(each => each.breadth()) {
+    if covered_by(peak, distinct) is none { distinct.push(Resonance.of_background(peak)) }
+  }
+
+  added = distinct.filter(other => not found.any(known => known.could_be(other)))
+  (found + added).sorted_by(resonance => resonance.peak.hertz)
 }
 
 fn Resonance.could_be(self, other: Resonance) -> Bool {
-  if @is_hum_beside(other) or other.is_hum_beside(self) { return false }
-  (@low_hertz <= other.high_hertz and other.low_hertz <= @high_hertz)
-    or is_too_near(@hertz, other.hertz)
+  if @is_hum_beside(other.peak) or other.is_hum_beside(@peak) { return false }
+  @peak.overlaps(other.peak) or is_too_near(@peak.hertz, other.peak.hertz)
 }
 
 // One resonance as two passes show it. The sharper gives it its frequency.
@@ -219,7 +208,7 @@ fn joined(a: Resonance, b: Resonance) -> Resonance {
   claim every response in a.responses { names(result.responses, response.track_index) }
   claim every response in b.responses { names(result.responses, response.track_index) }
 
-  sharper = if b.high_hertz / b.low_hertz < a.high_hertz / a.low_hertz { b } else { a }
+  sharper = if b.peak.breadth() < a.peak.breadth() { b } else { a }
   Resonance {
     ..sharper,
     is_in_background: a.is_in_background or b.is_in_background,
@@ -243,5 +232,5 @@ fn loudest_of_each_track(responses: [Response]) -> List<Response> {
 
   responses
     .group_by(response => response.track_index)
-    .filter_map((_, same) => same.max_by(response => response.top.power))
+    .filter_map((_, same) => same.max_by(response => response.summit.top.power))
 }

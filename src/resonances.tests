@@ -3,7 +3,7 @@
 import random
 import ./bench { Bench }
 import ./curves { decibels }
-import ./synthetic { Drive, Leg, Mode, steady_point, tone }
+import ./synthetic { Drive, Leg, Mode, peak_at, summit_at, tone }
 
 const rate = 400.0
 
@@ -81,12 +81,12 @@ test "a resonance that one pass shows is listed once, whatever the other passes 
   mode = Mode { hertz: 60.0, q: 15.0 + F64(sharpness) / 5.0 }
   found = resonances_of(drive, [mode], seed, mesh)
   expect found.size == 1
-  expect found[0].hertz.is_near(60.0, 2.0) and not found[0].is_confirmed()
+  expect found[0].peak.hertz.is_near(60.0, 2.0) and not found[0].is_confirmed()
   expect found[0].responses is [only] and only.track_index == 0
 
   // A fast pass may leave the mode too little time to build up to its full gain.
   loudest = drive.legs.filter(leg => leg.seconds > 3.0).map(leg => leg.level).max() else 0.0
-  expect -12.0 < decibels(found[0].responses[0].top.power / (loudest * mode.q).powi(2)) < 1.0
+  expect -12.0 < decibels(found[0].responses[0].summit.top.power / (loudest * mode.q).powi(2)) < 1.0
 }
 
 test "a mode that each fast pass strikes and crosses isn't fixed by its ringing" {
@@ -124,7 +124,7 @@ test "a faint peak on a dying ring doesn't move the frequency that another pass 
   ]
 
   found = resonances_of(drive_of(passes, true), [Mode { hertz: 60.0, q: 28.0 }], 0, mesh)
-  expect found is [only] and only.hertz.is_near(60.0, 0.5)
+  expect found is [only] and only.peak.hertz.is_near(60.0, 0.5)
 }
 
 test "a ring that's left over from the pass before isn't a second resonance" {
@@ -162,7 +162,7 @@ test "a resonance near the turn is found, even if it's broad" {
   }
 
   expect resonances_of(drive, [Mode { hertz, q }], 1, mesh) is [only]
-    and only.hertz.is_near(hertz, 2.0)
+    and only.peak.hertz.is_near(hertz, 2.0)
 }
 
 // Each `Dip` goes back by 3 to 12%, so some are wobbles and some are passes.
@@ -238,7 +238,7 @@ test "a wobble doesn't hide a resonance" (is_up: Bool, size: u8, pace: u8, sharp
   drive = one_swinging_pass(is_up, F64(size) / 6400.0, 10 + Int(pace) / 4)
   mode = Mode { hertz: 60.0, q: 10.0 + F64(sharpness) / 8.0 }
   found = resonances_of(drive, [mode], 1, mesh)
-  expect found is [only] and only.hertz.is_near(60.0, 2.0) and only.responses.size == 1
+  expect found is [only] and only.peak.hertz.is_near(60.0, 2.0) and only.responses.size == 1
 }
 
 test "a fast wobble doesn't split a sharp resonance" {
@@ -251,7 +251,7 @@ test "a wobble doesn't hide or split a resonance when the load wobbles with it" 
   var drive = one_swinging_pass(each(true, false), 0.04, each(10, 16))
   for going_back in 1..drive.legs.size by 2 { drive.legs[going_back].level = 0.3 }
   found = resonances_of(drive, [Mode { hertz: 60.0, q: 20.0 }], 1, mesh)
-  expect found is [only] and only.hertz.is_near(60.0, 2.0) and only.responses.size == 1
+  expect found is [only] and only.peak.hertz.is_near(60.0, 2.0) and only.responses.size == 1
 }
 
 // Takes each leg of `trend` as a pass, and swings to either side of it by `share` of the speed.
@@ -281,7 +281,7 @@ test "a sharp mode that a wobble crosses several times is listed once" {
   )
 
   found = resonances_of(drive, [sharp_mode], 1, mesh)
-  expect found is [only] and only.hertz.is_near(60.0, 1.0) and only.responses.size == 1
+  expect found is [only] and only.peak.hertz.is_near(60.0, 1.0) and only.responses.size == 1
 }
 
 test "a sharp mode that a wobble blurs to either side on different passes is listed once" {
@@ -292,13 +292,17 @@ test "a sharp mode that a wobble blurs to either side on different passes is lis
   )
 
   found = resonances_of(drive, [sharp_mode], 1, mesh)
-  expect found is [only] and only.low_hertz < 60.0 < only.high_hertz and only.responses.size == 1
+  expect found is [only]
+    and only.peak.low_hertz < 60.0 < only.peak.high_hertz
+    and only.responses.size == 1
 }
 
 test "two sharp modes that are 6% apart are both listed, even with a wobble" {
   drive = swinging(trend_of(270.0, [(700.0, 24.0, 1.0), (300.0, 20.0, 0.3)]), each(0.0, 0.01), 0.5)
   found = resonances_of(drive, [sharp_mode, Mode { ..sharp_mode, hertz: 63.6 }], 1, mesh)
-  expect found is [low, high] and low.hertz.is_near(60.0, 1.0) and high.hertz.is_near(63.6, 1.0)
+  expect found is [low, high]
+    and low.peak.hertz.is_near(60.0, 1.0)
+    and high.peak.hertz.is_near(63.6, 1.0)
 }
 
 data Wobble { size: u8, pace: u8 }
@@ -330,7 +334,7 @@ test "a sharp mode is listed once however the passes wobble, and one mesh doesn'
 ) {
   found = resonances_of(wobble.over(plain_trend(passes, starts_up)), [sharp_mode], seed, mesh)
   expect found.size == 1
-  expect found[0].hertz.is_near(60.0, 2.0) and found[0].responses.size == 1
+  expect found[0].peak.hertz.is_near(60.0, 2.0) and found[0].responses.size == 1
   expect found[0].is_confirmed() == found[0].is_in_background
 }
 
@@ -350,7 +354,7 @@ test "a sharp mode is fixed if a wobble keeps it sounding, and that takes only o
   drive = swinging(trend, 0.01, 0.39)
   expect resonances_of(drive, [sharp_mode], 1, mesh) is [sounding]
     and sounding.is_in_background
-    and sounding.hertz.is_near(60.0, 0.5)
+    and sounding.peak.hertz.is_near(60.0, 0.5)
   expect resonances_of(trend, [sharp_mode], 1, mesh) is [crossed] and not crossed.is_confirmed()
   expect resonances_of(drive, [], 1, mesh) == []
 }
@@ -379,13 +383,13 @@ const noisy_way_up = Drive {
 
 test "the noise of another pass doesn't hide a mesh's peak" {
   expect resonances_of(noisy_way_up, [Mode { hertz: 60.0, q: 20.0 }], 1, mesh) is [only]
-    and only.hertz.is_near(60.0, 1.0)
+    and only.peak.hertz.is_near(60.0, 1.0)
 }
 
 test "a hum on just one pass is in the background, and isn't a peak of the mesh that crosses it" {
   found = resonances_of(noisy_way_up, [], 1, (leg, time, _) => leg.level * tone(130.0 * time))
   expect found is [only]
-    and only.hertz.is_near(130.0, 2.0)
+    and only.peak.hertz.is_near(130.0, 2.0)
     and only.is_in_background
     and only.responses.is_empty()
 }
@@ -402,7 +406,7 @@ test "a hum is still found when it takes several fast passes to see enough speed
 
   found = resonances_of(Drive { from_rpm: 270.0, legs }, [], 1, (_, time, _) => tone(110.0 * time))
   expect found is [only]
-    and only.hertz.is_near(110.0, 2.0)
+    and only.peak.hertz.is_near(110.0, 2.0)
     and only.is_in_background
     and only.responses.is_empty()
 }
@@ -434,8 +438,10 @@ test "a hum on the flank of a broad mode is listed by itself, whichever passes s
   found = Bench { ..one_pair, window: 32 }.analyze(recording, drive.pulse_times(4)).resonances
   expect found.size == 2
   (hum, real) = if is_above { (found[1], found[0]) } else { (found[0], found[1]) }
-  expect hum.hertz.is_near(hertz, 1.0) and hum.is_in_background and hum.responses.is_empty()
-  expect real.hertz.is_near(60.0, 1.0) and not real.is_in_background and real.responses.size == 1
+  expect hum.peak.hertz.is_near(hertz, 1.0) and hum.is_in_background and hum.responses.is_empty()
+  expect real.peak.hertz.is_near(60.0, 1.0)
+    and not real.is_in_background
+    and real.responses.size == 1
 }
 
 test "a mode that noise sounds too is listed once, even if a dropout cuts off the mesh's peak" (
@@ -461,16 +467,8 @@ test "a mode that noise sounds too is listed once, even if a dropout cuts off th
 }
 
 fn sighting(hertz: F64, half_width: F64, track_index: Int, rpm: F64, power: F64) -> Resonance {
-  top = steady_point(rpm, power, hertz: hertz)
-  Resonance {
-    hertz,
-    low_hertz: hertz - half_width,
-    high_hertz: hertz + half_width,
-    spacing: 1.0,
-    is_from_background: false,
-    is_in_background: false,
-    responses: [Response { track_index, top, rise: 10.0, rpm_range: (rpm, rpm) }],
-  }
+  summit = summit_at(peak_at(hertz, half_width), rpm, power)
+  Resonance.of_response(Response { track_index, summit })
 }
 
 test "a mesh that crosses a resonance again is named once, and doesn't confirm it" {
@@ -494,8 +492,8 @@ test "two meshes confirm a resonance, even if each peaks on a different pass" {
 test "two peaks confirm a resonance only if neither's top is in the other's upper half" {
   (slow_end, fast_start) = (each(599.0, 600.0), each(401.0, 400.0))
   var slow = sighting(70.0, 3.0, 0, 400.0, 1.0), fast = sighting(70.0, 3.0, 1, 600.0, 1.0)
-  slow.responses[0].rpm_range = (300.0, slow_end)
-  fast.responses[0].rpm_range = (fast_start, 700.0)
+  slow.responses[0].summit.rpm_range = (300.0, slow_end)
+  fast.responses[0].summit.rpm_range = (fast_start, 700.0)
   expect merge([[slow], [fast]]) is [only]
     and only.is_confirmed() == (slow_end == 599.0 and fast_start == 401.0)
 }
@@ -511,7 +509,7 @@ test "two resonances that one pass tells apart stay apart, though another pass b
   apart: List<Resonance> = [sighting(60.0, 2.0, 0, 514.0, 1.0), sighting(66.0, 2.0, 0, 566.0, 1.0)]
   blurred: List<Resonance> = [sighting(65.0, 8.0, 0, 557.0, 9.0)]
   found = merge(each([apart, blurred], [blurred, apart]))
-  expect found.map(resonance => (resonance.hertz, resonance.responses[0].top.power))
+  expect found.map(resonance => (resonance.peak.hertz, resonance.responses[0].summit.top.power))
     == [(60.0, 1.0), (66.0, 9.0)]
 }
 
@@ -530,35 +528,20 @@ test "peaks are one resonance if they're under 2% apart, though their ranges don
   first = sighting(100.0, 0.2, 0, 600.0, 1.0)
   second = sighting(hertz, 0.3, 0, 6.0 * hertz, 9.0)
   expect merge([[first], [second]]).size == count
-
-  one_pass = [first, second].map(seen => {
-    peak = Peak {
-      index: 0,
-      hertz: seen.hertz,
-      low_hertz: seen.low_hertz,
-      high_hertz: seen.high_hertz,
-      rise: 10.0,
-      spacing: 1.0,
-    }
-
-    Summit { peak, top: seen.responses[0].top, rpm_range: seen.responses[0].rpm_range }
-  })
-
-  expect gather([one_pass], []).size == count
+  expect gather(first.responses + second.responses, []).size == count
 }
 
 test "a hum is too near to separate from a peak that's centered within 1% of its range" {
   (hertz, count) = each((96.0, 2), (96.1, 1), (104.0, 1), (104.1, 2))
-  hum = Peak {
-    index: 0,
-    hertz: 100.0,
-    low_hertz: 97.0,
-    high_hertz: 103.0,
-    rise: 10.0,
-    spacing: 1.0,
-  }
-
+  hum = peak_at(100.0, 3.0)
   mode = sighting(hertz, 10.0, 0, 600.0, 1.0)
   expect merge([[mode], gather([], [hum])]).size == count
   expect with_background([mode], [hum]).size == count
+}
+
+test "peaks that only the passes together show are listed once if they're too near, by the sharper" {
+  (hertz, listed) = each((101.0, 1), (110.0, 2))
+  found = with_background([], [peak_at(hertz, 3.0), peak_at(100.0, 1.0)])
+  expect found.size == listed and found[0].peak.hertz == 100.0
+  expect found.all(resonance => resonance.is_in_background and resonance.responses.is_empty())
 }

@@ -6,7 +6,7 @@ import ./frames { Frame }
 import ./lingering
 import ./passes
 import ./peaks { Peak }
-import ./resonances { Resonance }
+import ./resonances { Resonance, Response }
 import ./statistics { extremes }
 import ./tracks { Track, Window }
 
@@ -21,7 +21,7 @@ data PassSurvey {
 }
 
 // What one pass shows of one track.
-data TrackSurvey { summits: List<Summit>, whines: List<Point>, lasts: Bool }
+data TrackSurvey { responses: List<Response>, whines: List<Point>, lasts: Bool }
 
 // `whole` is the background of all the frames.
 pub fn Survey.new(measured: [Frame], tracks: [Track], window: Window, whole: Background) -> Survey {
@@ -54,7 +54,7 @@ pub fn Survey.resonances(self) -> List<Resonance> {
 }
 
 fn PassSurvey.resonances(self) -> List<Resonance> {
-  resonances.gather(@by_track.map(track => track.summits), @fixed_peaks)
+  resonances.gather(@by_track.flat_map(track => track.responses), @fixed_peaks)
 }
 
 fn peaks_in(fixed: Background, own: [Frame]) -> List<Peak> {
@@ -112,7 +112,7 @@ fn PassAlone.survey_track(self, track: Track, track_index: Int, window: Window) 
     whines.append(curve.filter(point => point.is_whine() and not point.is_leak(track, window)))
   }
 
-  TrackSurvey { summits, whines, lasts }
+  TrackSurvey { responses: summits.map(summit => Response { track_index, summit }), whines, lasts }
 }
 
 // Whether a peak comes of turning from one pass to another. A mode may still ring from the pass
@@ -120,6 +120,5 @@ fn PassAlone.survey_track(self, track: Track, track_index: Int, window: Window) 
 fn PassAlone.is_from_turn(self, summit: Summit, track: Track, window: Window) -> Bool {
   if @is_only_pass { return false }
   (slowest, fastest) = @rpm_range
-  summit.top.is_leak(track, window)
-    or curves.is_load_step(summit.peak, summit.top, slowest, fastest)
+  summit.top.is_leak(track, window) or summit.is_load_step(slowest, fastest)
 }

@@ -1,6 +1,7 @@
-// Made-up recordings, whose right answers are known from their formulas, and points of a curve.
+// Made-up recordings, whose right answers are known from their formulas, and parts of a curve.
 import math { tau }
-import ./curves { Point }
+import ./curves { Point, Summit }
+import ./peaks { Peak }
 import ./resample { Rate, Recording }
 
 // A shaft whose speed changes at a steady rate.
@@ -105,4 +106,15 @@ pub fn Drive.record(self, rate: Rate, signal: fn(Leg, F64, F64) -> F64) -> Recor
 // A point of a curve, measured at a steady speed on a track that doesn't beat.
 pub fn steady_point(rpm: F64, power: F64, background: F64 = 0.0, hertz: F64 = 70.0) -> Point {
   Point { rpm, spread: 1.0, hertz, power, background, crest: power }
+}
+
+// A peak of 10 dB, whose range is `half_width` to either side.
+pub fn peak_at(hertz: F64, half_width: F64) -> Peak {
+  (low_hertz, high_hertz) = (hertz - half_width, hertz + half_width)
+  Peak { index: 0, hertz, low_hertz, high_hertz, rise: 10.0, spacing: 1.0 }
+}
+
+// A track's peak that has over half its power only at its top.
+pub fn summit_at(peak: Peak, rpm: F64, power: F64) -> Summit {
+  Summit { peak, top: steady_point(rpm, power, hertz: peak.hertz), rpm_range: (rpm, rpm) }
 }
