@@ -1,7 +1,12 @@
 // Finds the bursts of false pulses that interference puts on the tachometer's line.
 //
 // A burst may hold most of the pulses, but it takes little of the time. So the usual gap between
-// pulses is judged at even steps of time.
+// pulses is judged at even steps of time. Two tests compare the gaps with it, one after the other:
+// 1. `runs` finds the bursts that are so fast that they're surely false. Each is then followed as
+//    one gap, and all its pulses are stray.
+// 2. `suspects` looks among the gaps that are left for slower bursts. These may be true pulses, so
+//    they're followed like any others, but they get no say in which period is the true one.
+import ./periods { steady_gaps, tolerance }
 import ./statistics { median }
 
 // A burst's gaps are this many times shorter than the usual ones, both before and after it. Up to
@@ -31,8 +36,16 @@ pub fn runs(seconds: [F64]) -> List<(Int, Int)> {
   found
 }
 
+// For each gap, whether it ends a whole run of gaps that are too short to fit the usual one.
+pub fn suspects(seconds: [F64]) -> List<Bool> {
+  usual = usual_gaps(seconds)
+  List.filled_by(seconds.size, index => {
+    seconds[..=index].last_items(steady_gaps).all(gap => gap < (1.0 - tolerance) * usual[index])
+  })
+}
+
 // For each gap, the usual one before it or the usual one after it, whichever is shorter.
-pub fn usual_gaps(seconds: [F64]) -> List<F64> {
+fn usual_gaps(seconds: [F64]) -> List<F64> {
   marks = sampled(seconds)
 
   // A sample may fall in a dropout, so the gaps beside it have their say.

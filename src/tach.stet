@@ -1,7 +1,7 @@
 // Finds the tachometer pulses that were missed, and puts them back.
 import math
 import ./bursts
-import ./periods { Gap, fit, follow, is_near, steady_gaps, tolerance }
+import ./periods { Gap, fit, follow, is_near }
 
 // Pulses that would need more repairs than this for each one measured are refused.
 const max_repairs_per_pulse = 99
@@ -63,12 +63,14 @@ fn period_slope(gaps: [Gap], index: Int) -> F64 {
   change / (F64(gap.periods) + (F64(before.periods) + F64(after.periods)) / 2.0)
 }
 
-// A burst of false pulses is followed as one gap. Or it could set the period for all the rest,
-// since it may be steadier than the true pulses, and outnumber them.
+// A burst of false pulses could set the period for all the rest, since it may be steadier than the
+// true pulses, and outnumber them. So a fast one is joined into one gap, and a slower one is
+// suspect.
 fn count_around_bursts(seconds: [F64]) -> List<Gap> {
   runs = bursts.runs(seconds)
+  joined = runs.map(((first, end)) => math.sum(seconds[first..end]))
   var gaps = List<Gap>()
-  for index, gap in count_periods(runs.map(((first, end)) => math.sum(seconds[first..end]))) {
+  for index, gap in count_periods(joined, bursts.suspects(joined)) {
     (first, end) = runs[index]
     if end - first == 1 {
       gaps.push(gap)
@@ -85,14 +87,9 @@ fn count_around_bursts(seconds: [F64]) -> List<Gap> {
 }
 
 // Follows the period both ways from the longest steady run, which is the likeliest to be faultless.
-fn count_periods(seconds: [F64]) -> List<Gap> {
+// A suspect gap is neither part of that run nor counted as a fault.
+fn count_periods(seconds: [F64], is_suspect: [Bool]) -> List<Gap> {
   if seconds.is_empty() { return [] }
-
-  // A slower burst is still among these gaps, and mustn't have a say in the period.
-  usual = bursts.usual_gaps(seconds)
-  is_suspect = List.filled_by(seconds.size, index => {
-    seconds[..=index].last_items(steady_gaps).all(gap => gap < (1.0 - tolerance) * usual[index])
-  })
 
   (start, end) = longest_steady_run(seconds, is_suspect)
   middle = (start + end) / 2

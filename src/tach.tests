@@ -1,4 +1,5 @@
 import random
+import ./periods { steady_gaps }
 import ./revolutions
 import ./synthetic { Drive, Leg, Ramp, without }
 
