@@ -1,8 +1,10 @@
 // Sets up what the tests analyze, from the rows of a gear list and a list of sources.
-import ./analysis { Analysis, Settings }
+import ./analysis { Analysis, Coverage, Finding, Settings }
 import ./others
 import ./resample { Recording }
-import ./revolutions { PulsesPerRevolution }
+import ./resonances { Resonance, Response }
+import ./revolutions { Census, PulsesPerRevolution }
+import ./synthetic { peak_at, summit_at }
 import ./tracks { Harmonics, Track, Window }
 import ./train { Train }
 
@@ -35,4 +37,40 @@ pub fn Bench.analyze(self, recording: Recording, pulse_times: [F64]) -> Analysis
   }
 
   analysis.analyze(recording, pulse_times, @tracks(), settings)
+}
+
+// An analysis in which every track whines and peaks on one resonance, and the one at `loudest` is
+// blamed.
+pub fn all_whining(bench: Bench, loudest: Int) -> Analysis {
+  followed = bench.tracks()
+  peak = peak_at(70.0, 1.0)
+  responses = List.filled_by(followed.size, track_index => {
+    power = if track_index == loudest { 9.0 } else { 1.0 }
+    Response { track_index, summit: summit_at(peak, 600.0, power) }
+  })
+
+  Analysis {
+    settings: Settings { per_revolution: 1, max_repaired: 1, window: 32 },
+    coverage: Coverage {
+      measured_pulses: 33,
+      repaired_pulses: 0,
+      outside_pulses: 0,
+      revolutions: Census { kept: 32, too_many_repairs: 0, stray_pulse: 0 },
+      windows: 1,
+      unsteady_windows: 0,
+      measured_percent: 100,
+    },
+    rpm_range: (600.0, 600.0),
+    is_sweep: true,
+    findings: List.filled_by(followed.size, index => Finding {
+      track: followed[index],
+      curve: [responses[index].summit.top],
+      loudest_on_a_pass: none,
+      lasts_on_a_pass: true,
+      moves_clear: true,
+      exceeds_rate: false,
+      may_be_hum: false,
+    }),
+    resonances: [Resonance { peak, placed_by: :track, is_in_background: false, responses }],
+  }
 }

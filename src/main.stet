@@ -4,7 +4,10 @@ import io
 import system
 import ./analysis
 import ./column { Column }
+import ./listing
 import ./others { Other }
+import ./plot
+import ./rank_lines
 import ./report
 import ./resample { Rate, Recording }
 import ./revolutions { PulsesPerRevolution }
@@ -106,14 +109,14 @@ fn analyze(file: cli.File, options: Analyze) -> Text {
   if not (options.csv or options.rank) { return report.sweep(gears, found, low_rpm, high_rpm) }
   cautions = if options.rank { report.rank_caution(gears, found) } else { report.caution(found) }
   io.print_error((cautions + report.coverage(found)).trim_end())
-  if options.rank { report.ranked(gears, found) } else { report.curves_csv(found) }
+  if options.rank { rank_lines.ranked(gears, found) } else { plot.curves_csv(found) }
 }
 
 fn run(command: Command) -> Text {
   match command {
     :orders(file, options) => {
       (gears, listed, followed) = read_lists(file, options)
-      report.orders(gears, listed, followed, options.window)
+      listing.orders(gears, listed, followed, options.window)
     }
     :analyze(file, options) => analyze(file, options)
   }

@@ -1,27 +1,20 @@
-// The text that the commands print.
-import csv
+// The report that `analyze` prints: the verdict, the resonances and the levels of each track.
 import unicode
 import ./analysis { Analysis, Finding }
 import ./curves { Point, decibels }
 import ./frames
-import ./others { Other }
-import ./ranking { Entry }
+import ./ranking
 import ./resonances { Resonance }
 import ./speed_steps { step_ratio }
-import ./tracks { Track, Window, full_name }
-import ./train { Pair, Train }
+import ./tracks { Track, full_name }
+import ./train { Train }
+import ./wording { advice, described, gears, indented, level, order_label, span, title }
 
 // The table of levels has about this many rows at most.
 const max_rows = 30.0
 
 // If less of the recording than this was measured, the verdict gets a caution.
 const enough_percent = 90
-
-spec fn names_groups(text: [u8], tracks: [Track]) -> Bool {
-  every track in tracks {
-    if track.sources.size > 1 { text.contains(full_name(track)) }
-  }
-}
 
 // Whether the text warns of each thing that could make the verdict name the wrong group.
 spec fn warns(text: [u8], found: Analysis) -> Bool {
@@ -75,66 +68,6 @@ spec fn warns_of_other_source(text: [u8], found: Analysis) -> Bool {
   }
 }
 
-pub fn orders(train: Train, others: [Other], tracks: [Track], window: Window) -> Text {
-  claim names_groups(result, tracks)
-
-  var shafts: List<List<Text>> = [["shaft", "ratio", "exactly"]]
-  for shaft, speed in train.speeds {
-    shafts.push([shaft, speed.to_float().to_fixed(4), "{speed}"])
-  }
-
-  var meshes: List<List<Text>> = [["mesh", "gears", "order", "exactly"]]
-  for mesh in train.meshes {
-    meshes.push([
-      mesh.pair.name,
-      gears(mesh.pair),
-      mesh.order.to_float().to_fixed(4),
-      "{mesh.order}",
-    ])
-  }
-
-  "Shafts and meshes, for each turn of {train.tach_shaft}\n"
-    + indented(unicode.format_table(shafts, [:left, :right]))
-    + "\n"
-    + indented(unicode.format_table(meshes, [:left, :left, :right]))
-    + other_sources(others)
-    + unresolved(tracks, window)
-}
-
-fn other_sources(others: [Other]) -> Text {
-  if others.is_empty() { return "" }
-  var rows: List<List<Text>> = [["source", "cycles", "order", "exactly"]]
-  for other in others {
-    order = other.orders[0]
-    rows.push([other.name, "{other.cycles}", order.to_float().to_fixed(4), "{order}"])
-  }
-
-  "\n" + indented(unicode.format_table(rows, [:left, :left, :right]))
-}
-
-fn unresolved(tracks: [Track], window: Window) -> Text {
-  claim names_groups(result, tracks)
-
-  var lines = ""
-  for track in tracks {
-    if track.sources.size > 1 {
-      lines.add(
-        "  {track.name()}: orders {track.sources.map(source => "{source.order}").join(", ")}"
-      )
-      lines.add(if track.is_mixed() { ". {advice(track)}\n" } else { "\n" })
-    }
-  }
-
-  if lines.is_empty() { return "" }
-  "\nToo close to tell apart in a window of {window} revolutions\n{lines}"
-}
-
-// How to tell a mixed track's meshes from its other sources.
-fn advice(track: Track) -> Text {
-  window = track.separating_window() else return "No window separates them."
-  "Try --window {window}."
-}
-
 pub fn sweep(train: Train, found: Analysis, low_rpm: F64, high_rpm: F64) -> Text {
   // The report opens by blaming a whole track, and never just some of its sources.
   claim if found.culprit() is some((blamed, _)) {
@@ -172,85 +105,6 @@ proof fn join_contains(texts: [[u8]], separator: [u8], index: Int, part: [u8]) {
   if index < texts.size - 1 {
     join_contains(texts[..texts.size - 1], separator, index, part)
   }
-}
-
-// Every point of every curve, for plotting.
-pub fn curves_csv(found: Analysis) -> Text {
-  // After the header it has a row for each point, which begins with all the names in its track.
-  claim csv.rows(result, ',') returns rows
-    and rows.size > 0
-    and first_cells(rows[1..]) == name_column(found.findings)
-
-  var rows: List<List<Text>> = [
-    ["sources", "order", "rpm", "hertz", "level_db", "background_db", "whine"],
-  ]
-  for done, finding in found.findings {
-    invariant rows.size > 0 and first_cells(rows[1..]) == name_column(found.findings[..done])
-
-    rows.append(curve_rows(finding))
-  }
-
-  csv_text(rows)
-}
-
-spec fn first_cells(rows: [List<Text>]) -> [[u8]] {
-  rows.map(row => if row.size > 0 { row[0].bytes } else { "" })
-}
-
-spec fn name_column(findings: [Finding]) -> [[u8]] {
-  findings.flat_map(finding => finding.curve.map(_ => full_name(finding.track)))
-}
-
-fn curve_rows(finding: Finding) -> List<List<Text>> {
-  claim result.size == finding.curve.size
-  claim every row in result { row.size == 7 and row[0] == full_name(finding.track) }
-
-  finding.curve.map(point => [
-    finding.track.name(),
-    order_label(finding.track),
-    point.rpm.to_fixed(1),
-    point.hertz.to_fixed(1),
-    level(point.power),
-    level(point.background),
-    if point.is_whine() { "yes" } else { "no" },
-  ])
-}
-
-fn csv_text(rows: [List<Text>]) -> Text {
-  proved require every row in rows { row.size == 7 }
-  claim csv.rows(result, ',') returns read_back and read_back == rows
-
-  var out = csv.Writer.for_programs(',', line_ending: :lf)
-  for done, row in rows {
-    spec before = out.pending_text()
-    out.write_row(row)
-    proof csv.written_table_grows(out.pending_text(), before, rows, done, out)
-  }
-
-  proof csv.written_table_reads_back(out.pending_text(), rows, ',', false)
-  out.take_text()
-}
-
-// A line for each mesh, loudest first.
-pub fn ranked(train: Train, found: Analysis) -> Text {
-  ranking.rank(train.meshes, found.findings).map(entry => rank_line(entry)).join("")
-}
-
-fn rank_line(entry: Entry) -> Text {
-  // A level is never given without all the sources that it may be from.
-  claim if entry.standing is :whines(whine) { names_groups(result, [whine.track]) }
-
-  standing = match entry.standing {
-    :whines(whine) => {
-      // The level is the whole group's, so the mesh mustn't take the blame alone.
-      group = if whine.track.sources.size > 1 { ", in {title(whine.track)}" } else { "" }
-      "{described(whine.point)}, harmonic {whine.harmonic}{group}"
-    }
-    :no_whine => "no whine"
-    :not_measured => "not measured"
-  }
-
-  "{entry.pair.name}: {standing}\n"
 }
 
 fn verdict(found: Analysis) -> Text {
@@ -390,10 +244,6 @@ fn mixed_caution(found: Analysis) -> Text {
   line + "\n"
 }
 
-fn described(point: Point) -> Text {
-  "{level(point.power)} dB at {point.rpm.to_fixed(0)} rpm and {point.hertz.to_fixed(0)} Hz"
-}
-
 // Says how much of the input was used, and why the rest wasn't.
 pub fn coverage(found: Analysis) -> Text {
   used = found.coverage
@@ -499,21 +349,6 @@ fn whine_speeds(curve: [Point]) -> Text {
   ranges.join(", ")
 }
 
-fn title(track: Track) -> Text {
-  claim result
-    == full_name(track) + if track.sources.size > 1 { " (too close to tell apart)" } else { "" }
-
-  if track.sources.size == 1 { track.name() } else { "{track.name()} (too close to tell apart)" }
-}
-
-fn order_label(track: Track) -> Text { span(track.lowest_order(), track.highest_order(), 2) }
-
-// A range, or one number if its ends look the same.
-fn span(low: F64, high: F64, places: Size) -> Text {
-  (from, to) = (low.to_fixed(places), high.to_fixed(places))
-  if from == to { from } else { "{from}-{to}" }
-}
-
 fn levels(findings: [Finding], low_rpm: F64, high_rpm: F64) -> Text {
   step = row_step(low_rpm, high_rpm)
   var rows: List<List<Text>> = [["rpm"]]
@@ -537,11 +372,6 @@ fn level_cell(points: [Point]) -> Text {
   if point.is_whine() { level(point.power) } else { "({level(point.power)})" }
 }
 
-fn level(power: F64) -> Text {
-  if power == 0.0 { return "-inf" }
-  (decibels(power).round_to(1) + 0.0).to_fixed(1)  // Adding 0 turns a -0 into 0.
-}
-
 // The smallest of 1, 2, 5, 10, 20 and so on that keeps the table short. A row is also two of a
 // curve's steps wide, or some rows would fall between its points.
 fn row_step(low_rpm: F64, high_rpm: F64) -> F64 {
@@ -559,9 +389,3 @@ fn row_step(low_rpm: F64, high_rpm: F64) -> F64 {
 fn row_of(rpm: F64, step: F64) -> Int {
   (rpm / step).round().to_int() else panic("a speed is finite")
 }
-
-fn gears(pair: Pair) -> Text {
-  "{pair.driver} {pair.driver_teeth}T : {pair.driven} {pair.driven_teeth}T"
-}
-
-fn indented(text: Str) -> Text { text.lines().map(line => "  {line}\n").join("") }

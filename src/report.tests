@@ -1,10 +1,10 @@
 import math
 import random
-import ./bench { Bench }
+import ./bench { Bench, all_whining }
+import ./plot { curves_csv }
 import ./resample { Recording }
-import ./resonances { Response }
 import ./revolutions
-import ./synthetic { Drive, Leg, Mode, Ramp, peak_at, record, summit_at, tone }
+import ./synthetic { Drive, Leg, Mode, Ramp, record, tone }
 import ./tach
 
 const one_pair = Bench { gear_rows: "a,in,7,out,19" }
@@ -49,41 +49,6 @@ test "any pulses give a report that accounts for every revolution" (
   expect counts.kept + counts.too_many_repairs + counts.stray_pulse
     == (used.measured_pulses + used.repaired_pulses - 1) / 2
   if found.rpm_range is not none { expect not report_of(bench, found).contains("NaN") }
-}
-
-// Every track whines and peaks on one resonance, and the one at `loudest` is blamed.
-fn all_whining(bench: Bench, loudest: Int) -> Analysis {
-  followed = bench.tracks()
-  peak = peak_at(70.0, 1.0)
-  responses = List.filled_by(followed.size, track_index => {
-    power = if track_index == loudest { 9.0 } else { 1.0 }
-    Response { track_index, summit: summit_at(peak, 600.0, power) }
-  })
-
-  Analysis {
-    settings: analysis.Settings { per_revolution: 1, max_repaired: 1, window: 32 },
-    coverage: analysis.Coverage {
-      measured_pulses: 33,
-      repaired_pulses: 0,
-      outside_pulses: 0,
-      revolutions: revolutions.Census { kept: 32, too_many_repairs: 0, stray_pulse: 0 },
-      windows: 1,
-      unsteady_windows: 0,
-      measured_percent: 100,
-    },
-    rpm_range: (600.0, 600.0),
-    is_sweep: true,
-    findings: List.filled_by(followed.size, index => Finding {
-      track: followed[index],
-      curve: [responses[index].summit.top],
-      loudest_on_a_pass: none,
-      lasts_on_a_pass: true,
-      moves_clear: true,
-      exceeds_rate: false,
-      may_be_hum: false,
-    }),
-    resonances: [Resonance { peak, placed_by: :track, is_in_background: false, responses }],
-  }
 }
 
 type Teeth = Int where 12 <= it <= 32
@@ -709,33 +674,6 @@ fn check_tractor(cylinders: Cylinders, vanes: Vanes, drive: u8, head_whines: Boo
       or (is_crowded
         and lines[2..] == ["Caution: {whining} whines too briefly to tell from a knock."])
   }
-}
-
-test "a mesh that's ranked by a group's level is named with all of it, on any line" {
-  rows = "a,in,7,mid,49\nb,mid,48,v,1000\nc,in,20,w,1000\nd,mid,8,x,1000\ne,in,30,y,1000\n"
-    + "f,in,40,z,1000\ng,in,40,u,1000"
-  bench = Bench { gear_rows: rows, source_rows: "pump,in,20.1,1" }
-  var found = all_whining(bench, 3)
-  found.findings[4].curve[0].background = 100.0
-  expect ranked(bench.train(), found) == """
-    e: 9.5 dB at 600 rpm and 70 Hz, harmonic 1
-    d: 0.0 dB at 600 rpm and 70 Hz, harmonic 1, in shaft in + d (too close to tell apart)
-    b: 0.0 dB at 600 rpm and 70 Hz, harmonic 1, in b + a (too close to tell apart)
-    a: 0.0 dB at 600 rpm and 70 Hz, harmonic 1, in b + a (too close to tell apart)
-    c: 0.0 dB at 600 rpm and 70 Hz, harmonic 1, in c + pump (too close to tell apart)
-    f: no whine
-    g: no whine
-
-    """
-}
-
-test "a mesh with several harmonics in one group has one line, which gives the lowest" {
-  bench = Bench { gear_rows: "fast,in,10,mid,1000\nslow,mid,20,out,1000", harmonics: 2 }
-  expect ranked(bench.train(), all_whining(bench, 0)) == """
-    slow: 9.5 dB at 600 rpm and 70 Hz, harmonic 1, in shaft out + shaft mid + slow + slow x2 (too close to tell apart)
-    fast: 0.0 dB at 600 rpm and 70 Hz, harmonic 1
-
-    """
 }
 
 test "each further group with a brief whine gets one caution, last and in the ranking's order" {
