@@ -1,8 +1,8 @@
 import math
 import random
 import ./bench { Bench }
+import ./cautions
 import ./curves { decibels }
-import ./report
 import ./synthetic { Mode, Ramp, record, tone, without }
 
 const run_up = Ramp { from_rpm: 600.0, to_rpm: 1500.0, seconds: 30.0 }
@@ -117,7 +117,7 @@ test "the share that was measured is rounded down, and an exact one stays as it 
   times = List.filled_by(231 * 8, index => start + F64(index) / 80.0)
   found = bench_of(two_stages).analyze(record(200.0, seconds, _ => 0.0), times)
   expect found.coverage.measured_percent == percent
-  expect report.caution(found).contains("of the recording was measured") == (percent < 90)
+  expect cautions.of_verdict(found).contains("of the recording was measured") == (percent < 90)
 }
 
 fn Analysis.blames(self) -> Text {
@@ -201,7 +201,7 @@ test "a slow sway just under a slow mesh's band isn't blamed on it" {
 test "a hum that a slow mesh never gets clear of is blamed on it only with a caution" {
   found = humming_tractor(Ramp { from_rpm: 950.0, to_rpm: 1950.0, seconds: 30.0 }, 13.4, 32)
   expect found.blames() == "shaft main + shaft counter + final"
-  expect report.caution(found).contains("too little to tell {found.blames()} from")
+  expect cautions.of_verdict(found).contains("too little to tell {found.blames()} from")
 }
 
 test "no group whines for a steady hum without a caution, however slow it is" (
@@ -216,7 +216,7 @@ test "no group whines for a steady hum without a caution, however slow it is" (
   found = humming_tractor(Ramp { from_rpm, to_rpm, seconds: 30.0 }, hertz, each(16, 32))
   for finding in found.findings {
     if finding.loudest_whine() is not none and found.is_sweep {
-      expect report.caution(found).contains("too little to tell {finding.track.name()} from")
+      expect cautions.of_verdict(found).contains("too little to tell {finding.track.name()} from")
     }
   }
 }

@@ -3,6 +3,7 @@ import cli
 import io
 import system
 import ./analysis
+import ./cautions
 import ./column { Column }
 import ./listing
 import ./others { Other }
@@ -107,8 +108,8 @@ fn analyze(file: cli.File, options: Analyze) -> Text {
   }
 
   if not (options.csv or options.rank) { return report.sweep(gears, found, low_rpm, high_rpm) }
-  cautions = if options.rank { report.rank_caution(gears, found) } else { report.caution(found) }
-  io.print_error((cautions + report.coverage(found)).trim_end())
+  doubts = if options.rank { cautions.of_ranking(gears, found) } else { cautions.of_verdict(found) }
+  io.print_error((doubts + report.coverage(found)).trim_end())
   if options.rank { rank_lines.ranked(gears, found) } else { plot.curves_csv(found) }
 }
 

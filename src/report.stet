@@ -1,72 +1,17 @@
 // The report that `analyze` prints: the verdict, the resonances and the levels of each track.
 import unicode
 import ./analysis { Analysis, Finding }
+import ./cautions { warns }
 import ./curves { Point, decibels }
 import ./frames
-import ./ranking
 import ./resonances { Resonance }
 import ./speed_steps { step_ratio }
-import ./tracks { Track, full_name }
+import ./tracks { full_name }
 import ./train { Train }
-import ./wording { advice, described, gears, indented, level, order_label, span, title }
+import ./wording { described, gears, indented, level, order_label, span, title }
 
 // The table of levels has about this many rows at most.
 const max_rows = 30.0
-
-// If less of the recording than this was measured, the verdict gets a caution.
-const enough_percent = 90
-
-// Whether the text warns of each thing that could make the verdict name the wrong group.
-spec fn warns(text: [u8], found: Analysis) -> Bool {
-  warns_of_loss(text, found.coverage.measured_percent)
-    and warns_of_knock(text, found)
-    and warns_of_other_source(text, found)
-    and every finding in found.findings { warns_of_rate(text, finding) }
-    and every finding in found.findings { warns_of_hum(text, finding, found.is_sweep) }
-}
-
-spec fn warns_of_hum(text: [u8], finding: Finding, is_sweep: Bool) -> Bool {
-  if finding.may_be_hum and finding.track.has_mesh() and finding.loudest_whine() is not none {
-    if not is_sweep {
-      text.contains("Caution: too few speeds")
-    } else if not finding.moves_clear {
-      text.contains("Caution: the speed changes too little to tell " + full_name(finding.track))
-    } else {
-      text.contains("Caution: " + full_name(finding.track) + " may be a hum")
-    }
-  }
-}
-
-spec fn warns_of_loss(text: [u8], percent: Int) -> Bool {
-  if percent < 90 {
-    text.contains("Caution: only " + signed_decimal(percent) + "% of the recording")
-  }
-}
-
-spec fn warns_of_rate(text: [u8], finding: Finding) -> Bool {
-  if finding.exceeds_rate and any source in finding.track.sources { source.origin is :mesh(_, 1) } {
-    text.contains("Caution: " + full_name(finding.track) + " is too high for the sample rate")
-  }
-}
-
-spec fn warns_of_knock(text: [u8], found: Analysis) -> Bool {
-  if found.culprit() is some((blamed, _))
-      and not curves.has_lasting_whine(blamed.curve)
-      and not blamed.lasts_on_a_pass {
-    if found.is_sweep {
-      text.contains("Caution: " + full_name(blamed.track) + " whines too briefly")
-    } else {
-      text.contains("Caution: too few speeds")
-    }
-  }
-}
-
-spec fn warns_of_other_source(text: [u8], found: Analysis) -> Bool {
-  if found.culprit() is some((blamed, _))
-      and any source in blamed.track.sources { source.origin is :other(_, _, _) } {
-    text.contains("Caution: " + full_name(blamed.track) + " may not be gear whine. ")
-  }
-}
 
 pub fn sweep(train: Train, found: Analysis, low_rpm: F64, high_rpm: F64) -> Text {
   // The report opens by blaming a whole track, and never just some of its sources.
@@ -124,124 +69,7 @@ fn verdict(found: Analysis) -> Text {
     text.add("Loudest other source: {title(other.track)}, {described(point)}\n")
   }
 
-  text + caution(found)
-}
-
-// A line for each reason to doubt the verdict.
-pub fn caution(found: Analysis) -> Text {
-  claim warns(result, found)
-
-  sweep_caution(found)
-    + coverage_caution(found)
-    + found.with_mesh().map(finding => rate_caution(finding)).join("")
-    + knock_caution(found)
-    + mixed_caution(found)
-}
-
-// A line for each reason to doubt the ranking.
-pub fn rank_caution(train: Train, found: Analysis) -> Text {
-  claim warns(result, found)
-
-  // No line has the level of a whine that isn't lasting, without a caution.
-  claim every entry in ranking.rank(train.meshes, found.findings) {
-    if entry.standing is :whines(whine) and not whine.is_lasting {
-      if found.is_sweep {
-        result.contains("Caution: " + full_name(whine.track) + " whines too briefly")
-      } else {
-        result.contains("Caution: too few speeds")
-      }
-    }
-  }
-
-  var text = caution(found)
-  if not found.is_sweep { return text }
-  for entry in ranking.rank(train.meshes, found.findings) {
-    if entry.standing is :whines(whine) and not whine.is_lasting {
-      // The group may have had it already, for the verdict or for another of its meshes.
-      sentence = knock_sentence(whine.track)
-      if not text.contains(sentence) { text.add("{sentence}\n") }
-    }
-  }
-
-  text
-}
-
-fn sweep_caution(found: Analysis) -> Text {
-  claim if not found.is_sweep { result.starts_with("Caution: too few speeds") }
-
-  if not found.is_sweep {
-    return "Caution: too few speeds were seen to tell whine from a fixed frequency.\n"
-  }
-
-  found.with_mesh().map(finding => hum_caution(finding)).join("")
-}
-
-fn hum_caution(finding: Finding) -> Text {
-  loudest = finding.loudest_whine() else return ""
-  name = finding.track.name()
-  if not finding.moves_clear {
-    "Caution: the speed changes too little to tell {name} from a fixed frequency.\n"
-  } else if finding.may_be_hum {
-    "Caution: {name} may be a hum, as it's only so loud while the shaft waits at {loudest.rpm.to_fixed(0)} rpm.\n"
-  } else {
-    ""
-  }
-}
-
-fn coverage_caution(found: Analysis) -> Text {
-  claim warns_of_loss(result, found.coverage.measured_percent)
-
-  percent = found.coverage.measured_percent
-  if percent >= enough_percent { return "" }
-  "Caution: only {percent}% of the recording was measured, so a louder whine may have been missed.\n"
-}
-
-fn rate_caution(finding: Finding) -> Text {
-  claim warns_of_rate(result, finding)
-
-  // Most runs lose their highest harmonics, so a silent one gets no caution.
-  matters = finding.track.has_first_harmonic() or finding.loudest_whine() is not none
-  if not (finding.exceeds_rate and matters) { return "" }
-  speeds = if finding.curve.last() is some(top) {
-    "above {top.rpm.to_fixed(0)} rpm"
-  } else {
-    "at every speed"
-  }
-
-  "Caution: {finding.track.name()} is too high for the sample rate {speeds}.\n"
-}
-
-fn knock_caution(found: Analysis) -> Text {
-  claim if found.is_sweep { warns_of_knock(result, found) }
-
-  (blamed, _) = found.culprit() else return ""
-  if blamed.is_lasting() or not found.is_sweep { return "" }
-  var line = knock_sentence(blamed.track)
-  if found.loudest_lasting(track => track.has_mesh()) is some((other, point)) {
-    line.add(" The loudest lasting whine is {other.track.name()}, {described(point)}.")
-  }
-
-  line + "\n"
-}
-
-fn knock_sentence(track: Track) -> Text {
-  "Caution: {track.name()} whines too briefly to tell from a knock."
-}
-
-fn mixed_caution(found: Analysis) -> Text {
-  claim warns_of_other_source(result, found)
-
-  (blamed, _) = found.culprit() else return ""
-  if not blamed.track.is_mixed() { return "" }
-  var line = "Caution: {blamed.track.name()} may not be gear whine. {advice(blamed.track)}"
-  if found.loudest_lasting(track => track.has_mesh() and not track.is_mixed())
-      is some((gears_alone, point)) {
-    line.add(
-      " The loudest lasting whine of gears alone is {gears_alone.track.name()}, {described(point)}."
-    )
-  }
-
-  line + "\n"
+  text + cautions.of_verdict(found)
 }
 
 // Says how much of the input was used, and why the rest wasn't.

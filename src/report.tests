@@ -1,6 +1,7 @@
 import math
 import random
 import ./bench { Bench, all_whining }
+import ./cautions { of_ranking, of_verdict }
 import ./plot { curves_csv }
 import ./resample { Recording }
 import ./revolutions
@@ -364,7 +365,7 @@ test "the loudest lasting whine is the one that the verdict would name without t
   found.findings[1].lasts_on_a_pass = false
   (power, named) = each((1.0, "a, 0.0"), (2.0, "a x3, 3.0"))
   found.findings[2].curve[0].power = power
-  expect caution(found)
+  expect of_verdict(found)
     == "Caution: a x2 whines too briefly to tell from a knock. "
       + "The loudest lasting whine is {named} dB at 600 rpm and 70 Hz.\n"
 
@@ -376,7 +377,7 @@ test "a run with too few speeds gets no caution for a knock" {
   var found = all_whining(gearbox, 1)
   found.findings[1].lasts_on_a_pass = false
   found.is_sweep = false
-  expect caution(found)
+  expect of_verdict(found)
     == "Caution: too few speeds were seen to tell whine from a fixed frequency.\n"
 }
 
@@ -561,7 +562,7 @@ test "a harmonic that whines only on one pass gets the caution for the rate" {
   var found = all_in_doubt()
   found.findings[2].loudest_on_a_pass = found.findings[2].curve[0]
   found.findings[2].curve[0].background = 100.0
-  expect caution(found).contains("Caution: b x2 is too high")
+  expect of_verdict(found).contains("Caution: b x2 is too high")
 }
 
 test "an other source has its section, its peak and its rows, but no blame and no column" {
@@ -583,7 +584,7 @@ test "no caution names a group without a mesh" {
   (found.findings[0].moves_clear, found.findings[0].exceeds_rate) = (false, true)
   found.findings[0].lasts_on_a_pass = each(true, false)
   found.findings[1].lasts_on_a_pass = false
-  expect caution(found) == "Caution: a whines too briefly to tell from a knock.\n"
+  expect of_verdict(found) == "Caution: a whines too briefly to tell from a knock.\n"
 }
 
 test "the loudest other source is titled and chosen as in the verdict, before the cautions" {
@@ -609,7 +610,7 @@ test "a mixed group's caution comes last, and passes over other mixed groups for
   rows = "a,in,7,v,19\nb,in,14,w,19\nc,in,20,x,19\nd,in,20,y,19\ne,in,30,z,19"
   var found = all_whining(Bench { gear_rows: rows, source_rows: "pump,in,7.1,2" }, 0)
   found.findings[0].lasts_on_a_pass = false
-  expect caution(found) == """
+  expect of_verdict(found) == """
     Caution: a + pump whines too briefly to tell from a knock. The loudest lasting whine is b + pump x2, 0.0 dB at 600 rpm and 70 Hz.
     Caution: a + pump may not be gear whine. Try --window 80. The loudest lasting whine of gears alone is c + d, 0.0 dB at 600 rpm and 70 Hz.
 
@@ -617,7 +618,7 @@ test "a mixed group's caution comes last, and passes over other mixed groups for
 
   found.is_sweep = false
   for edit finding in found.findings[2..] { finding.lasts_on_a_pass = false }
-  expect caution(found) == """
+  expect of_verdict(found) == """
     Caution: too few speeds were seen to tell whine from a fixed frequency.
     Caution: a + pump may not be gear whine. Try --window 80.
 
@@ -626,7 +627,7 @@ test "a mixed group's caution comes last, and passes over other mixed groups for
 
 test "a mixed group gets no caution unless it's blamed" {
   bench = Bench { gear_rows: "a,in,7,x,19\nb,in,20,y,19", source_rows: "pump,in,7,1" }
-  expect caution(all_whining(bench, 1)) == ""
+  expect of_verdict(all_whining(bench, 1)) == ""
 }
 
 type Cylinders = Int where 2 <= it <= 8
@@ -685,7 +686,7 @@ test "each further group with a brief whine gets one caution, last and in the ra
   for index in 0..found.findings.size { found.findings[index].lasts_on_a_pass = index == 2 }
   found.findings[1].curve[0].power = 2.0
   found.coverage.measured_percent = 89
-  expect rank_caution(bench.train(), found) == """
+  expect of_ranking(bench.train(), found) == """
     Caution: only 89% of the recording was measured, so a louder whine may have been missed.
     Caution: e whines too briefly to tell from a knock. The loudest lasting whine is d, 0.0 dB at 600 rpm and 70 Hz.
     Caution: b + c whines too briefly to tell from a knock.
@@ -694,5 +695,5 @@ test "each further group with a brief whine gets one caution, last and in the ra
     """
 
   found.is_sweep = false
-  expect rank_caution(bench.train(), found) == caution(found)
+  expect of_ranking(bench.train(), found) == of_verdict(found)
 }

@@ -2,8 +2,8 @@
 import random
 import ./analysis { Analysis }
 import ./bench { Bench }
+import ./cautions
 import ./curves { decibels }
-import ./report
 import ./synthetic { Drive, Leg, steady_point, tone }
 
 const gear_rows = "head,input,60,counter,71\nrange,counter,16,output,29"
@@ -82,7 +82,7 @@ fn check_hum(run: Run, offset: i8, head_whines: Bool) {
     expect head_level(found) == none
   }
 
-  expect not report.caution(found).contains("head")
+  expect not cautions.of_verdict(found).contains("head")
 }
 
 test "a noisy way back doesn't get a hum blamed on the mesh that waited on it" {
@@ -112,11 +112,12 @@ test "a whine that's loudest in a wait counts in full, even on a faint hum" (
   })
 
   expect head_level(found) is some(level) and level.is_near(20.0, 0.4)
-  expect not report.caution(found).contains("head")
+  expect not cautions.of_verdict(found).contains("head")
 }
 
 fn doubts_head(found: Analysis) -> Bool {
-  report.caution(found).contains("Caution: head may be a hum, as it's only so loud while the shaft")
+  cautions.of_verdict(found)
+    .contains("Caution: head may be a hum, as it's only so loud while the shaft")
 }
 
 test "a tone that's only there in a wait counts, with a caution, though the mesh has a lasting whine" (
