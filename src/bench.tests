@@ -1,6 +1,8 @@
-// Sets up what the tests analyze, from the rows of a gear list and a list of sources.
+// Sets up what the tests analyze, from the rows of a gear list and a list of sources, and reads
+// the reports.
 import ./analysis { Analysis, Coverage, Finding, Settings }
 import ./others
+import ./report
 import ./resample { Recording }
 import ./resonances { Resonance, Response }
 import ./revolutions { Census, PulsesPerRevolution }
@@ -20,6 +22,8 @@ pub data Bench {
   per_revolution: PulsesPerRevolution = 4,
   max_repaired: Int = 1,
 }
+
+pub const one_pair = Bench { gear_rows: "a,in,7,out,19" }
 
 pub fn Bench.train(self) -> Train { train.parse(gear_list(@gear_rows), none) }
 
@@ -73,4 +77,16 @@ pub fn all_whining(bench: Bench, loudest: Int) -> Analysis {
     }),
     resonances: [Resonance { peak, placed_by: :track, is_in_background: false, responses }],
   }
+}
+
+// The whole report, on an analysis that could use some windows.
+pub fn report_of(bench: Bench, found: Analysis) -> Text {
+  (low, high) = found.rpm_range else panic("there are windows")
+  report.sweep(bench.train(), found, low, high)
+}
+
+// The numbers in the only line that begins this way.
+pub fn numbers_in(lines: [Text], start: Str) -> List<F64> {
+  [line] = lines.filter(line => line.starts_with(start)) else panic("not one {start} in {lines}")
+  line.split_in(ascii_set(" ,-")).filter_map(word => word.to_float())
 }

@@ -52,7 +52,8 @@ proof fn join_contains(texts: [[u8]], separator: [u8], index: Int, part: [u8]) {
   }
 }
 
-fn verdict(found: Analysis) -> Text {
+// The lines that open the report: what's blamed, and any reasons to doubt it.
+pub fn verdict(found: Analysis) -> Text {
   claim if found.culprit() is some((blamed, _)) {
     result.starts_with("Loudest whine: " + full_name(blamed.track))
   }
