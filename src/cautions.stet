@@ -25,7 +25,8 @@ pub spec fn warns(text: [u8], found: Analysis) -> Bool {
 pub fn of_verdict(found: Analysis) -> Text {
   claim warns(result, found)
 
-  sweep_caution(found)
+  few_speeds_caution(found)
+    + found.with_mesh().map(finding => fixed_frequency_caution(finding, found.is_sweep)).join("")
     + coverage_caution(found)
     + found.with_mesh().map(finding => rate_caution(finding)).join("")
     + knock_caution(found)
@@ -49,11 +50,26 @@ pub fn of_ranking(train: Train, found: Analysis) -> Text {
 
   var text = of_verdict(found)
   if not found.is_sweep { return text }
-  for entry in ranking.rank(train.meshes, found.findings) {
+
+  // Each name gets the knock's caution once, though the verdict and several lines may share it.
+  var cautioned = List<Text>()
+  if blamed_for_a_knock(found) is some(blamed) { cautioned.push(blamed.name()) }
+  entries = ranking.rank(train.meshes, found.findings)
+  for done, entry in entries {
+    invariant warns(text, found)
+    invariant every name in cautioned { text.contains("Caution: " + name + " whines too briefly") }
+    invariant every earlier in entries[..done] {
+      if earlier.standing is :whines(whine) and not whine.is_lasting {
+        text.contains("Caution: " + full_name(whine.track) + " whines too briefly")
+      }
+    }
+
     if entry.standing is :whines(whine) and not whine.is_lasting {
-      // The group may have had it already, for the verdict or for another of its meshes.
-      sentence = knock_sentence(whine.track)
-      if not text.contains(sentence) { text.add("{sentence}\n") }
+      name = whine.track.name()
+      if not cautioned.has(name) {
+        text.add(knock_sentence(name) + "\n")
+        cautioned.push(name)
+      }
     }
   }
 
@@ -72,26 +88,28 @@ spec fn warns_of_hum(text: [u8], finding: Finding, is_sweep: Bool) -> Bool {
   }
 }
 
-fn sweep_caution(found: Analysis) -> Text {
+fn few_speeds_caution(found: Analysis) -> Text {
   claim if not found.is_sweep { result.starts_with("Caution: too few speeds") }
 
-  if not found.is_sweep {
-    return "Caution: too few speeds were seen to tell whine from a fixed frequency.\n"
-  }
-
-  found.with_mesh().map(finding => hum_caution(finding)).join("")
+  if found.is_sweep { return "" }
+  "Caution: too few speeds were seen to tell whine from a fixed frequency.\n"
 }
 
-fn hum_caution(finding: Finding) -> Text {
+// Says why a track's whine may be a fixed frequency, unless the caution for too few speeds covers
+// every track.
+fn fixed_frequency_caution(finding: Finding, is_sweep: Bool) -> Text {
+  if not is_sweep { return "" }
   loudest = finding.loudest_whine() else return ""
-  name = finding.track.name()
-  if not finding.moves_clear {
-    "Caution: the speed changes too little to tell {name} from a fixed frequency.\n"
-  } else if finding.may_be_hum {
-    "Caution: {name} may be a hum, as it's only so loud while the shaft waits at {loudest.rpm.to_fixed(0)} rpm.\n"
-  } else {
-    ""
-  }
+  if not finding.moves_clear { return little_change_caution(finding.track) }
+  if finding.may_be_hum { wait_caution(finding.track, loudest.rpm) } else { "" }
+}
+
+fn little_change_caution(track: Track) -> Text {
+  "Caution: the speed changes too little to tell {track.name()} from a fixed frequency.\n"
+}
+
+fn wait_caution(track: Track, rpm: F64) -> Text {
+  "Caution: {track.name()} may be a hum, as it's only so loud while the shaft waits at {rpm.to_fixed(0)} rpm.\n"
 }
 
 spec fn warns_of_loss(text: [u8], percent: Int) -> Bool {
@@ -144,9 +162,8 @@ spec fn warns_of_knock(text: [u8], found: Analysis) -> Bool {
 fn knock_caution(found: Analysis) -> Text {
   claim if found.is_sweep { warns_of_knock(result, found) }
 
-  (blamed, _) = found.culprit() else return ""
-  if blamed.is_lasting() or not found.is_sweep { return "" }
-  var line = knock_sentence(blamed.track)
+  blamed = blamed_for_a_knock(found) else return ""
+  var line = knock_sentence(blamed.name())
   if found.loudest_lasting(track => track.has_mesh()) is some((other, point)) {
     line.add(" The loudest lasting whine is {other.track.name()}, {described(point)}.")
   }
@@ -154,9 +171,13 @@ fn knock_caution(found: Analysis) -> Text {
   line + "\n"
 }
 
-fn knock_sentence(track: Track) -> Text {
-  "Caution: {track.name()} whines too briefly to tell from a knock."
+// The blamed track, if its whine doesn't last though the sweep gave it room to.
+fn blamed_for_a_knock(found: Analysis) -> Track? {
+  (blamed, _) = try found.culprit()
+  if found.is_sweep and not blamed.is_lasting() { blamed.track } else { none }
 }
+
+fn knock_sentence(name: Str) -> Text { "Caution: {name} whines too briefly to tell from a knock." }
 
 spec fn warns_of_other_source(text: [u8], found: Analysis) -> Bool {
   if found.culprit() is some((blamed, _))

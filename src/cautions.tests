@@ -421,3 +421,12 @@ test "each further group with a brief whine gets one caution, last and in the ra
   found.is_sweep = false
   expect of_ranking(bench.train(), found) == of_verdict(found)
 }
+
+test "two groups that are printed with one name share their caution in the ranking" {
+  // The groups are a, its harmonic a x2, the mesh a x2, and that mesh's harmonic.
+  bench = Bench { gear_rows: "a,in,7,v,19\na x2,in,19,w,23", harmonics: 2 }
+  var found = all_whining(bench, 1)
+  for edit finding in found.findings { finding.lasts_on_a_pass = false }
+  expect of_ranking(bench.train(), found)
+    == "Caution: a x2 whines too briefly to tell from a knock.\n"
+}
