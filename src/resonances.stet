@@ -190,6 +190,8 @@ pub fn with_background(found: [Resonance], pooled: [Peak]) -> List<Resonance> {
   // As on one pass, a peak that covers a sharper one is the same resonance.
   var distinct = List<Resonance>()
   for peak in pooled.sorted_by(each => each.breadth()) {
+    invariant every resonance in distinct { resonance.responses.is_empty() }
+
     if covered_by(peak, distinct) is none { distinct.push(Resonance.of_background(peak)) }
   }
 
